@@ -1,0 +1,7 @@
+// The names that writers choose. Each is checked once, where it's read.
+
+pub type Name = Text where is_name(it)
+
+fn is_name(text: Str) -> Bool {
+  1 <= text.size <= 64 and text.bytes.all(c => c is 'a'..='z' | '0'..='9' | '-')
+}

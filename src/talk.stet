@@ -1,0 +1,89 @@
+// Handles one connection. A write gets its reply only once it's on disk, and a read sees only
+// what's on disk.
+import error
+import net
+import server/auth_throttle
+import server/config
+import server/listener
+import server/rules
+import ./commands
+import ./protocol
+import ./rejection { Rejection }
+import ./state { database }
+import ./wire
+
+const max_command_size = 1_024
+
+pub const options: listener.Options = listener.Options {
+  idle_timeout: 10m,
+  request_read_timeout: 2m,
+}
+
+// Serves readers' commands until the client signs in.
+pub fn handle_connection(edit connection: listener.Connection, writers: config.Tokens) {
+  var writer: Text? = none
+  loop {
+    connection.mark_idle()  // A shutdown doesn't wait for a connection that is between requests.
+    reply = respond(edit connection, edit writer, writers) catch Rejection(rejection) {
+      connection.send(wire.refusal(rejection))
+
+      // The client may be guessing tokens or speaking another protocol, so its later lines mustn't
+      // run as commands.
+      if rejection.code is :unknown | :denied { return }
+      continue
+    }
+
+    connection.send(reply)
+  }
+}
+
+fn respond(
+  edit connection: listener.Connection,
+  edit writer: Text?,
+  writers: config.Tokens,
+) -> Text {
+  match protocol.parse(connection.read_line(max_command_size)) {
+    :sign_in(token) => {
+      name = sign_in(connection, token, writers)
+      writer = name
+      wire.ok(name)
+    }
+    :write(request) => {
+      name = signed_in(writer)
+      database.change(
+        rules.no_caller(),
+        (state, _) => commands.write(edit state, name, request),
+      ) catch error.Error(failure) {
+        fail unsaved(failure)
+      }
+    }
+  }
+}
+
+fn sign_in(connection: listener.Connection, token: Str, writers: config.Tokens) -> Text {
+  match auth_throttle.verify_token_text(connection.socket, token, writers) {
+    :valid(name) => name
+    :invalid => fail Rejection(:denied, "wrong token")
+    :try_later => fail Rejection(:denied, "too many wrong tokens, so try later")
+  }
+}
+
+fn signed_in(writer: Text?) -> Text { writer else fail Rejection(:denied, "send AUTH first") }
+
+fn unsaved(failure: error.Error) -> Rejection {
+  Log.line("can't save a change: {failure}")
+  Rejection(
+    :down,
+    if failure.had_no_effect() { "nothing was saved" } else { "it may have been saved" },
+  )
+}
+
+pub fn send_goodbye(socket: net.Conn, reason: listener.EndReason) {
+  rejection = match reason {
+    :full => Rejection(:full, "the server is busy")
+    :too_long => Rejection(:bad, "the line is too long")
+    :draining | :idle | :stopped(_) | :closed | :aborted => return
+  }
+
+  _ = Net.write(socket, wire.refusal(rejection))
+}
