@@ -1,13 +1,34 @@
 // Carries out requests, and returns their replies. Nothing here waits. A write edits a draft of the
 // State, which is discarded if the write is rejected.
-import ./protocol { Write }
+import ./items { Item }
+import ./protocol { Query, Write }
 import ./releases { ReleaseId }
 import ./state { State }
 import ./wire
 
+pub fn query(state: State, writer: Str, request: Query) -> Text {
+  match request {
+    :releases => wire.ok(lines: state.releases.names(writer))
+    :edits(name) => {
+      edits = state.releases.edits_of(ReleaseId { writer, name })
+      wire.ok(lines: edits.map(((id, it)) => if it.item is none {
+        "remove {id}"
+      } else {
+        "put {id}"
+      }))
+    }
+  }
+}
+
 pub fn write(edit state: State, writer: Str, request: Write) -> Text {
   match request {
     :open(name) => state.releases.open(ReleaseId { writer, name })
+    :discard(name) => state.releases.discard(ReleaseId { writer, name })
+    :put(name, id, text) => {
+      items.check_text(id, text)
+      state.releases.stage(ReleaseId { writer, name }, id, Item { text })
+    }
+    :revert(name, id) => state.releases.revert(ReleaseId { writer, name }, id)
   }
 
   wire.ok()

@@ -55,3 +55,16 @@ test "when two connections open one release at once, only one succeeds" {
     expect replies.sorted() == ["ERR exists you already have that release", "OK"]
   })
 }
+
+test "a text that is refused is read to its end, and none of it runs as a command" {
+  with_server(() => {
+    sign_in("ann", "ann")
+    expect send("ann", "OPEN r") == "OK"
+    expect send("ann", "PUT r\nDISCARD r\n.") == "ERR bad wrong number of arguments"
+
+    largest = "{"x".repeat(1_023)}\n".repeat(64)
+    expect send("ann", "PUT r article/a\n{largest}.") == "OK"
+    expect send("ann", "PUT r article/b\n{largest}\nDISCARD r\n.").starts_with("ERR full ")
+    expect send("ann", "EDITS r") == "OK\nput article/a"
+  })
+}

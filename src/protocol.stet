@@ -1,23 +1,51 @@
 // Parses a line into a request. README.md lists the commands.
+import ./items { ItemId }
 import ./names { Name }
 import ./rejection { Rejection }
 
-pub type Request = sign_in(token: Text) | write(Write)
+pub type Request = sign_in(token: Text) | query(Query) | write(Write)
 
-pub type Write = open(release: Name)
+pub type Query = releases | edits(release: Name)
 
-pub fn parse(line: [u8]) -> Request {
-  text = line.utf8() else fail Rejection(:unknown, "there's no such command")
-  match text.words().list() {
+pub type Write =
+  | open(release: Name)
+  | discard(release: Name)
+  | put(release: Name, item: ItemId, text: Text)
+  | revert(release: Name, item: ItemId)
+
+// Whether a text follows this line, even if the rest of the line is wrong.
+pub fn has_text(line: [u8]) -> Bool { line.words().first() is some(word) and word == "PUT" }
+
+pub fn parse(line: [u8], text: [u8]) -> Request {
+  match line.utf8_lossy().words().list() {
     ["AUTH", token] => :sign_in(token)
+    ["RELEASES"] => :query(:releases)
+    ["EDITS", release] => :query(:edits(parse_name(release)))
     ["OPEN", release] => :write(:open(parse_name(release)))
+    ["DISCARD", release] => :write(:discard(parse_name(release)))
+    ["PUT", release, item] => :write(:put(parse_name(release), parse_item(item), parse_text(text)))
+    ["REVERT", release, item] => :write(:revert(parse_name(release), parse_item(item)))
     [word, ..] if is_command(word) => fail Rejection(:bad, "wrong number of arguments")
     else => fail Rejection(:unknown, "there's no such command")
   }
 }
 
-fn is_command(word: Str) -> Bool { word is "AUTH" | "OPEN" }
+fn is_command(word: Str) -> Bool {
+  word is "AUTH" | "RELEASES" | "EDITS" | "OPEN" | "DISCARD" | "PUT" | "REVERT"
+}
 
 fn parse_name(word: Str) -> Name {
   Name.of(word) else fail Rejection(:bad, "a name is 1 to 64 of a-z, 0-9 and -")
+}
+
+fn parse_item(word: Str) -> ItemId { ItemId.parse(word) else fail Rejection(:bad, "bad item id") }
+
+// A control character could hide part of a preview on the writer's terminal.
+fn parse_text(bytes: [u8]) -> Text {
+  text = bytes.utf8() else fail Rejection(:bad, "the text isn't UTF-8")
+  if text.chars.any(c => Int(c) is 0..=8 | 11..=31 | 127..=159) {
+    fail Rejection(:bad, "the text has a control character")
+  }
+
+  text
 }

@@ -4,6 +4,7 @@ pub type Code =
   | unknown  // There's no such command.
   | bad      // An argument or a text is malformed.
   | denied   // The client hasn't signed in, or its token is wrong.
+  | missing  // There's no such release, item, audience or page.
   | exists   // The writer already has a release of that name.
   | full     // A quota has been reached.
   | down     // The change couldn't be confirmed, and may or may not have been saved.

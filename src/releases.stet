@@ -1,22 +1,51 @@
 // Each writer's unpublished releases. Every row's key begins with its writer, so one writer has no
 // way to name another's release.
 import server/store
+import ./items { Item, ItemId }
 import ./names { Name }
 import ./rejection { Rejection }
+
+// A release is published in one change to the store, which these keep well within its limits.
+const max_edits = 5_000
+const max_release_size = 16 << 20
 
 const max_releases_per_writer = 100
 
 pub data ReleaseId { writer: Text, name: Name }
 
-data Release {}
+// `item` is none if the edit removes it.
+pub data Edit { item: Item? }
 
-pub type Releases { releases: store.Table<(Text, Text), Release> = store.Table() }
+// `size` is the sum of its edits' sizes.
+data Release { size: Int = 0 }
+
+pub type Releases {
+  releases: store.Table<(Text, Text), Release> = store.Table(),
+  edits: store.Table<(Text, Text, Text), Edit> = store.Table(),
+}
 
 pub Releases is store.Tables
 
 pub fn Releases.new() -> Releases { Releases {} }
 
 fn ReleaseId.key(self) -> (Text, Text) { (@writer, @name) }
+
+fn ReleaseId.edit_key(self, item: ItemId) -> (Text, Text, Text) { (@writer, @name, item.key()) }
+
+fn Edit.size(self) -> Size { @item?.text.size else 0 }
+
+fn Releases.release(self, id: ReleaseId) -> Release {
+  @releases.get(id.key()) else fail Rejection(:missing, "you have no such release")
+}
+
+pub fn Releases.names(self, writer: Str) -> List<Text> {
+  @releases.all().under(writer).keys().map(key => key.1)
+}
+
+pub fn Releases.edits_of(self, id: ReleaseId) -> List<(ItemId, Edit)> {
+  _ = @release(id)
+  @edits.all().under(id.key()).map(row => (ItemId.of_key(row.key().2), row.value()))
+}
 
 pub fn Releases.open(edit self, id: ReleaseId) {
   if @releases.has(id.key()) { fail Rejection(:exists, "you already have that release") }
@@ -25,4 +54,38 @@ pub fn Releases.open(edit self, id: ReleaseId) {
   }
 
   @releases.insert(id.key(), Release {})
+}
+
+pub fn Releases.discard(edit self, id: ReleaseId) {
+  _ = @release(id)
+  @releases.remove(id.key())
+  _ = @edits.remove_range(:under(id.key()))
+}
+
+// Makes the release put an item, or remove it.
+pub fn Releases.stage(edit self, id: ReleaseId, item_id: ItemId, take item: Item?) {
+  @set_edit(id, item_id, Edit { item })
+}
+
+pub fn Releases.revert(edit self, id: ReleaseId, item_id: ItemId) {
+  _ = @edit_of(id, item_id)
+  @set_edit(id, item_id, none)
+}
+
+fn Releases.edit_of(self, id: ReleaseId, item_id: ItemId) -> Edit {
+  _ = @release(id)
+  @edits.get(id.edit_key(item_id)) else fail Rejection(:missing, "the release doesn't edit that")
+}
+
+// Every change to a release's edits comes through here.
+fn Releases.set_edit(edit self, id: ReleaseId, item_id: ItemId, take replacement: Edit?) {
+  var release = @release(id)
+  key = id.edit_key(item_id)
+  release.size += (replacement?.size() else 0) - (@edits.get(key)?.size() else 0)
+  if take replacement is some(new_edit) { @edits.put(key, new_edit) } else { @edits.remove(key) }
+  if release.size > max_release_size or @edits.count_under(id.key()) > max_edits {
+    fail Rejection(:full, "a release may have {max_edits} edits, of {max_release_size >> 20} MiB")
+  }
+
+  @releases.put(id.key(), release)
 }

@@ -1,5 +1,6 @@
 // Handles one connection. A write gets its reply only once it's on disk, and a read sees only
 // what's on disk.
+import cores
 import error
 import net
 import server/auth_throttle
@@ -7,6 +8,7 @@ import server/config
 import server/listener
 import server/rules
 import ./commands
+import ./items
 import ./protocol
 import ./rejection { Rejection }
 import ./state { database }
@@ -42,11 +44,26 @@ fn respond(
   edit writer: Text?,
   writers: config.Tokens,
 ) -> Text {
-  match protocol.parse(connection.read_line(max_command_size)) {
+  line = connection.read_line(max_command_size)
+  var text = List<u8>()
+  if protocol.has_text(line) {
+    _ = signed_in(writer)  // A stranger doesn't get to send one.
+    text = wire.read_text(edit connection, items.max_text_size)
+  }
+
+  match protocol.parse(line, text) {
     :sign_in(token) => {
       name = sign_in(connection, token, writers)
       writer = name
       wire.ok(name)
+    }
+    :query(request) => {
+      name = signed_in(writer)
+      connection.flush()
+      state = database.state()
+
+      // This lets other connections run while a large release is worked through.
+      cores.compute(() => commands.query(state, name, request)) else fail listener.EndReason.aborted
     }
     :write(request) => {
       name = signed_in(writer)

@@ -1,0 +1,34 @@
+// Lets a test send requests to a State, with no network and no disk.
+import ./commands
+import ./protocol
+import ./state { State }
+import ./wire
+
+pub type Desk { pub state: State = State(), pub writer: Text = "ann" }
+
+// Any lines after the request's first are its text. Returns the reply without its closing dot.
+pub fn Desk.send(edit self, request: Str) -> Text {
+  (line, rest) = request.cut('\n')
+  text: Text = if rest is some(lines) { "{lines}\n" } else { "" }
+  var draft = copy @state
+  reply = respond(edit draft, @writer, line, text) catch rejection {
+    return wire.refusal(rejection).trim_suffix("\n.\n")
+  }
+
+  @state = draft
+  reply.trim_suffix("\n.\n")
+}
+
+fn respond(edit state: State, writer: Str, line: Str, text: Str) -> Text {
+  match protocol.parse(line, text) {
+    :sign_in(_) => panic("set the desk's writer instead")
+    :query(request) => commands.query(state, writer, request)
+    :write(request) => commands.write(edit state, writer, request)
+  }
+}
+
+// Opens a release and puts items in it. Each is an id, and then the lines of its text.
+pub fn Desk.draft(edit self, release: Str, items: [Str]) {
+  expect @send("OPEN {release}") == "OK"
+  for item in items { expect @send("PUT {release} {item}") == "OK" }
+}

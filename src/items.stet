@@ -1,0 +1,65 @@
+// The things that writers edit. Each has an id such as snippet/cancel-steps, and a text.
+import ./audiences { Audience }
+import ./conditions { Condition }
+import ./markup
+import ./names { Name }
+import ./rejection { Rejection }
+
+pub const max_text_size = 64 << 10
+
+pub type ItemId =
+  | article(Name)
+  | snippet(Name)
+  | condition(Name)
+  | audience(Audience)  // Its text is just a note for writers.
+
+pub fn ItemId.parse(word: Str) -> ItemId? {
+  match word.split('/').list() {
+    ["article", name] => :article(try Name.of(name))
+    ["snippet", name] => :snippet(try Name.of(name))
+    ["condition", name] => :condition(try Name.of(name))
+    ["audience", audience] => :audience(try Audience.parse(audience))
+    else => none
+  }
+}
+
+pub ItemId is Shown {
+  fn text(self) -> Text { @key() }
+}
+
+// The id as writers see it, which is also its key in the tables.
+pub fn ItemId.key(self) -> Text {
+  match self {
+    :article(name) => "article/{name}"
+    :snippet(name) => "snippet/{name}"
+    :condition(name) => "condition/{name}"
+    :audience(audience) => "audience/{audience}"
+  }
+}
+
+pub fn ItemId.of_key(key: Str) -> ItemId { ItemId.parse(key) else panic("keys are made from ids") }
+
+// `text` is whole lines, and has passed `check_text`.
+pub data Item { text: Text }
+
+// Rejects a text that this kind of item can't have.
+pub fn check_text(id: ItemId, text: Str) {
+  match id {
+    :article(_) | :snippet(_) => {
+      document = markup.parse(text) catch mistake {
+        fail Rejection(:bad, "line {mistake.line}: {mistake.reason}")
+      }
+
+      if document.only is not none and id is not :article(_) {
+        fail Rejection(:bad, "line 1: only is for an article's source")
+      }
+    }
+    :condition(_) => {
+      condition = Condition.parse(text) else fail Rejection(:bad, "bad condition")
+      if not condition.names().is_empty() {
+        fail Rejection(:bad, "a named condition can't name another")
+      }
+    }
+    :audience(_) => {}
+  }
+}
