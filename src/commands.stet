@@ -1,9 +1,15 @@
 // Carries out requests, and returns their replies. Nothing here waits. A write edits a draft of the
 // State, which is discarded if the write is rejected.
+import ./audiences { Audience }
+import ./content { Content }
 import ./items { Item }
+import ./names { Name }
+import ./problems { Problem }
 import ./protocol { Query, Write }
+import ./rejection { Rejection }
 import ./releases { ReleaseId }
 import ./state { State }
+import ./templates
 import ./wire
 
 pub fn query(state: State, writer: Str, request: Query) -> Text {
@@ -17,7 +23,24 @@ pub fn query(state: State, writer: Str, request: Query) -> Text {
         "put {id}"
       }))
     }
+    :view(name, page, audience) => {
+      text = page_text(
+        state.draft(ReleaseId { writer, name }),
+        page,
+        audience,
+      ) catch Problem(problem) {
+        fail Rejection(:blocked, "{problem}")
+      }
+
+      wire.ok_text("", text)
+    }
   }
+}
+
+// Only a declared audience is served, since only its pages have been checked.
+fn page_text(content: Content, page: Name, audience: Audience) -> Text {
+  if not content.has(:audience(audience)) { fail Rejection(:missing, "no such audience") }
+  templates.expand(content, page, audience) else fail Rejection(:missing, "no such page")
 }
 
 pub fn write(edit state: State, writer: Str, request: Write) -> Text {

@@ -63,3 +63,13 @@ pub fn check_text(id: ItemId, text: Str) {
     :audience(_) => {}
   }
 }
+
+// Parses the text of a stored article or snippet.
+pub fn stored_document(text: Str) -> markup.Document {
+  markup.parse(text) catch _ { panic("a text is checked before it's stored") }
+}
+
+// Parses the text of a stored condition.
+pub fn stored_condition(text: Str) -> Condition {
+  Condition.parse(text) else panic("a text is checked before it's stored")
+}

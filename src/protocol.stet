@@ -1,11 +1,15 @@
 // Parses a line into a request. README.md lists the commands.
+import ./audiences { Audience }
 import ./items { ItemId }
 import ./names { Name }
 import ./rejection { Rejection }
 
 pub type Request = sign_in(token: Text) | query(Query) | write(Write)
 
-pub type Query = releases | edits(release: Name)
+pub type Query =
+  | releases
+  | edits(release: Name)
+  | view(release: Name, page: Name, audience: Audience)
 
 pub type Write =
   | open(release: Name)
@@ -21,6 +25,8 @@ pub fn parse(line: [u8], text: [u8]) -> Request {
     ["AUTH", token] => :sign_in(token)
     ["RELEASES"] => :query(:releases)
     ["EDITS", release] => :query(:edits(parse_name(release)))
+    ["VIEW", release, page, audience] =>
+      :query(:view(parse_name(release), parse_name(page), parse_audience(audience)))
     ["OPEN", release] => :write(:open(parse_name(release)))
     ["DISCARD", release] => :write(:discard(parse_name(release)))
     ["PUT", release, item] => :write(:put(parse_name(release), parse_item(item), parse_text(text)))
@@ -31,7 +37,7 @@ pub fn parse(line: [u8], text: [u8]) -> Request {
 }
 
 fn is_command(word: Str) -> Bool {
-  word is "AUTH" | "RELEASES" | "EDITS" | "OPEN" | "DISCARD" | "PUT" | "REVERT"
+  word is "AUTH" | "RELEASES" | "EDITS" | "VIEW" | "OPEN" | "DISCARD" | "PUT" | "REVERT"
 }
 
 fn parse_name(word: Str) -> Name {
@@ -39,6 +45,10 @@ fn parse_name(word: Str) -> Name {
 }
 
 fn parse_item(word: Str) -> ItemId { ItemId.parse(word) else fail Rejection(:bad, "bad item id") }
+
+fn parse_audience(word: Str) -> Audience {
+  Audience.parse(word) else fail Rejection(:bad, "an audience is DEVICE.PLAN.REGION.LANGUAGE")
+}
 
 // A control character could hide part of a preview on the writer's terminal.
 fn parse_text(bytes: [u8]) -> Text {

@@ -6,6 +6,7 @@ pub type Code =
   | denied   // The client hasn't signed in, or its token is wrong.
   | missing  // There's no such release, item, audience or page.
   | exists   // The writer already has a release of that name.
+  | blocked  // The release has a problem, which the detail names.
   | full     // A quota has been reached.
   | down     // The change couldn't be confirmed, and may or may not have been saved.
 

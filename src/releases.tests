@@ -21,7 +21,13 @@ test "another writer can't see or touch a release" {
   desk.draft("r", ["article/a\nsecret"])
   desk.writer = "an"
   expect desk.send("RELEASES") == "OK"
-  for request in ["EDITS r", "DISCARD r", "PUT r article/a\nmine", "REVERT r article/a"] {
+  for request in [
+    "EDITS r",
+    "VIEW r a tv.free.us.en",
+    "DISCARD r",
+    "PUT r article/a\nmine",
+    "REVERT r article/a",
+  ] {
     expect desk.send(request) == "ERR missing you have no such release"
   }
 }

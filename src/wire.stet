@@ -22,6 +22,9 @@ pub fn ok(summary: Str = "", lines: [Text] = []) -> Text {
   frame(if summary.is_empty() { "OK" } else { "OK {summary}" }, lines)
 }
 
+// A reply whose data is a text of whole lines.
+pub fn ok_text(summary: Str, text: Str) -> Text { ok(summary, text.lines().map(line => "{line}")) }
+
 pub fn refusal(rejection: Rejection) -> Text {
   frame("ERR {rejection.code.name} {rejection.detail}", [])
 }
