@@ -8,6 +8,7 @@ import ./problems { Problem }
 import ./protocol { Query, Write }
 import ./rejection { Rejection }
 import ./releases { ReleaseId }
+import ./review { Review }
 import ./state { State }
 import ./templates
 import ./wire
@@ -22,6 +23,10 @@ pub fn query(state: State, writer: Str, request: Query) -> Text {
       } else {
         "put {id}"
       }))
+    }
+    :preview(name) => {
+      review = Review.of(state, ReleaseId { writer, name })
+      wire.ok(lines: review.problems.map(problem => "problem {problem}"))
     }
     :view(name, page, audience) => {
       text = page_text(

@@ -52,6 +52,7 @@ pub fn Condition.names(self) -> List<Name> {
 
 // Replaces each name with its definition.
 pub fn Condition.resolve<E>(edit self, define: fn(Name) -> Condition fails E) {
+  // allow(may-not-terminate): it only walks down a parsed condition, and not into a definition
   match edit self {
     :among(_, _) => {}
     :named(name) => self = define(name)

@@ -1,9 +1,18 @@
 // A whole set of items: what is live, or what would be after a release. A copy is cheap, since it
 // shares its rows with the original.
 import server/store
+import ./audiences { Audience }
 import ./items { Item, ItemId }
 
-pub type Content { items: store.Table<Text, Item> = store.Table() }
+data ItemIndexes { mentions: store.Index<Text> }
+
+ItemIndexes is store.Indexes<Text, Item> {
+  fn add_keys(edit self, key: Text, item: Item) {
+    for used in items.mentions(ItemId.of_key(key), item.text) { @mentions.add(used.key()) }
+  }
+}
+
+pub type Content { items: store.Table<Text, Item, store.InMemory, ItemIndexes> = store.Table() }
 
 pub Content is store.Tables
 
@@ -12,6 +21,23 @@ pub fn Content.new() -> Content { Content {} }
 pub fn Content.has(self, id: ItemId) -> Bool { @items.has(id.key()) }
 
 pub fn Content.text(self, id: ItemId) -> Text? { @items.get(id.key())?.text }
+
+pub fn Content.audiences(self) -> List<Audience> {
+  @items.all().with_prefix("audience/").keys().map(key => {
+    :audience(audience) = ItemId.of_key(key) else panic("the key has an audience's prefix")
+    audience
+  })
+}
+
+// What an item's text mentions, which is nothing if there's no such item.
+pub fn Content.used_by(self, id: ItemId) -> List<ItemId> {
+  items.mentions(id, @text(id) else return [])
+}
+
+// The items whose texts mention this one.
+pub fn Content.users_of(self, id: ItemId) -> List<ItemId> {
+  @items.all_with_key(it => it.mentions, id.key()).keys().map(key => ItemId.of_key(key))
+}
 
 // Puts an item, or removes it.
 pub fn Content.set(edit self, id: ItemId, take replacement: Item?) {

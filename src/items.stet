@@ -73,3 +73,22 @@ pub fn stored_document(text: Str) -> markup.Document {
 pub fn stored_condition(text: Str) -> Condition {
   Condition.parse(text) else panic("a text is checked before it's stored")
 }
+
+// The snippets and named conditions that a stored text mentions, each once.
+pub fn mentions(id: ItemId, text: Str) -> List<ItemId> {
+  if id is :condition(_) | :audience(_) { return [] }
+  document = stored_document(text)
+  var used = Set<ItemId>()
+  if document.only is some(condition) { used.extend(conditions_in(condition)) }
+  markup.visit(document.nodes, node => match node {
+    :text(_) => {}
+    :include(name) => _ = used.add(:snippet(name))
+    :choice(condition, _, _) => used.extend(conditions_in(condition))
+  })
+
+  used.into_list()
+}
+
+fn conditions_in(condition: Condition) -> List<ItemId> {
+  condition.names().map(name => ItemId.condition(name))
+}

@@ -48,6 +48,7 @@ fn Parser.block(edit self, depth: Int) -> (List<Node>, Closer) fails Malformed {
     if not text.is_empty() { nodes.push(:text(text)) }
     match take tag {
       :include(name) => nodes.push(:include(name))
+      // allow(may-not-terminate): each call is one if deeper, and `depth` is limited
       :if_tag(condition) => nodes.push(@choice(condition, depth + 1))
       :close(closer) => return (nodes, closer)
     }
@@ -105,4 +106,15 @@ fn parse_tag(inside: Str) -> Tag? {
 
 fn Parser.malformed(self, reason: Str) -> Malformed {
   Malformed { line: 1 + @source[..@last_tag_at].count("\n"), reason }
+}
+
+// Visits every node, in whichever branch it is.
+pub fn visit(nodes: [Node], f: fn(Node)) {
+  for node in nodes {
+    f(node)
+    if node is :choice(_, then, otherwise) {
+      visit(then, f)
+      visit(otherwise, f)
+    }
+  }
 }

@@ -9,6 +9,7 @@ pub type Request = sign_in(token: Text) | query(Query) | write(Write)
 pub type Query =
   | releases
   | edits(release: Name)
+  | preview(release: Name)
   | view(release: Name, page: Name, audience: Audience)
 
 pub type Write =
@@ -25,6 +26,7 @@ pub fn parse(line: [u8], text: [u8]) -> Request {
     ["AUTH", token] => :sign_in(token)
     ["RELEASES"] => :query(:releases)
     ["EDITS", release] => :query(:edits(parse_name(release)))
+    ["PREVIEW", release] => :query(:preview(parse_name(release)))
     ["VIEW", release, page, audience] =>
       :query(:view(parse_name(release), parse_name(page), parse_audience(audience)))
     ["OPEN", release] => :write(:open(parse_name(release)))
@@ -37,7 +39,7 @@ pub fn parse(line: [u8], text: [u8]) -> Request {
 }
 
 fn is_command(word: Str) -> Bool {
-  word is "AUTH" | "RELEASES" | "EDITS" | "VIEW" | "OPEN" | "DISCARD" | "PUT" | "REVERT"
+  word is "AUTH" | "RELEASES" | "EDITS" | "PREVIEW" | "VIEW" | "OPEN" | "DISCARD" | "PUT" | "REVERT"
 }
 
 fn parse_name(word: Str) -> Name {

@@ -23,6 +23,7 @@ test "another writer can't see or touch a release" {
   expect desk.send("RELEASES") == "OK"
   for request in [
     "EDITS r",
+    "PREVIEW r",
     "VIEW r a tv.free.us.en",
     "DISCARD r",
     "PUT r article/a\nmine",

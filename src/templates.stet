@@ -76,6 +76,8 @@ fn Builder.parts(edit self, user: ItemId, nodes: [Node], depth: Int) -> List<Par
         if depth == max_nested_snippets { fail Problem.too_deep(@article) }
         id = ItemId.snippet(name)
         document = items.stored_document(@load(user, id))
+
+        // allow(may-not-terminate): both ifs and snippets nest only so deep
         :snippet(@parts(id, document.nodes, depth + 1))
       }
       :choice(condition, then, otherwise) => {
