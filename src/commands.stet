@@ -8,10 +8,18 @@ import ./problems { Problem }
 import ./protocol { Query, Write }
 import ./rejection { Rejection }
 import ./releases { ReleaseId }
-import ./review { Review }
+import ./review { Approval, Review }
 import ./state { State }
 import ./templates
 import ./wire
+
+pub fn read_page(state: State, page: Name, audience: Audience) -> Text {
+  text = page_text(state.live, page, audience) catch Problem(_) {
+    panic("a page is expanded before it's published")
+  }
+
+  wire.ok_text("{state.version}", text)
+}
 
 pub fn query(state: State, writer: Str, request: Query) -> Text {
   match request {
@@ -26,7 +34,7 @@ pub fn query(state: State, writer: Str, request: Query) -> Text {
     }
     :preview(name) => {
       review = Review.of(state, ReleaseId { writer, name })
-      wire.ok(lines: review.problems.map(problem => "problem {problem}"))
+      wire.ok("{review.stamp}", review_lines(review))
     }
     :view(name, page, audience) => {
       text = page_text(
@@ -60,4 +68,14 @@ pub fn write(edit state: State, writer: Str, request: Write) -> Text {
   }
 
   wire.ok()
+}
+
+pub fn commit(edit state: State, approval: Approval) -> Text {
+  state.publish(approval)
+  wire.ok("{state.version}", review_lines(approval.review))
+}
+
+fn review_lines(review: Review) -> List<Text> {
+  review.problems.map(problem => "problem {problem}")
+    + review.pages.map(page => "page {page.article} {page.change_count}")
 }

@@ -29,6 +29,10 @@ pub fn Content.audiences(self) -> List<Audience> {
   })
 }
 
+pub fn Content.articles(self) -> List<ItemId> {
+  @items.all().with_prefix("article/").keys().map(key => ItemId.of_key(key))
+}
+
 // What an item's text mentions, which is nothing if there's no such item.
 pub fn Content.used_by(self, id: ItemId) -> List<ItemId> {
   items.mentions(id, @text(id) else return [])
@@ -42,4 +46,9 @@ pub fn Content.users_of(self, id: ItemId) -> List<ItemId> {
 // Puts an item, or removes it.
 pub fn Content.set(edit self, id: ItemId, take replacement: Item?) {
   if take replacement is some(item) { @items.put(id.key(), item) } else { @items.remove(id.key()) }
+}
+
+// `before` has to be from earlier in the same change to the store.
+pub fn Content.is_unchanged_since(self, before: Content) -> Bool {
+  @items.all_changes(before.items, (_, _, _) => false)
 }

@@ -1,6 +1,8 @@
 // Lets a test send requests to a State, with no network and no disk.
 import ./commands
 import ./protocol
+import ./releases { ReleaseId }
+import ./review
 import ./state { State }
 import ./wire
 
@@ -21,9 +23,14 @@ pub fn Desk.send(edit self, request: Str) -> Text {
 
 fn respond(edit state: State, writer: Str, line: Str, text: Str) -> Text {
   match protocol.parse(line, text) {
+    :read(page, audience) => commands.read_page(state, page, audience)
     :sign_in(_) => panic("set the desk's writer instead")
     :query(request) => commands.query(state, writer, request)
     :write(request) => commands.write(edit state, writer, request)
+    :commit(name, previewed) => {
+      approval = review.approve(state, ReleaseId { writer, name }, previewed)
+      commands.commit(edit state, approval)
+    }
   }
 }
 
@@ -31,4 +38,25 @@ fn respond(edit state: State, writer: Str, line: Str, text: Str) -> Text {
 pub fn Desk.draft(edit self, release: Str, items: [Str]) {
   expect @send("OPEN {release}") == "OK"
   for item in items { expect @send("PUT {release} {item}") == "OK" }
+}
+
+// The lines of a release's preview, after its status line.
+pub fn Desk.preview(edit self, release: Str) -> Text {
+  reply = @send("PREVIEW {release}")
+  expect reply.starts_with("OK ")
+  reply.cut('\n').1 else ""
+}
+
+pub fn Desk.stamp(edit self, release: Str) -> Text {
+  @send("PREVIEW {release}").words().get(1) else panic("a preview has a stamp")
+}
+
+pub fn Desk.commit(edit self, release: Str) -> Text {
+  stamp = @stamp(release)
+  @send("COMMIT {release} {stamp}")
+}
+
+pub fn Desk.publish(edit self, items: [Str]) {
+  @draft("setup", items)
+  expect @commit("setup").starts_with("OK ")
 }

@@ -68,3 +68,72 @@ test "a text that is refused is read to its end, and none of it runs as a comman
     expect send("ann", "EDITS r") == "OK\nput article/a"
   })
 }
+
+// Signs in on a connection of the writer's name, makes a release "r" and returns its stamp.
+fn prepare(writer: Str, items: [Str]) -> Text {
+  sign_in(writer, writer)
+  expect send(writer, "OPEN r") == "OK"
+  for item in items { expect send(writer, "PUT r {item}\n.") == "OK" }
+  send(writer, "PREVIEW r").words().get(1) else panic("a preview has a stamp")
+}
+
+const reader = "audience/tv.free.us.en"
+
+fn read_page(page: Str) -> Text { send("reader", "READ {page} tv.free.us.en") }
+
+test "a reader needs no token, and gets lines that begin with a dot intact" {
+  with_server(() => {
+    stamp = prepare("ann", [reader, "article/a\n..\n\n..net\r"])
+    expect read_page("a") == "ERR missing no such audience"
+    expect send("ann", "COMMIT r {stamp}") == "OK 1\npage a 1"
+    expect read_page("a") == "OK 1\n..\n\n..net"
+  })
+}
+
+test "whatever fails, a release goes live whole or not at all, and a confirmed one stays" {
+  with_server(() => {
+    first = prepare("ann", [reader, "snippet/s\nold", "article/a\n" + `{{> s}}`, "article/b\nold"])
+    expect send("ann", "COMMIT r {first}").starts_with("OK 1")
+    stamp = prepare("ann", ["snippet/s\nnew", "article/b\nnew"])
+    reply = simulate(() => send("ann", "COMMIT r {stamp}"))
+
+    sign_in("after", "ann")
+    seen = [read_page("a"), read_page("b"), send("after", "RELEASES")]
+    was_published = seen == ["OK 2\nnew", "OK 2\nnew", "OK"]
+    was_kept_back = seen == ["OK 1\nold", "OK 1\nold", "OK\nr"]
+    expect was_published or (was_kept_back and not reply.starts_with("OK"))
+  })
+}
+
+test "when two writers commit at once, one is told to preview again" {
+  with_server(() => {
+    commits =
+      ["ann", "bo"].map(writer => (writer, prepare(writer, [reader, "article/a\n{writer}"])))
+    replies = simulate(
+      only: [],
+      () => tasks.map(commits, ((writer, stamp)) => send(writer, "COMMIT r {stamp}")),
+    )
+    expect replies.sorted()
+      == ["ERR outdated something has changed, so preview again", "OK 1\npage a 1"]
+    expect read_page("a") == if replies[0].starts_with("OK") { "OK 1\nann" } else { "OK 1\nbo" }
+  })
+}
+
+test "an edit that races with a commit is never published unseen, and never lost" {
+  with_server(() => {
+    stamp = prepare("ann", [reader, "article/a\npreviewed"])
+    sign_in("other", "ann")
+    (commit, put) = simulate(
+      only: [],
+      () => tasks.all(
+        () => send("ann", "COMMIT r {stamp}"),
+        () => send("other", "PUT r article/a\nunseen\n."),
+      ),
+    )
+    if put == "OK" {
+      expect commit.starts_with("ERR outdated ") and read_page("a").starts_with("ERR missing ")
+    } else {
+      expect put.starts_with("ERR missing ") and read_page("a") == "OK 1\npreviewed"
+    }
+  })
+}

@@ -3,8 +3,14 @@ import ./audiences { Audience }
 import ./items { ItemId }
 import ./names { Name }
 import ./rejection { Rejection }
+import ./state { Stamp }
 
-pub type Request = sign_in(token: Text) | query(Query) | write(Write)
+pub type Request =
+  | read(page: Name, audience: Audience)
+  | sign_in(token: Text)
+  | query(Query)
+  | write(Write)
+  | commit(release: Name, previewed: Stamp)
 
 pub type Query =
   | releases
@@ -23,6 +29,7 @@ pub fn has_text(line: [u8]) -> Bool { line.words().first() is some(word) and wor
 
 pub fn parse(line: [u8], text: [u8]) -> Request {
   match line.utf8_lossy().words().list() {
+    ["READ", page, audience] => :read(parse_name(page), parse_audience(audience))
     ["AUTH", token] => :sign_in(token)
     ["RELEASES"] => :query(:releases)
     ["EDITS", release] => :query(:edits(parse_name(release)))
@@ -33,13 +40,15 @@ pub fn parse(line: [u8], text: [u8]) -> Request {
     ["DISCARD", release] => :write(:discard(parse_name(release)))
     ["PUT", release, item] => :write(:put(parse_name(release), parse_item(item), parse_text(text)))
     ["REVERT", release, item] => :write(:revert(parse_name(release), parse_item(item)))
+    ["COMMIT", release, stamp] => :commit(parse_name(release), parse_stamp(stamp))
     [word, ..] if is_command(word) => fail Rejection(:bad, "wrong number of arguments")
     else => fail Rejection(:unknown, "there's no such command")
   }
 }
 
 fn is_command(word: Str) -> Bool {
-  word is "AUTH" | "RELEASES" | "EDITS" | "PREVIEW" | "VIEW" | "OPEN" | "DISCARD" | "PUT" | "REVERT"
+  word is "READ" | "AUTH" | "RELEASES" | "EDITS" | "PREVIEW" | "VIEW" | "OPEN" | "DISCARD" | "PUT"
+    | "REVERT" | "COMMIT"
 }
 
 fn parse_name(word: Str) -> Name {
@@ -50,6 +59,15 @@ fn parse_item(word: Str) -> ItemId { ItemId.parse(word) else fail Rejection(:bad
 
 fn parse_audience(word: Str) -> Audience {
   Audience.parse(word) else fail Rejection(:bad, "an audience is DEVICE.PLAN.REGION.LANGUAGE")
+}
+
+fn parse_number(word: Str) -> Int {
+  word.parse_digits(10) else fail Rejection(:bad, "bad number")
+}
+
+fn parse_stamp(word: Str) -> Stamp {
+  [version, revision] = word.split('.').list() else fail Rejection(:bad, "bad stamp")
+  Stamp { version: parse_number(version), revision: parse_number(revision) }
 }
 
 // A control character could hide part of a preview on the writer's terminal.

@@ -16,11 +16,12 @@ pub data ReleaseId { writer: Text, name: Name }
 // `item` is none if the edit removes it.
 pub data Edit { item: Item? }
 
-// `size` is the sum of its edits' sizes.
-data Release { size: Int = 0 }
+// `size` is the sum of its edits' sizes, and `revision` is new after every change to it.
+data Release { size: Int = 0, revision: Int }
 
 pub type Releases {
   releases: store.Table<(Text, Text), Release> = store.Table(),
+  last_revisions: store.Table<Text, Int> = store.Table(),
   edits: store.Table<(Text, Text, Text), Edit> = store.Table(),
 }
 
@@ -42,6 +43,8 @@ pub fn Releases.names(self, writer: Str) -> List<Text> {
   @releases.all().under(writer).keys().map(key => key.1)
 }
 
+pub fn Releases.revision(self, id: ReleaseId) -> Int { @release(id).revision }
+
 pub fn Releases.edits_of(self, id: ReleaseId) -> List<(ItemId, Edit)> {
   _ = @release(id)
   @edits.all().under(id.key()).map(row => (ItemId.of_key(row.key().2), row.value()))
@@ -53,7 +56,7 @@ pub fn Releases.open(edit self, id: ReleaseId) {
     fail Rejection(:full, "a writer may have {max_releases_per_writer} releases")
   }
 
-  @releases.insert(id.key(), Release {})
+  @releases.insert(id.key(), Release { revision: @new_revision(id.writer) })
 }
 
 pub fn Releases.discard(edit self, id: ReleaseId) {
@@ -87,5 +90,13 @@ fn Releases.set_edit(edit self, id: ReleaseId, item_id: ItemId, take replacement
     fail Rejection(:full, "a release may have {max_edits} edits, of {max_release_size >> 20} MiB")
   }
 
+  release.revision = @new_revision(id.writer)
   @releases.put(id.key(), release)
+}
+
+// These are counted by writer, so that a release which reuses a name doesn't reuse its revisions.
+fn Releases.new_revision(edit self, writer: Str) -> Int {
+  revision = (@last_revisions.get(writer) else 0) + 1
+  @last_revisions.put(writer, revision)
+  revision
 }

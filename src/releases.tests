@@ -24,6 +24,7 @@ test "another writer can't see or touch a release" {
   for request in [
     "EDITS r",
     "PREVIEW r",
+    "COMMIT r 0.2",
     "VIEW r a tv.free.us.en",
     "DISCARD r",
     "PUT r article/a\nmine",

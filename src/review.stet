@@ -1,14 +1,55 @@
-// Works out what committing a release would do.
+// Works out what committing a release would do, and whether it may be committed.
+import ./comparison { Comparison }
+import ./names { Name }
 import ./problems { Problem, max_problems }
+import ./rejection { Rejection }
 import ./releases { ReleaseId }
-import ./state { State }
+import ./state { Stamp, State }
 import ./structure
 
-pub type Review { pub readonly problems: List<Problem> }
+pub data ChangedPage { article: Name, change_count: Size }
+
+// `pages` is empty if the draft's structure has a problem, since it then can't be expanded.
+pub type Review {
+  pub readonly stamp: Stamp,
+  pub readonly problems: List<Problem>,
+  pub readonly pages: List<ChangedPage> = [],
+}
 
 pub fn Review.of(state: State, release: ReleaseId) -> Review {
+  draft = state.draft(release)
   edited = state.releases.edits_of(release).map(((id, _)) => id)
-  var found = structure.find_problems(state.draft(release), edited)
-  found.truncate(max_problems)
-  Review { problems: found }
+  var review = Review {
+    stamp: state.stamp(release),
+    problems: structure.find_problems(draft, edited),
+  }
+
+  if review.problems.is_empty() { review.compare_pages(Comparison(state.live, draft, edited)) }
+  review.problems.truncate(max_problems)
+  review
+}
+
+fn Review.compare_pages(edit self, comparison: Comparison) {
+  for article in comparison.affected {
+    changes = comparison.changes(article) catch problem {
+      @problems.push(problem)
+      continue
+    }
+
+    if not changes.is_empty() {
+      @pages.push(ChangedPage { article, change_count: changes.size })
+    }
+  }
+}
+
+// Only `approve` makes one, and nothing is published without one.
+pub type Approval { pub readonly release: ReleaseId, pub readonly review: Review }
+  claim @review.problems.is_empty()
+
+// `previewed` is the stamp of the preview that the writer saw.
+pub fn approve(state: State, release: ReleaseId, previewed: Stamp) -> Approval {
+  state.check_stamp(release, previewed)
+  review = Review.of(state, release)
+  if review.problems.first() is some(problem) { fail Rejection(:blocked, "{problem}") }
+  Approval { release, review }
 }

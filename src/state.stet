@@ -2,9 +2,17 @@
 import server/saved_state
 import server/store
 import ./content { Content }
-import ./releases { ReleaseId, Releases }
+import ./items { ItemId }
+import ./rejection { Rejection }
+import ./releases { Edit, ReleaseId, Releases }
+import ./review { Approval }
 
-pub type State { pub readonly live: Content = Content(), pub releases: Releases = Releases() }
+// `version` is the number of commits so far.
+pub type State {
+  pub readonly version: Int = 0,
+  pub readonly live: Content = Content(),
+  pub releases: Releases = Releases(),
+}
 
 pub State is store.Tables
 
@@ -13,12 +21,50 @@ pub const database = saved_state.Database<State>.new()
 pub fn State.new() -> State { State {} }
 
 pub State is saved_state.Stored {
-  fn rules(_before: State, _after: State, edit _tx: saved_state.Tx) {}
+  // This runs after every change, and nothing is saved if a rule is broken.
+  fn rules(before: State, after: State, edit tx: saved_state.Tx) {
+    is_versioned = after.version == before.version + 1
+      or (after.version == before.version and after.live.is_unchanged_since(before.live))
+    tx.guard_rule("the live content changes only with a new version", is_versioned)
+  }
 }
 
 // What would be live if the release were committed now.
 pub fn State.draft(self, id: ReleaseId) -> Content {
   var draft = copy @live
-  for (item_id, staged) in @releases.edits_of(id) { draft.set(item_id, staged.item) }
+  apply(edit draft, @releases.edits_of(id))
   draft
+}
+
+fn apply(edit content: Content, edits: [(ItemId, Edit)]) {
+  for (id, staged) in edits { content.set(id, staged.item) }
+}
+
+// Names one state of the live content and of a release, and so one preview.
+pub data Stamp { version: Int, revision: Int }
+
+pub Stamp is Shown {
+  fn text(self) -> Text { "{@version}.{@revision}" }
+}
+
+pub fn State.stamp(self, id: ReleaseId) -> Stamp {
+  Stamp { version: @version, revision: @releases.revision(id) }
+}
+
+pub fn State.check_stamp(self, id: ReleaseId, previewed: Stamp) {
+  if previewed != @stamp(id) {
+    fail Rejection(:outdated, "something has changed, so preview again")
+  }
+}
+
+// The approval was worked out from an earlier State, so this checks that it still applies.
+pub fn State.publish(edit self, approval: Approval) {
+  claim if succeeds {
+    approval.review.stamp.version == old @version and @version == old @version + 1
+  }
+
+  @check_stamp(approval.release, approval.review.stamp)
+  apply(edit @live, @releases.edits_of(approval.release))
+  @releases.discard(approval.release)
+  @version += 1
 }

@@ -1,10 +1,9 @@
 import ./desk { Desk }
 
-// The lines of a release's preview, after its status line.
 fn preview_of(items: [Str]) -> Text {
   var desk = Desk {}
   desk.draft("r", items)
-  desk.send("PREVIEW r").cut('\n').1 else ""
+  desk.preview("r")
 }
 
 test "a snippet can't include itself, even if nothing uses it and nobody takes the branch" {

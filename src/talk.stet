@@ -11,7 +11,9 @@ import ./commands
 import ./items
 import ./protocol
 import ./rejection { Rejection }
-import ./state { database }
+import ./releases { ReleaseId }
+import ./review
+import ./state { database, State }
 import ./wire
 
 const max_command_size = 1_024
@@ -52,6 +54,7 @@ fn respond(
   }
 
   match protocol.parse(line, text) {
+    :read(page, audience) => commands.read_page(database.state(), page, audience)
     :sign_in(token) => {
       name = sign_in(connection, token, writers)
       writer = name
@@ -59,21 +62,36 @@ fn respond(
     }
     :query(request) => {
       name = signed_in(writer)
-      connection.flush()
-      state = database.state()
-
-      // This lets other connections run while a large release is worked through.
-      cores.compute(() => commands.query(state, name, request)) else fail listener.EndReason.aborted
+      study(edit connection, state => commands.query(state, name, request))
     }
     :write(request) => {
       name = signed_in(writer)
-      database.change(
-        rules.no_caller(),
-        (state, _) => commands.write(edit state, name, request),
-      ) catch error.Error(failure) {
-        fail unsaved(failure)
-      }
+      save(state => commands.write(edit state, name, request))
     }
+    :commit(name, previewed) => {
+      release = ReleaseId { writer: signed_in(writer), name }
+      approval = study(edit connection, state => review.approve(state, release, previewed))
+      save(state => commands.commit(edit state, approval))
+    }
+  }
+}
+
+// Works on a snapshot, so that other connections can read and write however long this takes.
+fn study<T: Copy + Owned>(
+  edit connection: listener.Connection,
+  work: pure fn(State) -> T fails Rejection,
+) -> T {
+  connection.flush()
+  state = database.state()
+  cores.compute(() => work(state)) else fail listener.EndReason.aborted
+}
+
+fn save(make_change: pure fn(edit State) -> Text fails Rejection) -> Text {
+  database.change(
+    rules.no_caller(),
+    (state, _) => make_change(edit state),
+  ) catch error.Error(failure) {
+    fail unsaved(failure)
   }
 }
 

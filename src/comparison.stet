@@ -1,0 +1,40 @@
+// A release's draft, set beside the live content.
+import graph
+import ./audiences { Audience }
+import ./content { Content }
+import ./editions { Edition }
+import ./items { ItemId }
+import ./names { Name }
+import ./pages { Change }
+
+// `everyone` has the audiences that either side declares, and `affected` has every article that may
+// read differently. Both are sorted.
+pub type Comparison {
+  pub readonly everyone: List<Audience>,
+  pub readonly affected: List<Name>,
+  pub readonly before: Edition,
+  pub readonly after: Edition,
+}
+
+pub fn Comparison.new(live: Content, draft: Content, edited: [ItemId]) -> Comparison {
+  everyone = Set.of(live.audiences() + draft.audiences()).into_list().sorted_by(it => "{it}")
+  Comparison {
+    everyone,
+    affected: affected_articles(live, draft, edited),
+    before: Edition(copy live, everyone),
+    after: Edition(copy draft, everyone),
+  }
+}
+
+// Only the draft's mentions are followed. An item that mentions something in the live content and
+// not in the draft has been edited itself.
+fn affected_articles(live: Content, draft: Content, edited: [ItemId]) -> List<Name> {
+  var reached = graph.reachable(edited, id => draft.users_of(id))
+  if live.audiences() != draft.audiences() { reached.extend(draft.articles()) }
+  reached.filter_map(id => if id is :article(name) { some(name) } else { none }).sorted()
+}
+
+// Fails with a Problem if the draft's page can't be expanded.
+pub fn Comparison.changes(self, article: Name) -> List<Change> {
+  pages.changes(@before.page(article), @after.page(article))
+}
