@@ -2,7 +2,6 @@
 // State, which is discarded if the write is rejected.
 import ./audiences { Audience }
 import ./content { Content }
-import ./items { Item }
 import ./names { Name }
 import ./problems { Problem }
 import ./protocol { Query, Write }
@@ -12,6 +11,8 @@ import ./review { Approval, Review }
 import ./state { State }
 import ./templates
 import ./wire
+
+const ids_per_reply = 1_000
 
 pub fn read_page(state: State, page: Name, audience: Audience) -> Text {
   text = page_text(state.live, page, audience) catch Problem(_) {
@@ -23,6 +24,16 @@ pub fn read_page(state: State, page: Name, audience: Audience) -> Text {
 
 pub fn query(state: State, writer: Str, request: Query) -> Text {
   match request {
+    :list(after) => wire.ok("{state.version}", state.live.keys_after(after, ids_per_reply))
+    :get(id, release) => {
+      text = if release is some(name) {
+        state.draft(ReleaseId { writer, name }).text(id)
+      } else {
+        state.live.text(id)
+      }
+
+      wire.ok_text("{state.version}", text else fail Rejection(:missing, "no such item"))
+    }
     :releases => wire.ok(lines: state.releases.names(writer))
     :edits(name) => {
       edits = state.releases.edits_of(ReleaseId { writer, name })
@@ -60,10 +71,8 @@ pub fn write(edit state: State, writer: Str, request: Write) -> Text {
   match request {
     :open(name) => state.releases.open(ReleaseId { writer, name })
     :discard(name) => state.releases.discard(ReleaseId { writer, name })
-    :put(name, id, text) => {
-      items.check_text(id, text)
-      state.releases.stage(ReleaseId { writer, name }, id, Item { text })
-    }
+    :put(name, id, text) => state.put(ReleaseId { writer, name }, id, text)
+    :remove(name, id) => state.remove(ReleaseId { writer, name }, id)
     :revert(name, id) => state.releases.revert(ReleaseId { writer, name }, id)
   }
 

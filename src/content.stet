@@ -22,6 +22,10 @@ pub fn Content.has(self, id: ItemId) -> Bool { @items.has(id.key()) }
 
 pub fn Content.text(self, id: ItemId) -> Text? { @items.get(id.key())?.text }
 
+pub fn Content.keys_after(self, key: Text, limit: Size) -> List<Text> {
+  @items.all().after(key).limit(limit).keys()
+}
+
 pub fn Content.audiences(self) -> List<Audience> {
   @items.all().with_prefix("audience/").keys().map(key => {
     :audience(audience) = ItemId.of_key(key) else panic("the key has an audience's prefix")

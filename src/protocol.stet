@@ -13,6 +13,8 @@ pub type Request =
   | commit(release: Name, previewed: Stamp)
 
 pub type Query =
+  | list(after: Text)
+  | get(item: ItemId, release: Name?)
   | releases
   | edits(release: Name)
   | preview(release: Name)
@@ -22,6 +24,7 @@ pub type Write =
   | open(release: Name)
   | discard(release: Name)
   | put(release: Name, item: ItemId, text: Text)
+  | remove(release: Name, item: ItemId)
   | revert(release: Name, item: ItemId)
 
 // Whether a text follows this line, even if the rest of the line is wrong.
@@ -31,6 +34,10 @@ pub fn parse(line: [u8], text: [u8]) -> Request {
   match line.utf8_lossy().words().list() {
     ["READ", page, audience] => :read(parse_name(page), parse_audience(audience))
     ["AUTH", token] => :sign_in(token)
+    ["LIST"] => :query(:list(""))
+    ["LIST", after] => :query(:list(after))
+    ["GET", item] => :query(:get(parse_item(item), none))
+    ["GET", item, release] => :query(:get(parse_item(item), parse_name(release)))
     ["RELEASES"] => :query(:releases)
     ["EDITS", release] => :query(:edits(parse_name(release)))
     ["PREVIEW", release] => :query(:preview(parse_name(release)))
@@ -39,6 +46,7 @@ pub fn parse(line: [u8], text: [u8]) -> Request {
     ["OPEN", release] => :write(:open(parse_name(release)))
     ["DISCARD", release] => :write(:discard(parse_name(release)))
     ["PUT", release, item] => :write(:put(parse_name(release), parse_item(item), parse_text(text)))
+    ["REMOVE", release, item] => :write(:remove(parse_name(release), parse_item(item)))
     ["REVERT", release, item] => :write(:revert(parse_name(release), parse_item(item)))
     ["COMMIT", release, stamp] => :commit(parse_name(release), parse_stamp(stamp))
     [word, ..] if is_command(word) => fail Rejection(:bad, "wrong number of arguments")
@@ -47,8 +55,8 @@ pub fn parse(line: [u8], text: [u8]) -> Request {
 }
 
 fn is_command(word: Str) -> Bool {
-  word is "READ" | "AUTH" | "RELEASES" | "EDITS" | "PREVIEW" | "VIEW" | "OPEN" | "DISCARD" | "PUT"
-    | "REVERT" | "COMMIT"
+  word is "READ" | "AUTH" | "LIST" | "GET" | "RELEASES" | "EDITS" | "PREVIEW" | "VIEW" | "OPEN"
+    | "DISCARD" | "PUT" | "REMOVE" | "REVERT" | "COMMIT"
 }
 
 fn parse_name(word: Str) -> Name {

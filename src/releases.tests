@@ -23,6 +23,8 @@ test "another writer can't see or touch a release" {
   expect desk.send("RELEASES") == "OK"
   for request in [
     "EDITS r",
+    "GET article/a r",
+    "REMOVE r article/a",
     "PREVIEW r",
     "COMMIT r 0.2",
     "VIEW r a tv.free.us.en",
@@ -68,4 +70,27 @@ test "a release has room for 16 MiB, and a replaced or reverted edit frees its s
   releases.revert(id, :snippet("a"))
   releases.stage(id, :snippet("b"), Item { text: "x".repeat(16 << 20) })
   expect releases.stage(id, :snippet("c"), Item { text: "x" }) fails Rejection { code: :full, .. }
+}
+
+test "GET shows an item as it's live, or as a release has it" {
+  var desk = Desk {}
+  desk.publish(["snippet/a\nlive", "snippet/b\nlive", "snippet/c\nlive"])
+  desk.draft("r", ["snippet/a\ndraft", "snippet/d\ndraft"])
+  for id in ["snippet/b", "snippet/d"] { expect desk.send("REMOVE r {id}") == "OK" }
+  expect desk.send("REMOVE r snippet/e").starts_with("ERR missing ")
+  expect desk.send("EDITS r") == "OK\nput snippet/a\nremove snippet/b"
+  expect desk.send("GET snippet/a") == "OK 1\nlive"
+  expect desk.send("GET snippet/a r") == "OK 1\ndraft"
+  expect desk.send("GET snippet/b r") == "ERR missing no such item"
+  expect desk.send("GET snippet/c r") == "OK 1\nlive"
+}
+
+test "live items are listed 1,000 at a time" {
+  var desk = Desk {}
+  desk.draft("r", [])
+  for n in 1_000..=2_000 { expect desk.send("PUT r snippet/{n}") == "OK" }
+  expect desk.send("LIST") == "OK 0"
+  expect desk.commit("r") == "OK 1"
+  expect desk.send("LIST").ends_with("\nsnippet/1999")
+  expect desk.send("LIST snippet/1999") == "OK 1\nsnippet/2000"
 }

@@ -74,3 +74,18 @@ test "a snippet can't grow so that a page which uses it is too large" {
   desk.draft("r", ["snippet/verb\n" + "x".repeat(60_000)])
   expect desk.commit("r") == "ERR blocked too-large long"
 }
+
+test "a removal is previewed, and is refused while something uses the item" {
+  var desk = help_center()
+  for (item, listing) in [
+    ("article/welcome", "page welcome 1"),
+    ("audience/tv.free.us.en", "page billing 1\npage cancel 1\npage welcome 1"),
+    ("snippet/verb", "problem missing snippet/steps snippet/verb"),
+    ("condition/big-screen", "problem missing snippet/verb condition/big-screen"),
+  ] {
+    desk.draft("r", [])
+    expect desk.send("REMOVE r {item}") == "OK"
+    expect desk.preview("r") == listing
+    expect desk.send("DISCARD r") == "OK"
+  }
+}

@@ -2,7 +2,7 @@
 import server/saved_state
 import server/store
 import ./content { Content }
-import ./items { ItemId }
+import ./items { Item, ItemId }
 import ./rejection { Rejection }
 import ./releases { Edit, ReleaseId, Releases }
 import ./review { Approval }
@@ -27,6 +27,16 @@ pub State is saved_state.Stored {
       or (after.version == before.version and after.live.is_unchanged_since(before.live))
     tx.guard_rule("the live content changes only with a new version", is_versioned)
   }
+}
+
+pub fn State.put(edit self, release: ReleaseId, id: ItemId, text: Str) {
+  items.check_text(id, text)
+  @releases.stage(release, id, Item { text })
+}
+
+// Removing an item that only the release has just takes that edit back.
+pub fn State.remove(edit self, release: ReleaseId, id: ItemId) {
+  if @live.has(id) { @releases.stage(release, id, none) } else { @releases.revert(release, id) }
 }
 
 // What would be live if the release were committed now.
