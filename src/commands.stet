@@ -2,6 +2,7 @@
 // State, which is discarded if the write is rejected.
 import ./audiences { Audience }
 import ./content { Content }
+import ./cursors
 import ./names { Name }
 import ./problems { Problem }
 import ./protocol { Query, Write }
@@ -46,6 +47,13 @@ pub fn query(state: State, writer: Str, request: Query) -> Text {
     :preview(name) => {
       review = Review.of(state, ReleaseId { writer, name })
       wire.ok("{review.stamp}", review_lines(review))
+    }
+    :changes(name, cursor) => {
+      batch = cursors.next_batch(state, ReleaseId { writer, name }, cursor) catch Problem(problem) {
+        fail Rejection(:blocked, "{problem}")
+      }
+
+      wire.ok_text(if batch.next is some(next) { "{next}" } else { "end" }, batch.text)
     }
     :view(name, page, audience) => {
       text = page_text(

@@ -6,6 +6,10 @@ import ./editions { Edition }
 import ./items { ItemId }
 import ./names { Name }
 import ./pages { Change }
+import ./problems { Problem }
+import ./releases { ReleaseId }
+import ./state { State }
+import ./structure
 
 // `everyone` has the audiences that either side declares, and `affected` has every article that may
 // read differently. Both are sorted.
@@ -16,7 +20,16 @@ pub type Comparison {
   pub readonly after: Edition,
 }
 
-pub fn Comparison.new(live: Content, draft: Content, edited: [ItemId]) -> Comparison {
+// The draft's items don't fit together, so it can't be expanded.
+pub data Unsound { problems: List<Problem> } where not problems.is_empty()
+
+pub fn Comparison.of(state: State, release: ReleaseId) -> Comparison {
+  live = state.live
+  draft = state.draft(release)
+  edited = state.releases.edits_of(release).map(((id, _)) => id)
+  found = structure.find_problems(draft, edited)
+  if not found.is_empty() { fail Unsound { problems: found } }
+
   everyone = Set.of(live.audiences() + draft.audiences()).into_list().sorted_by(it => "{it}")
   Comparison {
     everyone,

@@ -1,5 +1,6 @@
 // Parses a line into a request. README.md lists the commands.
 import ./audiences { Audience }
+import ./cursors { Cursor }
 import ./items { ItemId }
 import ./names { Name }
 import ./rejection { Rejection }
@@ -18,6 +19,7 @@ pub type Query =
   | releases
   | edits(release: Name)
   | preview(release: Name)
+  | changes(release: Name, cursor: Cursor)
   | view(release: Name, page: Name, audience: Audience)
 
 pub type Write =
@@ -41,6 +43,7 @@ pub fn parse(line: [u8], text: [u8]) -> Request {
     ["RELEASES"] => :query(:releases)
     ["EDITS", release] => :query(:edits(parse_name(release)))
     ["PREVIEW", release] => :query(:preview(parse_name(release)))
+    ["CHANGES", release, cursor] => :query(:changes(parse_name(release), parse_cursor(cursor)))
     ["VIEW", release, page, audience] =>
       :query(:view(parse_name(release), parse_name(page), parse_audience(audience)))
     ["OPEN", release] => :write(:open(parse_name(release)))
@@ -55,8 +58,8 @@ pub fn parse(line: [u8], text: [u8]) -> Request {
 }
 
 fn is_command(word: Str) -> Bool {
-  word is "READ" | "AUTH" | "LIST" | "GET" | "RELEASES" | "EDITS" | "PREVIEW" | "VIEW" | "OPEN"
-    | "DISCARD" | "PUT" | "REMOVE" | "REVERT" | "COMMIT"
+  word is "READ" | "AUTH" | "LIST" | "GET" | "RELEASES" | "EDITS" | "PREVIEW" | "CHANGES" | "VIEW"
+    | "OPEN" | "DISCARD" | "PUT" | "REMOVE" | "REVERT" | "COMMIT"
 }
 
 fn parse_name(word: Str) -> Name {
@@ -76,6 +79,19 @@ fn parse_number(word: Str) -> Int {
 fn parse_stamp(word: Str) -> Stamp {
   [version, revision] = word.split('.').list() else fail Rejection(:bad, "bad stamp")
   Stamp { version: parse_number(version), revision: parse_number(revision) }
+}
+
+// A preview's stamp is also its first cursor.
+fn parse_cursor(word: Str) -> Cursor {
+  match word.split('/').list() {
+    [stamp] => Cursor { stamp: parse_stamp(stamp) }
+    [stamp, article, index] => Cursor {
+      stamp: parse_stamp(stamp),
+      article: parse_name(article),
+      index: parse_number(index),
+    }
+    else => fail Rejection(:bad, "bad cursor")
+  }
 }
 
 // A control character could hide part of a preview on the writer's terminal.

@@ -1,11 +1,10 @@
 // Works out what committing a release would do, and whether it may be committed.
-import ./comparison { Comparison }
+import ./comparison { Comparison, Unsound }
 import ./names { Name }
 import ./problems { Problem, max_problems }
 import ./rejection { Rejection }
 import ./releases { ReleaseId }
 import ./state { Stamp, State }
-import ./structure
 
 pub data ChangedPage { article: Name, change_count: Size }
 
@@ -17,14 +16,13 @@ pub type Review {
 }
 
 pub fn Review.of(state: State, release: ReleaseId) -> Review {
-  draft = state.draft(release)
-  edited = state.releases.edits_of(release).map(((id, _)) => id)
-  var review = Review {
-    stamp: state.stamp(release),
-    problems: structure.find_problems(draft, edited),
+  stamp = state.stamp(release)
+  comparison = Comparison.of(state, release) catch Unsound(unsound) {
+    return Review { stamp, problems: unsound.problems.first_items(max_problems) }
   }
 
-  if review.problems.is_empty() { review.compare_pages(Comparison(state.live, draft, edited)) }
+  var review = Review { stamp, problems: [] }
+  review.compare_pages(comparison)
   review.problems.truncate(max_problems)
   review
 }
