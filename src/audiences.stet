@@ -19,6 +19,8 @@ pub Audience is Shown {
   fn text(self) -> Text { "{@device}.{@plan}.{@region}.{@language}" }
 }
 
+pub fn listing(audiences: [Audience]) -> Text { audiences.map(it => "{it}").join(" ") }
+
 pub fn Audience.value_of(self, attribute: Attribute) -> Str {
   match attribute {
     :device => @device

@@ -5,7 +5,7 @@ import ./content { Content }
 import ./editions { Edition }
 import ./items { ItemId }
 import ./names { Name }
-import ./pages { Change }
+import ./pages { Change, Page }
 import ./problems { Problem }
 import ./releases { ReleaseId }
 import ./state { State }
@@ -14,9 +14,9 @@ import ./structure
 // `everyone` has the audiences that either side declares, and `affected` has every article that may
 // read differently. Both are sorted.
 pub type Comparison {
-  pub readonly everyone: List<Audience>,
+  everyone: List<Audience>,
   pub readonly affected: List<Name>,
-  pub readonly before: Edition,
+  before: Edition,
   pub readonly after: Edition,
 }
 
@@ -47,7 +47,13 @@ fn affected_articles(live: Content, draft: Content, edited: [ItemId]) -> List<Na
   reached.filter_map(id => if id is :article(name) { some(name) } else { none }).sorted()
 }
 
-// Fails with a Problem if the draft's page can't be expanded.
-pub fn Comparison.changes(self, article: Name) -> List<Change> {
-  pages.changes(@before.page(article), @after.page(article))
+// Returns the draft's page and how it differs, or fails with a Problem if it can't be expanded.
+pub fn Comparison.compare(self, article: Name) -> (Page, List<Change>) {
+  page = @after.page(article)
+  changes = pages.changes(@before.page(article), page)
+  (page, changes)
+}
+
+pub fn Comparison.audiences_at(self, positions: [Int]) -> List<Audience> {
+  positions.map(position => @everyone[position])
 }

@@ -31,13 +31,14 @@ pub fn next_batch(state: State, release: ReleaseId, cursor: Cursor) -> Batch {
   var text = "", count = 0
   for article in comparison.affected {
     if article < cursor.article { continue }
-    for index, change in comparison.changes(article) {
+    (_, changes) = comparison.compare(article)
+    for index, change in changes {
       if article == cursor.article and index < cursor.index { continue }
       if count == max_batch_changes or text.size >= max_batch_size {
         return Batch { text, next: Cursor { stamp: cursor.stamp, article, index } }
       }
 
-      text.add(describe(article, change, comparison.everyone))
+      text.add(describe(article, change, comparison.audiences_at(change.audiences)))
       count += 1
     }
   }
@@ -45,7 +46,7 @@ pub fn next_batch(state: State, release: ReleaseId, cursor: Cursor) -> Batch {
   Batch { text, next: none }
 }
 
-fn describe(article: Name, change: Change, everyone: [Audience]) -> Text {
+fn describe(article: Name, change: Change, readers: [Audience]) -> Text {
   kind = if change.before is none {
     "added"
   } else if change.after is none {
@@ -54,8 +55,7 @@ fn describe(article: Name, change: Change, everyone: [Audience]) -> Text {
     "edited"
   }
 
-  audiences = change.audiences.map(position => "{everyone[position]}").join(" ")
   hunks = diff.unified(change.before else "", change.after else "", context_lines).into_text()
     else panic("a diff is made of its texts' whole lines")
-  "change {article} {kind}\naudiences {audiences}\n{hunks}"
+  "change {article} {kind}\naudiences {audiences.listing(readers)}\n{hunks}"
 }

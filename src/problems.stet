@@ -1,6 +1,8 @@
 // What keeps a release from being published. README.md explains each.
+import ./audiences { Audience }
 import ./items { ItemId }
 import ./names { Name }
+import ./outlines { Link }
 
 pub const max_problems = 100  // How many one preview lists.
 
@@ -10,6 +12,8 @@ pub type Problem =
   | missing(user: ItemId, used: ItemId)
   | too_large(article: Name)
   | too_deep(article: Name)
+  | bad_link(article: Name, start: Text)
+  | broken_link(article: Name, link: Link, audiences: List<Audience>)
 
 pub Problem is Shown {
   fn text(self) -> Text {
@@ -19,6 +23,9 @@ pub Problem is Shown {
       :missing(user, used) => "missing {user} {used}"
       :too_large(article) => "too-large {article}"
       :too_deep(article) => "too-deep {article}"
+      :bad_link(article, start) => "bad-link {article} {start}"
+      :broken_link(article, link, stranded) =>
+        "broken-link {article} {link} {audiences.listing(stranded)}"
     }
   }
 }

@@ -1,12 +1,14 @@
 // Works out what committing a release would do, and whether it may be committed.
 import ./comparison { Comparison, Unsound }
+import ./link_check { Targets }
+import ./links { Outlines }
 import ./names { Name }
 import ./problems { Problem, max_problems }
 import ./rejection { Rejection }
 import ./releases { ReleaseId }
 import ./state { Stamp, State }
 
-pub data ChangedPage { article: Name, change_count: Size }
+pub data ChangedPage { article: Name, change_count: Size, targets: Targets }
 
 // `pages` is empty if the draft's structure has a problem, since it then can't be expanded.
 pub type Review {
@@ -21,23 +23,29 @@ pub fn Review.of(state: State, release: ReleaseId) -> Review {
     return Review { stamp, problems: unsound.problems.first_items(max_problems) }
   }
 
-  var review = Review { stamp, problems: [] }
-  review.compare_pages(comparison)
-  review.problems.truncate(max_problems)
-  review
-}
-
-fn Review.compare_pages(edit self, comparison: Comparison) {
+  var found = List<Problem>(), pages = List<ChangedPage>(), changed = Map<Name, Outlines>()
   for article in comparison.affected {
-    changes = comparison.changes(article) catch problem {
-      @problems.push(problem)
+    (page, changes) = comparison.compare(article) catch problem {
+      found.push(problem)
       continue
     }
 
-    if not changes.is_empty() {
-      @pages.push(ChangedPage { article, change_count: changes.size })
-    }
+    if changes.is_empty() { continue }
+    outlines = Outlines.of(article, page)
+    pages.push(ChangedPage {
+      article,
+      change_count: changes.size,
+      targets: link_check.targets_of(outlines),
+    })
+
+    changed[article] = outlines
   }
+
+  if found.is_empty() {
+    found = link_check.find_problems(comparison, state.links, changed)
+  }
+
+  Review { stamp, problems: found.first_items(max_problems), pages }
 }
 
 // Only `approve` makes one, and nothing is published without one.

@@ -3,6 +3,7 @@ import server/saved_state
 import server/store
 import ./content { Content }
 import ./items { Item, ItemId }
+import ./link_check { LinkMap }
 import ./rejection { Rejection }
 import ./releases { Edit, ReleaseId, Releases }
 import ./review { Approval }
@@ -11,6 +12,7 @@ import ./review { Approval }
 pub type State {
   pub readonly version: Int = 0,
   pub readonly live: Content = Content(),
+  pub readonly links: LinkMap = LinkMap(),
   pub releases: Releases = Releases(),
 }
 
@@ -75,6 +77,7 @@ pub fn State.publish(edit self, approval: Approval) {
 
   @check_stamp(approval.release, approval.review.stamp)
   apply(edit @live, @releases.edits_of(approval.release))
+  for page in approval.review.pages { @links.set(page.article, page.targets) }
   @releases.discard(approval.release)
   @version += 1
 }
