@@ -77,10 +77,10 @@ fn page_text(content: Content, page: Name, audience: Audience) -> Text {
 
 pub fn write(edit state: State, writer: Str, request: Write) -> Text {
   match request {
-    :open(name) => state.releases.open(ReleaseId { writer, name })
+    :open(name) => state.releases.open(ReleaseId { writer, name }, state.version)
     :discard(name) => state.releases.discard(ReleaseId { writer, name })
-    :put(name, id, text) => state.put(ReleaseId { writer, name }, id, text)
-    :remove(name, id) => state.remove(ReleaseId { writer, name }, id)
+    :put(name, id, text, base) => state.put(ReleaseId { writer, name }, id, text, base)
+    :remove(name, id, base) => state.remove(ReleaseId { writer, name }, id, base)
     :revert(name, id) => state.releases.revert(ReleaseId { writer, name }, id)
   }
 

@@ -7,6 +7,7 @@ import ./outlines { Link }
 pub const max_problems = 100  // How many one preview lists.
 
 pub type Problem =
+  | conflict(item: ItemId, version: Int)
   | too_many_audiences
   | cycle(snippets: List<Name>)
   | missing(user: ItemId, used: ItemId)
@@ -18,6 +19,7 @@ pub type Problem =
 pub Problem is Shown {
   fn text(self) -> Text {
     match self {
+      :conflict(item, version) => "conflict {item} {version}"
       :too_many_audiences => "too-many-audiences"
       :cycle(snippets) => "cycle {snippets.join(" ")}"
       :missing(user, used) => "missing {user} {used}"

@@ -25,8 +25,8 @@ pub type Query =
 pub type Write =
   | open(release: Name)
   | discard(release: Name)
-  | put(release: Name, item: ItemId, text: Text)
-  | remove(release: Name, item: ItemId)
+  | put(release: Name, item: ItemId, text: Text, base: Int?)
+  | remove(release: Name, item: ItemId, base: Int?)
   | revert(release: Name, item: ItemId)
 
 // Whether a text follows this line, even if the rest of the line is wrong.
@@ -48,8 +48,13 @@ pub fn parse(line: [u8], text: [u8]) -> Request {
       :query(:view(parse_name(release), parse_name(page), parse_audience(audience)))
     ["OPEN", release] => :write(:open(parse_name(release)))
     ["DISCARD", release] => :write(:discard(parse_name(release)))
-    ["PUT", release, item] => :write(:put(parse_name(release), parse_item(item), parse_text(text)))
-    ["REMOVE", release, item] => :write(:remove(parse_name(release), parse_item(item)))
+    ["PUT", release, item] =>
+      :write(:put(parse_name(release), parse_item(item), parse_text(text), none))
+    ["PUT", release, item, base] =>
+      :write(:put(parse_name(release), parse_item(item), parse_text(text), parse_number(base)))
+    ["REMOVE", release, item] => :write(:remove(parse_name(release), parse_item(item), none))
+    ["REMOVE", release, item, base] =>
+      :write(:remove(parse_name(release), parse_item(item), parse_number(base)))
     ["REVERT", release, item] => :write(:revert(parse_name(release), parse_item(item)))
     ["COMMIT", release, stamp] => :commit(parse_name(release), parse_stamp(stamp))
     [word, ..] if is_command(word) => fail Rejection(:bad, "wrong number of arguments")

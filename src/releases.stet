@@ -13,11 +13,11 @@ const max_releases_per_writer = 100
 
 pub data ReleaseId { writer: Text, name: Name }
 
-// `item` is none if the edit removes it.
-pub data Edit { item: Item? }
+// `item` is none if the edit removes it. `base` is the live version that the writer worked from.
+pub data Edit { item: Item?, base: Int }
 
 // `size` is the sum of its edits' sizes, and `revision` is new after every change to it.
-data Release { size: Int = 0, revision: Int }
+data Release { opened_in: Int, size: Int = 0, revision: Int }
 
 pub type Releases {
   releases: store.Table<(Text, Text), Release> = store.Table(),
@@ -50,13 +50,13 @@ pub fn Releases.edits_of(self, id: ReleaseId) -> List<(ItemId, Edit)> {
   @edits.all().under(id.key()).map(row => (ItemId.of_key(row.key().2), row.value()))
 }
 
-pub fn Releases.open(edit self, id: ReleaseId) {
+pub fn Releases.open(edit self, id: ReleaseId, version: Int) {
   if @releases.has(id.key()) { fail Rejection(:exists, "you already have that release") }
   if @releases.count_under(id.writer) >= max_releases_per_writer {
     fail Rejection(:full, "a writer may have {max_releases_per_writer} releases")
   }
 
-  @releases.insert(id.key(), Release { revision: @new_revision(id.writer) })
+  @releases.insert(id.key(), Release { opened_in: version, revision: @new_revision(id.writer) })
 }
 
 pub fn Releases.discard(edit self, id: ReleaseId) {
@@ -65,9 +65,13 @@ pub fn Releases.discard(edit self, id: ReleaseId) {
   _ = @edits.remove_range(:under(id.key()))
 }
 
-// Makes the release put an item, or remove it.
-pub fn Releases.stage(edit self, id: ReleaseId, item_id: ItemId, take item: Item?) {
-  @set_edit(id, item_id, Edit { item })
+// The live version that an edit is taken to start from, if the writer doesn't say.
+pub fn Releases.default_base(self, id: ReleaseId, item_id: ItemId) -> Int {
+  @edits.get(id.edit_key(item_id))?.base else @release(id).opened_in
+}
+
+pub fn Releases.stage(edit self, id: ReleaseId, item_id: ItemId, take staged: Edit) {
+  @set_edit(id, item_id, staged)
 }
 
 pub fn Releases.revert(edit self, id: ReleaseId, item_id: ItemId) {

@@ -43,7 +43,9 @@ test "a malformed item is refused" {
   for (item, detail) in [
     ("page/a", "bad item id"),
     ("audience/tv", "bad item id"),
-    ("article/a b", "wrong number of arguments"),
+    ("article/a 0 b", "wrong number of arguments"),
+    ("article/a b", "bad number"),
+    ("article/a 1", "there's no version 1 yet"),
     ("article/a\nfine\n" + `{{end}}`, "line 2: there's no open if"),
     ("snippet/a\n" + `{{only plan=gold}}`, "line 1: only is for an article's source"),
     ("article/a\nup\rdown", "the text has a control character"),
@@ -60,17 +62,16 @@ test "a writer has room for 100 releases" {
   expect desk.send("OPEN more").starts_with("ERR full ")
 }
 
+fn edit_of_size(size: Size) -> Edit { Edit { item: Item { text: "x".repeat(size) }, base: 0 } }
+
 test "a release has room for 16 MiB, and a replaced or reverted edit frees its share" {
   var releases = Releases()
   id = ReleaseId { writer: "ann", name: "r" }
-  releases.open(id)
-  for _ in 0..2 {
-    releases.stage(id, :snippet("a"), Item { text: "x".repeat(16 << 20) })
-  }
-
+  releases.open(id, 0)
+  for _ in 0..2 { releases.stage(id, :snippet("a"), edit_of_size(16 << 20)) }
   releases.revert(id, :snippet("a"))
-  releases.stage(id, :snippet("b"), Item { text: "x".repeat(16 << 20) })
-  expect releases.stage(id, :snippet("c"), Item { text: "x" }) fails Rejection { code: :full, .. }
+  releases.stage(id, :snippet("b"), edit_of_size(16 << 20))
+  expect releases.stage(id, :snippet("c"), edit_of_size(1)) fails Rejection { code: :full, .. }
 }
 
 test "GET shows an item as it's live, or as a release has it" {

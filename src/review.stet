@@ -19,8 +19,9 @@ pub type Review {
 
 pub fn Review.of(state: State, release: ReleaseId) -> Review {
   stamp = state.stamp(release)
+  conflicts = state.conflicts(release)
   comparison = Comparison.of(state, release) catch Unsound(unsound) {
-    return Review { stamp, problems: unsound.problems.first_items(max_problems) }
+    return Review { stamp, problems: (conflicts + unsound.problems).first_items(max_problems) }
   }
 
   var found = List<Problem>(), pages = List<ChangedPage>(), changed = Map<Name, Outlines>()
@@ -45,7 +46,7 @@ pub fn Review.of(state: State, release: ReleaseId) -> Review {
     found = link_check.find_problems(comparison, state.links, changed)
   }
 
-  Review { stamp, problems: found.first_items(max_problems), pages }
+  Review { stamp, problems: (conflicts + found).first_items(max_problems), pages }
 }
 
 // Only `approve` makes one, and nothing is published without one.

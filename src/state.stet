@@ -4,6 +4,7 @@ import server/store
 import ./content { Content }
 import ./items { Item, ItemId }
 import ./link_check { LinkMap }
+import ./problems { Problem }
 import ./rejection { Rejection }
 import ./releases { Edit, ReleaseId, Releases }
 import ./review { Approval }
@@ -13,6 +14,7 @@ pub type State {
   pub readonly version: Int = 0,
   pub readonly live: Content = Content(),
   pub readonly links: LinkMap = LinkMap(),
+  last_changes: store.Table<Text, Int> = store.Table(),
   pub releases: Releases = Releases(),
 }
 
@@ -31,15 +33,41 @@ pub State is saved_state.Stored {
   }
 }
 
-pub fn State.put(edit self, release: ReleaseId, id: ItemId, text: Str) {
+// ## Editing
+
+pub fn State.put(edit self, release: ReleaseId, id: ItemId, text: Str, stated_base: Int?) {
   items.check_text(id, text)
-  @releases.stage(release, id, Item { text })
+  base = @base(release, id, stated_base)
+  @releases.stage(release, id, Edit { item: Item { text }, base })
 }
 
 // Removing an item that only the release has just takes that edit back.
-pub fn State.remove(edit self, release: ReleaseId, id: ItemId) {
-  if @live.has(id) { @releases.stage(release, id, none) } else { @releases.revert(release, id) }
+pub fn State.remove(edit self, release: ReleaseId, id: ItemId, stated_base: Int?) {
+  base = @base(release, id, stated_base)
+  if not @live.has(id) { return @releases.revert(release, id) }
+  @releases.stage(release, id, Edit { item: none, base })
 }
+
+fn State.base(self, release: ReleaseId, id: ItemId, stated: Int?) -> Int {
+  base = stated else @releases.default_base(release, id)
+  if base > @version { fail Rejection(:bad, "there's no version {base} yet") }
+  base
+}
+
+// The version that last put or removed an item, or 0 if none has.
+fn State.last_change(self, id: ItemId) -> Int { @last_changes.get(id.key()) else 0 }
+
+// The edits that would overwrite something which their writer hasn't seen.
+pub fn State.conflicts(self, release: ReleaseId) -> List<Problem> {
+  var found = List<Problem>()
+  for (id, staged) in @releases.edits_of(release) {
+    if @last_change(id) > staged.base { found.push(:conflict(id, @last_change(id))) }
+  }
+
+  found
+}
+
+// ## Publishing
 
 // What would be live if the release were committed now.
 pub fn State.draft(self, id: ReleaseId) -> Content {
@@ -76,8 +104,10 @@ pub fn State.publish(edit self, approval: Approval) {
   }
 
   @check_stamp(approval.release, approval.review.stamp)
-  apply(edit @live, @releases.edits_of(approval.release))
+  @version += 1
+  edits = @releases.edits_of(approval.release)
+  apply(edit @live, edits)
+  for (id, _) in edits { @last_changes.put(id.key(), @version) }
   for page in approval.review.pages { @links.set(page.article, page.targets) }
   @releases.discard(approval.release)
-  @version += 1
 }

@@ -1,0 +1,33 @@
+import ./desk { Desk }
+
+test "an edit conflicts with a commit since the release opened, until the writer has seen that" {
+  var desk = Desk {}
+  desk.publish(["snippet/a\nfirst"])
+  desk.draft("r", [])
+  desk.publish(["snippet/a\ntheirs"])
+  expect desk.send("PUT r snippet/a\nmine") == "OK"
+  expect desk.commit("r") == "ERR blocked conflict snippet/a 2"
+
+  expect desk.send("PUT r snippet/a 2\nmerged") == "OK"
+  expect desk.send("PUT r snippet/a\nmerged and polished") == "OK"
+  expect desk.commit("r") == "OK 3"
+}
+
+test "a removal conflicts with an edit, whichever is committed first" {
+  (first, second) = each(("edits", "removes"), ("removes", "edits"))
+  var desk = Desk {}
+  desk.publish(["snippet/a\nfirst"])
+  desk.draft("edits", ["snippet/a\nsecond"])
+  desk.draft("removes", [])
+  expect desk.send("REMOVE removes snippet/a") == "OK"
+  expect desk.commit(first) == "OK 2"
+  expect desk.commit(second) == "ERR blocked conflict snippet/a 2"
+}
+
+test "the store refuses a change to the live content that isn't a commit" {
+  before = State()
+  var after = copy before, tx = saved_state.fake_tx("", Moment.epoch())
+  after.live.set(:snippet("a"), Item { text: "" })
+  saved_state.run_rules(before, after, edit tx)
+  expect tx.broken_rule is not none
+}
