@@ -42,7 +42,7 @@ pub fn Comparison.of(state: State, release: ReleaseId) -> Comparison {
 // Only the draft's mentions are followed. An item that mentions something in the live content and
 // not in the draft has been edited itself.
 fn affected_articles(live: Content, draft: Content, edited: [ItemId]) -> List<Name> {
-  var reached = graph.reachable(edited, id => draft.users_of(id))
+  var reached = graph.reachable(edited, id => draft.users_of(id) + [id.source()])
   if live.audiences() != draft.audiences() { reached.extend(draft.articles()) }
   reached.filter_map(id => if id is :article(name) { some(name) } else { none }).sorted()
 }

@@ -27,14 +27,22 @@ pub fn Content.keys_after(self, key: Text, limit: Size) -> List<Text> {
 }
 
 pub fn Content.audiences(self) -> List<Audience> {
-  @items.all().with_prefix("audience/").keys().map(key => {
-    :audience(audience) = ItemId.of_key(key) else panic("the key has an audience's prefix")
+  @ids_with_prefix("audience/").map(id => {
+    :audience(audience) = id else panic("the key has an audience's prefix")
     audience
   })
 }
 
 pub fn Content.articles(self) -> List<ItemId> {
-  @items.all().with_prefix("article/").keys().map(key => ItemId.of_key(key))
+  @ids_with_prefix("article/").filter(id => id is :article(_))
+}
+
+pub fn Content.translations_of(self, source: ItemId) -> List<ItemId> {
+  @ids_with_prefix("{source}@")
+}
+
+fn Content.ids_with_prefix(self, prefix: Text) -> List<ItemId> {
+  @items.all().with_prefix(prefix).keys().map(key => ItemId.of_key(key))
 }
 
 // What an item's text mentions, which is nothing if there's no such item.
@@ -47,8 +55,12 @@ pub fn Content.users_of(self, id: ItemId) -> List<ItemId> {
   @items.all_with_key(it => it.mentions, id.key()).keys().map(key => ItemId.of_key(key))
 }
 
-// Puts an item, or removes it.
+// Puts an item, or removes it along with its translations.
 pub fn Content.set(edit self, id: ItemId, take replacement: Item?) {
+  if replacement is none {
+    for translation in @translations_of(id) { @items.remove(translation.key()) }
+  }
+
   if take replacement is some(item) { @items.put(id.key(), item) } else { @items.remove(id.key()) }
 }
 

@@ -14,22 +14,31 @@ pub fn Edition.new(take content: Content, everyone: [Audience]) -> Edition {
   Edition { content, audiences }
 }
 
+// An article in one language, with the first audience that gave each set of answers to it.
+type InLanguage { template: Template?, first_to_answer: Map<List<Bool>, Size> = Map() }
+
 pub fn Edition.page(self, article: Name) -> Page {
-  template = Template.of(@content, article)
-  var page = Page(), first_to_answer = Map<List<Bool>, Size>()
-  for position, declared in @audiences {
-    if declared is some(audience) and template is some(found) {
-      answers = found.answers(audience)
-      first = first_to_answer.get_or_insert(answers, position)
-      if first < position {
-        page.add_audience_like(first)
-      } else {
-        page.add_audience(found.fill(answers))
-      }
-    } else {
+  var page = Page(), languages = Map<Name, InLanguage>()
+  for declared in @audiences {
+    audience = declared else {
       page.add_audience(none)
+      continue
     }
+
+    edit in_language = languages.get_or_insert_by(audience.language, () => InLanguage {
+      template: Template.of(@content, article, audience.language),
+    })
+
+    in_language.add_to(edit page, audience)
   }
 
   page
+}
+
+fn InLanguage.add_to(edit self, edit page: Page, audience: Audience) {
+  template = @template else return page.add_audience(none)
+  answers = template.answers(audience)
+  if @first_to_answer.get(answers) is some(earlier) { return page.add_audience_like(earlier) }
+  @first_to_answer[answers] = page.seen.size
+  page.add_audience(template.fill(answers))
 }

@@ -11,9 +11,17 @@ pub type ItemId =
   | article(Name)
   | snippet(Name)
   | condition(Name)
-  | audience(Audience)  // Its text is just a note for writers.
+  | audience(Audience)                           // Its text is just a note for writers.
+  | translation(source: ItemId, language: Name)  // The source is an article or a snippet.
 
 pub fn ItemId.parse(word: Str) -> ItemId? {
+  (first, language) = word.cut('@')
+  source = try parse_source(first)
+  if language is none { return source }
+  if source.has_markup() { :translation(source, try Name.of(try language)) } else { none }
+}
+
+fn parse_source(word: Str) -> ItemId? {
   match word.split('/').list() {
     ["article", name] => :article(try Name.of(name))
     ["snippet", name] => :snippet(try Name.of(name))
@@ -34,10 +42,18 @@ pub fn ItemId.key(self) -> Text {
     :snippet(name) => "snippet/{name}"
     :condition(name) => "condition/{name}"
     :audience(audience) => "audience/{audience}"
+    :translation(source, language) => "{source.key()}@{language}"
   }
 }
 
 pub fn ItemId.of_key(key: Str) -> ItemId { ItemId.parse(key) else panic("keys are made from ids") }
+
+pub fn ItemId.has_markup(self) -> Bool { self is :article(_) | :snippet(_) | :translation(_, _) }
+
+// What a translation translates. Any other item is its own source.
+pub fn ItemId.source(self) -> ItemId {
+  if self is :translation(source, _) { source } else { self }
+}
 
 // `text` is whole lines, and has passed `check_text`.
 pub data Item { text: Text }
@@ -45,7 +61,7 @@ pub data Item { text: Text }
 // Rejects a text that this kind of item can't have.
 pub fn check_text(id: ItemId, text: Str) {
   match id {
-    :article(_) | :snippet(_) => {
+    :article(_) | :snippet(_) | :translation(_, _) => {
       document = markup.parse(text) catch mistake {
         fail Rejection(:bad, "line {mistake.line}: {mistake.reason}")
       }
@@ -76,7 +92,7 @@ pub fn stored_condition(text: Str) -> Condition {
 
 // The snippets and named conditions that a stored text mentions, each once.
 pub fn mentions(id: ItemId, text: Str) -> List<ItemId> {
-  if id is :condition(_) | :audience(_) { return [] }
+  if not id.has_markup() { return [] }
   document = stored_document(text)
   var used = Set<ItemId>()
   if document.only is some(condition) { used.extend(conditions_in(condition)) }

@@ -42,6 +42,9 @@ test "a malformed item is refused" {
   desk.draft("r", [])
   for (item, detail) in [
     ("page/a", "bad item id"),
+    ("condition/a@de", "bad item id"),
+    ("article/a@de@fr", "bad item id"),
+    ("article/a@de\n" + `{{only plan=gold}}`, "line 1: only is for an article's source"),
     ("audience/tv", "bad item id"),
     ("article/a 0 b", "wrong number of arguments"),
     ("article/a b", "bad number"),

@@ -61,7 +61,10 @@ fn State.last_change(self, id: ItemId) -> Int { @last_changes.get(id.key()) else
 pub fn State.conflicts(self, release: ReleaseId) -> List<Problem> {
   var found = List<Problem>()
   for (id, staged) in @releases.edits_of(release) {
-    if @last_change(id) > staged.base { found.push(:conflict(id, @last_change(id))) }
+    swept_along: List<ItemId> = if staged.item is none { @live.translations_of(id) } else { [] }
+    for lost in [id] + swept_along {
+      if @last_change(lost) > staged.base { found.push(:conflict(lost, @last_change(lost))) }
+    }
   }
 
   found
@@ -76,6 +79,8 @@ pub fn State.draft(self, id: ReleaseId) -> Content {
   draft
 }
 
+// The edits are in order of their ids, so a source's removal comes before a translation of it is
+// put, and can't swallow that.
 fn apply(edit content: Content, edits: [(ItemId, Edit)]) {
   for (id, staged) in edits { content.set(id, staged.item) }
 }

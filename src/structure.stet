@@ -24,7 +24,7 @@ pub fn find_problems(draft: Content, edited: [ItemId]) -> List<Problem> {
 // What an edited item uses but can't find, or if it was removed, what still uses it.
 fn missing_around(draft: Content, id: ItemId) -> List<Problem> {
   pairs = if draft.has(id) {
-    draft.used_by(id).filter(used => not draft.has(used)).map(used => (id, used))
+    (draft.used_by(id) + [id.source()]).filter(used => not draft.has(used)).map(used => (id, used))
   } else {
     draft.users_of(id).map(user => (user, id))
   }
@@ -32,16 +32,17 @@ fn missing_around(draft: Content, id: ItemId) -> List<Problem> {
   pairs.first_items(max_problems).map(((user, used)) => Problem.missing(user, used))
 }
 
-// Conditions are ignored, so a cycle counts even if no audience would follow it.
+// A snippet counts as including whatever any branch of it does, in any language.
 fn find_cycle(draft: Content, edited: [ItemId]) -> List<Name>? {
   reached = graph.reachable(snippets_among(edited), name => included_by(draft, name))
   cycles.find(Map.of(reached.keys(), name => (name, included_by(draft, name))))
 }
 
 fn included_by(draft: Content, snippet: Name) -> List<Name> {
-  snippets_among(draft.used_by(:snippet(snippet)))
+  source = ItemId.snippet(snippet)
+  snippets_among(([source] + draft.translations_of(source)).flat_map(id => draft.used_by(id)))
 }
 
 fn snippets_among(ids: [ItemId]) -> List<Name> {
-  ids.filter_map(id => if id is :snippet(name) { some(name) } else { none })
+  ids.filter_map(id => if id.source() is :snippet(name) { some(name) } else { none })
 }

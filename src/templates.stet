@@ -23,14 +23,13 @@ type Part =
 // `only` is the question that decides who sees the page at all.
 pub type Template { questions: List<Condition>, only: Size?, parts: List<Part> }
 
-// Returns none if there's no such article.
-pub fn Template.of(content: Content, article: Name) -> Template? fails Problem {
-  id = ItemId.article(article)
-  source = try content.text(id)
-  var builder = Builder { content, article, size: source.size }
-  document = items.stored_document(source)
-  only: Size? = if document.only is some(condition) { builder.ask(id, condition) } else { none }
-  parts = builder.parts(id, document.nodes, 0)
+// Returns none if there's no such article. The source's `only` line holds in every language.
+pub fn Template.of(content: Content, article: Name, language: Name) -> Template? fails Problem {
+  source = ItemId.article(article)
+  rule = items.stored_document(try content.text(source)).only
+  var builder = Builder { content, article, language }
+  only: Size? = if rule is some(condition) { builder.ask(source, condition) } else { none }
+  parts = builder.include(source, source, 0)
   Template { questions: take builder.questions, only, parts }
 }
 
@@ -64,7 +63,22 @@ fn write_parts(edit out: Text, parts: [Part], answers: [Bool]) {
   }
 }
 
-type Builder { content: read Content, article: Name, size: Int, questions: List<Condition> = [] }
+type Builder {
+  content: read Content,
+  article: Name,
+  language: Name,
+  size: Int = 0,
+  questions: List<Condition> = [],
+}
+
+// Writes out an item's translation, or its source if it has none.
+fn Builder.include(edit self, user: ItemId, source: ItemId, depth: Int) -> List<Part>
+    fails Problem {
+  translation = ItemId.translation(source, @language)
+  id = if @content.has(translation) { translation } else { source }
+  document = items.stored_document(@load(user, id))
+  @parts(id, document.nodes, depth)
+}
 
 // `user` is the item that the nodes are from, and `depth` is how many snippets they're inside.
 fn Builder.parts(edit self, user: ItemId, nodes: [Node], depth: Int) -> List<Part> fails Problem {
@@ -74,11 +88,9 @@ fn Builder.parts(edit self, user: ItemId, nodes: [Node], depth: Int) -> List<Par
       :text(text) => :text(text)
       :include(name) => {
         if depth == max_nested_snippets { fail Problem.too_deep(@article) }
-        id = ItemId.snippet(name)
-        document = items.stored_document(@load(user, id))
 
         // allow(may-not-terminate): both ifs and snippets nest only so deep
-        :snippet(@parts(id, document.nodes, depth + 1))
+        :snippet(@include(user, :snippet(name), depth + 1))
       }
       :choice(condition, then, otherwise) => {
         question = @ask(user, condition)
@@ -105,6 +117,6 @@ fn Builder.load(edit self, user: ItemId, used: ItemId) -> Text {
 
 // The text that one audience sees, or none if the page is missing or hidden from it.
 pub fn expand(content: Content, article: Name, audience: Audience) -> Text? {
-  template = try Template.of(content, article)
+  template = try Template.of(content, article, audience.language)
   template.fill(template.answers(audience))
 }
