@@ -26,6 +26,7 @@ pub fn read_page(state: State, page: Name, audience: Audience) -> Text {
 pub fn query(state: State, writer: Str, request: Query) -> Text {
   match request {
     :list(after) => wire.ok("{state.version}", state.live.keys_after(after, ids_per_reply))
+    :stale(after) => wire.ok("{state.version}", state.stale.keys_after(after, ids_per_reply))
     :get(id, release) => {
       text = if release is some(name) {
         state.draft(ReleaseId { writer, name }).text(id)
@@ -95,4 +96,5 @@ pub fn commit(edit state: State, approval: Approval) -> Text {
 fn review_lines(review: Review) -> List<Text> {
   review.problems.map(problem => "problem {problem}")
     + review.pages.map(page => "page {page.article} {page.change_count}")
+    + review.translations.filter(it => it.is_stale).map(it => "stale {it.translation}")
 }

@@ -14,6 +14,7 @@ import ./structure
 // `everyone` has the audiences that either side declares, and `affected` has every article that may
 // read differently. Both are sorted.
 pub type Comparison {
+  pub readonly edited: List<ItemId>,
   everyone: List<Audience>,
   pub readonly affected: List<Name>,
   before: Edition,
@@ -32,6 +33,7 @@ pub fn Comparison.of(state: State, release: ReleaseId) -> Comparison {
 
   everyone = Set.of(live.audiences() + draft.audiences()).into_list().sorted_by(it => "{it}")
   Comparison {
+    edited,
     everyone,
     affected: affected_articles(live, draft, edited),
     before: Edition(copy live, everyone),

@@ -20,7 +20,9 @@ pub fn Content.new() -> Content { Content {} }
 
 pub fn Content.has(self, id: ItemId) -> Bool { @items.has(id.key()) }
 
-pub fn Content.text(self, id: ItemId) -> Text? { @items.get(id.key())?.text }
+pub fn Content.item(self, id: ItemId) -> Item? { @items.get(id.key()) }
+
+pub fn Content.text(self, id: ItemId) -> Text? { @items.read(id.key(), item => item.text) }
 
 pub fn Content.keys_after(self, key: Text, limit: Size) -> List<Text> {
   @items.all().after(key).limit(limit).keys()

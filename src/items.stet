@@ -55,8 +55,9 @@ pub fn ItemId.source(self) -> ItemId {
   if self is :translation(source, _) { source } else { self }
 }
 
-// `text` is whole lines, and has passed `check_text`.
-pub data Item { text: Text }
+// `text` is whole lines, and has passed `check_text`. Only a translation has `translated_from`,
+// which is the wording that its source had when it was put.
+pub data Item { text: Text, translated_from: Text? = none }
 
 // Rejects a text that this kind of item can't have.
 pub fn check_text(id: ItemId, text: Str) {

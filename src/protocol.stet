@@ -15,6 +15,7 @@ pub type Request =
 
 pub type Query =
   | list(after: Text)
+  | stale(after: Text)
   | get(item: ItemId, release: Name?)
   | releases
   | edits(release: Name)
@@ -38,6 +39,8 @@ pub fn parse(line: [u8], text: [u8]) -> Request {
     ["AUTH", token] => :sign_in(token)
     ["LIST"] => :query(:list(""))
     ["LIST", after] => :query(:list(after))
+    ["STALE"] => :query(:stale(""))
+    ["STALE", after] => :query(:stale(after))
     ["GET", item] => :query(:get(parse_item(item), none))
     ["GET", item, release] => :query(:get(parse_item(item), parse_name(release)))
     ["RELEASES"] => :query(:releases)
@@ -63,8 +66,8 @@ pub fn parse(line: [u8], text: [u8]) -> Request {
 }
 
 fn is_command(word: Str) -> Bool {
-  word is "READ" | "AUTH" | "LIST" | "GET" | "RELEASES" | "EDITS" | "PREVIEW" | "CHANGES" | "VIEW"
-    | "OPEN" | "DISCARD" | "PUT" | "REMOVE" | "REVERT" | "COMMIT"
+  word is "READ" | "AUTH" | "LIST" | "STALE" | "GET" | "RELEASES" | "EDITS" | "PREVIEW" | "CHANGES"
+    | "VIEW" | "OPEN" | "DISCARD" | "PUT" | "REMOVE" | "REVERT" | "COMMIT"
 }
 
 fn parse_name(word: Str) -> Name {

@@ -7,7 +7,7 @@ pub type Code =
   | missing   // There's no such release, item, audience or page.
   | exists    // The writer already has a release of that name.
   | blocked   // The release has a problem, which the detail names.
-  | outdated  // The release or the live content has changed since that preview.
+  | outdated  // What the request was based on has changed since.
   | full      // A quota has been reached.
   | down      // The change couldn't be confirmed, and may or may not have been saved.
 

@@ -33,7 +33,10 @@ fn ReleaseId.key(self) -> (Text, Text) { (@writer, @name) }
 
 fn ReleaseId.edit_key(self, item: ItemId) -> (Text, Text, Text) { (@writer, @name, item.key()) }
 
-fn Edit.size(self) -> Size { @item?.text.size else 0 }
+fn Edit.size(self) -> Int {
+  item = @item else return 0
+  item.text.size + (item.translated_from?.size else 0)
+}
 
 fn Releases.release(self, id: ReleaseId) -> Release {
   @releases.get(id.key()) else fail Rejection(:missing, "you have no such release")
@@ -65,9 +68,14 @@ pub fn Releases.discard(edit self, id: ReleaseId) {
   _ = @edits.remove_range(:under(id.key()))
 }
 
+pub fn Releases.staged(self, id: ReleaseId, item_id: ItemId) -> Edit? {
+  _ = @release(id)
+  @edits.get(id.edit_key(item_id))
+}
+
 // The live version that an edit is taken to start from, if the writer doesn't say.
 pub fn Releases.default_base(self, id: ReleaseId, item_id: ItemId) -> Int {
-  @edits.get(id.edit_key(item_id))?.base else @release(id).opened_in
+  @staged(id, item_id)?.base else @release(id).opened_in
 }
 
 pub fn Releases.stage(edit self, id: ReleaseId, item_id: ItemId, take staged: Edit) {
@@ -75,13 +83,8 @@ pub fn Releases.stage(edit self, id: ReleaseId, item_id: ItemId, take staged: Ed
 }
 
 pub fn Releases.revert(edit self, id: ReleaseId, item_id: ItemId) {
-  _ = @edit_of(id, item_id)
+  if @staged(id, item_id) is none { fail Rejection(:missing, "the release doesn't edit that") }
   @set_edit(id, item_id, none)
-}
-
-fn Releases.edit_of(self, id: ReleaseId, item_id: ItemId) -> Edit {
-  _ = @release(id)
-  @edits.get(id.edit_key(item_id)) else fail Rejection(:missing, "the release doesn't edit that")
 }
 
 // Every change to a release's edits comes through here.

@@ -7,14 +7,17 @@ import ./problems { Problem, max_problems }
 import ./rejection { Rejection }
 import ./releases { ReleaseId }
 import ./state { Stamp, State }
+import ./translations { Verdict }
 
 pub data ChangedPage { article: Name, change_count: Size, targets: Targets }
 
-// `pages` is empty if the draft's structure has a problem, since it then can't be expanded.
+// There are no `pages` or `translations` if the draft's structure has a problem, since it then
+// can't be expanded.
 pub type Review {
   pub readonly stamp: Stamp,
   pub readonly problems: List<Problem>,
   pub readonly pages: List<ChangedPage> = [],
+  pub readonly translations: List<Verdict> = [],
 }
 
 pub fn Review.of(state: State, release: ReleaseId) -> Review {
@@ -46,7 +49,13 @@ pub fn Review.of(state: State, release: ReleaseId) -> Review {
     found = link_check.find_problems(comparison, state.links, changed)
   }
 
-  Review { stamp, problems: (conflicts + found).first_items(max_problems), pages }
+  verdicts = translations.judge(state.live, comparison.after.content, comparison.edited)
+  Review {
+    stamp,
+    problems: (conflicts + found).first_items(max_problems),
+    pages,
+    translations: verdicts,
+  }
 }
 
 // Only `approve` makes one, and nothing is published without one.

@@ -4,16 +4,19 @@ import server/store
 import ./content { Content }
 import ./items { Item, ItemId }
 import ./link_check { LinkMap }
+import ./markup
 import ./problems { Problem }
 import ./rejection { Rejection }
 import ./releases { Edit, ReleaseId, Releases }
 import ./review { Approval }
+import ./translations { StaleMarks }
 
 // `version` is the number of commits so far.
 pub type State {
   pub readonly version: Int = 0,
   pub readonly live: Content = Content(),
   pub readonly links: LinkMap = LinkMap(),
+  pub readonly stale: StaleMarks = StaleMarks(),
   last_changes: store.Table<Text, Int> = store.Table(),
   pub releases: Releases = Releases(),
 }
@@ -38,7 +41,26 @@ pub State is saved_state.Stored {
 pub fn State.put(edit self, release: ReleaseId, id: ItemId, text: Str, stated_base: Int?) {
   items.check_text(id, text)
   base = @base(release, id, stated_base)
-  @releases.stage(release, id, Edit { item: Item { text }, base })
+  translated_from: Text? = if id is :translation(source, _) {
+    @wording_to_translate(release, source, base)
+  } else {
+    none
+  }
+
+  @releases.stage(release, id, Edit { item: Item { text, translated_from }, base })
+}
+
+// If the live source is newer than `base`, there's no telling which wording was translated.
+fn State.wording_to_translate(self, release: ReleaseId, source: ItemId, base: Int) -> Text {
+  if @releases.staged(release, source) is none and @last_change(source) > base {
+    fail Rejection(:outdated, "the source was changed in version {@last_change(source)}")
+  }
+
+  markup.wording(@draft_text(release, source) else fail Rejection(:missing, "no such source"))
+}
+
+fn State.draft_text(self, release: ReleaseId, id: ItemId) -> Text? {
+  if @releases.staged(release, id) is some(staged) { staged.item?.text } else { @live.text(id) }
 }
 
 // Removing an item that only the release has just takes that edit back.
@@ -114,5 +136,6 @@ pub fn State.publish(edit self, approval: Approval) {
   apply(edit @live, edits)
   for (id, _) in edits { @last_changes.put(id.key(), @version) }
   for page in approval.review.pages { @links.set(page.article, page.targets) }
+  for verdict in approval.review.translations { @stale.set(verdict) }
   @releases.discard(approval.release)
 }

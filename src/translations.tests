@@ -1,0 +1,70 @@
+import ./desk { Desk }
+
+fn help_center() -> Desk {
+  var desk = Desk {}
+  desk.publish([
+    "snippet/step\nPress Quit.",
+    "snippet/step@de\nBeenden drücken.",
+    "snippet/step@fr\nAppuyez sur Quitter.",
+    "article/cancel\n" + `Canceling: {{> step}}`,
+    "article/cancel@de\n" + `Kündigen: {{> step}}`,
+  ])
+  desk
+}
+
+test "a commit marks the translations of a changed source, unless they came with it" {
+  var desk = help_center()
+  desk.draft("r", ["snippet/step\nPress Cancel.", "snippet/step@fr\nAppuyez sur Résilier."])
+  expect desk.preview("r") == "stale snippet/step@de"
+  expect desk.send("STALE") == "OK 1"
+  expect desk.commit("r") == "OK 2\nstale snippet/step@de"
+  expect desk.send("STALE") == "OK 2\nsnippet/step@de"
+  expect desk.send("STALE snippet/step@de") == "OK 2"
+}
+
+test "a mark goes with a new translation, the old wording, or the translation's removal" {
+  var desk = help_center()
+  desk.publish(["article/cancel\nLeaving"])
+  expect desk.send("STALE") == "OK 2\narticle/cancel@de"
+  desk.draft("r", [])
+  request = each(
+    "PUT r article/cancel@de\nAbschied",
+    "PUT r article/cancel\n" + `Canceling: {{> step}}`,
+    "REMOVE r article/cancel@de",
+    "REMOVE r article/cancel",
+  )
+  expect desk.send(request) == "OK"
+  expect desk.commit("r") == "OK 3"
+  expect desk.send("STALE") == "OK 3"
+}
+
+test "changing who sees a page doesn't change its wording" {
+  var desk = help_center()
+  desk.publish(["article/cancel\n" + `{{only plan=gold}}` + "\n" + `Canceling: {{> step}}`])
+  expect desk.send("STALE") == "OK 2"
+}
+
+test "a translation that was overtaken while it waited in a release is stale as it goes live" {
+  var desk = help_center()
+  desk.draft("r", ["article/cancel@fr\nRésilier"])
+  desk.publish(["article/cancel\nLeaving"])
+  expect desk.commit("r") == "OK 3\nstale article/cancel@fr"
+}
+
+test "a translator whose source changed under them has to say that they've seen the new one" {
+  var desk = help_center()
+  desk.draft("r", [])
+  desk.publish(["article/cancel\nLeaving"])
+  expect desk.send("PUT r article/cancel@fr\nRésilier")
+    == "ERR outdated the source was changed in version 2"
+  expect desk.send("PUT r article/cancel@fr 2\nPartir") == "OK"
+  expect desk.commit("r") == "OK 3"
+}
+
+test "there has to be a source to translate" {
+  var desk = help_center()
+  desk.draft("r", [])
+  expect desk.send("REMOVE r article/cancel") == "OK"
+  expect desk.send("PUT r article/{each("cancel", "other")}@fr\nNon")
+    == "ERR missing no such source"
+}
