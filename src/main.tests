@@ -1,6 +1,6 @@
 // These tests run the real main on a simulated network, disk and clock.
 import tasks
-import server/scenarios { power_loss, start, write_bytes, write_bytes_until }
+import server/scenarios { power_loss, set_disk_fault, start, write_bytes, write_bytes_until }
 
 with scenarios
 
@@ -135,5 +135,17 @@ test "an edit that races with a commit is never published unseen, and never lost
     } else {
       expect put.starts_with("ERR missing ") and read_page("a") == "OK 1\npreviewed"
     }
+  })
+}
+
+test "a commit that finds the disk full publishes nothing, and can be sent again" {
+  with_server(() => {
+    stamp = prepare("ann", [reader, "article/a\nHello"])
+    set_disk_fault(:full)
+    expect send("ann", "COMMIT r {stamp}") == "ERR full the store has no room for that"
+    expect read_page("a") == "ERR missing no such audience"
+
+    set_disk_fault(:ok)
+    expect send("ann", "COMMIT r {stamp}") == "OK 1\npage a 1"
   })
 }

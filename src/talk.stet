@@ -3,6 +3,7 @@
 import cores
 import error
 import net
+import tasks
 import server/auth_throttle
 import server/config
 import server/listener
@@ -21,6 +22,10 @@ const max_command_size = 1_024
 pub const options: listener.Options = listener.Options {
   idle_timeout: 10m,
   request_read_timeout: 2m,
+  memory_per_connection: 512 << 10,  // A reader holds a page and the reply that it's made into.
+
+  // This is for a preview, which keeps an outline of every page that changes.
+  limits: tasks.Limits { cpu: :per_slice(10s), memory: 4 << 30 },
 }
 
 // Serves readers' commands until the client signs in.
@@ -107,6 +112,7 @@ fn signed_in(writer: Text?) -> Text { writer else fail Rejection(:denied, "send 
 
 fn unsaved(failure: error.Error) -> Rejection {
   Log.line("can't save a change: {failure}")
+  if failure.status is 413 | 507 { return Rejection(:full, "the store has no room for that") }
   Rejection(
     :down,
     if failure.had_no_effect() { "nothing was saved" } else { "it may have been saved" },
