@@ -20,3 +20,28 @@
 5. Nobody else sees my release until I commit it.
 6. My commit never silently overwrites what another writer published meanwhile.
 7. A translation is marked stale exactly when its source's wording isn't what was translated.
+
+## Other rules that a user would notice
+- A hidden page gets the same reply as one that doesn't exist. A page that expands to nothing is
+  still visible.
+- An included snippet loses its last line break. An `if`, `else` or `end` that is alone on its line
+  leaves no blank line.
+- `{{` always begins a tag and `[[` a link, even in a code sample. There's no escape for either.
+  Other kinds of link, such as Markdown's, aren't checked.
+- Links and sections are found after expansion, so snippets and conditions may supply parts of them.
+- A cycle or a missing item counts in any branch and any language, even if no audience would reach it.
+- Ifs nest 16 deep, a named condition can't name another, and a translation can't have an `only` line.
+- A text is UTF-8 with no control characters but tabs. A line that is over its limit (1 KiB for a
+  command, 64 KiB in a text) closes the connection, as does being idle for ten minutes.
+- Declaring or removing an audience counts as adding or removing every page that it sees.
+- A preview lists up to 100 problems. It lists no pages while there's a cycle, a missing item or too
+  many audiences, and checks links only once every page can be expanded.
+- An edit without a VERSION keeps the one that it had, or else takes the one in which its release was
+  opened.
+- Putting a translation says that it matches the source as the release then has it, so put the source
+  first. It's refused as outdated if the live source is newer than the edit's VERSION.
+- A source's wording is all of its own text, tags included, but for its `only` line. Changing a
+  snippet marks that snippet's translations, and not those of the articles that include it.
+- Removing an article or a snippet removes its translations. Removing an item that only the release
+  has takes that edit back.
+- A preview or a commit that needs over 4 GiB of memory ends its connection, and changes nothing.

@@ -1,4 +1,134 @@
 # Help article release previews
 
-A content server that expands shared snippets for each device, plan and region, and shows every
-reader-visible change before a set of edits is published.
+A content server that expands shared snippets for each device, plan and region. Writers edit in a
+private release, see every reader-visible change that it would make, and then publish all of it at
+once. It speaks a line-based protocol over TCP, and keeps its data in a folder.
+
+    stet build
+    WRITERS=ann:change-me-0123456789 tmp/main --listen 127.0.0.1:7070 --data data
+
+WRITERS is a comma-separated list of `name:token`. Use 16 or more random bytes for a token. There's
+no TLS, so keep the server on a private network, behind the help site.
+
+## A session
+Connect with `nc 127.0.0.1 7070`. What you type is marked `>` here. Every reply ends with a line that
+holds only a dot, and a reply that's just `OK` is left out.
+
+    > AUTH change-me-0123456789
+    OK ann
+    .
+    > OPEN launch
+    > PUT launch audience/tv.free.us.en
+    > .
+    > PUT launch audience/phone.free.us.en
+    > .
+    > PUT launch audience/phone.gold.us.en
+    > .
+    > PUT launch snippet/how
+    > {{if device=tv}}press Menu{{else}}tap Account{{end}}
+    > .
+    > PUT launch article/cancel
+    > To cancel, {{> how}}.
+    > .
+    > PREVIEW launch
+    OK 0.6
+    page cancel 2
+    .
+    > CHANGES launch 0.6
+    OK end
+    change cancel added
+    audiences phone.free.us.en phone.gold.us.en
+    @@ -0,0 +1 @@
+    +To cancel, tap Account.
+    change cancel added
+    audiences tv.free.us.en
+    @@ -0,0 +1 @@
+    +To cancel, press Menu.
+    .
+    > COMMIT launch 0.6
+    OK 1
+    page cancel 2
+    .
+    > READ cancel tv.free.us.en
+    OK 1
+    To cancel, press Menu.
+    .
+
+## Items
+Names are 1 to 64 of `a-z`, `0-9` and `-`.
+
+| Id | Its text |
+|-|-|
+| `article/NAME` | A page |
+| `snippet/NAME` | Text to include in articles and other snippets |
+| `article/NAME@de`, `snippet/NAME@de` | A translation. Without one, readers get the source |
+| `condition/NAME` | A condition, which others can then name |
+| `audience/DEVICE.PLAN.REGION.LANGUAGE` | Any note. Only audiences that are declared this way are served |
+
+A condition is like `device=tv,console and plan!=free or not living-room`. It can test `device`,
+`plan`, `region` and `language`, a bare word names a condition, and `and` binds tighter than `or`.
+
+| In a text | Means |
+|-|-|
+| `{{> name}}` | Include a snippet |
+| `{{if CONDITION}}…{{else}}…{{end}}` | Text for some audiences. The `else` is optional |
+| `{{only CONDITION}}` | As an article's first line, hide the page from everyone else |
+| `## Refunds {#refunds}` | A heading that starts a section |
+| `[[page]]`, `[[page#refunds]]`, `[[#refunds\|a label]]` | A link |
+
+Headings and links reach the reader as they're written, for the help site to draw.
+
+## Commands
+A reply is a status line, any lines of data and a dot. PUT's text is also lines and then a dot. In
+both, a line that begins with a dot gets a second one. VERSION is the number of commits so far.
+
+| Command | Reply |
+|-|-|
+| `READ page audience` | `OK VERSION` and the live page. Only this needs no AUTH |
+| `AUTH token` | `OK writer` |
+| `LIST [after]`, `STALE [after]` | `OK VERSION` and the next 1,000 ids of live items, or of stale translations |
+| `GET id [release]` | `OK VERSION` and the item's text |
+| `OPEN release`, `DISCARD release` | `OK` |
+| `RELEASES`, `EDITS release` | `OK` and your releases, or a line `put id` or `remove id` for each edit |
+| `PUT release id [VERSION]`, `REMOVE release id [VERSION]` | `OK`. VERSION is the one that you worked from |
+| `REVERT release id` | `OK`, having taken that edit back |
+| `VIEW release page audience` | `OK` and the page as the release has it |
+| `PREVIEW release` | `OK STAMP`, and lines `problem …`, `page name change-count` and `stale id` |
+| `CHANGES release cursor` | `OK next-cursor` or `OK end`, and up to 100 changes, each with its audiences and a unified diff. The first cursor is the STAMP |
+| `COMMIT release STAMP` | `OK VERSION`, and the preview's lines. The release is then gone |
+
+A stamp and its cursors are outdated by any edit to the release, and by anyone's commit.
+
+A refusal is `ERR code detail`. The code is `bad`, `missing`, `exists`, `full`, `outdated`, `blocked`
+(with the first problem), `down` (the store failed, so check before you retry), `denied` or `unknown`.
+The last two close the connection. These problems block a commit:
+
+| Problem | Means |
+|-|-|
+| `broken-link page target audience…` | Those audiences would see the link, but not where it leads |
+| `bad-link page text` | A `[[` doesn't begin a link |
+| `cycle snippet…` | Each includes the next, and the last includes the first |
+| `missing id id` | The first item needs the second |
+| `conflict id VERSION` | That version changed the item after you began. GET it, merge, and PUT it with the VERSION |
+| `too-large page`, `too-deep page` | With its snippets written out it's over 256 KiB, or they nest over 32 deep |
+| `too-many-audiences` | There are over 1,000 |
+
+A text may have 64 KiB, a release 5,000 edits and 16 MiB, and a writer 100 releases. With 1,000
+audiences, previewing a snippet that 5,000 articles use takes about a second.
+
+## What's proved, and what's only tested
+- **Changes.** Given each audience's text of a page before and after, an audience is listed exactly
+  if its text differs, with just the texts that it sees, and along with all who see the same change.
+  Expanding the texts, finding the affected pages, the diffs and the cursor are only tested.
+- **Links.** If the check finds no broken link on a page, every audience that sees a link there can
+  see its page and section, and what it does find is really broken. Finding the links and sections in
+  a text, and choosing which pages to check, are only tested.
+- **Cycles.** Each commit runs a check which is proved to pass no snippet that includes itself, through
+  however many others. Gathering what each snippet includes is only tested.
+- **Commits.** A commit needs a review that found no problem, and goes ahead only if nobody else has
+  committed since that review. That an edit to the release also outdates it is only tested.
+- It's checked on every write that the live content changes only along with its version.
+
+The rest is only tested. Previews, commits, conflicts and stale marks are compared with a plain model
+on random releases. Simulated crashes, disk faults and races test that a release goes live whole or
+not at all, and examples test that releases are private.
