@@ -37,7 +37,7 @@
 - A preview lists up to 100 problems. It lists no pages while there's a cycle, a missing item or too
   many audiences, and checks links only once every page can be expanded.
 - An edit without a VERSION keeps the one that it had, or else takes the one in which its release was
-  opened.
+  opened. GET of an item that the release edits gives that edit's VERSION, and not the latest.
 - Putting a translation says that it matches the source as the release then has it, so put the source
   first. It's refused as outdated if the live source is newer than the edit's VERSION.
 - A source's wording is all of its own text, tags included, but for its `only` line. Changing a

@@ -27,14 +27,13 @@ pub fn query(state: State, writer: Str, request: Query) -> Text {
   match request {
     :list(after) => wire.ok("{state.version}", state.live.keys_after(after, ids_per_reply))
     :stale(after) => wire.ok("{state.version}", state.stale.keys_after(after, ids_per_reply))
-    :get(id, release) => {
-      text = if release is some(name) {
-        state.draft(ReleaseId { writer, name }).text(id)
-      } else {
-        state.live.text(id)
-      }
+    :get(id, none) => item_reply(state.version, state.live.text(id))
+    :get(id, some(name)) => {
+      release = ReleaseId { writer, name }
 
-      wire.ok_text("{state.version}", text else fail Rejection(:missing, "no such item"))
+      // The writer will PUT with this version, so it mustn't cover commits that the text predates.
+      version = state.releases.staged(release, id)?.base else state.version
+      item_reply(version, state.draft(release).text(id))
     }
     :releases => wire.ok(lines: state.releases.names(writer))
     :edits(name) => {
@@ -68,6 +67,10 @@ pub fn query(state: State, writer: Str, request: Query) -> Text {
       wire.ok_text("", text)
     }
   }
+}
+
+fn item_reply(version: Int, text: Text?) -> Text {
+  wire.ok_text("{version}", text else fail Rejection(:missing, "no such item"))
 }
 
 // Only a declared audience is served, since only its pages have been checked.

@@ -31,3 +31,14 @@ test "the store refuses a change to the live content that isn't a commit" {
   saved_state.run_rules(before, after, edit tx)
   expect tx.broken_rule is not none
 }
+
+test "getting my own edit and putting it back with that VERSION doesn't hide a conflict" {
+  var desk = Desk {}
+  desk.publish(["snippet/a\nfirst"])
+  desk.draft("r", ["snippet/a\nmine"])
+  desk.publish(["snippet/a\ntheirs", "snippet/b\ntheirs"])
+  expect desk.send("GET snippet/a r") == "OK 1\nmine"
+  expect desk.send("GET snippet/b r") == "OK 2\ntheirs"
+  expect desk.send("PUT r snippet/a 1\nmine, polished") == "OK"
+  expect desk.commit("r") == "ERR blocked conflict snippet/a 2"
+}
