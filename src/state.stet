@@ -83,13 +83,17 @@ fn State.last_change(self, id: ItemId) -> Int { @last_changes.get(id.key()) else
 pub fn State.conflicts(self, release: ReleaseId) -> List<Problem> {
   var found = List<Problem>()
   for (id, staged) in @releases.edits_of(release) {
-    swept_along: List<ItemId> = if staged.item is none { @live.translations_of(id) } else { [] }
-    for lost in [id] + swept_along {
+    for lost in @replaced_by(id, staged) {
       if @last_change(lost) > staged.base { found.push(:conflict(lost, @last_change(lost))) }
     }
   }
 
   found
+}
+
+// An edit's own item, and any live translations that are removed along with it.
+fn State.replaced_by(self, id: ItemId, staged: Edit) -> List<ItemId> {
+  if staged.item is none { [id] + @live.translations_of(id) } else { [id] }
 }
 
 // ## Publishing
@@ -133,8 +137,11 @@ pub fn State.publish(edit self, approval: Approval) {
   @check_stamp(approval.release, approval.review.stamp)
   @version += 1
   edits = @releases.edits_of(approval.release)
+  for (id, staged) in edits {
+    for replaced in @replaced_by(id, staged) { @last_changes.put(replaced.key(), @version) }
+  }
+
   apply(edit @live, edits)
-  for (id, _) in edits { @last_changes.put(id.key(), @version) }
   for page in approval.review.pages { @links.set(page.article, page.targets) }
   for verdict in approval.review.translations { @stale.set(verdict) }
   @releases.discard(approval.release)

@@ -42,3 +42,14 @@ test "getting my own edit and putting it back with that VERSION doesn't hide a c
   expect desk.send("PUT r snippet/a 1\nmine, polished") == "OK"
   expect desk.commit("r") == "ERR blocked conflict snippet/a 2"
 }
+
+test "a translation that was removed along with its source isn't silently brought back" {
+  var desk = Desk {}
+  desk.publish(["snippet/a\nfirst", "snippet/a@de\nerst"])
+  desk.draft("mine", ["snippet/a@de\nzuerst"])
+  desk.draft("theirs", [])
+  expect desk.send("REMOVE theirs snippet/a") == "OK"
+  expect desk.commit("theirs") == "OK 2"
+  desk.publish(["snippet/a\nfirst"])
+  expect desk.commit("mine") == "ERR blocked conflict snippet/a@de 2"
+}
