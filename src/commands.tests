@@ -2,6 +2,7 @@
 import random
 import ./desk { Desk }
 import ./model { Entry, Site }
+import ./samples
 
 // `overtaken` has the items that the other writer has published since this release was opened.
 type ModelRelease { edits: Map<Text, Entry?> = Map(), overtaken: Set<Text> = Set() }
@@ -18,7 +19,7 @@ fn Run.draft(self, who: Size) -> Site {
   var site = @live
   for id, entry in @releases[who].edits {
     if entry is none {
-      site.entries.retain((other, _) => other != id and other != "{id}@de")
+      site.entries.retain((other, _) => other != id and model.source_id(other) != id)
     }
   }
 
@@ -29,9 +30,8 @@ fn Run.draft(self, who: Size) -> Site {
   site
 }
 
-fn Run.put(edit self, who: Size, id: Text) {
-  var entry = model.random_entry(edit @rng, id)
-  reply = @desk.send("PUT r {id}{model.markup_of(id, entry)}")
+fn Run.put(edit self, who: Size, id: Text, take entry: Entry) {
+  reply = @desk.send(model.request("PUT r {id}", entry.markup(id)))
   source = model.source_id(id)
   if source != id {
     if @releases[who].overtaken.has(source) and not @releases[who].edits.has(source) {
@@ -45,7 +45,7 @@ fn Run.put(edit self, who: Size, id: Text) {
       return
     }
 
-    entry.translated = original.pieces
+    entry.translated = original.wording()
   }
 
   expect reply == "OK"
@@ -61,8 +61,8 @@ fn Run.remove(edit self, who: Size, id: Text) {
 fn Run.has_conflict(self, who: Size) -> Bool {
   release = @releases[who]
   release.edits.any((id, entry) => {
-    loses_translation =
-      entry is none and @live.entries.has("{id}@de") and release.overtaken.has("{id}@de")
+    loses_translation = entry is none
+      and release.overtaken.any(it => model.source_id(it) == id and @live.entries.has(it))
     release.overtaken.has(id) or loses_translation
   })
 }
@@ -88,11 +88,12 @@ fn lines_with(reply: Str, prefix: Str) -> List<Text> {
 fn Run.finish(edit self, who: Size) {
   draft = @draft(who)
   if draft.can_be_expanded() { @check_preview(draft) }
-  if draft.can_be_expanded() and not draft.has_broken_link() and not @has_conflict(who) {
+  if draft.can_be_expanded() and draft.link_problems().is_empty() and not @has_conflict(who) {
     expect @desk.commit("r").starts_with("OK ")
     @commits += 1
+    published =
+      @releases[who].edits.keys() + @live.entries.keys().filter(id => not draft.entries.has(id))
     @live = draft
-    published = @releases[who].edits.keys()
     @releases[1 - who].overtaken.extend(published)
   } else {
     expect @desk.commit("r").starts_with("ERR blocked ")
@@ -111,7 +112,7 @@ fn Run.check_live(edit self) {
     for audience in model.audiences {
       reply = @desk.send("READ {name} {audience}")
       match @live.page(name, audience) {
-        some(lines) => expect reply == ([status] + lines).join("\n")
+        some(text) => expect reply == model.reply(status, text)
         none => expect reply.starts_with("ERR missing ")
       }
     }
@@ -126,13 +127,21 @@ test "previews, commits, pages and stale marks all agree with the model" {
     run.desk.draft("r", [])
   }
 
+  if each(false, true) {
+    for id, entry in samples.full_site().entries { run.put(1, id, entry) }
+    run.finish(1)
+  }
+
   for _ in 0..400 {
     who = run.rng.below(2)
     run.desk.writer = "writer-{who}"
-    id = model.random_id(edit run.rng)
+    id = samples.id(edit run.rng)
     match run.rng.below(10) {
       0 => run.remove(who, id)
-      1..=5 => run.put(who, id)
+      1..=5 => {
+        entry = samples.entry(edit run.rng, id)
+        run.put(who, id, entry)
+      }
       else => run.finish(who)
     }
   }

@@ -1,178 +1,229 @@
 // A slow, plain model of the content, written from the rules in NOTES.md. It calls none of the
 // server's code, and works out every page for every audience each time.
-import random
 
-pub const pages: List<Text> = ["a", "b", "c"]
-pub const audiences: List<Text> = ["phone.x.x.de", "phone.x.x.en", "tv.x.x.de", "tv.x.x.en"]
-const snippets: List<Text> = ["p", "q", "r"]
+// Some names begin with others, and some are shared between kinds, so that keys could be confused.
+// Each list is sorted.
+pub const pages: List<Text> = ["a", "a-b", "ab"]
+pub const snippets: List<Text> = ["a", "p", "pq"]
+pub const conditions: List<Text> = ["a", "big"]
 
-pub type Who = tv | phone | named
+pub const audiences: List<Text> = [
+  "car.gold.us.en",
+  "phone.free.eu.de",
+  "phone.gold.eu.en",
+  "tv.free.eu.de-at",
+  "tv.free.us.en",
+  "tv.gold.us.de",
+]
 
-// Each piece has lines of its own.
-pub type Piece =
-  | word(Int)
-  | heading
-  | link(page: Text, to_section: Bool)
-  | include(Text)
-  | choice(Who, List<Piece>, List<Piece>)
+pub const attributes: List<Text> = ["device", "plan", "region", "language"]
 
-// The one named condition keeps its meaning in `only`.
-pub data Entry { only: Who? = none, pieces: List<Piece> = [], translated: List<Piece> = [] }
+// `attribute` is a position in `attributes`.
+pub type Check = named(Text) | compare(attribute: Size, is_equal: Bool, values: List<Text>)
+pub data Term { has_not: Bool, check: Check }
+
+// The inner lists are joined by `and`, and the outer one by `or`.
+pub type Rule = List<List<Term>>
+
+// A text is a flat list of these, where the server makes a tree.
+pub type Piece = words(Text) | line_break | include(Text) | if_tag(Rule) | else_tag | end_tag
+
+// A named condition keeps its meaning in `only`. `translated` is the wording that a translation was
+// made from.
+pub data Entry { only: Rule? = none, pieces: List<Piece> = [], translated: Text = "" }
 
 pub data Site { entries: Map<Text, Entry> = Map() }
 
-pub fn source_id(id: Str) -> Str { id.trim_suffix("@de") }
+pub fn source_id(id: Str) -> Str { id.cut('@').0 }
 
-// ## Random items
+// ## What writers send
 
-fn pick(edit rng: random.Rng, words: [Text]) -> Text { words[rng.below(words.size)] }
-
-pub fn random_id(edit rng: random.Rng) -> Text {
-  language = if rng.below(3) == 0 { "@de" } else { "" }
-  match rng.below(10) {
-    0 => "condition/named"
-    1 | 2 => "audience/{pick(edit rng, audiences)}"
-    3..=5 => "snippet/{pick(edit rng, snippets)}{language}"
-    else => "article/{pick(edit rng, pages)}{language}"
-  }
+pub fn Entry.markup(self, id: Str) -> Text {
+  rule = @only else return @wording()
+  if id.starts_with("condition/") { return "{markup_of_rule(rule)}\n" }
+  "\{\{only {markup_of_rule(rule)}}}\n{@wording()}"
 }
 
-pub fn random_entry(edit rng: random.Rng, id: Str) -> Entry {
-  if id.starts_with("audience/") { return Entry {} }
-  if id.starts_with("condition/") { return Entry { only: Who.all[rng.below(2)] } }
-  is_limited = id.starts_with("article/") and id == source_id(id) and rng.below(4) == 0
-  only: Who? = if is_limited { Who.all[rng.below(3)] } else { none }
-  Entry { only, pieces: random_pieces(edit rng, 2) }
-}
-
-fn random_pieces(edit rng: random.Rng, depth: Int) -> List<Piece> {
-  var pieces = List<Piece>()
-  for _ in 0..rng.below(4) {
-    pieces.push(match rng.below(if depth > 0 { 9 } else { 7 }) {
-      0 | 1 => :word(rng.below(2))
-      2 | 3 => :heading
-      4 => :link(pick(edit rng, pages), rng.below(2) == 0)
-      5 | 6 => :include(pick(edit rng, snippets))
-      else => :choice(
-        Who.all[rng.below(3)],
-        random_pieces(edit rng, depth - 1),
-        random_pieces(edit rng, depth - 1),
-      )
-    })
-  }
-
-  pieces
-}
-
-// The lines of a PUT's text, each after a line break.
-pub fn markup_of(id: Str, entry: Entry) -> Text {
-  who = entry.only else return markup_of_pieces(entry.pieces)
-  if id.starts_with("condition/") { return "\n{test_of(who)}" }
-  "\n\{\{only {test_of(who)}}}{markup_of_pieces(entry.pieces)}"
-}
-
-fn test_of(who: Who) -> Text {
-  if who is :named { "named" } else { "device={who.name}" }
-}
-
-fn markup_of_pieces(pieces: [Piece]) -> Text {
-  pieces.map(piece => "\n{markup_of_piece(piece)}").join("")
-}
+pub fn Entry.wording(self) -> Text { @pieces.map(markup_of_piece).join("") }
 
 fn markup_of_piece(piece: Piece) -> Text {
   match piece {
-    :word(n) => "word {n}"
-    :heading => `# Heading {#s}`
-    :link(page, to_section) => if to_section { "[[{page}#s]]" } else { "[[{page}]]" }
+    :words(text) => text
+    :line_break => "\n"
     :include(name) => "\{\{> {name}}}"
-    :choice(who, then, otherwise) => "\{\{if {test_of(who)}}}{markup_of_pieces(then)}\n\{\{else}}{markup_of_pieces(otherwise)}\n\{\{end}}"
+    :if_tag(rule) => "\{\{if {markup_of_rule(rule)}}}"
+    :else_tag => `{{else}}`
+    :end_tag => `{{end}}`
   }
 }
+
+fn markup_of_rule(rule: Rule) -> Text {
+  rule.map(terms => terms.map(markup_of_term).join(" and ")).join(" or ")
+}
+
+fn markup_of_term(term: Term) -> Text {
+  word: Text = match term.check {
+    :named(name) => name
+    :compare(attribute, true, values) => "{attributes[attribute]}={values.join(",")}"
+    :compare(attribute, false, values) => "{attributes[attribute]}!={values.join(",")}"
+  }
+
+  if term.has_not { "not {word}" } else { word }
+}
+
+// A request as a Desk takes it: one line, and then the lines of a text.
+pub fn request(line: Str, text: Str) -> Text { "{line}\n{text}".trim_suffix("\n") }
+
+pub fn reply(status: Str, text: Str) -> Text { request(status, text).replace("\n.", "\n..") }
 
 // ## What readers see
 
-fn Site.admits(self, who: Who, audience: Str) -> Bool {
-  meaning = if who is :named { @entries["condition/named"].only } else { some(who) }
-  audience.starts_with(if meaning == :tv { "tv" } else { "phone" })
+fn Site.admits(self, rule: Rule, audience: Str) -> Bool {
+  rule.any(terms => terms.all(term => term.has_not != @passes(term.check, audience)))
 }
 
-fn Site.in_language(self, id: Str, audience: Str) -> List<Piece> {
-  if audience.ends_with(".de") and @entries.get("{id}@de") is some(entry) { return entry.pieces }
-  @entries[id].pieces
+fn Site.passes(self, check: Check, audience: Str) -> Bool {
+  match check {
+    :named(name) => @admits(@entries["condition/{name}"].only else panic("it has one"), audience)
+    :compare(attribute, is_equal, values) =>
+      values.has(audience.split('.').list()[attribute]) == is_equal
+  }
 }
 
-fn Site.lines_of(self, pieces: [Piece], audience: Str) -> List<Text> {
-  var lines = List<Text>()
+// An if, else or end that has a line to itself takes the rest of that line with it.
+fn without_tag_lines(pieces: [Piece]) -> List<Piece> {
+  var kept = List<Piece>(), line = List<Piece>()
   for piece in pieces {
+    line.push(piece)
+    if piece is not :line_break { continue }
+    printed = line.filter(it => not markup_of_piece(it).is_blank())
+    kept.append(if printed is [:if_tag(_) | :else_tag | :end_tag] { printed } else { line })
+    line = []
+  }
+
+  kept
+}
+
+fn Site.expand(self, id: Str, audience: Str) -> Text {
+  entry = @entries.get("{id}@{audience.split('.').list()[3]}") else @entries[id]
+  var text = "", branches_taken = List<Bool>()
+  for piece in without_tag_lines(entry.pieces) {
+    is_shown = not branches_taken.has(false)
     match piece {
-      :include(name) => {
-        inner = @lines_of(@in_language("snippet/{name}", audience), audience)
-        if inner.is_empty() { lines.push("") } else { lines.append(inner) }
+      :if_tag(rule) => branches_taken.push(@admits(rule, audience))
+      :else_tag => {
+        was_taken = branches_taken.pop() == true
+        branches_taken.push(not was_taken)
       }
-      :choice(who, then, otherwise) =>
-        lines.append(@lines_of(if @admits(who, audience) { then } else { otherwise }, audience))
-      else => lines.push(markup_of_piece(piece))
+      :end_tag => _ = branches_taken.pop()
+      :include(name) => if is_shown {
+        text.add(@expand("snippet/{name}", audience).trim_suffix("\n"))
+      }
+      :words(_) | :line_break => if is_shown { text.add(markup_of_piece(piece)) }
     }
   }
 
-  lines
+  text
 }
 
-pub fn Site.page(self, name: Str, audience: Str) -> List<Text>? {
+pub fn Site.page(self, name: Str, audience: Str) -> Text? {
   if not @entries.has("audience/{audience}") { return none }
   entry = try @entries.get("article/{name}")
-  if entry.only is some(who) and not @admits(who, audience) { return none }
-  @lines_of(@in_language("article/{name}", audience), audience)
+  if entry.only is some(rule) and not @admits(rule, audience) { return none }
+  text = @expand("article/{name}", audience)
+  if text.is_empty() or text.ends_with("\n") { text } else { "{text}\n" }
 }
 
 // ## The rules
 
-fn needs(pieces: [Piece]) -> List<Text> {
-  var ids = List<Text>()
-  for piece in pieces {
-    if piece is :include(name) { ids.push("snippet/{name}") }
-    if piece is :choice(who, then, otherwise) {
-      if who is :named { ids.push("condition/named") }
-      ids.append(needs(then) + needs(otherwise))
-    }
+fn named_in(rule: Rule) -> List<Text> {
+  rule.flat_map(terms => terms.filter_map(term => if term.check is :named(name) {
+    some("condition/{name}")
+  } else {
+    none
+  }))
+}
+
+fn Entry.needs(self) -> Set<Text> {
+  var ids = Set.of(named_in(@only else []))
+  for piece in @pieces {
+    if piece is :include(name) { ids.add("snippet/{name}") }
+    if piece is :if_tag(rule) { ids.extend(named_in(rule)) }
   }
 
   ids
 }
 
-// With only three snippets, a chain of four has to repeat one.
-fn Site.has_chain(self, id: Str, length: Int) -> Bool {
-  length == 0 or @entries.any((other, entry) => {
-    source_id(other) == id
-      and needs(entry.pieces).any(it => it.starts_with("snippet/") and @has_chain(it, length - 1))
+// Whether one snippet includes another directly, in any branch or language.
+pub fn Site.includes(self, outer: Str, inner: Str) -> Bool {
+  @entries.any((id, entry) => {
+    source_id(id) == "snippet/{outer}" and entry.needs().has("snippet/{inner}")
   })
 }
 
-pub fn Site.can_be_expanded(self) -> Bool {
-  @entries.all((id, entry) => {
-    @entries.has(source_id(id))
-      and needs(entry.pieces).all(it => @entries.has(it))
-      and (entry.only != :named or @entries.has("condition/named"))
-  }) and not snippets.any(name => @has_chain("snippet/{name}", 3))
+fn Site.has_chain(self, outer: Str, steps: Int) -> Bool {
+  steps == 0 or snippets.any(inner => @includes(outer, inner) and @has_chain(inner, steps - 1))
 }
 
-pub fn Site.has_broken_link(self) -> Bool {
-  for audience in audiences {
-    shown = pages.flat_map(name => @page(name, audience) else [])
-    for name in pages {
-      target = @page(name, audience)
-      has_section = target is some(lines) and lines.any(line => line.starts_with("# "))
-      if shown.has("[[{name}]]") and target is none { return true }
-      if shown.has("[[{name}#s]]") and not has_section { return true }
+// A chain with a step for every snippet has to repeat one.
+pub fn Site.has_cycle(self) -> Bool { snippets.any(name => @has_chain(name, snippets.size)) }
+
+pub fn Site.missing_items(self) -> List<Text> {
+  var found = List<Text>()
+  for id, entry in @entries {
+    for needed in entry.needs().keys() + ["{source_id(id)}"] {
+      if not @entries.has(needed) { found.push("missing {id} {needed}") }
     }
   }
 
-  false
+  found
+}
+
+pub fn Site.can_be_expanded(self) -> Bool { @missing_items().is_empty() and not @has_cycle() }
+
+fn is_name(word: Str) -> Bool {
+  1 <= word.size <= 64 and word.bytes.all(c => c is 'a'..='z' | '0'..='9' | '-')
+}
+
+// Reads what follows "[[" on a page, and returns "page" or "page#section".
+fn link_target(page: Str, rest: Str) -> Text? {
+  written = rest[..try rest.find_bytes("]]")].cut('|').0
+  target: Text = if written.starts_with("#") { "{page}{written}" } else { written }
+  if target.count("#") <= 1 and target.split('#').all(is_name) { target } else { none }
+}
+
+fn Site.shows(self, target: Str, audience: Str) -> Bool {
+  (page, section) = target.cut('#')
+  text = @page(page, audience) else return false
+  name = section else return true
+  text.lines().any(line => line.starts_with("#") and line.trim_end().ends_with("\{#{name}}"))
+}
+
+// A bad link is given without its text.
+pub fn Site.link_problems(self) -> List<Text> {
+  var bad = Set<Text>(), stranded = Map<Text, Set<Text>>()
+  for page in pages {
+    for audience in audiences {
+      text = @page(page, audience) else continue
+      for line in text.lines() {
+        for rest in line.split_text("[[").list()[1..] {
+          match link_target(page, rest) {
+            none => _ = bad.add("bad-link {page}")
+            some(target) => if not @shows(target, audience) {
+              stranded.get_or_insert("broken-link {page} {target}", Set()).add(audience)
+            }
+          }
+        }
+      }
+    }
+  }
+
+  bad.keys() + stranded.map((link, readers) => "{link} {readers.keys().join(" ")}")
 }
 
 pub fn Site.stale(self) -> List<Text> {
   @entries.keys().sorted().filter(id => {
-    id != source_id(id) and @entries[id].translated != @entries[source_id(id)].pieces
+    id != source_id(id) and @entries[id].translated != @entries[source_id(id)].wording()
   })
 }
 
