@@ -2,19 +2,22 @@
 import random
 import ./desk { Desk }
 import ./model { Entry, Site }
+import ./patches
 import ./samples
 
 // `entry` is none for a removal, and `base` is the version that the writer worked from.
 data ModelEdit { entry: Entry?, base: Int }
 data ModelRelease { opened_in: Int = 0, edits: Map<Text, ModelEdit> = Map() }
 
-// `commits` has the items that each commit put or removed.
+// `commits` has the items that each commit put or removed, and `listed` has each kind of line that
+// a preview has had.
 type Run {
   rng: random.Rng,
   desk: Desk = Desk {},
   live: Site = Site {},
   releases: List<ModelRelease> = [ModelRelease {}, ModelRelease {}],
   commits: List<List<Text>> = [],
+  listed: Set<Text> = Set(),
 }
 
 fn Run.version(self) -> Int { @commits.size }
@@ -137,40 +140,107 @@ fn Run.conflicts(self, who: Size) -> List<Text> {
   found.keys()
 }
 
-fn Run.check_preview(edit self, draft: Site) {
-  var page_lines = List<Text>(), groups = List<Text>()
-  for name in model.pages {
-    changes = model.changes(@live, draft, name)
-    if not changes.is_empty() { page_lines.push("page {name} {changes.size}") }
-    groups.append(changes.map(group => "audiences {group.join(" ")}"))
-  }
-
-  expect lines_with(@desk.preview("r"), "page ") == page_lines
-  stamp = @desk.stamp("r")
-  expect lines_with(@desk.send("CHANGES r {stamp}"), "audiences ") == groups
+// Any cycle may be shown, so this checks that the one shown is real, and leaves out its names.
+fn without_example(problem: Str, draft: Site) -> Text {
+  ring = (problem.strip_prefix("cycle ") else return problem).split(' ').list()
+  for at, name in ring { expect draft.includes(name, ring[(at + 1) % ring.size]) }
+  "cycle"
 }
 
-fn lines_with(reply: Str, prefix: Str) -> List<Text> {
-  reply.lines().filter(line => line.starts_with(prefix)).map(line => "{line}")
+fn Run.problems(self, who: Size, draft: Site) -> List<Text> {
+  var found = @conflicts(who) + draft.missing_items()
+  if draft.has_cycle() { found.push("cycle") }
+  if draft.can_be_expanded() { found.append(draft.link_problems()) }
+  found.sorted()
+}
+
+// The lines of a preview that follow its problems.
+fn Run.effects(self, who: Size, draft: Site) -> List<Text> {
+  if not draft.can_be_expanded() { return [] }
+  var lines = List<Text>()
+  for name in model.pages {
+    count = model.changes(@live, draft, name).size
+    if count > 0 { lines.push("page {name} {count}") }
+  }
+
+  edits = @releases[who].edits
+  for id in draft.stale() {
+    if edits.has(id) or edits.has(model.source_id(id)) { lines.push("stale {id}") }
+  }
+
+  lines
+}
+
+// Returns the problems, as the server words them.
+fn Run.check_preview(edit self, who: Size, draft: Site) -> List<Text> {
+  preview = @desk.preview("r")
+  lines = preview.lines()
+  found = lines.filter_map(line => line.strip_prefix("problem ").map(it => "{it}"))
+  expect found.map(it => without_example(it, draft)).sorted() == @problems(who, draft)
+  expect lines[found.size..].join("\n") == @effects(who, draft).join("\n")
+  for line in lines { @listed.add(line.trim_prefix("problem ").cut(' ').0) }
+  found
+}
+
+// Each change's diff has to turn what its audiences see now into what they would see.
+fn Run.check_changes(edit self, draft: Site) {
+  stamp = @desk.stamp("r")
+  reply = @desk.send("CHANGES r {stamp}")
+  var parts = reply.split_text("\nchange ").list().reversed()
+  expect parts.pop() == "OK end"
+  for name in model.pages {
+    for group in model.changes(@live, draft, name) {
+      lines = (parts.pop() else panic("a change is left out")).lines()
+      (before, after) = (@live.page(name, group[0]), draft.page(name, group[0]))
+      kind = if before is none { "added" } else if after is none { "removed" } else { "edited" }
+      expect lines[0] == "{name} {kind}" and lines[1] == "audiences {group.join(" ")}"
+      expect patches.apply(before else "", lines[2..]) == (after else "")
+    }
+  }
+}
+
+// `command` is a READ or a VIEW, without its page and its audience.
+fn check_pages(edit desk: Desk, command: Str, status: Str, site: Site) {
+  for name in model.pages {
+    for audience in model.audiences {
+      lacking = if site.entries.has("audience/{audience}") { "page" } else { "audience" }
+      expected = site.page(name, audience).map(text => model.reply(status, text))
+      expect desk.send("{command} {name} {audience}")
+        == (expected else "ERR missing no such {lacking}")
+    }
+  }
 }
 
 // ## Publishing
 
-// Commits the release if the model allows that, and otherwise discards it.
+// Commits the release if the model allows that. Otherwise it's discarded, or kept to be mended.
 fn Run.finish(edit self, who: Size) {
   draft = @draft(who)
-  if draft.can_be_expanded() { @check_preview(draft) }
-  if draft.can_be_expanded() and draft.link_problems().is_empty() and @conflicts(who).is_empty() {
-    expect @desk.commit("r").starts_with("OK ")
+  found = @check_preview(who, draft)
+  if draft.can_be_expanded() {
+    @check_changes(draft)
+    check_pages(edit @desk, "VIEW r", "OK", draft)
+  }
+
+  reply = @desk.commit("r")
+  if found.is_empty() {
+    expect reply == (["OK {@version() + 1}"] + @effects(who, draft)).join("\n")
     removed = @live.entries.keys().filter(id => not draft.entries.has(id))
     @commits.push(@releases[who].edits.keys() + removed)
     @live = draft
+    @open(who)
   } else {
-    expect @desk.commit("r").starts_with("ERR blocked ")
-    expect @desk.send("DISCARD r") == "OK"
+    expect reply == "ERR blocked {found[0]}"
+    if @rng.below(4) > 0 {
+      expect @desk.send("DISCARD r") == "OK"
+      @open(who)
+    }
   }
 
   @check_live()
+}
+
+fn Run.open(edit self, who: Size) {
   @releases[who] = ModelRelease { opened_in: @version() }
   @desk.draft("r", [])
 }
@@ -179,36 +249,44 @@ fn Run.check_live(edit self) {
   status = "OK {@version()}"
   expect @desk.send("STALE") == ([status] + @live.stale()).join("\n")
   expect @desk.send("LIST") == ([status] + @live.entries.keys().sorted()).join("\n")
-  for name in model.pages {
-    for audience in model.audiences {
-      reply = @desk.send("READ {name} {audience}")
-      match @live.page(name, audience) {
-        some(text) => expect reply == model.reply(status, text)
-        none => expect reply.starts_with("ERR missing ")
-      }
-    }
-  }
+  check_pages(edit @desk, "READ", status, @live)
 }
 
-test "previews, commits, pages and stale marks all agree with the model" {
-  set_time_limit(120s)
-  var run = Run { rng: random.new(u64(each(0..40))) }
+// Publishes the first site, and then takes random steps.
+fn play(seed: u64, first: Site, steps: Int) -> Run {
+  var run = Run { rng: random.new(seed) }
   for who in 0..2 {
     run.desk.writer = "writer-{who}"
-    run.desk.draft("r", [])
+    run.open(who)
   }
 
-  if each(false, true) {
-    for id, entry in samples.full_site().entries { run.put(1, id, entry) }
-    run.finish(1)
-  }
-
-  for _ in 0..400 {
+  for id, entry in first.entries { run.put(1, id, entry) }
+  run.finish(1)
+  for _ in 0..steps {
     who = run.rng.below(2)
     run.desk.writer = "writer-{who}"
     if run.rng.below(3) == 0 { run.finish(who) } else { run.make_an_edit(who) }
   }
 
+  run
+}
+
+test "previews, commits, pages and stale marks all agree with the model" {
+  set_time_limit(120s)
+  run = play(u64(each(0..40)), each(Site {}, samples.full_site()), 400)
+
   // The run got far enough to have a site worth testing.
   expect run.live.entries.size >= 6
+}
+
+test "a long run agrees with the model, and meets every kind of line that it models" {
+  set_time_limit(120s)
+  expect play(40, samples.full_site(), 2_000).listed.keys().sorted()
+    == ["bad-link", "broken-link", "conflict", "cycle", "missing", "page", "stale"]
+}
+
+// `stet test --for 5m` gives this one new seeds.
+test "a run from any seed agrees with the model" (seed: u64) {
+  set_time_limit(120s)
+  _ = play(seed, samples.full_site(), 100)
 }

@@ -60,4 +60,8 @@ test "removing a source conflicts with a translation that was published meanwhil
   expect desk.send("REMOVE r article/home") == "OK"
   desk.publish(["article/home@de\nStart"])
   expect desk.commit("r") == "ERR blocked conflict article/home@de 2"
+
+  // It's listed once, though two edits would now remove it.
+  expect desk.send("REMOVE r article/home@de") == "OK"
+  expect desk.preview("r") == "problem conflict article/home@de 2\npage home 2"
 }

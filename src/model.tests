@@ -169,14 +169,14 @@ fn Site.has_chain(self, outer: Str, steps: Int) -> Bool {
 pub fn Site.has_cycle(self) -> Bool { snippets.any(name => @has_chain(name, snippets.size)) }
 
 pub fn Site.missing_items(self) -> List<Text> {
-  var found = List<Text>()
+  var found = Set<Text>()
   for id, entry in @entries {
     for needed in entry.needs().keys() + ["{source_id(id)}"] {
-      if not @entries.has(needed) { found.push("missing {id} {needed}") }
+      if not @entries.has(needed) { found.add("missing {id} {needed}") }
     }
   }
 
-  found
+  found.keys()
 }
 
 pub fn Site.can_be_expanded(self) -> Bool { @missing_items().is_empty() and not @has_cycle() }
@@ -187,7 +187,9 @@ fn is_name(word: Str) -> Bool {
 
 // Reads what follows "[[" on a page, and returns "page" or "page#section".
 fn link_target(page: Str, rest: Str) -> Text? {
-  written = rest[..try rest.find_bytes("]]")].cut('|').0
+  inside = rest[..try rest.find_bytes("]]")]
+  if inside.contains("[[") { return none }
+  written = inside.cut('|').0
   target: Text = if written.starts_with("#") { "{page}{written}" } else { written }
   if target.count("#") <= 1 and target.split('#').all(is_name) { target } else { none }
 }
@@ -199,21 +201,25 @@ fn Site.shows(self, target: Str, audience: Str) -> Bool {
   text.lines().any(line => line.starts_with("#") and line.trim_end().ends_with("\{#{name}}"))
 }
 
-// A bad link is given without its text.
+// What follows each "[[", up to the end of its line.
+fn link_starts(text: Str) -> List<Text> {
+  parts = text.split_text("[[").list()
+  List.filled_by(parts.size - 1, at => "{parts[at + 1..].join("[[").cut('\n').0}")
+}
+
+// Only the first bad link that an audience would see on a page is reported.
 pub fn Site.link_problems(self) -> List<Text> {
   var bad = Set<Text>(), stranded = Map<Text, Set<Text>>()
   for page in pages {
     for audience in audiences {
-      text = @page(page, audience) else continue
-      for line in text.lines() {
-        for rest in line.split_text("[[").list()[1..] {
-          match link_target(page, rest) {
-            none => _ = bad.add("bad-link {page}")
-            some(target) => if not @shows(target, audience) {
-              stranded.get_or_insert("broken-link {page} {target}", Set()).add(audience)
-            }
-          }
-        }
+      starts = link_starts(@page(page, audience) else continue)
+      if starts.first_where(rest => link_target(page, rest) is none) is some(first) {
+        bad.add("bad-link {page} [[{first.cut(' ').0.first_bytes(40)}")
+      }
+
+      for target in starts.filter_map(rest => link_target(page, rest)) {
+        if @shows(target, audience) { continue }
+        stranded.get_or_insert("broken-link {page} {target}", Set()).add(audience)
       }
     }
   }

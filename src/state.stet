@@ -81,14 +81,12 @@ fn State.last_change(self, id: ItemId) -> Int { @last_changes.get(id.key()) else
 
 // The edits that would overwrite something which their writer hasn't seen.
 pub fn State.conflicts(self, release: ReleaseId) -> List<Problem> {
-  var found = List<Problem>()
+  var overtaken = Set<ItemId>()
   for (id, staged) in @releases.edits_of(release) {
-    for lost in @replaced_by(id, staged) {
-      if @last_change(lost) > staged.base { found.push(:conflict(lost, @last_change(lost))) }
-    }
+    overtaken.extend(@replaced_by(id, staged).filter(lost => @last_change(lost) > staged.base))
   }
 
-  found
+  overtaken.map(lost => Problem.conflict(lost, @last_change(lost)))
 }
 
 // An edit's own item, and any live translations that are removed along with it.
