@@ -90,6 +90,41 @@ test "a reader needs no token, and gets lines that begin with a dot intact" {
   })
 }
 
+// Every command that names a release, for the release "r".
+fn commands_on_release(stamp: Str) -> List<Text> {
+  [
+    "GET article/a r",
+    "EDITS r",
+    "PREVIEW r",
+    "CHANGES r {stamp}",
+    "VIEW r a tv.free.us.en",
+    "PUT r article/a\nmine\n.",
+    "REMOVE r article/a",
+    "REVERT r article/a",
+    "COMMIT r {stamp}",
+    "DISCARD r",
+  ]
+}
+
+test "only a connection that is signed in as its writer can reach a release" {
+  with_server(() => {
+    stamp = prepare("ann", [reader, "article/a\nsecret"])
+    requests = commands_on_release(stamp)
+    for n, request in requests + ["OPEN r", "RELEASES", "LIST", "STALE", "GET article/a"] {
+      expect send("stranger-{n}", request) == "ERR denied send AUTH first"
+    }
+
+    sign_in("switched", "ann")
+    sign_in("switched", "bo")
+    for request in requests {
+      expect send("switched", request) == "ERR missing you have no such release"
+    }
+
+    expect send("ann", "COMMIT r {stamp}") == "OK 1\npage a 1"
+    expect read_page("a") == "OK 1\nsecret"
+  })
+}
+
 test "whatever fails, a release goes live whole or not at all, and a confirmed one stays" {
   with_server(() => {
     first = prepare("ann", [reader, "snippet/s\nold", "article/a\n" + `{{> s}}`, "article/b\nold"])
