@@ -6,6 +6,8 @@ pub data Audience { device: Name, plan: Name, region: Name, language: Name }
 pub type Attribute = device | plan | region | language
 
 pub fn Audience.parse(word: Str) -> Audience? {
+  claim if result is some(audience) { audience.spelling() == word }
+
   [device, plan, region, language] = word.split('.').list() else return none
   Audience {
     device: try Name.of(device),
@@ -17,6 +19,10 @@ pub fn Audience.parse(word: Str) -> Audience? {
 
 pub Audience is Shown {
   fn text(self) -> Text { "{@device}.{@plan}.{@region}.{@language}" }
+}
+
+pub spec fn Audience.spelling(self) -> [u8] {
+  @device + ['.'] + @plan + ['.'] + @region + ['.'] + @language
 }
 
 pub fn listing(audiences: [Audience]) -> Text { audiences.map(it => "{it}").join(" ") }

@@ -18,11 +18,29 @@ pub Content is store.Tables
 
 pub fn Content.new() -> Content { Content {} }
 
-pub fn Content.has(self, id: ItemId) -> Bool { @items.has(id.key()) }
+// The item with this id, for claims.
+pub spec fn Content.at(self, id: ItemId) -> Item? {
+  opaque
+  if id.can_be_saved() { @items.row(id.spelling()) } else { none }
+}
 
-pub fn Content.item(self, id: ItemId) -> Item? { @items.get(id.key()) }
+pub fn Content.has(self, id: ItemId) -> Bool {
+  claim result == (@at(id) is not none)
 
-pub fn Content.text(self, id: ItemId) -> Text? { @items.read(id.key(), item => item.text) }
+  @items.has(id.key())
+}
+
+pub fn Content.item(self, id: ItemId) -> Item? {
+  claim result == @at(id)
+
+  @items.get(id.key())
+}
+
+pub fn Content.text(self, id: ItemId) -> Text? {
+  claim result == @at(id)?.text
+
+  @items.read(id.key(), item => item.text)
+}
 
 pub fn Content.keys_after(self, key: Text, limit: Size) -> List<Text> {
   @items.all().after(key).limit(limit).keys()
@@ -40,11 +58,38 @@ pub fn Content.articles(self) -> List<ItemId> {
 }
 
 pub fn Content.translations_of(self, source: ItemId) -> List<ItemId> {
-  @ids_with_prefix("{source}@")
+  claim every id: ItemId {
+    result.has(id) == (id.translates(source) and @at(id) is not none)
+  }
+
+  found = @ids_with_prefix("{source}@")
+  prove every id: ItemId {
+    found.has(id) == (id.translates(source) and @at(id) is not none)
+  } by {
+    items.translations_share_a_prefix(id, source)
+  }
+
+  found
 }
 
 fn Content.ids_with_prefix(self, prefix: Text) -> List<ItemId> {
-  @items.all().with_prefix(prefix).keys().map(key => ItemId.of_key(key))
+  claim every id: ItemId {
+    result.has(id) == (id.spelling().starts_with(prefix) and @at(id) is not none)
+  }
+
+  claim every id in result { id.source() is not :translation(_, _) }
+
+  ids_of(@items.all().with_prefix(prefix).keys())
+}
+
+fn ids_of(keys: [Text]) -> List<ItemId> {
+  claim every id: ItemId {
+    result.has(id) == any key in keys { key == id.spelling() }
+  }
+
+  claim every id in result { id.source() is not :translation(_, _) }
+
+  keys.map(key => ItemId.of_key(key))
 }
 
 // What an item's text mentions, which is nothing if there's no such item.
@@ -59,8 +104,26 @@ pub fn Content.users_of(self, id: ItemId) -> List<ItemId> {
 
 // Puts an item, or removes it along with its translations.
 pub fn Content.set(edit self, id: ItemId, take replacement: Item?) {
+  claim every other: ItemId {
+    @at(other)
+      == if other == id {
+        replacement
+      } else if replacement is none and other.translates(id) {
+        none
+      } else {
+        (old self).at(other)
+      }
+  }
+
   if replacement is none {
-    for translation in @translations_of(id) { @items.remove(translation.key()) }
+    swept = @translations_of(id)
+    for done, translation in swept {
+      invariant every other: ItemId {
+        @at(other) == if swept[..done].has(other) { none } else { (old self).at(other) }
+      }
+
+      @items.remove(translation.key())
+    }
   }
 
   if take replacement is some(item) { @items.put(id.key(), item) } else { @items.remove(id.key()) }

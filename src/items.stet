@@ -15,6 +15,8 @@ pub type ItemId =
   | translation(source: ItemId, language: Name)  // The source is an article or a snippet.
 
 pub fn ItemId.parse(word: Str) -> ItemId? {
+  claim if result is some(id) { id.spelling() == word }
+
   (first, language) = word.cut('@')
   source = try parse_source(first)
   if language is none { return source }
@@ -22,6 +24,8 @@ pub fn ItemId.parse(word: Str) -> ItemId? {
 }
 
 fn parse_source(word: Str) -> ItemId? {
+  claim if result is some(id) { id.spelling() == word }
+
   match word.split('/').list() {
     ["article", name] => :article(try Name.of(name))
     ["snippet", name] => :snippet(try Name.of(name))
@@ -37,6 +41,8 @@ pub ItemId is Shown {
 
 // The id as writers see it, which is also its key in the tables.
 pub fn ItemId.key(self) -> Text {
+  claim result == @spelling()
+
   match self {
     :article(name) => "article/{name}"
     :snippet(name) => "snippet/{name}"
@@ -46,13 +52,52 @@ pub fn ItemId.key(self) -> Text {
   }
 }
 
-pub fn ItemId.of_key(key: Str) -> ItemId { ItemId.parse(key) else panic("keys are made from ids") }
+// The key, for claims.
+pub spec fn ItemId.spelling(self) -> [u8] {
+  match self {
+    :article(name) => "article/" + name
+    :snippet(name) => "snippet/" + name
+    :condition(name) => "condition/" + name
+    :audience(audience) => "audience/" + audience.spelling()
+    :translation(source, language) => source.spelling() + ['@'] + language
+  }
+}
+
+// To a proof, translations could nest until their key was too long for a table.
+pub spec fn ItemId.can_be_saved(self) -> Bool {
+  @spelling().size <= Size.max_items() and is_utf8(@spelling())
+}
+
+// No two items share a row.
+pub proof fn keys_differ(a: ItemId, b: ItemId) {
+  about a.spelling(), b.spelling()
+  claim if a.spelling() == b.spelling() { a == b }
+}
+
+// Looking up keys by this prefix finds an item's translations, and nothing else.
+pub proof fn translations_share_a_prefix(id: ItemId, source: ItemId) {
+  claim if id.translates(source) { id.spelling().starts_with(source.spelling() + ['@']) }
+  claim if id.spelling().starts_with(source.spelling() + ['@'])
+      and id.source() is not :translation(_, _) {
+    id.translates(source)
+  }
+}
+
+pub fn ItemId.of_key(key: Str) -> ItemId {
+  claim result.spelling() == key and result.source() is not :translation(_, _)
+
+  ItemId.parse(key) else panic("keys are made from ids")
+}
 
 pub fn ItemId.has_markup(self) -> Bool { self is :article(_) | :snippet(_) | :translation(_, _) }
 
 // What a translation translates. Any other item is its own source.
 pub fn ItemId.source(self) -> ItemId {
   if self is :translation(source, _) { source } else { self }
+}
+
+pub spec fn ItemId.translates(self, source: ItemId) -> Bool {
+  self is :translation(original, _) and original == source
 }
 
 // `text` is whole lines, and has passed `check_text`. Only a translation has `translated_from`,

@@ -48,9 +48,24 @@ pub fn Releases.names(self, writer: Str) -> List<Text> {
 
 pub fn Releases.revision(self, id: ReleaseId) -> Int { @release(id).revision }
 
+// A release's edit of one item, for claims.
+pub spec fn Releases.edit_of(self, id: ReleaseId, item: ItemId) -> Edit? {
+  opaque
+  if item.can_be_saved() { @edits.row((id.writer, id.name, item.spelling())) } else { none }
+}
+
+// Whether these are all of a release's edits, and no others.
+pub spec fn Releases.has_just(self, id: ReleaseId, edits: [(ItemId, Edit)]) -> Bool {
+  (every (item, staged) in edits { @edit_of(id, item) == staged }) and every item: ItemId {
+    if @edit_of(id, item) is some(staged) { edits.has((item, staged)) }
+  }
+}
+
 pub fn Releases.edits_of(self, id: ReleaseId) -> List<(ItemId, Edit)> {
+  claim if succeeds { @has_just(id, result) }
+
   _ = @release(id)
-  @edits.all().under(id.key()).map(row => (ItemId.of_key(row.key().2), row.value()))
+  @edits.all().under(id.key()).to_list().map(((key, staged)) => (ItemId.of_key(key.2), staged))
 }
 
 pub fn Releases.open(edit self, id: ReleaseId, version: Int) {

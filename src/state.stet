@@ -96,17 +96,70 @@ fn State.replaced_by(self, id: ItemId, staged: Edit) -> List<ItemId> {
 
 // ## Publishing
 
+// An item is as the release's edit has it. With no edit it stays as it is, unless it translates a
+// source that the release removes.
+pub spec fn State.drafted(self, release: ReleaseId, id: ItemId) -> Item? {
+  if @releases.edit_of(release, id) is some(staged) { return staged.item }
+  if id is :translation(source, _)
+      and @releases.edit_of(release, source) is some(staged)
+      and staged.item is none {
+    return none
+  }
+
+  @live.at(id)
+}
+
 // What would be live if the release were committed now.
-pub fn State.draft(self, id: ReleaseId) -> Content {
+pub fn State.draft(self, release: ReleaseId) -> Content {
+  claim if succeeds {
+    every id: ItemId { result.at(id) == @drafted(release, id) }
+  }
+
   var draft = copy @live
-  apply(edit draft, @releases.edits_of(id))
+  apply(edit draft, @releases.edits_of(release))
   draft
 }
 
-// The edits are in order of their ids, so a source's removal comes before a translation of it is
-// put, and can't swallow that.
+// The removals come first, so that a source's can't swallow a translation that is put.
 fn apply(edit content: Content, edits: [(ItemId, Edit)]) {
-  for (id, staged) in edits { content.set(id, staged.item) }
+  proved require every a in edits {
+    every b in edits { a.0 != b.0 or a.1 == b.1 }
+  }
+
+  claim every (id, staged) in edits { content.at(id) == staged.item }
+  claim every id: ItemId {
+    if not edits.any(it => it.0 == id) {
+      content.at(id) == if removes(edits, id) { none } else { (old content).at(id) }
+    }
+  }
+
+  for done, (id, staged) in edits {
+    invariant every other: ItemId {
+      content.at(other)
+        == if removes(edits[..done], other) { none } else { (old content).at(other) }
+    }
+
+    if staged.item is none { content.set(id, none) }
+  }
+
+  spec cleared = content
+  for done, (id, staged) in edits {
+    invariant every at, (other, it) in edits {
+      if at < done or it.item is none { content.at(other) == it.item }
+    }
+
+    invariant every other: ItemId {
+      edits.any(it => it.0 == other) or content.at(other) == cleared.at(other)
+    }
+
+    if staged.item is not none { content.set(id, staged.item) }
+  }
+}
+
+spec fn removes(edits: [(ItemId, Edit)], id: ItemId) -> Bool {
+  any (edited, staged) in edits {
+    staged.item is none and (id == edited or id.translates(edited))
+  }
 }
 
 // Names one state of the live content and of a release, and so one preview.
@@ -130,6 +183,11 @@ pub fn State.check_stamp(self, id: ReleaseId, previewed: Stamp) {
 pub fn State.publish(edit self, approval: Approval) {
   claim if succeeds {
     approval.review.stamp.version == old @version and @version == old @version + 1
+  }
+
+  // Every edit goes live, and nothing else does.
+  claim if succeeds {
+    every id: ItemId { @live.at(id) == (old self).drafted(approval.release, id) }
   }
 
   @check_stamp(approval.release, approval.review.stamp)
