@@ -80,6 +80,8 @@ fn page_text(content: Content, page: Name, audience: Audience) -> Text {
 }
 
 pub fn write(edit state: State, writer: Str, request: Write) -> Text {
+  claim if succeeds and (old state).is_valid() { state.is_valid() and state.follows(old state) }
+
   match request {
     :open(name) => state.releases.open(ReleaseId { writer, name }, state.version)
     :discard(name) => state.releases.discard(ReleaseId { writer, name })

@@ -46,6 +46,33 @@ pub fn Releases.names(self, writer: Str) -> List<Text> {
   @releases.all().under(writer).keys().map(key => key.1)
 }
 
+// This is none if the release isn't open.
+pub spec fn Releases.revision_of(self, id: ReleaseId) -> Int? {
+  @releases.row((id.writer, id.name))?.revision
+}
+
+spec fn Releases.last_revision(self, writer: Text) -> Int { @last_revisions.row(writer) else 0 }
+
+// No open release has a revision that is still to be given out.
+pub spec fn Releases.is_valid(self) -> Bool {
+  opaque
+  every id: ReleaseId {
+    if @revision_of(id) is some(revision) { revision <= @last_revision(id.writer) }
+  }
+}
+
+// Each release either has a revision that was given out since, or is just as it was.
+pub spec fn Releases.follows(self, earlier: Releases) -> Bool {
+  opaque
+  (every writer: Text { @last_revision(writer) >= earlier.last_revision(writer) })
+    and every id: ReleaseId {
+      if @revision_of(id) is some(revision) and revision <= earlier.last_revision(id.writer) {
+        earlier.revision_of(id) == revision
+          and every item: ItemId { @edit_of(id, item) == earlier.edit_of(id, item) }
+      }
+    }
+}
+
 pub fn Releases.revision(self, id: ReleaseId) -> Int { @release(id).revision }
 
 // A release's edit of one item, for claims.
@@ -69,6 +96,8 @@ pub fn Releases.edits_of(self, id: ReleaseId) -> List<(ItemId, Edit)> {
 }
 
 pub fn Releases.open(edit self, id: ReleaseId, version: Int) {
+  claim if succeeds and (old self).is_valid() { @is_valid() and @follows(old self) }
+
   if @releases.has(id.key()) { fail Rejection(:exists, "you already have that release") }
   if @releases.count_under(id.writer) >= max_releases_per_writer {
     fail Rejection(:full, "a writer may have {max_releases_per_writer} releases")
@@ -78,6 +107,8 @@ pub fn Releases.open(edit self, id: ReleaseId, version: Int) {
 }
 
 pub fn Releases.discard(edit self, id: ReleaseId) {
+  claim if succeeds and (old self).is_valid() { @is_valid() and @follows(old self) }
+
   _ = @release(id)
   @releases.remove(id.key())
   _ = @edits.remove_range(:under(id.key()))
@@ -104,6 +135,8 @@ pub fn Releases.revert(edit self, id: ReleaseId, item_id: ItemId) {
 
 // Every change to a release's edits comes through here.
 fn Releases.set_edit(edit self, id: ReleaseId, item_id: ItemId, take replacement: Edit?) {
+  claim if succeeds and (old self).is_valid() { @is_valid() and @follows(old self) }
+
   var release = @release(id)
   key = id.edit_key(item_id)
   release.size += (replacement?.size() else 0) - (@edits.get(key)?.size() else 0)

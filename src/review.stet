@@ -21,6 +21,8 @@ pub type Review {
 }
 
 pub fn Review.of(state: State, release: ReleaseId) -> Review {
+  claim if succeeds { state.has_stamp(release, result.stamp) }
+
   stamp = state.stamp(release)
   conflicts = state.conflicts(release)
   comparison = Comparison.of(state, release) catch Unsound(unsound) {
@@ -64,6 +66,12 @@ pub type Approval { pub readonly release: ReleaseId, pub readonly review: Review
 
 // `previewed` is the stamp of the preview that the writer saw.
 pub fn approve(state: State, release: ReleaseId, previewed: Stamp) -> Approval {
+  claim if succeeds {
+    result.release == release
+      and result.review.stamp == previewed
+      and state.has_stamp(release, previewed)
+  }
+
   state.check_stamp(release, previewed)
   review = Review.of(state, release)
   if review.problems.first() is some(problem) { fail Rejection(:blocked, "{problem}") }

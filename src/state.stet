@@ -33,7 +33,28 @@ pub State is saved_state.Stored {
     is_versioned = after.version == before.version + 1
       or (after.version == before.version and after.live.is_unchanged_since(before.live))
     tx.guard_rule("the live content changes only with a new version", is_versioned)
+
+    // These are proved of every change that the server can make.
+    if not tx.skips_proof {
+      proved require if before.is_valid() { after.is_valid() }
+      proved require if before.is_valid() { after.follows(before) }
+    }
   }
+}
+
+// What is true of a new server, and stays true. Nothing checks it of the data that is loaded.
+pub spec fn State.is_valid(self) -> Bool { @releases.is_valid() }
+
+pub proof fn a_new_state_is_valid() { claim State {}.is_valid() }
+
+// How a State relates to any earlier one.
+pub spec fn State.follows(self, earlier: State) -> Bool {
+  @releases.follows(earlier.releases)
+    and (@version > earlier.version or @publishes_the_same_as(earlier))
+}
+
+pub spec fn State.publishes_the_same_as(self, other: State) -> Bool {
+  identical(self, State { ..other, releases: @releases })
 }
 
 // ## Editing
@@ -169,11 +190,19 @@ pub Stamp is Shown {
   fn text(self) -> Text { "{@version}.{@revision}" }
 }
 
+pub spec fn State.has_stamp(self, id: ReleaseId, stamp: Stamp) -> Bool {
+  @version == stamp.version and @releases.revision_of(id) == stamp.revision
+}
+
 pub fn State.stamp(self, id: ReleaseId) -> Stamp {
+  claim if succeeds { @has_stamp(id, result) }
+
   Stamp { version: @version, revision: @releases.revision(id) }
 }
 
 pub fn State.check_stamp(self, id: ReleaseId, previewed: Stamp) {
+  claim succeeds == @has_stamp(id, previewed)
+
   if previewed != @stamp(id) {
     fail Rejection(:outdated, "something has changed, so preview again")
   }
@@ -181,9 +210,12 @@ pub fn State.check_stamp(self, id: ReleaseId, previewed: Stamp) {
 
 // The approval was worked out from an earlier State, so this checks that it still applies.
 pub fn State.publish(edit self, approval: Approval) {
+  claim succeeds == (old self).has_stamp(approval.release, approval.review.stamp)
   claim if succeeds {
     approval.review.stamp.version == old @version and @version == old @version + 1
   }
+
+  claim if succeeds and (old self).is_valid() { @is_valid() and @follows(old self) }
 
   // Every edit goes live, and nothing else does.
   claim if succeeds {
