@@ -46,3 +46,34 @@ pub fn what_was_previewed_goes_live(
   proof a_stamp_names_one_preview(previewed, now, release, stamp)
   _ = commands.commit(edit now, review.approve(snapshot, release, stamp))
 }
+
+// Say that a writer made all of their edits from `seen`, or from an earlier version. Then their
+// commit only changes items that are still just as they were in `seen`.
+pub fn nothing_unseen_is_overwritten(
+  seen: State,
+  snapshot: State,
+  edit now: State,
+  release: ReleaseId,
+  stamp: Stamp,
+) {
+  proved require snapshot.is_valid(), snapshot.follows(seen), now.follows(snapshot)
+  proved require every id: ItemId {
+    if snapshot.releases.edit_of(release, id) is some(staged) { staged.base <= seen.version }
+  }
+
+  claim if succeeds {
+    every id: ItemId {
+      now.live.at(id) == (old now).live.at(id) or (old now).live.at(id) == seen.live.at(id)
+    }
+  }
+
+  proof a_stamp_names_one_preview(snapshot, now, release, stamp)
+  approval = review.approve(snapshot, release, stamp)
+  prove every id: ItemId {
+    snapshot.drafted(release, id) == snapshot.live.at(id) or snapshot.changed_in(id) <= seen.version
+  } by {
+    prove not snapshot.is_overtaken(release, id)
+  }
+
+  _ = commands.commit(edit now, approval)
+}

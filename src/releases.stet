@@ -115,12 +115,20 @@ pub fn Releases.discard(edit self, id: ReleaseId) {
 }
 
 pub fn Releases.staged(self, id: ReleaseId, item_id: ItemId) -> Edit? {
+  claim if succeeds { result == @edit_of(id, item_id) }
+
   _ = @release(id)
   @edits.get(id.edit_key(item_id))
 }
 
 // The live version that an edit is taken to start from, if the writer doesn't say.
+pub spec fn Releases.base_of(self, id: ReleaseId, item: ItemId) -> Int? {
+  @edit_of(id, item)?.base else @releases.row((id.writer, id.name))?.opened_in
+}
+
 pub fn Releases.default_base(self, id: ReleaseId, item_id: ItemId) -> Int {
+  claim if succeeds { result == @base_of(id, item_id) }
+
   @staged(id, item_id)?.base else @release(id).opened_in
 }
 
@@ -135,6 +143,12 @@ pub fn Releases.revert(edit self, id: ReleaseId, item_id: ItemId) {
 
 // Every change to a release's edits comes through here.
 fn Releases.set_edit(edit self, id: ReleaseId, item_id: ItemId, take replacement: Edit?) {
+  claim if succeeds {
+    every item: ItemId {
+      @edit_of(id, item) == if item == item_id { replacement } else { (old self).edit_of(id, item) }
+    }
+  }
+
   claim if succeeds and (old self).is_valid() { @is_valid() and @follows(old self) }
 
   var release = @release(id)

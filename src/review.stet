@@ -1,5 +1,6 @@
 // Works out what committing a release would do, and whether it may be committed.
 import ./comparison { Comparison, Unsound }
+import ./items { ItemId }
 import ./link_check { Targets }
 import ./links { Outlines }
 import ./names { Name }
@@ -22,6 +23,9 @@ pub type Review {
 
 pub fn Review.of(state: State, release: ReleaseId) -> Review {
   claim if succeeds { state.has_stamp(release, result.stamp) }
+  claim if succeeds and result.problems.is_empty() {
+    every id: ItemId { not state.is_overtaken(release, id) }
+  }
 
   stamp = state.stamp(release)
   conflicts = state.conflicts(release)

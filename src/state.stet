@@ -51,6 +51,10 @@ pub proof fn a_new_state_is_valid() { claim State {}.is_valid() }
 pub spec fn State.follows(self, earlier: State) -> Bool {
   @releases.follows(earlier.releases)
     and (@version > earlier.version or @publishes_the_same_as(earlier))
+    and every id: ItemId {
+      @changed_in(id) > earlier.version
+        or (@changed_in(id) == earlier.changed_in(id) and @live.at(id) == earlier.live.at(id))
+    }
 }
 
 pub spec fn State.publishes_the_same_as(self, other: State) -> Bool {
@@ -60,6 +64,13 @@ pub spec fn State.publishes_the_same_as(self, other: State) -> Bool {
 // ## Editing
 
 pub fn State.put(edit self, release: ReleaseId, id: ItemId, text: Str, stated_base: Int?) {
+  claim if succeeds {
+    @releases.edit_of(release, id) is some(staged)
+      and staged.item is some(item)
+      and item.text == text
+      and staged.base == (stated_base else (old @releases).base_of(release, id))
+  }
+
   items.check_text(id, text)
   base = @base(release, id, stated_base)
   translated_from: Text? = if id is :translation(source, _) {
@@ -86,6 +97,14 @@ fn State.draft_text(self, release: ReleaseId, id: ItemId) -> Text? {
 
 // Removing an item that only the release has just takes that edit back.
 pub fn State.remove(edit self, release: ReleaseId, id: ItemId, stated_base: Int?) {
+  claim if succeeds {
+    match @releases.edit_of(release, id) {
+      some(staged) => staged.item is none
+        and staged.base == (stated_base else (old @releases).base_of(release, id))
+      none => @live.at(id) is none
+    }
+  }
+
   base = @base(release, id, stated_base)
   if not @live.has(id) { return @releases.revert(release, id) }
   @releases.stage(release, id, Edit { item: none, base })
@@ -98,21 +117,69 @@ fn State.base(self, release: ReleaseId, id: ItemId, stated: Int?) -> Int {
 }
 
 // The version that last put or removed an item, or 0 if none has.
-fn State.last_change(self, id: ItemId) -> Int { @last_changes.get(id.key()) else 0 }
+pub spec fn State.changed_in(self, id: ItemId) -> Int { version_in(@last_changes, id) }
+
+spec fn version_in(last_changes: store.Table<Text, Int>, id: ItemId) -> Int {
+  opaque
+  if id.can_be_saved() { last_changes.row(id.spelling()) else 0 } else { 0 }
+}
+
+fn State.last_change(self, id: ItemId) -> Int {
+  claim result == @changed_in(id)
+
+  @last_changes.get(id.key()) else 0
+}
+
+// An edit replaces its own item, and a removal also takes that item's live translations.
+spec fn State.replaces(self, id: ItemId, staged: Edit, lost: ItemId) -> Bool {
+  lost == id or (staged.item is none and lost.translates(id) and @live.at(lost) is not none)
+}
+
+fn State.replaced_by(self, id: ItemId, staged: Edit) -> List<ItemId> {
+  claim every lost: ItemId { result.has(lost) == @replaces(id, staged, lost) }
+
+  if staged.item is none { [id] + @live.translations_of(id) } else { [id] }
+}
+
+fn State.replaced_by_any(self, edits: [(ItemId, Edit)]) -> List<ItemId> {
+  claim every (id, staged) in edits {
+    every lost: ItemId {
+      if @replaces(id, staged, lost) { result.has(lost) }
+    }
+  }
+
+  edits.flat_map(((id, staged)) => @replaced_by(id, staged))
+}
+
+// Whether the release would replace this item, by an edit that is older than its last change.
+pub spec fn State.is_overtaken(self, release: ReleaseId, lost: ItemId) -> Bool {
+  any id: ItemId {
+    @releases.edit_of(release, id) is some(staged)
+      and @replaces(id, staged, lost)
+      and @changed_in(lost) > staged.base
+  }
+}
 
 // The edits that would overwrite something which their writer hasn't seen.
 pub fn State.conflicts(self, release: ReleaseId) -> List<Problem> {
+  claim if succeeds {
+    result.is_empty() == every lost: ItemId { not @is_overtaken(release, lost) }
+  }
+
+  edits = @releases.edits_of(release)
   var overtaken = Set<ItemId>()
-  for (id, staged) in @releases.edits_of(release) {
+  for done, (id, staged) in edits {
+    invariant every lost in overtaken { @is_overtaken(release, lost) }
+    invariant every (earlier, it) in edits[..done] {
+      every lost: ItemId {
+        if @replaces(earlier, it, lost) and @changed_in(lost) > it.base { overtaken.has(lost) }
+      }
+    }
+
     overtaken.extend(@replaced_by(id, staged).filter(lost => @last_change(lost) > staged.base))
   }
 
   overtaken.map(lost => Problem.conflict(lost, @last_change(lost)))
-}
-
-// An edit's own item, and any live translations that are removed along with it.
-fn State.replaced_by(self, id: ItemId, staged: Edit) -> List<ItemId> {
-  if staged.item is none { [id] + @live.translations_of(id) } else { [id] }
 }
 
 // ## Publishing
@@ -225,12 +292,30 @@ pub fn State.publish(edit self, approval: Approval) {
   @check_stamp(approval.release, approval.review.stamp)
   @version += 1
   edits = @releases.edits_of(approval.release)
-  for (id, staged) in edits {
-    for replaced in @replaced_by(id, staged) { @last_changes.put(replaced.key(), @version) }
+  replaced = @replaced_by_any(edits)
+  prove every id: ItemId {
+    replaced.has(id) or @drafted(approval.release, id) == @live.at(id)
   }
 
+  record_changes(edit @last_changes, replaced, @version)
   apply(edit @live, edits)
   for page in approval.review.pages { @links.set(page.article, page.targets) }
   for verdict in approval.review.translations { @stale.set(verdict) }
   @releases.discard(approval.release)
+}
+
+fn record_changes(edit last_changes: store.Table<Text, Int>, ids: [ItemId], version: Int) {
+  claim every id: ItemId {
+    version_in(last_changes, id)
+      == if ids.has(id) { version } else { version_in(old last_changes, id) }
+  }
+
+  for done, changed in ids {
+    invariant every id: ItemId {
+      version_in(last_changes, id)
+        == if ids[..done].has(id) { version } else { version_in(old last_changes, id) }
+    }
+
+    last_changes.put(changed.key(), version)
+  }
 }
