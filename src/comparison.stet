@@ -25,6 +25,11 @@ pub type Comparison {
 pub data Unsound { problems: List<Problem> } where not problems.is_empty()
 
 pub fn Comparison.of(state: State, release: ReleaseId) -> Comparison {
+  claim if succeeds {
+    result.after.content.differs_only_by(state.live, result.edited)
+      and every id: ItemId { result.after.content.at(id) == state.drafted(release, id) }
+  }
+
   live = state.live
   draft = state.draft(release)
   edited = state.releases.edits_of(release).map(((id, _)) => id)

@@ -21,7 +21,16 @@ pub fn Content.new() -> Content { Content {} }
 // The item with this id, for claims.
 pub spec fn Content.at(self, id: ItemId) -> Item? {
   opaque
-  if id.can_be_saved() { @items.row(id.spelling()) } else { none }
+  @items.row(id.spelling())
+}
+
+// Whether the only differences are in the edited items, and in translations that went with those.
+pub spec fn Content.differs_only_by(self, live: Content, edited: [ItemId]) -> Bool {
+  every id: ItemId {
+    @at(id) == live.at(id)
+      or edited.has(id)
+      or (@at(id) is none and id is :translation(source, _) and edited.has(source))
+  }
 }
 
 pub fn Content.has(self, id: ItemId) -> Bool {
@@ -77,8 +86,6 @@ fn Content.ids_with_prefix(self, prefix: Text) -> List<ItemId> {
     result.has(id) == (id.spelling().starts_with(prefix) and @at(id) is not none)
   }
 
-  claim every id in result { id.source() is not :translation(_, _) }
-
   ids_of(@items.all().with_prefix(prefix).keys())
 }
 
@@ -86,8 +93,6 @@ fn ids_of(keys: [Text]) -> List<ItemId> {
   claim every id: ItemId {
     result.has(id) == any key in keys { key == id.spelling() }
   }
-
-  claim every id in result { id.source() is not :translation(_, _) }
 
   keys.map(key => ItemId.of_key(key))
 }

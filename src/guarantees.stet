@@ -77,3 +77,15 @@ pub fn nothing_unseen_is_overwritten(
 
   _ = commands.commit(edit now, approval)
 }
+
+// If just the translations that are out of date were marked before a commit, that's so after it.
+pub fn stale_marks_stay_right(snapshot: State, edit now: State, release: ReleaseId, stamp: Stamp) {
+  proved require snapshot.is_valid(), now.follows(snapshot)
+  proved require now.stale.are_right_for(now.live)
+  claim if succeeds { now.stale.are_right_for(now.live) }
+
+  proof a_stamp_names_one_preview(snapshot, now, release, stamp)
+  _ = commands.commit(edit now, review.approve(snapshot, release, stamp))
+}
+
+pub proof fn a_new_server_keeps_the_rules() { claim State().stale.are_right_for(State().live) }

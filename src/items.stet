@@ -11,8 +11,10 @@ pub type ItemId =
   | article(Name)
   | snippet(Name)
   | condition(Name)
-  | audience(Audience)                           // Its text is just a note for writers.
-  | translation(source: ItemId, language: Name)  // The source is an article or a snippet.
+  | audience(Audience)  // Its text is just a note for writers.
+  | translation(source: Source, language: Name)
+
+pub type Source = ItemId where it is :article(_) | :snippet(_)
 
 pub fn ItemId.parse(word: Str) -> ItemId? {
   claim if result is some(id) { id.spelling() == word }
@@ -54,6 +56,10 @@ pub fn ItemId.key(self) -> Text {
 
 // The key, for claims.
 pub spec fn ItemId.spelling(self) -> [u8] {
+  opaque
+
+  claim is_utf8(result) and result.size <= if self is :translation(_, _) { 400 } else { 300 }
+
   match self {
     :article(name) => "article/" + name
     :snippet(name) => "snippet/" + name
@@ -61,11 +67,6 @@ pub spec fn ItemId.spelling(self) -> [u8] {
     :audience(audience) => "audience/" + audience.spelling()
     :translation(source, language) => source.spelling() + ['@'] + language
   }
-}
-
-// To a proof, translations could nest until their key was too long for a table.
-pub spec fn ItemId.can_be_saved(self) -> Bool {
-  @spelling().size <= Size.max_items() and is_utf8(@spelling())
 }
 
 // No two items share a row.
@@ -76,15 +77,11 @@ pub proof fn keys_differ(a: ItemId, b: ItemId) {
 
 // Looking up keys by this prefix finds an item's translations, and nothing else.
 pub proof fn translations_share_a_prefix(id: ItemId, source: ItemId) {
-  claim if id.translates(source) { id.spelling().starts_with(source.spelling() + ['@']) }
-  claim if id.spelling().starts_with(source.spelling() + ['@'])
-      and id.source() is not :translation(_, _) {
-    id.translates(source)
-  }
+  claim id.translates(source) == id.spelling().starts_with(source.spelling() + ['@'])
 }
 
 pub fn ItemId.of_key(key: Str) -> ItemId {
-  claim result.spelling() == key and result.source() is not :translation(_, _)
+  claim result.spelling() == key
 
   ItemId.parse(key) else panic("keys are made from ids")
 }

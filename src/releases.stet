@@ -78,7 +78,7 @@ pub fn Releases.revision(self, id: ReleaseId) -> Int { @release(id).revision }
 // A release's edit of one item, for claims.
 pub spec fn Releases.edit_of(self, id: ReleaseId, item: ItemId) -> Edit? {
   opaque
-  if item.can_be_saved() { @edits.row((id.writer, id.name, item.spelling())) } else { none }
+  @edits.row((id.writer, id.name, item.spelling()))
 }
 
 // Whether these are all of a release's edits, and no others.

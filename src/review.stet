@@ -1,5 +1,6 @@
 // Works out what committing a release would do, and whether it may be committed.
 import ./comparison { Comparison, Unsound }
+import ./content { Content }
 import ./items { ItemId }
 import ./link_check { Targets }
 import ./links { Outlines }
@@ -19,6 +20,7 @@ pub type Review {
   pub readonly problems: List<Problem>,
   pub readonly pages: List<ChangedPage> = [],
   pub readonly translations: List<Verdict> = [],
+  pub readonly draft: ProofOnly<Content>,
 }
 
 pub fn Review.of(state: State, release: ReleaseId) -> Review {
@@ -27,10 +29,22 @@ pub fn Review.of(state: State, release: ReleaseId) -> Review {
     every id: ItemId { not state.is_overtaken(release, id) }
   }
 
+  claim if succeeds and result.problems.is_empty() {
+    every id: ItemId { result.draft.at(id) == state.drafted(release, id) }
+  }
+
+  claim if succeeds and result.problems.is_empty() {
+    translations.are_enough(result.translations, state.live, result.draft)
+  }
+
   stamp = state.stamp(release)
   conflicts = state.conflicts(release)
   comparison = Comparison.of(state, release) catch Unsound(unsound) {
-    return Review { stamp, problems: (conflicts + unsound.problems).first_items(max_problems) }
+    return Review {
+      stamp,
+      problems: (conflicts + unsound.problems).first_items(max_problems),
+      draft: proof_only(state.live),
+    }
   }
 
   var found = List<Problem>(), pages = List<ChangedPage>(), changed = Map<Name, Outlines>()
@@ -61,6 +75,7 @@ pub fn Review.of(state: State, release: ReleaseId) -> Review {
     problems: (conflicts + found).first_items(max_problems),
     pages,
     translations: verdicts,
+    draft: proof_only(comparison.after.content),
   }
 }
 

@@ -71,6 +71,13 @@ pub fn State.put(edit self, release: ReleaseId, id: ItemId, text: Str, stated_ba
       and staged.base == (stated_base else (old @releases).base_of(release, id))
   }
 
+  // A translation is taken to be of its source as the release has it.
+  claim if succeeds and id is :translation(source, _) and source is not :translation(_, _) {
+    @drafted(release, id) is some(translation)
+      and (old self).drafted(release, source) is some(original)
+      and translations.was_made_from(translation, original)
+  }
+
   items.check_text(id, text)
   base = @base(release, id, stated_base)
   translated_from: Text? = if id is :translation(source, _) {
@@ -121,7 +128,7 @@ pub spec fn State.changed_in(self, id: ItemId) -> Int { version_in(@last_changes
 
 spec fn version_in(last_changes: store.Table<Text, Int>, id: ItemId) -> Int {
   opaque
-  if id.can_be_saved() { last_changes.row(id.spelling()) else 0 } else { 0 }
+  last_changes.row(id.spelling()) else 0
 }
 
 fn State.last_change(self, id: ItemId) -> Int {
@@ -289,6 +296,8 @@ pub fn State.publish(edit self, approval: Approval) {
     every id: ItemId { @live.at(id) == (old self).drafted(approval.release, id) }
   }
 
+  claim if succeeds { @stale.follow(old @stale, approval.review.translations) }
+
   @check_stamp(approval.release, approval.review.stamp)
   @version += 1
   edits = @releases.edits_of(approval.release)
@@ -300,7 +309,7 @@ pub fn State.publish(edit self, approval: Approval) {
   record_changes(edit @last_changes, replaced, @version)
   apply(edit @live, edits)
   for page in approval.review.pages { @links.set(page.article, page.targets) }
-  for verdict in approval.review.translations { @stale.set(verdict) }
+  @stale.apply(approval.review.translations)
   @releases.discard(approval.release)
 }
 

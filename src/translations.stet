@@ -2,7 +2,7 @@
 // was made from, so a mark also goes if the source is changed back.
 import server/store
 import ./content { Content }
-import ./items { ItemId }
+import ./items { Item, ItemId }
 import ./markup
 
 data Marked {}
@@ -18,24 +18,113 @@ pub fn StaleMarks.keys_after(self, key: Text, limit: Size) -> List<Text> {
   @marked.all().after(key).limit(limit).keys()
 }
 
+pub spec fn StaleMarks.has(self, id: ItemId) -> Bool {
+  opaque
+  @marked.row(id.spelling()) is not none
+}
+
+// A translation is out of date if its source's wording isn't what was translated.
+pub spec fn is_out_of_date(content: Content, id: ItemId) -> Bool {
+  id is :translation(source, _)
+    and content.at(id) is some(translation)
+    and content.at(source) is some(original)
+    and not was_made_from(translation, original)
+}
+
+pub spec fn was_made_from(translation: Item, original: Item) -> Bool {
+  opaque
+  translation.translated_from is some(wording) and wording == markup.wording(original.text)
+}
+
+pub spec fn StaleMarks.are_right_for(self, content: Content) -> Bool {
+  every id: ItemId { @has(id) == is_out_of_date(content, id) }
+}
+
 pub data Verdict { translation: ItemId, is_stale: Bool }
 
-pub fn StaleMarks.set(edit self, verdict: Verdict) {
+// Each verdict is right for the draft, and whatever has none is as stale there as it is now.
+pub spec fn are_enough(verdicts: [Verdict], live: Content, draft: Content) -> Bool {
+  (every verdict in verdicts {
+    verdict.is_stale == is_out_of_date(draft, verdict.translation)
+  })
+    and every id: ItemId {
+      verdicts.any(it => it.translation == id)
+        or is_out_of_date(draft, id) == is_out_of_date(live, id)
+    }
+}
+
+// Whether these marks are `before` with the verdicts applied.
+pub spec fn StaleMarks.follow(self, before: StaleMarks, verdicts: [Verdict]) -> Bool {
+  every id: ItemId {
+    verdicts.any(it => it.translation == id and it.is_stale == @has(id))
+      or (not verdicts.any(it => it.translation == id) and @has(id) == before.has(id))
+  }
+}
+
+pub fn StaleMarks.apply(edit self, verdicts: [Verdict]) {
+  claim @follow(old self, verdicts)
+
+  for done, verdict in verdicts {
+    invariant @follow(old self, verdicts[..done])
+
+    @set(verdict)
+  }
+}
+
+fn StaleMarks.set(edit self, verdict: Verdict) {
+  claim every id: ItemId {
+    @has(id) == if id == verdict.translation { verdict.is_stale } else { (old self).has(id) }
+  }
+
   key = verdict.translation.key()
   if verdict.is_stale { @marked.put(key, Marked {}) } else { @marked.remove(key) }
 }
 
 // Judges each translation that a release edits, or whose source it edits.
 pub fn judge(live: Content, draft: Content, edited: [ItemId]) -> List<Verdict> {
+  claim if draft.differs_only_by(live, edited) { are_enough(result, live, draft) }
+
+  touched = touched_translations(live, edited)
+  prove every id: ItemId {
+    if draft.differs_only_by(live, edited) and not touched.has(id) {
+      is_out_of_date(draft, id) == is_out_of_date(live, id)
+    }
+  }
+
+  verdicts = touched.map(id => Verdict { translation: id, is_stale: is_stale(draft, id) })
+  prove every at, id in touched { verdicts[at].translation == id }
+  verdicts
+}
+
+fn touched_translations(live: Content, edited: [ItemId]) -> List<ItemId> {
+  claim every id in result { id is :translation(_, _) }
+  claim every id: ItemId {
+    if id is :translation(source, _)
+        and (edited.has(id) or (edited.has(source) and live.at(id) is not none)) {
+      result.has(id)
+    }
+  }
+
   var touched = Set.of(edited.filter(id => id is :translation(_, _)))
-  for id in edited { touched.extend(live.translations_of(id)) }
-  touched
-    .map(id => Verdict { translation: id, is_stale: is_stale(draft, id) })
-    .sorted_by(it => it.translation.key())
+  for done, source in edited {
+    invariant every id in touched { id is :translation(_, _) }
+    invariant every id: ItemId {
+      if id is :translation(original, _)
+          and (edited.has(id) or (edited[..done].has(original) and live.at(id) is not none)) {
+        touched.has(id)
+      }
+    }
+
+    touched.extend(live.translations_of(source))
+  }
+
+  touched.into_list().sorted_by(id => id.key())
 }
 
 // One that has been removed isn't stale, so that it loses its mark.
 fn is_stale(content: Content, id: ItemId) -> Bool {
+  claim if id is :translation(_, _) { result == is_out_of_date(content, id) }
+
   translation = content.item(id) else return false
   source = content.text(id.source()) else panic("a sound draft has each translation's source")
   translation.translated_from != markup.wording(source)
