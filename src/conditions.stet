@@ -50,18 +50,23 @@ pub fn Condition.names(self) -> List<Name> {
   }
 }
 
-// Replaces each name with its definition.
-pub fn Condition.resolve<E>(edit self, define: fn(Name) -> Condition fails E) {
-  // allow(may-not-terminate): it only walks down a parsed condition, and not into a definition
-  match edit self {
-    :among(_, _) => {}
-    :named(name) => self = define(name)
-    :opposite(inner) => inner.resolve(define)
-    :all_of(parts) | :any_of(parts) => for edit part in parts { part.resolve(define) }
+// This is for a condition whose names have been replaced by their definitions.
+pub spec fn Condition.holds_for(self, audience: Audience) -> Bool {
+  match self {
+    :among(:device, values) => values.has(audience.device)
+    :among(:plan, values) => values.has(audience.plan)
+    :among(:region, values) => values.has(audience.region)
+    :among(:language, values) => values.has(audience.language)
+    :named(_) => false
+    :opposite(inner) => not inner.holds_for(audience)
+    :all_of(parts) => every part in parts { part.holds_for(audience) }
+    :any_of(parts) => any part in parts { part.holds_for(audience) }
   }
 }
 
 pub fn Condition.admits(self, audience: Audience) -> Bool {
+  claim result == @holds_for(audience)
+
   match self {
     :among(attribute, values) => values.any(value => value == audience.value_of(attribute))
     :named(_) => panic("names are resolved before a condition is tested")

@@ -12,12 +12,8 @@ test "a condition admits the audiences that it describes" {
     ("region=us\nor language=de", true),
     ("device=tv or plan=gold and region=eu", true),
     ("plan=gold and region=eu or device=tv", true),
-    ("big-screen and plan=free", true),
-    ("not big-screen", false),
   ] {
-    var condition = parsed(text)
-    condition.resolve(_ => parsed("device=tv,console"))
-    expect condition.admits(audience) == expected
+    expect parsed(text).admits(audience) == expected
   }
 }
 

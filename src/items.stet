@@ -125,7 +125,7 @@ pub fn check_text(id: ItemId, text: Str) {
 
 // Parses the text of a stored article or snippet.
 pub fn stored_document(text: Str) -> markup.Document {
-  markup.parse(text) catch _ { panic("a text is checked before it's stored") }
+  markup.parsed(text) else panic("a text is checked before it's stored")
 }
 
 // Parses the text of a stored condition.

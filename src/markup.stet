@@ -9,6 +9,17 @@ pub type Node =
   | include(snippet: Name)
   | choice(condition: Condition, then: List<Node>, otherwise: List<Node>)
 
+// The number of nodes in it, which shows that a recursion ends.
+pub spec fn Node.weight(self) -> Int {
+  claim result > 0
+
+  match self {
+    :choice(_, then, otherwise) =>
+      1 + then.sum(it => it.weight()) + otherwise.sum(it => it.weight())
+    else => 1
+  }
+}
+
 // `only` says who may see the page at all.
 pub data Document { only: Condition?, nodes: List<Node> }
 
@@ -24,6 +35,11 @@ pub fn parse(source: Str) -> Document {
   (nodes, closer) = parser.block(0)
   if closer is not :end_of_text { fail parser.malformed("there's no open if") }
   Document { only, nodes }
+}
+
+// This is none if the text is malformed.
+pub fn parsed(source: Str) -> Document? {
+  parse(source) catch _ { return none }
 }
 
 // The part of a source that a translator translates, which is all but its `only` line.

@@ -33,6 +33,15 @@ test "nested snippets are expanded for each audience" {
   expect desk.send("VIEW r cancel tv.gold.us.en") == "ERR missing no such audience"
 }
 
+test "a named condition stands for its definition" {
+  (condition, answer) = each(("big-screen and plan=free", "yes"), ("not big-screen", "no"))
+  var desk = desk_with([
+    "condition/big-screen\ndevice=tv,console",
+    "article/a\n\{\{if {condition}}}" + `yes{{else}}no{{end}}`,
+  ])
+  expect desk.send("VIEW r a tv.free.us.en") == "OK\n{answer}"
+}
+
 test "an empty snippet doesn't take the line break before it" {
   var desk = desk_with(["snippet/none", "article/a\none\n" + `{{> none}}two`])
   expect desk.send("VIEW r a tv.free.us.en") == "OK\none\ntwo"
