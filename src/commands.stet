@@ -3,6 +3,7 @@
 import ./audiences { Audience }
 import ./content { Content }
 import ./cursors
+import ./meaning
 import ./names { Name }
 import ./problems { Problem }
 import ./protocol { Query, Write }
@@ -75,6 +76,12 @@ fn item_reply(version: Int, text: Text?) -> Text {
 
 // Only a declared audience is served, since only its pages have been checked.
 fn page_text(content: Content, page: Name, audience: Audience) -> Text {
+  claim if succeeds {
+    meaning.served(content, page, audience) == meaning.bytes_of(result)
+  }
+
+  claim if fails Rejection(_) { meaning.served(content, page, audience) is none }
+
   if not content.has(:audience(audience)) { fail Rejection(:missing, "no such audience") }
   templates.expand(content, page, audience) else fail Rejection(:missing, "no such page")
 }

@@ -8,6 +8,11 @@ import ./names { Name }
 
 pub const max_nested_snippets = 32
 
+// Only a declared audience is served.
+pub spec fn served(content: Content, article: Name, audience: Audience) -> List<u8>? {
+  if content.at(:audience(audience)) is none { none } else { page(content, article, audience) }
+}
+
 // This is none if the page is missing or hidden.
 pub spec fn page(content: Content, article: Name, audience: Audience) -> List<u8>? {
   opaque

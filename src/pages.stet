@@ -11,12 +11,23 @@ pub fn Page.new() -> Page { Page {} }
 pub fn Page.text_for(self, audience: Size) -> read Text? { @texts.key_at(@seen[audience]) }
 
 pub fn Page.add_audience(edit self, text: Text?) {
+  claim @adds_one_to(old self) and @text_for(old @seen.size) == text
+
   @texts.add(text)
   @seen.push(@texts.position(text) else panic("it was just added"))
 }
 
 // Adds an audience that sees what an earlier one does.
-pub fn Page.add_audience_like(edit self, earlier: Size) { @seen.push(@seen[earlier]) }
+pub fn Page.add_audience_like(edit self, earlier: Size) {
+  claim @adds_one_to(old self) and @text_for(old @seen.size) == (old self).text_for(earlier)
+
+  @seen.push(@seen[earlier])
+}
+
+pub spec fn Page.adds_one_to(self, before: Page) -> Bool {
+  @seen.size == before.seen.size + 1
+    and every audience in 0..before.seen.size { @text_for(audience) == before.text_for(audience) }
+}
 
 // These audiences all see `before` now, and would all see `after`.
 pub data Change { before: Text?, after: Text?, audiences: List<Int> }
