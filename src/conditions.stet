@@ -40,8 +40,19 @@ fn parse_test(word: Str) -> Condition? {
   if left.ends_with("!") { :opposite(test) } else { test }
 }
 
+pub spec fn Condition.mentions(self, name: Name) -> Bool {
+  match self {
+    :among(_, _) => false
+    :named(own) => own == name
+    :opposite(inner) => inner.mentions(name)
+    :all_of(parts) | :any_of(parts) => any part in parts { part.mentions(name) }
+  }
+}
+
 // The named conditions that this one mentions.
 pub fn Condition.names(self) -> List<Name> {
+  claim every name: Name { result.has(name) == @mentions(name) }
+
   match self {
     :among(_, _) => []
     :named(name) => [name]

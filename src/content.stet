@@ -3,12 +3,26 @@
 import server/store
 import ./audiences { Audience }
 import ./items { Item, ItemId }
+import ./names
 
 data ItemIndexes { mentions: store.Index<Text> }
 
 ItemIndexes is store.Indexes<Text, Item> {
   fn add_keys(edit self, key: Text, item: Item) {
-    for used in items.mentions(ItemId.of_key(key), item.text) { @mentions.add(used.key()) }
+    claim every user: ItemId {
+      every used: ItemId {
+        if user.spelling() == key and items.is_mentioned(used, user, item.text) {
+          @mentions.has(used.spelling())
+        }
+      }
+    }
+
+    mentioned = items.mentions(ItemId.of_key(key), item.text)
+    for done, used in mentioned {
+      invariant every at in 0..done { @mentions.has(mentioned[at].spelling()) }
+
+      @mentions.add(used.key())
+    }
   }
 }
 
@@ -56,6 +70,10 @@ pub fn Content.keys_after(self, key: Text, limit: Size) -> List<Text> {
 }
 
 pub fn Content.audiences(self) -> List<Audience> {
+  claim every audience: Audience {
+    result.has(audience) == (@at(:audience(audience)) is not none)
+  }
+
   @ids_with_prefix("audience/").map(id => {
     :audience(audience) = id else panic("the key has an audience's prefix")
     audience
@@ -63,6 +81,10 @@ pub fn Content.audiences(self) -> List<Audience> {
 }
 
 pub fn Content.articles(self) -> List<ItemId> {
+  claim every name: names.Name {
+    result.has(:article(name)) == (@at(:article(name)) is not none)
+  }
+
   @ids_with_prefix("article/").filter(id => id is :article(_))
 }
 
@@ -97,13 +119,23 @@ fn ids_of(keys: [Text]) -> List<ItemId> {
   keys.map(key => ItemId.of_key(key))
 }
 
+pub spec fn Content.has_mention(self, user: ItemId, used: ItemId) -> Bool {
+  @at(user) is some(item) and items.is_mentioned(used, user, item.text)
+}
+
 // What an item's text mentions, which is nothing if there's no such item.
 pub fn Content.used_by(self, id: ItemId) -> List<ItemId> {
+  claim every used: ItemId { result.has(used) == @has_mention(id, used) }
+
   items.mentions(id, @text(id) else return [])
 }
 
 // The items whose texts mention this one.
 pub fn Content.users_of(self, id: ItemId) -> List<ItemId> {
+  claim every user: ItemId {
+    if @has_mention(user, id) { result.has(user) }
+  }
+
   @items.all_with_key(it => it.mentions, id.key()).keys().map(key => ItemId.of_key(key))
 }
 

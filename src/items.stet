@@ -1,7 +1,7 @@
 // The things that writers edit. Each has an id such as snippet/cancel-steps, and a text.
 import ./audiences { Audience }
 import ./conditions { Condition }
-import ./markup
+import ./markup { Node }
 import ./names { Name }
 import ./rejection { Rejection }
 
@@ -133,21 +133,65 @@ pub fn stored_condition(text: Str) -> Condition {
   Condition.parse(text) else panic("a text is checked before it's stored")
 }
 
+// Whether the text of `user` names the other item, in any branch.
+pub spec fn is_mentioned(used: ItemId, user: ItemId, text: Str) -> Bool {
+  opaque
+  user is not :condition(_) | :audience(_)
+    and markup.parsed(text) is some(document)
+    and ((document.only is some(condition) and is_in_condition(used, condition))
+      or any node in document.nodes { is_in_node(used, node) })
+}
+
+pub spec fn is_in_node(used: ItemId, node: Node) -> Bool {
+  match node {
+    :text(_) => false
+    :include(name) => used == :snippet(name)
+    :choice(condition, then, otherwise) => is_in_condition(used, condition)
+      or (any inner in then { is_in_node(used, inner) })
+      or any inner in otherwise { is_in_node(used, inner) }
+  }
+}
+
+pub spec fn is_in_condition(used: ItemId, condition: Condition) -> Bool {
+  used is :condition(name) and condition.mentions(name)
+}
+
 // The snippets and named conditions that a stored text mentions, each once.
 pub fn mentions(id: ItemId, text: Str) -> List<ItemId> {
+  claim every other: ItemId { result.has(other) == is_mentioned(other, id, text) }
+
   if not id.has_markup() { return [] }
   document = stored_document(text)
   var used = Set<ItemId>()
   if document.only is some(condition) { used.extend(conditions_in(condition)) }
-  markup.visit(document.nodes, node => match node {
-    :text(_) => {}
-    :include(name) => _ = used.add(:snippet(name))
-    :choice(condition, _, _) => used.extend(conditions_in(condition))
-  })
-
+  add_mentions(edit used, document.nodes)
   used.into_list()
 }
 
+fn add_mentions(edit used: Set<ItemId>, nodes: [Node]) {
+  claim every id: ItemId {
+    used.has(id) == ((old used).has(id) or any node in nodes { is_in_node(id, node) })
+  }
+
+  for done, node in nodes {
+    invariant every id: ItemId {
+      used.has(id) == ((old used).has(id) or any at in 0..done { is_in_node(id, nodes[at]) })
+    }
+
+    match node {
+      :text(_) => {}
+      :include(name) => _ = used.add(:snippet(name))
+      :choice(condition, then, otherwise) => {
+        used.extend(conditions_in(condition))
+        add_mentions(edit used, then)
+        add_mentions(edit used, otherwise)
+      }
+    }
+  }
+}
+
 fn conditions_in(condition: Condition) -> List<ItemId> {
+  claim every id: ItemId { result.has(id) == is_in_condition(id, condition) }
+
   condition.names().map(name => ItemId.condition(name))
 }

@@ -123,14 +123,3 @@ fn parse_tag(inside: Str) -> Tag? {
 fn Parser.malformed(self, reason: Str) -> Malformed {
   Malformed { line: 1 + @source[..@last_tag_at].count("\n"), reason }
 }
-
-// Visits every node, in whichever branch it is.
-pub fn visit(nodes: [Node], f: fn(Node)) {
-  for node in nodes {
-    f(node)
-    if node is :choice(_, then, otherwise) {
-      visit(then, f)
-      visit(otherwise, f)
-    }
-  }
-}
