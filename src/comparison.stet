@@ -1,7 +1,6 @@
 // A release's draft, set beside the live content.
-import graph
+import ./affected
 import ./audiences { Audience }
-import ./content { Content }
 import ./editions { Edition }
 import ./items { ItemId }
 import ./names { Name }
@@ -40,18 +39,10 @@ pub fn Comparison.of(state: State, release: ReleaseId) -> Comparison {
   Comparison {
     edited,
     everyone,
-    affected: affected_articles(live, draft, edited),
+    affected: affected.articles(live, draft, edited),
     before: Edition(copy live, everyone),
     after: Edition(copy draft, everyone),
   }
-}
-
-// Only the draft's mentions are followed. An item that mentions something in the live content and
-// not in the draft has been edited itself.
-fn affected_articles(live: Content, draft: Content, edited: [ItemId]) -> List<Name> {
-  var reached = graph.reachable(edited, id => draft.users_of(id) + [id.source()])
-  if live.audiences() != draft.audiences() { reached.extend(draft.articles()) }
-  reached.filter_map(id => if id is :article(name) { some(name) } else { none }).sorted()
 }
 
 // Returns the draft's page and how it differs, or fails with a Problem if it can't be expanded.

@@ -8,6 +8,13 @@ import ./names { Name }
 
 pub const max_nested_snippets = 32
 
+pub spec fn reads_alike(live: Content, draft: Content, article: Name) -> Bool {
+  opaque
+  every audience: Audience {
+    served(live, article, audience) == served(draft, article, audience)
+  }
+}
+
 // Only a declared audience is served.
 pub spec fn served(content: Content, article: Name, audience: Audience) -> List<u8>? {
   if content.at(:audience(audience)) is none { none } else { page(content, article, audience) }

@@ -1,0 +1,204 @@
+// Finds the articles that a release may change, and proves that it changes no other.
+import ./audiences { Audience }
+import ./conditions { Condition }
+import ./content { Content }
+import ./items { ItemId, Source }
+import ./markup { Node }
+import ./meaning
+import ./names { Name }
+
+pub fn articles(live: Content, draft: Content, edited: [ItemId]) -> List<Name> {
+  proved require draft.differs_only_by(live, edited)
+  claim every article: Name {
+    result.has(article) or meaning.reads_alike(live, draft, article)
+  }
+
+  reached = reached_from(draft, edited)
+  proof others_are_unchanged(live, draft, edited, reached)
+  if declare_the_same(live, draft) { return articles_among(reached.keys()) }
+  articles_among(reached.union(Set.of(draft.articles())).keys())
+}
+
+spec fn have_the_same_audiences(live: Content, draft: Content) -> Bool {
+  opaque
+  every it: Audience {
+    (live.at(:audience(it)) is none) == (draft.at(:audience(it)) is none)
+  }
+}
+
+fn declare_the_same(live: Content, draft: Content) -> Bool {
+  claim if result { have_the_same_audiences(live, draft) }
+
+  live.audiences() == draft.audiences()
+}
+
+fn articles_among(ids: [ItemId]) -> List<Name> {
+  claim every name: Name { result.has(name) == ids.has(:article(name)) }
+
+  ids.filter_map(id => if id is :article(name) { some(name) } else { none }).sorted()
+}
+
+// Whether it has the edited items, and the source and the users of each item that it has.
+spec fn is_closed(reached: Set<ItemId>, draft: Content, edited: [ItemId]) -> Bool {
+  opaque
+  (every id in edited { reached.has(id) }) and every id in reached {
+    reached.has(id.source()) and every user: ItemId {
+      if draft.has_mention(user, id) { reached.has(user) }
+    }
+  }
+}
+
+// Only the draft's mentions are followed. An item that mentions something in the live content and
+// not in the draft has been edited itself.
+fn reached_from(draft: Content, edited: [ItemId]) -> Set<ItemId> {
+  claim is_closed(result, draft, edited)
+
+  var reached = Set.of(edited), done = 0
+  while done < reached.size {
+    invariant 0 <= done <= reached.size and every id in edited { reached.has(id) }
+    invariant every at in 0..done {
+      reached.has(reached.key_at(at).source()) and every user: ItemId {
+        if draft.has_mention(user, reached.key_at(at)) { reached.has(user) }
+      }
+    }
+
+    id = reached.key_at(done)
+    dependents = draft.users_of(id) + [id.source()]
+    reached.extend(dependents)
+    done += 1
+  }
+
+  reached
+}
+
+// ## Why the other articles read as they did
+
+// An item that isn't reached is unchanged, as are its translations, and it mentions none that is.
+spec fn spreads_no_further(live: Content, draft: Content, reached: Set<ItemId>) -> Bool {
+  opaque
+  every id: ItemId {
+    if not reached.has(id.source()) {
+      draft.at(id) == live.at(id) and every used in reached { not draft.has_mention(id, used) }
+    }
+  }
+}
+
+spec fn avoids(node: Node, reached: Set<ItemId>) -> Bool {
+  every used in reached { not items.is_in_node(used, node) }
+}
+
+proof fn others_are_unchanged(
+  live: Content,
+  draft: Content,
+  edited: [ItemId],
+  reached: Set<ItemId>,
+) {
+  require draft.differs_only_by(live, edited), is_closed(reached, draft, edited)
+  claim every article: Name {
+    if have_the_same_audiences(live, draft) or draft.at(:article(article)) is none {
+      reached.has(:article(article)) or meaning.reads_alike(live, draft, article)
+    }
+  }
+
+  prove spreads_no_further(live, draft, reached)
+  prove every article: Name {
+    every audience: Audience {
+      reached.has(:article(article))
+        or meaning.page(live, article, audience) == meaning.page(draft, article, audience)
+    }
+  } by {
+    pages_agree(live, draft, reached, article, audience)
+  }
+}
+
+proof fn pages_agree(
+  live: Content,
+  draft: Content,
+  reached: Set<ItemId>,
+  article: Name,
+  audience: Audience,
+) {
+  require spreads_no_further(live, draft, reached)
+  claim reached.has(:article(article))
+    or meaning.page(live, article, audience) == meaning.page(draft, article, audience)
+
+  if reached.has(:article(article)) { return }
+  texts_agree(live, draft, reached, :article(article), audience.language)
+  nodes = meaning.nodes_in(draft, :article(article), audience.language)
+  expansions_agree(live, draft, reached, nodes, audience, meaning.max_nested_snippets)
+  prove meaning.document(live, :article(article)) == meaning.document(draft, :article(article))
+  if meaning.document(draft, :article(article))?.only is some(condition) {
+    prove every used in reached { not draft.has_mention(:article(article), used) }
+    conditions_agree(live, draft, reached, condition, audience)
+  }
+}
+
+proof fn texts_agree(
+  live: Content,
+  draft: Content,
+  reached: Set<ItemId>,
+  source: Source,
+  language: Name,
+) {
+  require spreads_no_further(live, draft, reached), not reached.has(source)
+  claim meaning.nodes_in(live, source, language) == meaning.nodes_in(draft, source, language)
+  claim every node in meaning.nodes_in(draft, source, language) { avoids(node, reached) }
+
+  translation = ItemId.translation(source, language)
+  prove draft.at(source) == live.at(source) and draft.at(translation) == live.at(translation)
+  prove every used in reached {
+    not draft.has_mention(source, used) and not draft.has_mention(translation, used)
+  }
+}
+
+proof fn expansions_agree(
+  live: Content,
+  draft: Content,
+  reached: Set<ItemId>,
+  nodes: [Node],
+  audience: Audience,
+  levels: Int,
+) {
+  require spreads_no_further(live, draft, reached), every node in nodes { avoids(node, reached) }
+  decreases (max(levels, 0), nodes.sum(node => node.weight()))
+  claim meaning.expanded(live, nodes, audience, levels)
+    == meaning.expanded(draft, nodes, audience, levels)
+
+  if nodes.is_empty() { return }
+  last = nodes[nodes.size - 1]
+  expansions_agree(live, draft, reached, nodes[..nodes.size - 1], audience, levels)
+  if last is :include(name) and levels > 0 {
+    texts_agree(live, draft, reached, :snippet(name), audience.language)
+    inner = meaning.nodes_in(draft, :snippet(name), audience.language)
+    expansions_agree(live, draft, reached, inner, audience, levels - 1)
+  }
+
+  if last is :choice(condition, then, otherwise) {
+    conditions_agree(live, draft, reached, condition, audience)
+    expansions_agree(live, draft, reached, then, audience, levels)
+    expansions_agree(live, draft, reached, otherwise, audience, levels)
+  }
+
+  prove meaning.says(live, last, audience, levels) == meaning.says(draft, last, audience, levels)
+}
+
+proof fn conditions_agree(
+  live: Content,
+  draft: Content,
+  reached: Set<ItemId>,
+  condition: Condition,
+  audience: Audience,
+) {
+  require spreads_no_further(live, draft, reached)
+  require every used in reached { not items.is_in_condition(used, condition) }
+  claim meaning.holds(live, condition, audience) == meaning.holds(draft, condition, audience)
+
+  if condition is :opposite(inner) { conditions_agree(live, draft, reached, inner, audience) }
+  if condition is :all_of(parts) | :any_of(parts) {
+    prove every part in parts {
+      meaning.holds(live, part, audience) == meaning.holds(draft, part, audience)
+    } by {
+      conditions_agree(live, draft, reached, part, audience)
+    }
+  }
+}
