@@ -87,6 +87,14 @@ spec fn avoids(node: Node, reached: Set<ItemId>) -> Bool {
   every used in reached { not items.is_in_node(used, node) }
 }
 
+// A page's text depends on nothing but the items.
+pub proof fn same_items_read_alike(one: Content, other: Content) {
+  require every id: ItemId { one.at(id) == other.at(id) }
+  claim every article: Name { meaning.reads_alike(one, other, article) }
+
+  others_are_unchanged(one, other, [], Set<ItemId>())
+}
+
 proof fn others_are_unchanged(
   live: Content,
   draft: Content,

@@ -1,8 +1,10 @@
 // A release's draft, set beside the live content.
 import ./affected
 import ./audiences { Audience }
+import ./content { Content }
 import ./editions { Edition }
 import ./items { ItemId }
+import ./meaning
 import ./names { Name }
 import ./pages { Change, Page }
 import ./problems { Problem }
@@ -14,10 +16,22 @@ import ./structure
 // read differently. Both are sorted.
 pub type Comparison {
   pub readonly edited: List<ItemId>,
-  everyone: List<Audience>,
+  pub readonly everyone: List<Audience>,
   pub readonly affected: List<Name>,
-  before: Edition,
+  pub readonly before: Edition,
   pub readonly after: Edition,
+}
+  claim @before.everyone == @everyone and @after.everyone == @everyone
+  claim every it: Audience {
+    @everyone.has(it)
+      or (@before.content.at(:audience(it)) is none and @after.content.at(:audience(it)) is none)
+  }
+  claim every article: Name {
+    @affected.has(article) or meaning.reads_alike(@before.content, @after.content, article)
+  }
+
+pub spec fn Comparison.changes_page(self, article: Name) -> Bool {
+  not meaning.reads_alike(@before.content, @after.content, article)
 }
 
 // The draft's items don't fit together, so it can't be expanded.
@@ -25,17 +39,19 @@ pub data Unsound { problems: List<Problem> } where not problems.is_empty()
 
 pub fn Comparison.of(state: State, release: ReleaseId) -> Comparison {
   claim if succeeds {
-    result.after.content.differs_only_by(state.live, result.edited)
+    identical(result.before.content, state.live)
+      and result.after.content.differs_only_by(state.live, result.edited)
       and every id: ItemId { result.after.content.at(id) == state.drafted(release, id) }
   }
 
   live = state.live
   draft = state.draft(release)
   edited = state.releases.edits_of(release).map(((id, _)) => id)
+  prove draft.differs_only_by(live, edited)
   found = structure.find_problems(draft, edited)
   if not found.is_empty() { fail Unsound { problems: found } }
 
-  everyone = Set.of(live.audiences() + draft.audiences()).into_list().sorted_by(it => "{it}")
+  everyone = audiences_of_either(live, draft)
   Comparison {
     edited,
     everyone,
@@ -45,8 +61,28 @@ pub fn Comparison.of(state: State, release: ReleaseId) -> Comparison {
   }
 }
 
+fn audiences_of_either(live: Content, draft: Content) -> List<Audience> {
+  claim every it: Audience {
+    result.has(it) or (live.at(:audience(it)) is none and draft.at(:audience(it)) is none)
+  }
+
+  Set.of(live.audiences() + draft.audiences()).into_list().sorted_by(it => "{it}")
+}
+
 // Returns the draft's page and how it differs, or fails with a Problem if it can't be expanded.
 pub fn Comparison.compare(self, article: Name) -> (Page, List<Change>) {
+  claim if succeeds { @after.has_page(article, result.0) }
+  claim if succeeds { result.1.is_empty() != @changes_page(article) }
+
+  // An audience is listed exactly if it would be served something else.
+  claim if succeeds {
+    every at, audience in @everyone {
+      result.1.any(change => change.audiences.has(at))
+        == (meaning.served(@before.content, article, audience)
+          != meaning.served(@after.content, article, audience))
+    }
+  }
+
   page = @after.page(article)
   changes = pages.changes(@before.page(article), page)
   (page, changes)

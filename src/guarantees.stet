@@ -2,8 +2,12 @@
 //
 // A COMMIT is approved on a snapshot and published on a later State, as talk.stet does it. Each
 // State that the store holds `follows` the one before, which `State.rules` proves.
+import ./affected
 import ./commands
+import ./content { Content }
 import ./items { ItemId }
+import ./meaning
+import ./names { Name }
 import ./releases { ReleaseId }
 import ./review { Review }
 import ./state { Stamp, State }
@@ -45,6 +49,25 @@ pub fn what_was_previewed_goes_live(
   stamp = Review.of(previewed, release).stamp
   proof a_stamp_names_one_preview(previewed, now, release, stamp)
   _ = commands.commit(edit now, review.approve(snapshot, release, stamp))
+}
+
+// So the pages that the preview listed are exactly those that readers then see change.
+pub proof fn the_listed_pages_are_those_that_change(
+  previewed: State,
+  release: ReleaseId,
+  published: Content,
+) {
+  require every id: ItemId { published.at(id) == previewed.drafted(release, id) }
+  claim if Review.of(previewed, release) returns preview and preview.problems.is_empty() {
+    every article: Name {
+      review.lists(preview.pages, article)
+        != meaning.reads_alike(previewed.live, published, article)
+    }
+  }
+
+  if Review.of(previewed, release) returns preview and preview.problems.is_empty() {
+    affected.same_items_read_alike(preview.draft, published)
+  }
 }
 
 // Say that a writer made all of their edits from `seen`, or from an earlier version. Then their

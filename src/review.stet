@@ -4,6 +4,7 @@ import ./content { Content }
 import ./items { ItemId }
 import ./link_check { Targets }
 import ./links { Outlines }
+import ./meaning
 import ./names { Name }
 import ./problems { Problem, max_problems }
 import ./rejection { Rejection }
@@ -37,6 +38,13 @@ pub fn Review.of(state: State, release: ReleaseId) -> Review {
     translations.are_enough(result.translations, state.live, result.draft)
   }
 
+  // It lists exactly the pages that some audience would see differ.
+  claim if succeeds and result.problems.is_empty() {
+    every article: Name {
+      lists(result.pages, article) != meaning.reads_alike(state.live, result.draft, article)
+    }
+  }
+
   stamp = state.stamp(release)
   conflicts = state.conflicts(release)
   comparison = Comparison.of(state, release) catch Unsound(unsound) {
@@ -47,26 +55,11 @@ pub fn Review.of(state: State, release: ReleaseId) -> Review {
     }
   }
 
-  var found = List<Problem>(), pages = List<ChangedPage>(), changed = Map<Name, Outlines>()
-  for article in comparison.affected {
-    (page, changes) = comparison.compare(article) catch problem {
-      found.push(problem)
-      continue
-    }
-
-    if changes.is_empty() { continue }
-    outlines = Outlines.of(article, page)
-    pages.push(ChangedPage {
-      article,
-      change_count: changes.size,
-      targets: link_check.targets_of(outlines),
-    })
-
-    changed[article] = outlines
-  }
-
-  if found.is_empty() {
-    found = link_check.find_problems(comparison, state.links, changed)
+  Survey { unexpanded, pages, outlines } = Survey.of(comparison)
+  found = if unexpanded.is_empty() {
+    link_check.find_problems(comparison, state.links, outlines)
+  } else {
+    unexpanded
   }
 
   verdicts = translations.judge(state.live, comparison.after.content, comparison.edited)
@@ -77,6 +70,51 @@ pub fn Review.of(state: State, release: ReleaseId) -> Review {
     translations: verdicts,
     draft: proof_only(comparison.after.content),
   }
+}
+
+pub spec fn lists(pages: [ChangedPage], article: Name) -> Bool {
+  any page in pages { page.article == article }
+}
+
+// The pages that differ, with their outlines in the draft, and why any couldn't be expanded.
+data Survey {
+  unexpanded: List<Problem> = [],
+  pages: List<ChangedPage> = [],
+  outlines: Map<Name, Outlines> = Map(),
+}
+
+fn Survey.of(comparison: Comparison) -> Survey {
+  claim every page in result.pages { comparison.changes_page(page.article) }
+  claim if result.unexpanded.is_empty() {
+    every article: Name {
+      if comparison.changes_page(article) {
+        lists(result.pages, article) and result.outlines.has(article)
+      }
+    }
+  }
+
+  var survey = Survey {}
+  for done, article in comparison.affected {
+    invariant every page in survey.pages { comparison.changes_page(page.article) }
+    invariant every earlier in comparison.affected[..done] {
+      if survey.unexpanded.is_empty() and comparison.changes_page(earlier) {
+        lists(survey.pages, earlier) and survey.outlines.has(earlier)
+      }
+    }
+
+    (page, changes) = comparison.compare(article) catch problem {
+      survey.unexpanded.push(problem)
+      continue
+    }
+
+    if changes.is_empty() { continue }
+    outlines = Outlines.of(article, page)
+    targets = link_check.targets_of(outlines)
+    survey.pages.push(ChangedPage { article, change_count: changes.size, targets })
+    survey.outlines[article] = outlines
+  }
+
+  survey
 }
 
 // Only `approve` makes one, and nothing is published without one.
