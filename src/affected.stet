@@ -148,14 +148,15 @@ proof fn texts_agree(
   source: Source,
   language: Name,
 ) {
-  require spreads_no_further(live, draft, reached), not reached.has(source)
+  require spreads_no_further(live, draft, reached), not reached.has(source.id())
   claim meaning.nodes_in(live, source, language) == meaning.nodes_in(draft, source, language)
   claim every node in meaning.nodes_in(draft, source, language) { avoids(node, reached) }
 
   translation = ItemId.translation(source, language)
-  prove draft.at(source) == live.at(source) and draft.at(translation) == live.at(translation)
+  prove draft.at(source.id()) == live.at(source.id())
+    and draft.at(translation) == live.at(translation)
   prove every used in reached {
-    not draft.has_mention(source, used) and not draft.has_mention(translation, used)
+    not draft.has_mention(source.id(), used) and not draft.has_mention(translation, used)
   }
 }
 

@@ -43,7 +43,7 @@ pub spec fn Content.differs_only_by(self, live: Content, edited: [ItemId]) -> Bo
   every id: ItemId {
     @at(id) == live.at(id)
       or edited.has(id)
-      or (@at(id) is none and id is :translation(source, _) and edited.has(source))
+      or (@at(id) is none and id is :translation(source, _) and edited.has(source.id()))
   }
 }
 

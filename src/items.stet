@@ -14,7 +14,15 @@ pub type ItemId =
   | audience(Audience)  // Its text is just a note for writers.
   | translation(source: Source, language: Name)
 
-pub type Source = ItemId where it is :article(_) | :snippet(_)
+// What can be translated.
+pub type Source = article(Name) | snippet(Name)
+
+pub fn Source.id(self) -> ItemId {
+  match self {
+    :article(name) => :article(name)
+    :snippet(name) => :snippet(name)
+  }
+}
 
 pub fn ItemId.parse(word: Str) -> ItemId? {
   claim if result is some(id) { id.spelling() == word }
@@ -22,7 +30,11 @@ pub fn ItemId.parse(word: Str) -> ItemId? {
   (first, language) = word.cut('@')
   source = try parse_source(first)
   if language is none { return source }
-  if source.has_markup() { :translation(source, try Name.of(try language)) } else { none }
+  match source {
+    :article(name) => :translation(:article(name), try Name.of(try language))
+    :snippet(name) => :translation(:snippet(name), try Name.of(try language))
+    else => none
+  }
 }
 
 fn parse_source(word: Str) -> ItemId? {
@@ -50,7 +62,8 @@ pub fn ItemId.key(self) -> Text {
     :snippet(name) => "snippet/{name}"
     :condition(name) => "condition/{name}"
     :audience(audience) => "audience/{audience}"
-    :translation(source, language) => "{source.key()}@{language}"
+    :translation(:article(name), language) => "article/{name}@{language}"
+    :translation(:snippet(name), language) => "snippet/{name}@{language}"
   }
 }
 
@@ -58,14 +71,15 @@ pub fn ItemId.key(self) -> Text {
 pub spec fn ItemId.spelling(self) -> [u8] {
   opaque
 
-  claim is_utf8(result) and result.size <= if self is :translation(_, _) { 400 } else { 300 }
+  claim is_utf8(result) and result.size <= 300
 
   match self {
     :article(name) => "article/" + name
     :snippet(name) => "snippet/" + name
     :condition(name) => "condition/" + name
     :audience(audience) => "audience/" + audience.spelling()
-    :translation(source, language) => source.spelling() + ['@'] + language
+    :translation(:article(name), language) => "article/" + name + ['@'] + language
+    :translation(:snippet(name), language) => "snippet/" + name + ['@'] + language
   }
 }
 
@@ -90,11 +104,11 @@ pub fn ItemId.has_markup(self) -> Bool { self is :article(_) | :snippet(_) | :tr
 
 // What a translation translates. Any other item is its own source.
 pub fn ItemId.source(self) -> ItemId {
-  if self is :translation(source, _) { source } else { self }
+  if self is :translation(source, _) { source.id() } else { self }
 }
 
 pub spec fn ItemId.translates(self, source: ItemId) -> Bool {
-  self is :translation(original, _) and original == source
+  self is :translation(original, _) and original.id() == source
 }
 
 // `text` is whole lines, and has passed `check_text`. Only a translation has `translated_from`,

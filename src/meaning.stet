@@ -69,7 +69,7 @@ pub spec fn holds(content: Content, condition: Condition, audience: Audience) ->
 pub spec fn nodes_in(content: Content, source: Source, language: Name) -> List<Node> {
   opaque
   translation = ItemId.translation(source, language)
-  id: ItemId = if content.at(translation) is none { source } else { translation }
+  id = if content.at(translation) is none { source.id() } else { translation }
   document(content, id)?.nodes else []
 }
 

@@ -72,16 +72,16 @@ pub fn State.put(edit self, release: ReleaseId, id: ItemId, text: Str, stated_ba
   }
 
   // A translation is taken to be of its source as the release has it.
-  claim if succeeds and id is :translation(source, _) and source is not :translation(_, _) {
+  claim if succeeds and id is :translation(source, _) {
     @drafted(release, id) is some(translation)
-      and (old self).drafted(release, source) is some(original)
+      and (old self).drafted(release, source.id()) is some(original)
       and translations.was_made_from(translation, original)
   }
 
   items.check_text(id, text)
   base = @base(release, id, stated_base)
   translated_from: Text? = if id is :translation(source, _) {
-    @wording_to_translate(release, source, base)
+    @wording_to_translate(release, source.id(), base)
   } else {
     none
   }
@@ -196,7 +196,7 @@ pub fn State.conflicts(self, release: ReleaseId) -> List<Problem> {
 pub spec fn State.drafted(self, release: ReleaseId, id: ItemId) -> Item? {
   if @releases.edit_of(release, id) is some(staged) { return staged.item }
   if id is :translation(source, _)
-      and @releases.edit_of(release, source) is some(staged)
+      and @releases.edit_of(release, source.id()) is some(staged)
       and staged.item is none {
     return none
   }

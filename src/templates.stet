@@ -144,7 +144,7 @@ fn Builder.include(edit self, user: ItemId, source: Source, depth: Int) -> List<
   }
 
   translation = ItemId.translation(source, @language)
-  id = if @content.has(translation) { translation } else { source }
+  id = if @content.has(translation) { translation } else { source.id() }
   document = items.stored_document(@load(user, id))
   @parts(id, document.nodes, depth)
 }

@@ -27,7 +27,7 @@ pub spec fn StaleMarks.has(self, id: ItemId) -> Bool {
 pub spec fn is_out_of_date(content: Content, id: ItemId) -> Bool {
   id is :translation(source, _)
     and content.at(id) is some(translation)
-    and content.at(source) is some(original)
+    and content.at(source.id()) is some(original)
     and not was_made_from(translation, original)
 }
 
@@ -100,7 +100,7 @@ fn touched_translations(live: Content, edited: [ItemId]) -> List<ItemId> {
   claim every id in result { id is :translation(_, _) }
   claim every id: ItemId {
     if id is :translation(source, _)
-        and (edited.has(id) or (edited.has(source) and live.at(id) is not none)) {
+        and (edited.has(id) or (edited.has(source.id()) and live.at(id) is not none)) {
       result.has(id)
     }
   }
@@ -110,7 +110,7 @@ fn touched_translations(live: Content, edited: [ItemId]) -> List<ItemId> {
     invariant every id in touched { id is :translation(_, _) }
     invariant every id: ItemId {
       if id is :translation(original, _)
-          and (edited.has(id) or (edited[..done].has(original) and live.at(id) is not none)) {
+          and (edited.has(id) or (edited[..done].has(original.id()) and live.at(id) is not none)) {
         touched.has(id)
       }
     }
