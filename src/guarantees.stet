@@ -6,6 +6,7 @@ import ./affected
 import ./commands
 import ./content { Content }
 import ./items { ItemId }
+import ./link_check
 import ./meaning
 import ./names { Name }
 import ./releases { ReleaseId }
@@ -29,6 +30,7 @@ pub proof fn a_stamp_names_one_preview(
   claim if previewed.has_stamp(release, stamp) and now.has_stamp(release, stamp) {
     now.publishes_the_same_as(previewed) and every id: ItemId {
       now.releases.edit_of(release, id) == previewed.releases.edit_of(release, id)
+        and now.drafted(release, id) == previewed.drafted(release, id)
     }
   }
 }
@@ -111,4 +113,26 @@ pub fn stale_marks_stay_right(snapshot: State, edit now: State, release: Release
   _ = commands.commit(edit now, review.approve(snapshot, release, stamp))
 }
 
-pub proof fn a_new_server_keeps_the_rules() { claim State().stale.are_right_for(State().live) }
+// If no link was broken before a commit and the saved map had them all, that's so after it.
+pub fn no_published_link_breaks(
+  snapshot: State,
+  edit now: State,
+  release: ReleaseId,
+  stamp: Stamp,
+) {
+  proved require snapshot.is_valid(), now.follows(snapshot)
+  proved require link_check.is_sound(now.live, now.links)
+  claim if succeeds { link_check.is_sound(now.live, now.links) }
+
+  proof a_stamp_names_one_preview(snapshot, now, release, stamp)
+  approval = review.approve(snapshot, release, stamp)
+  _ = commands.commit(edit now, approval)
+  proof review.links_stay_sound(approval.review, snapshot.live, snapshot.links, now.live, now.links)
+}
+
+pub proof fn a_new_server_keeps_the_rules() {
+  claim State().stale.are_right_for(State().live)
+  claim link_check.is_sound(State().live, State().links)
+
+  link_check.no_items_have_no_links(State().live, State().links)
+}

@@ -1,4 +1,6 @@
 // Decides whether every audience can follow the links that it sees.
+import ./editions { Edition }
+import ./meaning
 import ./names { Name }
 import ./outlines { Link, Outline }
 import ./pages { Page }
@@ -7,8 +9,23 @@ import ./pages { Page }
 pub type Outlines { pub readonly variants: List<Outline?>, pub readonly seen: List<Size> }
   claim every position in @seen { position < @variants.size }
 
+pub spec fn Outlines.are_of(self, edition: Edition, article: Name) -> Bool {
+  opaque
+  @seen.size == edition.everyone.size and every at, audience in edition.everyone {
+    identical(@variants[@seen[at]], meaning.outline(edition.content, article, audience))
+  }
+}
+
 pub fn Outlines.of(article: Name, page: Page) -> Outlines {
-  variants = page.texts.keys().map(text => text.map(it => Outline.of(article, it)))
+  claim every edition: Edition {
+    if edition.has_page(article, page) { result.are_of(edition, article) }
+  }
+
+  variants = page.texts.keys().map(text => Outline.if_shown(article, text))
+  prove every at in 0..page.seen.size {
+    identical(variants[page.seen[at]], Outline.if_shown(article, page.text_for(at)))
+  }
+
   Outlines { variants, seen: page.seen }
 }
 

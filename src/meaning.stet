@@ -5,6 +5,7 @@ import ./content { Content }
 import ./items { ItemId, Source }
 import ./markup { Document, Node }
 import ./names { Name }
+import ./outlines { Link, Outline }
 
 pub const max_nested_snippets = 32
 
@@ -93,4 +94,42 @@ pub spec fn as_whole_lines(text: [u8]) -> List<u8> {
 
 pub spec fn bytes_of(text: Text?) -> List<u8>? {
   if text is some(it) { it.bytes } else { none }
+}
+
+// ## Links
+
+// To a proof, a page's bytes needn't make a Text. They do whenever the code can expand it.
+pub spec fn outline(content: Content, article: Name, audience: Audience) -> Outline? {
+  opaque
+  text = served(content, article, audience) else return none
+  if is_utf8(text) and text.size <= Size.max_items() {
+    Outline.if_shown(article, text)
+  } else {
+    none
+  }
+}
+
+pub spec fn sees_link(content: Content, article: Name, audience: Audience, link: Link) -> Bool {
+  outline(content, article, audience) is some(found) and found.links.has(link)
+}
+
+pub spec fn can_follow(content: Content, audience: Audience, link: Link) -> Bool {
+  outline(content, link.page, audience) is some(found)
+    and if link.section is some(name) { found.sections.has(name) } else { true }
+}
+
+pub spec fn has_no_broken_link(content: Content, article: Name) -> Bool {
+  opaque
+  every audience: Audience {
+    every link: Link {
+      if sees_link(content, article, audience, link) { can_follow(content, audience, link) }
+    }
+  }
+}
+
+pub proof fn outlines_agree(live: Content, draft: Content, article: Name, audience: Audience) {
+  about reads_alike(live, draft, article), outline(draft, article, audience)
+  claim if reads_alike(live, draft, article) {
+    identical(outline(live, article, audience), outline(draft, article, audience))
+  }
 }

@@ -31,6 +31,9 @@ pub fn Outline.of(article: Name, text: Str) -> Outline {
   outline
 }
 
+// A page that is hidden has none.
+pub fn Outline.if_shown(article: Name, text: Text?) -> Outline? { Outline.of(article, try text) }
+
 // A section starts at a heading such as "## Refunds {#refunds}".
 fn section_of(line: Str) -> Name? {
   if not line.starts_with("#") { return none }

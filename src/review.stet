@@ -1,8 +1,9 @@
 // Works out what committing a release would do, and whether it may be committed.
+import ./affected
 import ./comparison { Comparison, Unsound }
 import ./content { Content }
 import ./items { ItemId }
-import ./link_check { Targets }
+import ./link_check { LinkMap, Targets }
 import ./links { Outlines }
 import ./meaning
 import ./names { Name }
@@ -45,6 +46,12 @@ pub fn Review.of(state: State, release: ReleaseId) -> Review {
     }
   }
 
+  claim if succeeds
+      and result.problems.is_empty()
+      and link_check.is_sound(state.live, state.links) {
+    result.has_checked_links(state.live, state.links)
+  }
+
   stamp = state.stamp(release)
   conflicts = state.conflicts(release)
   comparison = Comparison.of(state, release) catch Unsound(unsound) {
@@ -76,6 +83,12 @@ pub spec fn lists(pages: [ChangedPage], article: Name) -> Bool {
   any page in pages { page.article == article }
 }
 
+pub spec fn have_their_targets(pages: [ChangedPage], draft: Content) -> Bool {
+  every page in pages {
+    link_check.has_every_target(page.targets.pages, draft, page.article)
+  }
+}
+
 // The pages that differ, with their outlines in the draft, and why any couldn't be expanded.
 data Survey {
   unexpanded: List<Problem> = [],
@@ -84,6 +97,8 @@ data Survey {
 }
 
 fn Survey.of(comparison: Comparison) -> Survey {
+  claim link_check.is_from(result.outlines, comparison)
+  claim have_their_targets(result.pages, comparison.after.content)
   claim every page in result.pages { comparison.changes_page(page.article) }
   claim if result.unexpanded.is_empty() {
     every article: Name {
@@ -95,6 +110,8 @@ fn Survey.of(comparison: Comparison) -> Survey {
 
   var survey = Survey {}
   for done, article in comparison.affected {
+    invariant link_check.is_from(survey.outlines, comparison)
+    invariant have_their_targets(survey.pages, comparison.after.content)
     invariant every page in survey.pages { comparison.changes_page(page.article) }
     invariant every earlier in comparison.affected[..done] {
       if survey.unexpanded.is_empty() and comparison.changes_page(earlier) {
@@ -110,6 +127,10 @@ fn Survey.of(comparison: Comparison) -> Survey {
     if changes.is_empty() { continue }
     outlines = Outlines.of(article, page)
     targets = link_check.targets_of(outlines)
+    prove link_check.has_every_target(targets.pages, comparison.after.content, article) by {
+      link_check.outlines_miss_nobody(comparison, article, outlines)
+    }
+
     survey.pages.push(ChangedPage { article, change_count: changes.size, targets })
     survey.outlines[article] = outlines
   }
@@ -133,4 +154,58 @@ pub fn approve(state: State, release: ReleaseId, previewed: Stamp) -> Approval {
   review = Review.of(state, release)
   if review.problems.first() is some(problem) { fail Rejection(:blocked, "{problem}") }
   Approval { release, review }
+}
+
+// ## The saved map of links
+
+// Whether the map is `before` with these pages' targets put in.
+pub spec fn links_follow(map: LinkMap, before: LinkMap, pages: [ChangedPage]) -> Bool {
+  opaque
+  every article: Name {
+    (any page in pages {
+      page.article == article and map.at(article) == page.targets.pages
+    }) or (not lists(pages, article) and map.at(article) == before.at(article))
+  }
+}
+
+pub fn record_links(edit map: LinkMap, pages: [ChangedPage]) {
+  claim links_follow(map, old map, pages)
+
+  for done, page in pages {
+    invariant links_follow(map, old map, pages[..done])
+
+    map.set(page.article, page.targets)
+  }
+}
+
+pub spec fn Review.has_checked_links(self, live: Content, map: LinkMap) -> Bool {
+  opaque
+  link_check.is_sound(live, map) and have_their_targets(@pages, @draft) and every article: Name {
+    meaning.has_no_broken_link(@draft, article)
+      and (lists(@pages, article) or meaning.reads_alike(live, @draft, article))
+  }
+}
+
+pub proof fn links_stay_sound(
+  review: Review,
+  live: Content,
+  map: LinkMap,
+  published: Content,
+  new_map: LinkMap,
+) {
+  require review.has_checked_links(live, map), links_follow(new_map, map, review.pages)
+  require every id: ItemId { published.at(id) == review.draft.at(id) }
+  claim link_check.is_sound(published, new_map)
+
+  affected.same_items_read_alike(review.draft, published)
+  prove every article: Name {
+    link_check.has_every_target(new_map.at(article), review.draft, article)
+  }
+
+  prove every article: Name {
+    meaning.has_no_broken_link(published, article)
+      and link_check.has_every_target(new_map.at(article), published, article)
+  } by {
+    link_check.links_stay_good(review.draft, published, article, new_map.at(article))
+  }
 }

@@ -49,6 +49,7 @@ pub proof fn a_new_state_is_valid() { claim State {}.is_valid() }
 
 // How a State relates to any earlier one.
 pub spec fn State.follows(self, earlier: State) -> Bool {
+  opaque
   @releases.follows(earlier.releases)
     and (@version > earlier.version or @publishes_the_same_as(earlier))
     and every id: ItemId {
@@ -194,6 +195,7 @@ pub fn State.conflicts(self, release: ReleaseId) -> List<Problem> {
 // An item is as the release's edit has it. With no edit it stays as it is, unless it translates a
 // source that the release removes.
 pub spec fn State.drafted(self, release: ReleaseId, id: ItemId) -> Item? {
+  opaque
   if @releases.edit_of(release, id) is some(staged) { return staged.item }
   if id is :translation(source, _)
       and @releases.edit_of(release, source.id()) is some(staged)
@@ -296,6 +298,10 @@ pub fn State.publish(edit self, approval: Approval) {
     every id: ItemId { @live.at(id) == (old self).drafted(approval.release, id) }
   }
 
+  claim if succeeds {
+    review.links_follow(@links, old @links, approval.review.pages)
+  }
+
   claim if succeeds { @stale.follow(old @stale, approval.review.translations) }
 
   @check_stamp(approval.release, approval.review.stamp)
@@ -308,7 +314,7 @@ pub fn State.publish(edit self, approval: Approval) {
 
   record_changes(edit @last_changes, replaced, @version)
   apply(edit @live, edits)
-  for page in approval.review.pages { @links.set(page.article, page.targets) }
+  review.record_links(edit @links, approval.review.pages)
   @stale.apply(approval.review.translations)
   @releases.discard(approval.release)
 }
