@@ -44,12 +44,17 @@ pub fn Comparison.of(state: State, release: ReleaseId) -> Comparison {
       and every id: ItemId { result.after.content.at(id) == state.drafted(release, id) }
   }
 
+  claim if succeeds and structure.has_no_cycle(state.live) {
+    structure.has_no_cycle(result.after.content)
+  }
+
   live = state.live
   draft = state.draft(release)
   edited = state.releases.edits_of(release).map(((id, _)) => id)
   prove draft.differs_only_by(live, edited)
   found = structure.find_problems(draft, edited)
   if not found.is_empty() { fail Unsound { problems: found } }
+  proof structure.edits_bring_no_cycle(live, draft, edited)
 
   everyone = audiences_of_either(live, draft)
   Comparison {

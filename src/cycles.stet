@@ -13,7 +13,7 @@ spec fn is_chain(includes: Includes, chain: [Name]) -> Bool {
   }
 }
 
-spec fn is_cycle(includes: Includes, chain: [Name]) -> Bool {
+pub spec fn is_cycle(includes: Includes, chain: [Name]) -> Bool {
   chain.size >= 2 and is_chain(includes, chain) and chain[0] == chain[chain.size - 1]
 }
 

@@ -12,6 +12,7 @@ import ./names { Name }
 import ./releases { ReleaseId }
 import ./review { Review }
 import ./state { Stamp, State }
+import ./structure
 
 // What holds over one change holds over any number of them.
 pub proof fn following_is_transitive(first: State, second: State, third: State) {
@@ -130,7 +131,25 @@ pub fn no_published_link_breaks(
   proof review.links_stay_sound(approval.review, snapshot.live, snapshot.links, now.live, now.links)
 }
 
+// If no snippet included itself before a commit, none does after it.
+pub fn no_published_snippet_includes_itself(
+  snapshot: State,
+  edit now: State,
+  release: ReleaseId,
+  stamp: Stamp,
+) {
+  proved require snapshot.is_valid(), now.follows(snapshot)
+  proved require structure.has_no_cycle(now.live)
+  claim if succeeds { structure.has_no_cycle(now.live) }
+
+  proof a_stamp_names_one_preview(snapshot, now, release, stamp)
+  approval = review.approve(snapshot, release, stamp)
+  _ = commands.commit(edit now, approval)
+  proof structure.edits_bring_no_cycle(approval.review.draft, now.live, [])
+}
+
 pub proof fn a_new_server_keeps_the_rules() {
+  claim structure.has_no_cycle(State().live)
   claim State().stale.are_right_for(State().live)
   claim link_check.is_sound(State().live, State().links)
 

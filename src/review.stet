@@ -11,6 +11,7 @@ import ./problems { Problem, max_problems }
 import ./rejection { Rejection }
 import ./releases { ReleaseId }
 import ./state { Stamp, State }
+import ./structure
 import ./translations { Verdict }
 
 pub data ChangedPage { article: Name, change_count: Size, targets: Targets }
@@ -50,6 +51,10 @@ pub fn Review.of(state: State, release: ReleaseId) -> Review {
       and result.problems.is_empty()
       and link_check.is_sound(state.live, state.links) {
     result.has_checked_links(state.live, state.links)
+  }
+
+  claim if succeeds and result.problems.is_empty() and structure.has_no_cycle(state.live) {
+    structure.has_no_cycle(result.draft)
   }
 
   stamp = state.stamp(release)

@@ -1,8 +1,7 @@
 // Checks that a draft's items fit together, whoever reads them. The live content has passed these
 // checks already, so only the edited items can have brought a fault.
-import graph
 import ./content { Content }
-import ./cycles
+import ./cycles { Includes }
 import ./items { ItemId }
 import ./names { Name }
 import ./problems { Problem, max_problems }
@@ -10,10 +9,14 @@ import ./problems { Problem, max_problems }
 const max_audiences = 1_000
 
 pub fn find_problems(draft: Content, edited: [ItemId]) -> List<Problem> {
+  claim if result.is_empty() { has_no_cycle_through(draft, edited) }
+
   var found = List<Problem>()
   if draft.audiences().size > max_audiences { found.push(:too_many_audiences) }
   if find_cycle(draft, edited) is some(snippets) { found.push(:cycle(snippets)) }
   for id in edited {
+    invariant if found.is_empty() { has_no_cycle_through(draft, edited) }
+
     if found.size >= max_problems { break }
     for problem in missing_around(draft, id) { found.push_unique(problem) }
   }
@@ -32,17 +35,138 @@ fn missing_around(draft: Content, id: ItemId) -> List<Problem> {
   pairs.first_items(max_problems).map(((user, used)) => Problem.missing(user, used))
 }
 
+// ## Cycles
+
 // A snippet counts as including whatever any branch of it does, in any language.
+spec fn includes(content: Content, outer: Name, inner: Name) -> Bool {
+  opaque
+  any id: ItemId {
+    id.source() == :snippet(outer) and content.has_mention(id, :snippet(inner))
+  }
+}
+
+// Each snippet includes the next, and the last is the first.
+spec fn is_cycle(content: Content, chain: [Name]) -> Bool {
+  chain.size >= 2
+    and chain[0] == chain[chain.size - 1]
+    and every at in 1..chain.size { includes(content, chain[at - 1], chain[at]) }
+}
+
+pub spec fn has_no_cycle(content: Content) -> Bool {
+  opaque
+  every chain: List<Name> { not is_cycle(content, chain) }
+}
+
+spec fn has_no_cycle_through(content: Content, edited: [ItemId]) -> Bool {
+  opaque
+  every chain: List<Name> {
+    every at in 0..chain.size {
+      not (is_cycle(content, chain) and is_among(chain[at], edited))
+    }
+  }
+}
+
 fn find_cycle(draft: Content, edited: [ItemId]) -> List<Name>? {
-  reached = graph.reachable(snippets_among(edited), name => included_by(draft, name))
-  cycles.find(Map.of(reached.keys(), name => (name, included_by(draft, name))))
+  claim if result is none { has_no_cycle_through(draft, edited) }
+
+  gathered = gather(draft, snippets_among(edited))
+  prove every chain: List<Name> {
+    every at in 0..chain.size {
+      if is_cycle(draft, chain) and is_among(chain[at], edited) { cycles.is_cycle(gathered, chain) }
+    }
+  } by {
+    the_rest_is_gathered(gathered, draft, chain, at)
+    the_rest_is_gathered(gathered, draft, chain, 0)
+  }
+
+  cycles.find(gathered)
+}
+
+// Whether each of its snippets lists all that it includes, and those are there too.
+spec fn is_complete(gathered: Includes, draft: Content) -> Bool {
+  every outer, listed in gathered {
+    every inner: Name {
+      if includes(draft, outer, inner) { listed.has(inner) and gathered.has(inner) }
+    }
+  }
+}
+
+// What these snippets include, and what those do, and so on.
+fn gather(draft: Content, snippets: [Name]) -> Includes {
+  claim is_complete(result, draft) and every name in snippets { result.has(name) }
+
+  var gathered: Includes = Map(), reached = Set.of(snippets), done = 0
+  while done < reached.size {
+    invariant 0 <= done <= reached.size and every name in snippets { reached.has(name) }
+    invariant every at in 0..done { gathered.has(reached.key_at(at)) }
+    invariant every name, listed in gathered {
+      every inner: Name {
+        if includes(draft, name, inner) { listed.has(inner) and reached.has(inner) }
+      }
+    }
+
+    outer = copy reached.key_at(done)
+    included = included_by(draft, outer)
+    reached.extend(included)
+    gathered[outer] = included
+    done += 1
+  }
+
+  gathered
 }
 
 fn included_by(draft: Content, snippet: Name) -> List<Name> {
+  claim every inner: Name {
+    if includes(draft, snippet, inner) { result.has(inner) }
+  }
+
   source = ItemId.snippet(snippet)
-  snippets_among(([source] + draft.translations_of(source)).flat_map(id => draft.used_by(id)))
+  snippets_among(used_by_any(draft, [source] + draft.translations_of(source)))
+}
+
+fn used_by_any(draft: Content, ids: [ItemId]) -> List<ItemId> {
+  claim every id in ids {
+    every used: ItemId {
+      if draft.has_mention(id, used) { result.has(used) }
+    }
+  }
+
+  ids.flat_map(id => draft.used_by(id))
+}
+
+spec fn is_among(snippet: Name, ids: [ItemId]) -> Bool {
+  any id in ids { id.source() == :snippet(snippet) }
 }
 
 fn snippets_among(ids: [ItemId]) -> List<Name> {
+  claim every name: Name { result.has(name) == is_among(name, ids) }
+
   ids.filter_map(id => if id.source() is :snippet(name) { some(name) } else { none })
+}
+
+proof fn the_rest_is_gathered(gathered: Includes, draft: Content, chain: [Name], from: Int) {
+  require is_complete(gathered, draft), is_cycle(draft, chain)
+  require 0 <= from < chain.size, gathered.has(chain[from])
+  decreases chain.size - from
+  claim every at in from..chain.size { gathered.has(chain[at]) }
+
+  if from + 1 < chain.size { the_rest_is_gathered(gathered, draft, chain, from + 1) }
+}
+
+// A cycle that passes through no edited snippet would be live already.
+pub proof fn edits_bring_no_cycle(live: Content, draft: Content, edited: [ItemId]) {
+  require draft.differs_only_by(live, edited), has_no_cycle_through(draft, edited)
+  claim if has_no_cycle(live) { has_no_cycle(draft) }
+
+  prove every outer: Name {
+    every inner: Name {
+      if includes(draft, outer, inner) and not is_among(outer, edited) {
+        includes(live, outer, inner)
+      }
+    }
+  }
+
+  prove every chain: List<Name> {
+    if is_cycle(draft, chain) { is_cycle(live, chain) }
+  }
 }
