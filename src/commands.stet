@@ -88,6 +88,7 @@ fn page_text(content: Content, page: Name, audience: Audience) -> Text {
 
 pub fn write(edit state: State, writer: Str, request: Write) -> Text {
   claim if succeeds and (old state).is_valid() { state.is_valid() and state.follows(old state) }
+  claim state.publishes_the_same_as(old state)
 
   match request {
     :open(name) => state.releases.open(ReleaseId { writer, name }, state.version)

@@ -28,6 +28,10 @@ pub data Batch { text: Text, next: Cursor? }
 pub fn next_batch(state: State, release: ReleaseId, cursor: Cursor) -> Batch {
   state.check_stamp(release, cursor.stamp)
   comparison = Comparison.of(state, release) catch Unsound(unsound) { fail unsound.problems[0] }
+  batch_from(comparison, cursor)
+}
+
+fn batch_from(comparison: Comparison, cursor: Cursor) -> Batch {
   var text = "", count = 0
   for article in comparison.affected {
     if article < cursor.article { continue }

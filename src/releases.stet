@@ -11,6 +11,16 @@ const max_release_size = 16 << 20
 
 const max_releases_per_writer = 100
 
+pub const no_such_release: Rejection = Rejection(:missing, "you have no such release")
+
+const name_is_taken: Rejection = Rejection(:exists, "you already have that release")
+
+const too_many_releases: Rejection =
+  Rejection(:full, "a writer may have {max_releases_per_writer} releases")
+
+const release_is_full: Rejection =
+  Rejection(:full, "a release may have {max_edits} edits, of {max_release_size >> 20} MiB")
+
 pub data ReleaseId { writer: Text, name: Name }
 
 // `item` is none if the edit removes it. `base` is the live version that the writer worked from.
@@ -39,11 +49,11 @@ fn Edit.size(self) -> Int {
 }
 
 fn Releases.release(self, id: ReleaseId) -> Release {
-  @releases.get(id.key()) else fail Rejection(:missing, "you have no such release")
+  @releases.get(id.key()) else fail no_such_release
 }
 
 pub fn Releases.names(self, writer: Str) -> List<Text> {
-  @releases.all().under(writer).keys().map(key => key.1)
+  @releases.keys_in(:under(writer)).map(key => key.1)
 }
 
 // This is none if the release isn't open.
@@ -92,22 +102,65 @@ pub fn Releases.edits_of(self, id: ReleaseId) -> List<(ItemId, Edit)> {
   claim if succeeds { @has_just(id, result) }
 
   _ = @release(id)
-  @edits.all().under(id.key()).to_list().map(((key, staged)) => (ItemId.of_key(key.2), staged))
+  @edit_keys(id)
+    .map(key => (ItemId.of_key(key.2), @edits.get(key) else panic("it was just listed")))
+}
+
+fn Releases.edit_keys(self, id: ReleaseId) -> List<(Text, Text, Text)> {
+  claim result.strictly_sorted((a, b) => a < b)
+  claim every key: (Text, Text, Text) {
+    result.has(key) == (key.0 == id.writer and key.1 == id.name and @edits.row(key) is not none)
+  }
+
+  @edits.keys_in(:under(id.key()))
 }
 
 pub fn Releases.open(edit self, id: ReleaseId, version: Int) {
   claim if succeeds and (old self).is_valid() { @is_valid() and @follows(old self) }
+  claim @differ_only_for(id.writer, old self)
 
-  if @releases.has(id.key()) { fail Rejection(:exists, "you already have that release") }
-  if @releases.count_under(id.writer) >= max_releases_per_writer {
-    fail Rejection(:full, "a writer may have {max_releases_per_writer} releases")
+  // It's refused only if this writer has used the name, or has no room.
+  spec is_taken = (old self).revision_of(id) is not none
+  claim fails
+    == (is_taken or (old @releases).count_in(:under(id.writer)) >= max_releases_per_writer)
+  claim if fails rejection {
+    rejection == if is_taken { name_is_taken } else { too_many_releases }
   }
+
+  claim if succeeds {
+    @last_revisions.row(id.writer) == (old self).last_revision(id.writer) + 1
+      and @releases.row((id.writer, id.name)) is some(now)
+      and now.opened_in == version
+      and now.size == 0
+      and now.revision == @last_revision(id.writer)
+      and @releases.differs_only_at(old @releases, (id.writer, id.name))
+  }
+
+  if @releases.has(id.key()) { fail name_is_taken }
+  if @releases.count_under(id.writer) >= max_releases_per_writer { fail too_many_releases }
 
   @releases.insert(id.key(), Release { opened_in: version, revision: @new_revision(id.writer) })
 }
 
+// Whether this is `before` with one release gone.
+pub spec fn Releases.lack_just(self, id: ReleaseId, before: Releases) -> Bool {
+  identical(@last_revisions, before.last_revisions)
+    and (every key: (Text, Text) {
+      @releases.row(key)
+        == if key.0 == id.writer and key.1 == id.name { none } else { before.releases.row(key) }
+    })
+    and every key: (Text, Text, Text) {
+      @edits.row(key)
+        == if key.0 == id.writer and key.1 == id.name { none } else { before.edits.row(key) }
+    }
+}
+
 pub fn Releases.discard(edit self, id: ReleaseId) {
+  claim fails == ((old self).revision_of(id) is none)
+  claim if fails rejection { rejection == no_such_release }
+  claim if succeeds { @lack_just(id, old self) }
   claim if succeeds and (old self).is_valid() { @is_valid() and @follows(old self) }
+  claim @differ_only_for(id.writer, old self)
 
   _ = @release(id)
   @releases.remove(id.key())
@@ -141,6 +194,15 @@ pub fn Releases.revert(edit self, id: ReleaseId, item_id: ItemId) {
   @set_edit(id, item_id, none)
 }
 
+spec fn size_of(staged: Edit?) -> Int {
+  item = staged?.item else return 0
+  item.text.size + (item.translated_from?.size else 0)
+}
+
+spec fn count_of(staged: Edit?) -> Int {
+  if staged is none { 0 } else { 1 }
+}
+
 // Every change to a release's edits comes through here.
 fn Releases.set_edit(edit self, id: ReleaseId, item_id: ItemId, take replacement: Edit?) {
   claim if succeeds {
@@ -150,13 +212,37 @@ fn Releases.set_edit(edit self, id: ReleaseId, item_id: ItemId, take replacement
   }
 
   claim if succeeds and (old self).is_valid() { @is_valid() and @follows(old self) }
+  claim @differ_only_for(id.writer, old self)
+
+  // It's refused only if there's no such release, or no room in it.
+  spec was = (old self).releases.row((id.writer, id.name))
+  spec earlier = (old self).edit_of(id, item_id)
+  spec size = (was?.size else 0) + size_of(old replacement) - size_of(earlier)
+  spec count = (old self).edits.count_in(:under((id.writer, id.name)))
+    + count_of(old replacement)
+    - count_of(earlier)
+  claim succeeds == (was is not none and size <= max_release_size and count <= max_edits)
+  claim if fails rejection {
+    rejection == if was is none { no_such_release } else { release_is_full }
+  }
+
+  claim if succeeds {
+    @last_revisions.row(id.writer) == (old self).last_revision(id.writer) + 1
+      and @releases.row((id.writer, id.name)) is some(now)
+      and now.opened_in == was?.opened_in
+      and now.size == size
+      and now.revision == @last_revision(id.writer)
+      and @releases.differs_only_at(old @releases, (id.writer, id.name))
+      and @edits.differs_only_at(old @edits, (id.writer, id.name, item_id.spelling()))
+      and @edits.row((id.writer, id.name, item_id.spelling())) == replacement
+  }
 
   var release = @release(id)
   key = id.edit_key(item_id)
   release.size += (replacement?.size() else 0) - (@edits.get(key)?.size() else 0)
   if take replacement is some(new_edit) { @edits.put(key, new_edit) } else { @edits.remove(key) }
   if release.size > max_release_size or @edits.count_under(id.key()) > max_edits {
-    fail Rejection(:full, "a release may have {max_edits} edits, of {max_release_size >> 20} MiB")
+    fail release_is_full
   }
 
   release.revision = @new_revision(id.writer)
@@ -168,4 +254,53 @@ fn Releases.new_revision(edit self, writer: Str) -> Int {
   revision = (@last_revisions.get(writer) else 0) + 1
   @last_revisions.put(writer, revision)
   revision
+}
+
+// ## For privacy.stet
+
+// Whether the two have the same rows for this writer.
+pub spec fn Releases.look_alike_to(self, writer: Str, other: Releases) -> Bool {
+  @last_revisions.row(writer) == other.last_revisions.row(writer)
+    and (every key: (Text, Text) {
+      key.0 != writer or @releases.row(key) == other.releases.row(key)
+    })
+    and every key: (Text, Text, Text) { key.0 != writer or @edits.row(key) == other.edits.row(key) }
+}
+
+pub spec fn Releases.differ_only_for(self, owner: Str, other: Releases) -> Bool {
+  every writer: Text { writer == owner or @look_alike_to(writer, other) }
+}
+
+pub proof fn names_agree(one: Releases, other: Releases, writer: Str) {
+  require one.look_alike_to(writer, other)
+  claim one.names(writer) == other.names(writer)
+
+  same_members_sorted(
+    one.releases.keys_in(:under(writer)),
+    other.releases.keys_in(:under(writer)),
+    (a, b) => a < b,
+  )
+}
+
+pub proof fn edits_agree(one: Releases, other: Releases, id: ReleaseId) {
+  require one.look_alike_to(id.writer, other)
+  claim if one.edits_of(id) returns these and other.edits_of(id) returns those {
+    identical(these, those)
+  }
+
+  if one.edits_of(id) returns _ and other.edits_of(id) returns _ {
+    same_members_sorted(one.edit_keys(id), other.edit_keys(id), (a, b) => a < b)
+  }
+}
+
+// This is code, since a proof only knows a count by listing the rows.
+pub fn counts_agree(one: Releases, other: Releases, id: ReleaseId) {
+  proved require one.look_alike_to(id.writer, other)
+  claim one.releases.count_in(:under(id.writer)) == other.releases.count_in(:under(id.writer))
+  claim one.edits.count_in(:under(id.key())) == other.edits.count_in(:under(id.key()))
+
+  _opened = (one.releases.keys_in(:under(id.writer)), other.releases.keys_in(:under(id.writer)))
+  _edited = (one.edit_keys(id), other.edit_keys(id))
+  proof same_members_sorted(_opened.0, _opened.1, (a, b) => a < b)
+  proof same_members_sorted(_edited.0, _edited.1, (a, b) => a < b)
 }

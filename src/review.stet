@@ -28,6 +28,10 @@ pub type Review {
 
 pub fn Review.of(state: State, release: ReleaseId) -> Review {
   claim if succeeds { state.has_stamp(release, result.stamp) }
+  claim if fails rejection {
+    state.releases.revision_of(release) is none and rejection == releases.no_such_release
+  }
+
   claim if succeeds and result.problems.is_empty() {
     every id: ItemId { not state.is_overtaken(release, id) }
   }
@@ -67,14 +71,25 @@ pub fn Review.of(state: State, release: ReleaseId) -> Review {
     }
   }
 
+  Review.of_comparison(comparison, state.links, stamp, conflicts)
+}
+
+// This isn't given the State, so it can't read anyone else's release.
+fn Review.of_comparison(
+  comparison: Comparison,
+  map: LinkMap,
+  stamp: Stamp,
+  conflicts: List<Problem>,
+) -> Review {
   Survey { unexpanded, pages, outlines } = Survey.of(comparison)
   found = if unexpanded.is_empty() {
-    link_check.find_problems(comparison, state.links, outlines)
+    link_check.find_problems(comparison, map, outlines)
   } else {
     unexpanded
   }
 
-  verdicts = translations.judge(state.live, comparison.after.content, comparison.edited)
+  verdicts =
+    translations.judge(comparison.before.content, comparison.after.content, comparison.edited)
   Review {
     stamp,
     problems: (conflicts + found).first_items(max_problems),

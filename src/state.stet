@@ -1,6 +1,7 @@
 // The stored data, and the rules that every change to it has to follow.
 import server/saved_state
 import server/store
+import ./conflicts { LastChanges }
 import ./content { Content }
 import ./items { Item, ItemId }
 import ./link_check { LinkMap }
@@ -17,7 +18,7 @@ pub type State {
   pub readonly live: Content = Content(),
   pub readonly links: LinkMap = LinkMap(),
   pub readonly stale: StaleMarks = StaleMarks(),
-  last_changes: store.Table<Text, Int> = store.Table(),
+  last_changes: LastChanges = store.Table(),
   pub releases: Releases = Releases(),
 }
 
@@ -62,6 +63,11 @@ pub spec fn State.publishes_the_same_as(self, other: State) -> Bool {
   identical(self, State { ..other, releases: @releases })
 }
 
+// Whether two States differ only in other writers' releases.
+pub spec fn State.looks_alike_to(self, writer: Str, other: State) -> Bool {
+  @publishes_the_same_as(other) and @releases.look_alike_to(writer, other.releases)
+}
+
 // ## Editing
 
 pub fn State.put(edit self, release: ReleaseId, id: ItemId, text: Str, stated_base: Int?) {
@@ -79,6 +85,11 @@ pub fn State.put(edit self, release: ReleaseId, id: ItemId, text: Str, stated_ba
       and translations.was_made_from(translation, original)
   }
 
+  staged = @edit_to_put(release, id, text, stated_base)
+  @releases.stage(release, id, staged)
+}
+
+fn State.edit_to_put(self, release: ReleaseId, id: ItemId, text: Str, stated_base: Int?) -> Edit {
   items.check_text(id, text)
   base = @base(release, id, stated_base)
   translated_from: Text? = if id is :translation(source, _) {
@@ -87,7 +98,7 @@ pub fn State.put(edit self, release: ReleaseId, id: ItemId, text: Str, stated_ba
     none
   }
 
-  @releases.stage(release, id, Edit { item: Item { text, translated_from }, base })
+  Edit { item: Item { text, translated_from }, base }
 }
 
 // If the live source is newer than `base`, there's no telling which wording was translated.
@@ -125,45 +136,15 @@ fn State.base(self, release: ReleaseId, id: ItemId, stated: Int?) -> Int {
 }
 
 // The version that last put or removed an item, or 0 if none has.
-pub spec fn State.changed_in(self, id: ItemId) -> Int { version_in(@last_changes, id) }
+pub spec fn State.changed_in(self, id: ItemId) -> Int { conflicts.version_in(@last_changes, id) }
 
-spec fn version_in(last_changes: store.Table<Text, Int>, id: ItemId) -> Int {
-  opaque
-  last_changes.row(id.spelling()) else 0
-}
-
-fn State.last_change(self, id: ItemId) -> Int {
-  claim result == @changed_in(id)
-
-  @last_changes.get(id.key()) else 0
-}
-
-// An edit replaces its own item, and a removal also takes that item's live translations.
-spec fn State.replaces(self, id: ItemId, staged: Edit, lost: ItemId) -> Bool {
-  lost == id or (staged.item is none and lost.translates(id) and @live.at(lost) is not none)
-}
-
-fn State.replaced_by(self, id: ItemId, staged: Edit) -> List<ItemId> {
-  claim every lost: ItemId { result.has(lost) == @replaces(id, staged, lost) }
-
-  if staged.item is none { [id] + @live.translations_of(id) } else { [id] }
-}
-
-fn State.replaced_by_any(self, edits: [(ItemId, Edit)]) -> List<ItemId> {
-  claim every (id, staged) in edits {
-    every lost: ItemId {
-      if @replaces(id, staged, lost) { result.has(lost) }
-    }
-  }
-
-  edits.flat_map(((id, staged)) => @replaced_by(id, staged))
-}
+fn State.last_change(self, id: ItemId) -> Int { conflicts.last_change(@last_changes, id) }
 
 // Whether the release would replace this item, by an edit that is older than its last change.
 pub spec fn State.is_overtaken(self, release: ReleaseId, lost: ItemId) -> Bool {
   any id: ItemId {
     @releases.edit_of(release, id) is some(staged)
-      and @replaces(id, staged, lost)
+      and conflicts.replaces(@live, id, staged, lost)
       and @changed_in(lost) > staged.base
   }
 }
@@ -174,20 +155,7 @@ pub fn State.conflicts(self, release: ReleaseId) -> List<Problem> {
     result.is_empty() == every lost: ItemId { not @is_overtaken(release, lost) }
   }
 
-  edits = @releases.edits_of(release)
-  var overtaken = Set<ItemId>()
-  for done, (id, staged) in edits {
-    invariant every lost in overtaken { @is_overtaken(release, lost) }
-    invariant every (earlier, it) in edits[..done] {
-      every lost: ItemId {
-        if @replaces(earlier, it, lost) and @changed_in(lost) > it.base { overtaken.has(lost) }
-      }
-    }
-
-    overtaken.extend(@replaced_by(id, staged).filter(lost => @last_change(lost) > staged.base))
-  }
-
-  overtaken.map(lost => Problem.conflict(lost, @last_change(lost)))
+  conflicts.find(@live, @last_changes, @releases.edits_of(release))
 }
 
 // ## Publishing
@@ -302,35 +270,20 @@ pub fn State.publish(edit self, approval: Approval) {
     review.links_follow(@links, old @links, approval.review.pages)
   }
 
+  claim if succeeds { @releases.lack_just(approval.release, old @releases) }
   claim if succeeds { @stale.follow(old @stale, approval.review.translations) }
 
   @check_stamp(approval.release, approval.review.stamp)
   @version += 1
   edits = @releases.edits_of(approval.release)
-  replaced = @replaced_by_any(edits)
+  replaced = conflicts.replaced_by_any(@live, edits)
   prove every id: ItemId {
     replaced.has(id) or @drafted(approval.release, id) == @live.at(id)
   }
 
-  record_changes(edit @last_changes, replaced, @version)
+  conflicts.record_changes(edit @last_changes, replaced, @version)
   apply(edit @live, edits)
   review.record_links(edit @links, approval.review.pages)
   @stale.apply(approval.review.translations)
   @releases.discard(approval.release)
-}
-
-fn record_changes(edit last_changes: store.Table<Text, Int>, ids: [ItemId], version: Int) {
-  claim every id: ItemId {
-    version_in(last_changes, id)
-      == if ids.has(id) { version } else { version_in(old last_changes, id) }
-  }
-
-  for done, changed in ids {
-    invariant every id: ItemId {
-      version_in(last_changes, id)
-        == if ids[..done].has(id) { version } else { version_in(old last_changes, id) }
-    }
-
-    last_changes.put(changed.key(), version)
-  }
 }

@@ -1,0 +1,179 @@
+// Proves that no reply to a reader or to another writer depends on my releases. Nothing calls this
+// code.
+//
+// Two States look alike to a writer if they differ only in other writers' releases. My writes leave
+// the State looking alike to everyone else. On States that look alike to them, each of their
+// requests gets the same reply or refusal, and leaves the States looking alike.
+import ./audiences { Audience }
+import ./commands
+import ./names { Name }
+import ./protocol { Query, Write }
+import ./rejection { Rejection }
+import ./releases { ReleaseId }
+import ./review { Approval, Review }
+import ./state { Stamp, State }
+
+type Outcome = replied(Text) | refused(Rejection)
+
+pub fn my_write_shows_to_nobody_else(edit state: State, me: Str, request: Write, other: Str) {
+  claim if succeeds and other != me { state.looks_alike_to(other, old state) }
+
+  _ = commands.write(edit state, me, request)
+}
+
+// ## Reads and queries
+
+fn read_outcome(state: State, page: Name, audience: Audience) -> Outcome {
+  :replied(commands.read_page(state, page, audience) catch rejection { return :refused(rejection) })
+}
+
+fn query_outcome(state: State, writer: Str, request: Query) -> Outcome {
+  :replied(commands.query(state, writer, request) catch rejection { return :refused(rejection) })
+}
+
+pub fn reads_agree(one: State, other: State, page: Name, audience: Audience) -> Bool fails nothing {
+  proved require one.publishes_the_same_as(other)
+  claim result
+
+  read_outcome(one, page, audience) == read_outcome(other, page, audience)
+}
+
+pub fn queries_agree(one: State, other: State, writer: Str, request: Query) -> Bool fails nothing {
+  proved require one.looks_alike_to(writer, other)
+  claim result
+
+  proof if request is :releases { releases.names_agree(one.releases, other.releases, writer) }
+  proof if request is :get(_, some(name)) | :edits(name) | :changes(name, _) | :view(name, _, _) {
+    releases.edits_agree(one.releases, other.releases, ReleaseId { writer, name })
+  }
+
+  if request is :preview(name) { reviews_agree(one, other, ReleaseId { writer, name }) }
+  are_equal = query_outcome(one, writer, request) == query_outcome(other, writer, request)
+  prove are_equal by { cases request }
+  are_equal
+}
+
+fn reviews_agree(one: State, other: State, release: ReleaseId) {
+  proved require one.looks_alike_to(release.writer, other)
+  claim if Review.of(one, release) returns this and Review.of(other, release) returns that {
+    identical(this, that)
+  }
+
+  _ = review_both(one, other, release) catch _ { return }
+}
+
+// The prover only looks inside these calls where no claim names them.
+fn review_both(one: State, other: State, release: ReleaseId) -> (Review, Review) {
+  proved require one.looks_alike_to(release.writer, other)
+  claim if succeeds { identical(result.0, result.1) }
+
+  proof releases.edits_agree(one.releases, other.releases, release)
+  (Review.of(one, release), Review.of(other, release))
+}
+
+// ## Writes
+
+fn write_outcome(edit state: State, writer: Str, request: Write) -> Outcome {
+  :replied(commands.write(edit state, writer, request) catch rejection {
+    return :refused(rejection)
+  })
+}
+
+// The store discards the edits of a write that is refused.
+pub fn writes_agree(
+  edit one: State,
+  edit other: State,
+  writer: Str,
+  request: Write,
+) -> (Outcome, Outcome) fails nothing {
+  proved require one.looks_alike_to(writer, other)
+  claim result.0 == result.1
+  claim result.0 is :refused(_) or one.looks_alike_to(writer, other)
+
+  // One proof for all of these is too large.
+  match request {
+    :open(_) | :discard(_) => openings_agree(edit one, edit other, writer, request)
+    :put(_, _, _, _) => puts_agree(edit one, edit other, writer, request)
+    :remove(_, _, _) | :revert(_, _) => removals_agree(edit one, edit other, writer, request)
+  }
+}
+
+fn openings_agree(
+  edit one: State,
+  edit other: State,
+  writer: Str,
+  request: Write,
+) -> (Outcome, Outcome) {
+  proved require one.looks_alike_to(writer, other)
+  claim result.0 == result.1
+  claim result.0 is :refused(_) or one.looks_alike_to(writer, other)
+
+  (:open(name) | :discard(name)) = request else panic("it's another kind of write")
+  releases.counts_agree(one.releases, other.releases, ReleaseId { writer, name })
+  (write_outcome(edit one, writer, request), write_outcome(edit other, writer, request))
+}
+
+fn puts_agree(
+  edit one: State,
+  edit other: State,
+  writer: Str,
+  request: Write,
+) -> (Outcome, Outcome) {
+  proved require one.looks_alike_to(writer, other)
+  claim result.0 == result.1
+  claim result.0 is :refused(_) or one.looks_alike_to(writer, other)
+
+  :put(name, _, _, _) = request else panic("it's another kind of write")
+  releases.counts_agree(one.releases, other.releases, ReleaseId { writer, name })
+  (write_outcome(edit one, writer, request), write_outcome(edit other, writer, request))
+}
+
+fn removals_agree(
+  edit one: State,
+  edit other: State,
+  writer: Str,
+  request: Write,
+) -> (Outcome, Outcome) {
+  proved require one.looks_alike_to(writer, other)
+  claim result.0 == result.1
+  claim result.0 is :refused(_) or one.looks_alike_to(writer, other)
+
+  (:remove(name, _, _) | :revert(name, _)) = request else panic("it's another kind of write")
+  releases.counts_agree(one.releases, other.releases, ReleaseId { writer, name })
+  (write_outcome(edit one, writer, request), write_outcome(edit other, writer, request))
+}
+
+// ## The two halves of a commit
+
+type Decision = approved(Approval) | refused(Rejection)
+
+fn decision(state: State, release: ReleaseId, stamp: Stamp) -> Decision {
+  :approved(review.approve(state, release, stamp) catch rejection { return :refused(rejection) })
+}
+
+pub fn approvals_agree(
+  one: State,
+  other: State,
+  release: ReleaseId,
+  stamp: Stamp,
+) -> (Decision, Decision) fails nothing {
+  proved require one.looks_alike_to(release.writer, other)
+  claim identical(result.0, result.1)
+
+  reviews_agree(one, other, release)
+  (decision(one, release, stamp), decision(other, release, stamp))
+}
+
+fn commit_outcome(edit state: State, approval: Approval) -> Outcome {
+  :replied(commands.commit(edit state, approval) catch rejection { return :refused(rejection) })
+}
+
+pub fn commits_agree(edit one: State, edit other: State, approval: Approval) -> (Outcome, Outcome)
+    fails nothing {
+  proved require one.looks_alike_to(approval.release.writer, other)
+  claim result.0 == result.1
+  claim result.0 is :refused(_) or one.looks_alike_to(approval.release.writer, other)
+
+  proof releases.edits_agree(one.releases, other.releases, approval.release)
+  (commit_outcome(edit one, approval), commit_outcome(edit other, approval))
+}
