@@ -66,3 +66,20 @@ test "a preview lists the first 100 problems" {
   desk.draft("r", ["article/a\n{links}", "article/b\n{links}"])
   expect desk.preview("r").count("problem ") == 100
 }
+
+test "a page's links are remembered through commits that change it only by a snippet or an audience" {
+  var desk = help_center()
+  desk.publish([
+    "article/faq\nFAQ",
+    "snippet/more",
+    "article/new\n" + `{{> more}}{{if device=car}}[[faq]]{{end}}`,
+  ])
+  (item, readers) = each(
+    ("snippet/more\n[[faq]]", "phone.gold.us.en tv.free.us.en"),
+    ("audience/car.free.us.en", "car.free.us.en"),
+  )
+  desk.publish([item])
+  desk.draft("r", [])
+  expect desk.send("REMOVE r article/faq") == "OK"
+  expect desk.commit("r") == "ERR blocked broken-link new faq {readers}"
+}

@@ -140,6 +140,46 @@ test "whatever fails, a release goes live whole or not at all, and a confirmed o
   })
 }
 
+test "what later previews rely on survives a power failure" {
+  with_server(() => {
+    first = prepare("ann", [
+      reader,
+      "snippet/s\nold",
+      "snippet/s@de\nalt",
+      "article/a\n" + `{{> s}}`,
+      "article/b\n[[c]]",
+      "article/c",
+    ])
+    expect send("ann", "COMMIT r {first}").starts_with("OK 1\n")
+    _ = prepare("bo", ["snippet/s\nbo's"])
+    second = prepare("ann", ["snippet/s\nnew"])
+    expect send("ann", "COMMIT r {second}").starts_with("OK 2\n")
+    discarded = prepare("ann", ["article/d\npreviewed"])
+    expect send("ann", "DISCARD r") == "OK"
+
+    power_loss()
+    start([])
+    sign_in("after", "bo")
+    expect send("after", "STALE") == "OK 2\nsnippet/s@de"
+    expect send("after", "REMOVE r article/c") == "OK"
+    expect send("after", "PREVIEW r") == """
+      OK 2.3
+      problem conflict snippet/s 2
+      problem broken-link b c tv.free.us.en
+      page a 1
+      page c 1
+      stale snippet/s@de
+      """
+
+    sign_in("after", "ann")
+    for request in ["OPEN r", "PUT r article/d\nunseen\n."] {
+      expect send("after", request) == "OK"
+    }
+
+    expect send("after", "COMMIT r {discarded}").starts_with("ERR outdated ")
+  })
+}
+
 test "when two writers commit at once, one is told to preview again" {
   with_server(() => {
     commits =

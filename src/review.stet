@@ -170,6 +170,11 @@ pub fn approve(state: State, release: ReleaseId, previewed: Stamp) -> Approval {
       and state.has_stamp(release, previewed)
   }
 
+  // A current preview is approved exactly if it lists no problem.
+  claim if Review.of(state, release) returns preview and preview.stamp == previewed {
+    succeeds == preview.problems.is_empty()
+  }
+
   state.check_stamp(release, previewed)
   review = Review.of(state, release)
   if review.problems.first() is some(problem) { fail Rejection(:blocked, "{problem}") }
