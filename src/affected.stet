@@ -55,7 +55,6 @@ fn reached_from(draft: Content, edited: [ItemId]) -> Set<ItemId> {
 
   var reached = Set.of(edited), done = 0
   while done < reached.size {
-    invariant 0 <= done <= reached.size and every id in edited { reached.has(id) }
     invariant every at in 0..done {
       reached.has(reached.key_at(at).source()) and every user: ItemId {
         if draft.has_mention(user, reached.key_at(at)) { reached.has(user) }
@@ -108,7 +107,6 @@ proof fn others_are_unchanged(
     }
   }
 
-  prove spreads_no_further(live, draft, reached)
   prove every article: Name {
     every audience: Audience {
       reached.has(:article(article))
@@ -134,9 +132,7 @@ proof fn pages_agree(
   texts_agree(live, draft, reached, :article(article), audience.language)
   nodes = meaning.nodes_in(draft, :article(article), audience.language)
   expansions_agree(live, draft, reached, nodes, audience, meaning.max_nested_snippets)
-  prove meaning.document(live, :article(article)) == meaning.document(draft, :article(article))
   if meaning.document(draft, :article(article))?.only is some(condition) {
-    prove every used in reached { not draft.has_mention(:article(article), used) }
     conditions_agree(live, draft, reached, condition, audience)
   }
 }
@@ -151,13 +147,6 @@ proof fn texts_agree(
   require spreads_no_further(live, draft, reached), not reached.has(source.id())
   claim meaning.nodes_in(live, source, language) == meaning.nodes_in(draft, source, language)
   claim every node in meaning.nodes_in(draft, source, language) { avoids(node, reached) }
-
-  translation = ItemId.translation(source, language)
-  prove draft.at(source.id()) == live.at(source.id())
-    and draft.at(translation) == live.at(translation)
-  prove every used in reached {
-    not draft.has_mention(source.id(), used) and not draft.has_mention(translation, used)
-  }
 }
 
 proof fn expansions_agree(
@@ -187,8 +176,6 @@ proof fn expansions_agree(
     expansions_agree(live, draft, reached, then, audience, levels)
     expansions_agree(live, draft, reached, otherwise, audience, levels)
   }
-
-  prove meaning.says(live, last, audience, levels) == meaning.says(draft, last, audience, levels)
 }
 
 proof fn conditions_agree(

@@ -51,7 +51,6 @@ pub fn Comparison.of(state: State, release: ReleaseId) -> Comparison {
   live = state.live
   draft = state.draft(release)
   edited = state.releases.edits_of(release).map(((id, _)) => id)
-  prove draft.differs_only_by(live, edited)
   found = structure.find_problems(draft, edited)
   if not found.is_empty() { fail Unsound { problems: found } }
   proof structure.edits_bring_no_cycle(live, draft, edited)

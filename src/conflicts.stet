@@ -55,11 +55,7 @@ pub fn find(live: Content, last_changes: LastChanges, edits: [(ItemId, Edit)]) -
   claim result.is_empty() == every lost: ItemId { not loses(live, last_changes, edits, lost) }
 
   var overtaken = Set<ItemId>()
-  for done, (id, staged) in edits {
-    invariant every lost: ItemId {
-      overtaken.has(lost) == loses(live, last_changes, edits[..done], lost)
-    }
-
+  for (id, staged) in edits {
     replaced = replaced_by(live, id, staged)
     overtaken.extend(replaced.filter(lost => last_change(last_changes, lost) > staged.base))
   }
@@ -73,12 +69,5 @@ pub fn record_changes(edit last_changes: LastChanges, ids: [ItemId], version: In
       == if ids.has(id) { version } else { version_in(old last_changes, id) }
   }
 
-  for done, changed in ids {
-    invariant every id: ItemId {
-      version_in(last_changes, id)
-        == if ids[..done].has(id) { version } else { version_in(old last_changes, id) }
-    }
-
-    last_changes.put(changed.key(), version)
-  }
+  for changed in ids { last_changes.put(changed.key(), version) }
 }

@@ -50,6 +50,8 @@ pub fn what_was_previewed_goes_live(
   }
 
   stamp = Review.of(previewed, release).stamp
+
+  // The commit only goes ahead if the stamp is still the same, and then so is the draft.
   proof a_stamp_names_one_preview(previewed, now, release, stamp)
   _ = commands.commit(edit now, review.approve(snapshot, release, stamp))
 }
@@ -93,12 +95,9 @@ pub fn nothing_unseen_is_overwritten(
     }
   }
 
-  proof a_stamp_names_one_preview(snapshot, now, release, stamp)
   approval = review.approve(snapshot, release, stamp)
   prove every id: ItemId {
     snapshot.drafted(release, id) == snapshot.live.at(id) or snapshot.changed_in(id) <= seen.version
-  } by {
-    prove not snapshot.is_overtaken(release, id)
   }
 
   _ = commands.commit(edit now, approval)

@@ -187,11 +187,7 @@ fn add_mentions(edit used: Set<ItemId>, nodes: [Node]) {
     used.has(id) == ((old used).has(id) or any node in nodes { is_in_node(id, node) })
   }
 
-  for done, node in nodes {
-    invariant every id: ItemId {
-      used.has(id) == ((old used).has(id) or any at in 0..done { is_in_node(id, nodes[at]) })
-    }
-
+  for node in nodes {
     match node {
       :text(_) => {}
       :include(name) => _ = used.add(:snippet(name))

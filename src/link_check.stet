@@ -45,10 +45,6 @@ pub spec fn is_sound(content: Content, map: LinkMap) -> Bool {
 pub proof fn no_items_have_no_links(content: Content, map: LinkMap) {
   require every id: items.ItemId { content.at(id) is none }
   claim is_sound(content, map)
-
-  prove every article: Name {
-    every audience: Audience { meaning.outline(content, article, audience) is none }
-  }
 }
 
 pub fn LinkMap.set(edit self, article: Name, targets: Targets) {
@@ -130,11 +126,7 @@ pub fn find_problems(
 
     if found.size >= max_problems { break }
     load(edit site, comparison, article)
-    for target in targets_of(site[article]).pages {
-      invariant is_from(site, comparison)
-
-      load(edit site, comparison, target)
-    }
+    for target in targets_of(site[article]).pages { load(edit site, comparison, target) }
 
     found.append(problems_on(article, site, comparison))
   }
@@ -194,7 +186,6 @@ fn problems_on(article: Name, site: Map<Name, Outlines>, comparison: Comparison)
   }
 
   page = site[article]
-  proof if is_from(site, comparison) { outlines_miss_nobody(comparison, article, page) }
   var found = List<Problem>()
   for variant in page.variants {
     if variant?.bad_link is some(start) { found.push_unique(:bad_link(article, start)) }

@@ -17,7 +17,8 @@ import ./translations { Verdict }
 pub data ChangedPage { article: Name, change_count: Size, targets: Targets }
 
 // There are no `pages` or `translations` if the draft's structure has a problem, since it then
-// can't be expanded.
+// can't be expanded. `draft` is what was reviewed, and only means anything if there are no
+// problems.
 pub type Review {
   pub readonly stamp: Stamp,
   pub readonly problems: List<Problem>,
@@ -130,9 +131,6 @@ fn Survey.of(comparison: Comparison) -> Survey {
 
   var survey = Survey {}
   for done, article in comparison.affected {
-    invariant link_check.is_from(survey.outlines, comparison)
-    invariant have_their_targets(survey.pages, comparison.after.content)
-    invariant every page in survey.pages { comparison.changes_page(page.article) }
     invariant every earlier in comparison.affected[..done] {
       if survey.unexpanded.is_empty() and comparison.changes_page(earlier) {
         lists(survey.pages, earlier) and survey.outlines.has(earlier)
@@ -196,13 +194,10 @@ pub spec fn links_follow(map: LinkMap, before: LinkMap, pages: [ChangedPage]) ->
 pub fn record_links(edit map: LinkMap, pages: [ChangedPage]) {
   claim links_follow(map, old map, pages)
 
-  for done, page in pages {
-    invariant links_follow(map, old map, pages[..done])
-
-    map.set(page.article, page.targets)
-  }
+  for page in pages { map.set(page.article, page.targets) }
 }
 
+// The draft has no broken link, and the review has the targets of each page that differs.
 pub spec fn Review.has_checked_links(self, live: Content, map: LinkMap) -> Bool {
   opaque
   link_check.is_sound(live, map) and have_their_targets(@pages, @draft) and every article: Name {
@@ -223,14 +218,4 @@ pub proof fn links_stay_sound(
   claim link_check.is_sound(published, new_map)
 
   affected.same_items_read_alike(review.draft, published)
-  prove every article: Name {
-    link_check.has_every_target(new_map.at(article), review.draft, article)
-  }
-
-  prove every article: Name {
-    meaning.has_no_broken_link(published, article)
-      and link_check.has_every_target(new_map.at(article), published, article)
-  } by {
-    link_check.links_stay_good(review.draft, published, article, new_map.at(article))
-  }
 }

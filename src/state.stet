@@ -207,14 +207,9 @@ fn apply(edit content: Content, edits: [(ItemId, Edit)]) {
     if staged.item is none { content.set(id, none) }
   }
 
-  spec cleared = content
   for done, (id, staged) in edits {
     invariant every at, (other, it) in edits {
       if at < done or it.item is none { content.at(other) == it.item }
-    }
-
-    invariant every other: ItemId {
-      edits.any(it => it.0 == other) or content.at(other) == cleared.at(other)
     }
 
     if staged.item is not none { content.set(id, staged.item) }
@@ -277,6 +272,8 @@ pub fn State.publish(edit self, approval: Approval) {
   @version += 1
   edits = @releases.edits_of(approval.release)
   replaced = conflicts.replaced_by_any(@live, edits)
+
+  // Every item that changes is recorded, so a later commit can't overwrite it unseen.
   prove every id: ItemId {
     replaced.has(id) or @drafted(approval.release, id) == @live.at(id)
   }

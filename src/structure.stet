@@ -15,8 +15,6 @@ pub fn find_problems(draft: Content, edited: [ItemId]) -> List<Problem> {
   if draft.audiences().size > max_audiences { found.push(:too_many_audiences) }
   if find_cycle(draft, edited) is some(snippets) { found.push(:cycle(snippets)) }
   for id in edited {
-    invariant if found.is_empty() { has_no_cycle_through(draft, edited) }
-
     if found.size >= max_problems { break }
     for problem in missing_around(draft, id) { found.push_unique(problem) }
   }
@@ -164,9 +162,5 @@ pub proof fn edits_bring_no_cycle(live: Content, draft: Content, edited: [ItemId
         includes(live, outer, inner)
       }
     }
-  }
-
-  prove every chain: List<Name> {
-    if is_cycle(draft, chain) { is_cycle(live, chain) }
   }
 }

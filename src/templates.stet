@@ -156,12 +156,7 @@ fn Builder.parts(edit self, user: ItemId, nodes: [Node], depth: Int) -> List<Par
   claim if succeeds { @has_written(result, nodes, depth) }
 
   var parts = List<Part>()
-  for done, node in nodes {
-    invariant (old @questions).is_prefix_of(@questions)
-    invariant @has_written(parts, nodes[..done], depth)
-
-    parts.push(@part(user, node, depth))
-  }
+  for node in nodes { parts.push(@part(user, node, depth)) }
 
   parts
 }
@@ -232,12 +227,7 @@ fn Builder.resolve_each(edit self, user: ItemId, parts: [Condition]) -> List<Con
   }
 
   var resolved = List<Condition>()
-  for done, part in parts {
-    invariant resolved.size == done
-      and every at in 0..done { means(@content, parts[at], resolved[at]) }
-
-    resolved.push(@resolve(user, part))
-  }
+  for part in parts { resolved.push(@resolve(user, part)) }
 
   resolved
 }

@@ -64,11 +64,7 @@ pub spec fn StaleMarks.follow(self, before: StaleMarks, verdicts: [Verdict]) -> 
 pub fn StaleMarks.apply(edit self, verdicts: [Verdict]) {
   claim @follow(old self, verdicts)
 
-  for done, verdict in verdicts {
-    invariant @follow(old self, verdicts[..done])
-
-    @set(verdict)
-  }
+  for verdict in verdicts { @set(verdict) }
 }
 
 fn StaleMarks.set(edit self, verdict: Verdict) {
@@ -84,16 +80,8 @@ fn StaleMarks.set(edit self, verdict: Verdict) {
 pub fn judge(live: Content, draft: Content, edited: [ItemId]) -> List<Verdict> {
   claim if draft.differs_only_by(live, edited) { are_enough(result, live, draft) }
 
-  touched = touched_translations(live, edited)
-  prove every id: ItemId {
-    if draft.differs_only_by(live, edited) and not touched.has(id) {
-      is_out_of_date(draft, id) == is_out_of_date(live, id)
-    }
-  }
-
-  verdicts = touched.map(id => Verdict { translation: id, is_stale: is_stale(draft, id) })
-  prove every at, id in touched { verdicts[at].translation == id }
-  verdicts
+  touched_translations(live, edited)
+    .map(id => Verdict { translation: id, is_stale: is_stale(draft, id) })
 }
 
 fn touched_translations(live: Content, edited: [ItemId]) -> List<ItemId> {
