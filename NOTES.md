@@ -6,6 +6,8 @@
   legal wording. A page that the source hides is hidden in every language.
 - **Private to whom?** A release belongs to the one writer who opened it, and can't be shared. Any
   writer may publish, with no second approval.
+- **Should each writer have their own share of the store?** They have one pool, so my drafts can fill
+  it, and another writer is then told that it's full. That's the one exception to rule 5.
 - **Is a reader's audience to be trusted?** Readers don't sign in, so whoever can connect can read as
   any declared audience. The help site in front is expected to choose the audience.
 - **May a draft hold a snippet cycle?** Here it may, so that edits can come in any order. Such a
@@ -17,7 +19,7 @@
 3. The preview lists exactly the pages whose expanded text differs, and for each, exactly the
    audiences who would see it differ.
 4. What I previewed is what goes live, all of it together or none of it, even across a crash.
-5. Nobody else sees my release until I commit it.
+5. Nobody else sees my release until I commit it, not even through a stamp or a refusal.
 6. My commit never silently overwrites what another writer published meanwhile.
 7. A translation is marked stale exactly when its source's wording isn't what was translated.
 
@@ -42,6 +44,6 @@
   first. It's refused as outdated if the live source is newer than the edit's VERSION.
 - A source's wording is all of its own text, tags included, but for its `only` line. Changing a
   snippet marks that snippet's translations, and not those of the articles that include it.
-- Removing an article or a snippet removes its translations. Removing an item that only the release
-  has takes that edit back.
+- Removing an article or a snippet removes its translations, which then conflicts with older edits of
+  those. Removing an item that only the release has takes that edit back.
 - A preview or a commit that needs over 4 GiB of memory ends its connection, and changes nothing.

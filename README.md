@@ -117,18 +117,47 @@ A text may have 64 KiB, a release 5,000 edits and 16 MiB, and a writer 100 relea
 audiences, previewing a snippet that 5,000 articles use takes about a second.
 
 ## What's proved, and what's only tested
-- **Changes.** Given each audience's text of a page before and after, an audience is listed exactly
-  if its text differs, with just the texts that it sees, and along with all who see the same change.
-  Expanding the texts, finding the affected pages, the diffs and the cursor are only tested.
-- **Links.** If the check finds no broken link on a page, every audience that sees a link there can
-  see its page and section, and what it does find is really broken. Finding the links and sections in
-  a text, and choosing which pages to check, are only tested.
-- **Cycles.** Each commit runs a check which is proved to pass no snippet that includes itself, through
-  however many others. Gathering what each snippet includes is only tested.
-- **Commits.** A commit needs a review that found no problem, and goes ahead only if nobody else has
-  committed since that review. That an edit to the release also outdates it is only tested.
-- It's checked on every write that the live content changes only along with its version.
+The main claims are in src/guarantees.stet and src/privacy.stet. src/meaning.stet defines what a page
+says to an audience.
 
-The rest is only tested. Previews, commits, conflicts and stale marks are compared with a plain model
-on random releases. Simulated crashes, disk faults and races test that a release goes live whole or
-not at all, and examples test that releases are private.
+- **Pages.** READ, VIEW and a preview all expand a page to the text that this definition gives. It
+  starts from parsed texts, so parsing tags and conditions is only tested.
+- **Previews.** A preview with no problems lists exactly the pages that would read differently to
+  some audience. A page's changes list exactly those audiences, each with just the texts that it
+  sees, and along with all who see the same change. The pages in a preview that has problems, the
+  change counts, the diffs and the cursor are only tested.
+- **Commits.** Whatever is edited or committed after a preview, a commit with its stamp is either
+  refused, or publishes every edit that was previewed and nothing else. It's accepted if the stamp is
+  current and the preview had no problems, unless the store fails. That it's saved whole or not at all
+  rests on the store, and is tested with simulated crashes, disk faults and races.
+- **Links.** After a commit, every audience that sees a link on any page can see its page and its
+  section. That covers the choice of pages to check, and the saved map of links behind that choice.
+  Finding the links and sections in a text, and refusing a malformed link, are only tested.
+- **Cycles.** After a commit, no snippet includes itself, in any branch or language, through however
+  many others. For this a library's ordering of the snippets is checked on every preview, by a check
+  that is proved to pass no cycle.
+- **Other writers' work.** A commit never replaces or removes an item that changed after the version
+  that its edit was made from. A VERSION that a writer states is believed, and that GET gives the
+  right one is only tested.
+- **Stale marks.** After a commit, a translation is marked exactly if its source's wording isn't what
+  the release had when the translation was put. Leaving the `only` line out of the wording is only
+  tested, as is listing the marks.
+- **Privacy.** Until I commit, every reply to a reader or another writer is the same whatever my
+  releases hold, including stamps and refusals. That leaves out how long a reply takes, and the store
+  running out of room, which writers share. Signing in, and running each command as the writer who
+  signed in, are only tested.
+
+Where all of these stop:
+- They take the store's tables to work as documented, and say nothing of a request that panics or runs
+  out of memory. That a published page can always be expanded is only tested.
+- Links, cycles and stale marks are proved right on a new server, kept right by COMMIT, and untouched
+  by any change that doesn't raise the version. A second way to publish would need its own proof.
+  Nothing checks the data that a server loads.
+- Parsing commands and writing replies are only tested. So are which problems a preview lists, and
+  that a good release has none.
+
+It's also checked on every write that the live content changes only along with its version.
+
+In the tests, two writers' random releases are compared with a plain model, down to each problem,
+diff and stale mark. Two servers that differ only in one writer's releases are given everyone else's
+random requests, and have to reply alike.
