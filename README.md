@@ -128,8 +128,8 @@ says to an audience.
   change counts, the diffs and the cursor are only tested.
 - **Commits.** Whatever is edited or committed after a preview, a commit with its stamp is either
   refused, or publishes every edit that was previewed and nothing else. It's accepted if the stamp is
-  current and the preview had no problems, unless the store fails. That it's saved whole or not at all
-  rests on the store, and is tested with simulated crashes, disk faults and races.
+  current and a fresh preview has no problems, unless the store fails. That it's saved whole or not at
+  all rests on the store, and is tested with simulated crashes, disk faults and races.
 - **Links.** After a commit, every audience that sees a link on any page can see its page and its
   section. That covers the choice of pages to check, and the saved map of links behind that choice.
   Finding the links and sections in a text, and refusing a malformed link, are only tested.
@@ -153,8 +153,8 @@ Where all of these stop:
 - Links, cycles and stale marks are proved right on a new server, kept right by COMMIT, and untouched
   by any change that doesn't raise the version. A second way to publish would need its own proof.
   Nothing checks the data that a server loads.
-- Parsing commands and writing replies are only tested. So are which problems a preview lists, and
-  that a good release has none.
+- Parsing commands, passing them to the proved code and writing replies are only tested. So are which
+  problems a preview lists, and that a good release has none.
 
 It's also checked on every write that the live content changes only along with its version.
 
