@@ -2,43 +2,11 @@
 // of 5,000 edits, the largest page, readers during a commit, and a restart.
 //
 // This starts in an empty folder, with the program's path in PROGRAM and a free port in PORT.
-import exec
-import net
-import settings
 import tasks
 import server/listener
+import ./client { as_writer, ask, publish, with_client, with_server }
 
-const token: Literal = "0123456789abcdef0123456789abcdef"
 const article_count = 5_000
-
-// Returns the reply's lines.
-fn ask(edit client: listener.Connection, request: Str) -> List<Text> {
-  client.send("{request}\n")
-  var lines = List<Text>()
-  loop {
-    line = client.read_line(1 << 20).utf8_lossy()
-    if line == "." { break }
-    lines.push(line)
-  }
-
-  if not lines[0].starts_with("OK") { panic("refused: {lines[0]}") }
-  lines
-}
-
-// Returns the number of changed pages.
-fn publish(edit writer: listener.Connection, items: [(Text, Text)]) -> Int {
-  _ = ask(edit writer, "OPEN r")
-  for (id, text) in items { _ = ask(edit writer, "PUT r {id}\n{text}\n.") }
-  stamp = ask(edit writer, "PREVIEW r")[0].trim_prefix("OK ")
-  _ = ask(edit writer, "CHANGES r {stamp}")
-  ask(edit writer, "COMMIT r {stamp}").count(line => line.starts_with("page "))
-}
-
-fn with_client(port: net.Port, use: fn(edit listener.Connection) fails listener.EndReason) {
-  socket = net.connect("127.0.0.1", port)
-  var client = listener.wrap_outgoing(socket.id(), 2m)
-  use(edit client)
-}
 
 fn footer(word: Str) -> (Text, Text) {
   ("snippet/footer", `{{if device=d0}}Press{{else}}Tap{{end}} ` + word)
@@ -88,34 +56,12 @@ fn read_through_commit(edit reader: listener.Connection) {
   panic("the commit never went live")
 }
 
-fn with_server<E>(port: net.Port, use: fn() fails E) {
-  program = Env.get("PROGRAM") else panic("PROGRAM isn't set")
-  command = exec.any_program(program, ["--listen", "127.0.0.1:{port}"])
-  writers = exec.EnvVar { name: "WRITERS", value: "ann:{token}" }
-  :started(server) = exec.start(command, exec.Start {
-    output: :pipe,
-    error: :inherit,
-    settings: [writers],
-  }) else panic("the server didn't start")
-
-  if Exec.stream(server, :output)?.next() is none { panic("the server didn't start") }
-  use()
-  if exec.stop(server, :term, 30s) is not :exited(0) { panic("the server didn't stop cleanly") }
-}
-
-fn as_writer(port: net.Port, use: fn(edit listener.Connection) fails listener.EndReason) {
-  with_client(port, writer => {
-    _ = ask(edit writer, "AUTH {token}")
-    use(edit writer)
-  })
-}
-
 fn change_footer(edit writer: listener.Connection) {
   if publish(edit writer, [footer("Cancel")]) != article_count { panic("not every page changed") }
 }
 
 fn main() {
-  port = settings.port("PORT") else panic("PORT isn't set")
+  port = client.free_port()
   with_server(port, () => {
     as_writer(port, build_site)
     _ = tasks.map_index(21, n => {

@@ -1,0 +1,61 @@
+// Lets a script start the built server and talk to it. Any refusal fails the script.
+import exec
+import net
+import settings
+import server/listener
+
+const token: Literal = "0123456789abcdef0123456789abcdef"
+
+pub fn free_port() -> net.Port { settings.port("PORT") else panic("PORT isn't set") }
+
+// Returns the reply's lines.
+pub fn ask(edit client: listener.Connection, request: Str) -> List<Text> {
+  client.send("{request}\n")
+  var lines = List<Text>()
+  loop {
+    line = client.read_line(1 << 20).utf8_lossy()
+    if line == "." { break }
+    lines.push(line)
+  }
+
+  if not lines[0].starts_with("OK") { panic("refused: {lines[0]}") }
+  lines
+}
+
+// Returns the number of changed pages.
+pub fn publish(edit writer: listener.Connection, items: [(Text, Text)]) -> Int {
+  _ = ask(edit writer, "OPEN r")
+  for (id, text) in items { _ = ask(edit writer, "PUT r {id}\n{text}\n.") }
+  stamp = ask(edit writer, "PREVIEW r")[0].trim_prefix("OK ")
+  _ = ask(edit writer, "CHANGES r {stamp}")
+  ask(edit writer, "COMMIT r {stamp}").count(line => line.starts_with("page "))
+}
+
+pub fn with_client(port: net.Port, use: fn(edit listener.Connection) fails listener.EndReason) {
+  socket = net.connect("127.0.0.1", port)
+  var client = listener.wrap_outgoing(socket.id(), 2m)
+  use(edit client)
+}
+
+// Runs the program in PROGRAM, with its data in the current folder.
+pub fn with_server<E>(port: net.Port, use: fn() fails E) {
+  program = Env.get("PROGRAM") else panic("PROGRAM isn't set")
+  command = exec.any_program(program, ["--listen", "127.0.0.1:{port}"])
+  writers = exec.EnvVar { name: "WRITERS", value: "ann:{token}" }
+  :started(server) = exec.start(command, exec.Start {
+    output: :pipe,
+    error: :inherit,
+    settings: [writers],
+  }) else panic("the server didn't start")
+
+  if Exec.stream(server, :output)?.next() is none { panic("the server didn't start") }
+  use()
+  if exec.stop(server, :term, 30s) is not :exited(0) { panic("the server didn't stop cleanly") }
+}
+
+pub fn as_writer(port: net.Port, use: fn(edit listener.Connection) fails listener.EndReason) {
+  with_client(port, writer => {
+    _ = ask(edit writer, "AUTH {token}")
+    use(edit writer)
+  })
+}
