@@ -1,0 +1,25 @@
+// Publishes a menu of 250 links that 5,000 articles include. The release is one small edit, but its
+// commit saves 80 MB of links.
+import server/listener
+import ./client { as_writer, publish, with_server }
+
+const article_count = 5_000
+
+fn long_name(n: Int) -> Text { n.zero_pad(64) }
+
+fn publish_menu(edit writer: listener.Connection) {
+  _ = publish(edit writer, [("audience/tv.free.us.en", ""), ("snippet/menu", "")])
+  articles: List<(Text, Text)> =
+    List.filled_by(article_count, n => ("article/{long_name(n)}", `{{> menu}}`))
+  _ = publish(edit writer, articles)
+
+  menu = List.filled_by(250, n => "[[{long_name(n)}]]").join("\n")
+  if publish(edit writer, [("snippet/menu", menu)]) != article_count {
+    panic("not every page changed")
+  }
+}
+
+fn main() {
+  port = client.free_port()
+  with_server(port, () => as_writer(port, publish_menu))
+}
