@@ -161,3 +161,8 @@ It's also checked on every write that the live content changes only along with i
 In the tests, two writers' random releases are compared with a plain model, down to each problem,
 diff and stale mark. Two servers that differ only in one writer's releases are given everyone else's
 random requests, and have to reply alike.
+
+The scripts in slow/ take minutes, so `stet test` leaves them out. Run each in an empty folder, with
+PROJECT as this folder's path:
+
+    PROGRAM=$PROJECT/tmp/main PORT=7071 stet run $PROJECT/slow/largest_commits.stet
