@@ -19,6 +19,10 @@ data Options is cli.Cli {
   data: cli.File?,      // the folder that holds the content (data by default)
 }
 
+// A commit is one change, and saves the links of every page that it changes. A small release can
+// change them all, so only the store's room limits its size.
+const store_options: saved_state.Options = saved_state.Options { max_change_bytes: system.no_limit }
+
 fn serve(address: net.Address, writers: config.Tokens) {
   has_listened = listener.serve(
     address.host,
@@ -36,7 +40,7 @@ fn main() {
   options = cli.read<Options>("previews")
   writers = config.tokens_from_env("WRITERS")
   folder: Path = options.data?.path() else "data"
-  with saved_state.Store = database.open_in(folder, saved_state.Options {}) {
+  with saved_state.Store = database.open_in(folder, store_options) {
     database.upkeep().run(() => serve(options.listen, writers))
   }
 }

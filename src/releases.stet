@@ -5,7 +5,7 @@ import ./items { Item, ItemId }
 import ./names { Name }
 import ./rejection { Rejection }
 
-// A release is published in one change to the store, which these keep well within its limits.
+// A release is published in one change to the store, which other writers have to wait for.
 const max_edits = 5_000
 const max_release_size = 16 << 20
 
