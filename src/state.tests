@@ -53,3 +53,12 @@ test "a translation that was removed along with its source isn't silently brough
   desk.publish(["snippet/a\nfirst"])
   expect desk.commit("mine") == "ERR blocked conflict snippet/a@de 2"
 }
+
+test "the refusal that sends me to a newer source also tells me of a newer translation" {
+  var desk = Desk {}
+  desk.publish(["snippet/a\nfirst", "snippet/a@de\nerst"])
+  desk.draft("mine", [])
+  desk.publish(["snippet/a\nsecond", "snippet/a@de\ntheirs"])
+  expect desk.send("PUT mine snippet/a@de\nmine")
+    == "ERR outdated the source was changed in version 2, and snippet/a@de in version 2"
+}
