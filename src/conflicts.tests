@@ -1,0 +1,64 @@
+// A writer states a VERSION because a reply told her to, and the server then believes it. So the
+// replies have to tell her of everything that it lets her overwrite.
+import ./desk { Desk }
+
+const ids: List<Text> = ["snippet/a", "snippet/a@de", "snippet/a@fr"]
+
+data Step { id: Text, is_removal: Bool }
+
+fn any_step() -> Step { Step { id: each(ids), is_removal: each(false, true) } }
+
+fn Step.request(self, stated: Str, text: Str) -> Text {
+  if @is_removal { "REMOVE r {@id}{stated}" } else { "PUT r {@id}{stated}\n{text}" }
+}
+
+// The live text of each of `ids`, or "" if it has none.
+fn live_texts(edit desk: Desk) -> List<Text> {
+  ids.map(id => "{desk.send("GET {id}").cut('\n').1 else ""}")
+}
+
+// Any of these may be refused, and then changes nothing.
+fn publish_as_bo(edit desk: Desk, steps: [Step], text: Str) {
+  desk.writer = "bo"
+  desk.draft("r", [])
+  for step in steps { _ = desk.send(step.request("", text)) }
+  if desk.commit("r").starts_with("ERR ") { expect desk.send("DISCARD r") == "OK" }
+  desk.writer = "ann"
+}
+
+// Makes the edit, and makes it again with the newest version that a refusal or the preview names.
+// Returns the words of all those replies.
+fn edit_as_told(edit desk: Desk, step: Step) -> List<Text> {
+  var told = List<Text>()
+  for _ in 0..3 {
+    newest = told.filter_map(word => word.to_int()).max()
+    reply = desk.send(step.request(newest.map(it => " {it}") else "", "ann's"))
+    advice = if reply == "OK" { desk.preview("r") } else { reply }
+    told.append(advice.words().map(word => "{word.trim_suffix(",")}"))
+  }
+
+  told
+}
+
+test "a writer who does as the replies say overwrites nothing that they didn't name" {
+  set_time_limit(120s)
+  var desk = Desk {}
+  desk.publish(["snippet/a\nfirst", "snippet/a@de\nfirst"])
+  desk.draft("r", [])
+  seen = live_texts(edit desk)
+
+  theirs = [any_step(), any_step()]
+  for n, steps in theirs.chunks(each(1, 2)).list() { publish_as_bo(edit desk, steps, "bo's {n}") }
+  before = live_texts(edit desk)
+
+  mine = any_step()
+  told = edit_as_told(edit desk, mine)
+  expect desk.commit("r").starts_with("OK ")
+  after = live_texts(edit desk)
+  for at, id in ids {
+    expect after[at] == before[at] or before[at] == seen[at] or told.has(id)
+  }
+
+  // Doing as she's told does get her edit published, if it still has a source.
+  if not mine.is_removal and after[0] != "" { expect after.has("ann's") }
+}
