@@ -41,7 +41,8 @@
 - An edit without a VERSION keeps the one that it had, or else takes the one in which its release was
   opened. GET of an item that the release edits gives that edit's VERSION, and not the latest.
 - Putting a translation says that it matches the source as the release then has it, so put the source
-  first. It's refused as outdated if the live source is newer than the edit's VERSION.
+  first. It's refused as outdated if the live source is newer than the edit's VERSION. One VERSION
+  speaks for both, so that refusal also names the translation if it's newer too. Read both then.
 - A source's wording is all of its own text, tags included, but for its `only` line. Changing a
   snippet marks that snippet's translations, and not those of the articles that include it.
 - Removing an article or a snippet removes its translations, which then conflicts with older edits of

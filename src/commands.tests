@@ -60,7 +60,8 @@ fn Run.put(edit self, who: Size, id: Text, take entry: Entry) {
   source = model.source_id(id)
   if source != id {
     if @last_change(source) > base and not @releases[who].edits.has(source) {
-      expect reply == "ERR outdated the source was changed in version {@last_change(source)}"
+      own = if @last_change(id) > base { ", and {id} in version {@last_change(id)}" } else { "" }
+      expect reply == "ERR outdated the source was changed in version {@last_change(source)}{own}"
       return
     }
 

@@ -3,6 +3,7 @@ import server/store
 import ./content { Content }
 import ./items { ItemId }
 import ./problems { Problem }
+import ./rejection { Rejection }
 import ./releases { Edit }
 
 // The version that last put or removed each item. It's 0 for one that has no row.
@@ -61,6 +62,15 @@ pub fn find(live: Content, last_changes: LastChanges, edits: [(ItemId, Edit)]) -
   }
 
   overtaken.map(lost => Problem.conflict(lost, last_change(last_changes, lost)))
+}
+
+// The writer will answer with a newer VERSION, which also says that they've seen the translation.
+// So if that has changed too, this is their only chance to hear of it.
+pub fn source_has_changed(last_changes: LastChanges, translation: ItemId, base: Int) -> Rejection {
+  var detail = "the source was changed in version {last_change(last_changes, translation.source())}"
+  version = last_change(last_changes, translation)
+  if version > base { detail.add(", and {translation} in version {version}") }
+  Rejection(:outdated, detail)
 }
 
 pub fn record_changes(edit last_changes: LastChanges, ids: [ItemId], version: Int) {

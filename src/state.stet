@@ -92,8 +92,8 @@ pub fn State.put(edit self, release: ReleaseId, id: ItemId, text: Str, stated_ba
 fn State.edit_to_put(self, release: ReleaseId, id: ItemId, text: Str, stated_base: Int?) -> Edit {
   items.check_text(id, text)
   base = @base(release, id, stated_base)
-  translated_from: Text? = if id is :translation(source, _) {
-    @wording_to_translate(release, source.id(), base)
+  translated_from: Text? = if id is :translation(_, _) {
+    @wording_to_translate(release, id, base)
   } else {
     none
   }
@@ -102,9 +102,10 @@ fn State.edit_to_put(self, release: ReleaseId, id: ItemId, text: Str, stated_bas
 }
 
 // If the live source is newer than `base`, there's no telling which wording was translated.
-fn State.wording_to_translate(self, release: ReleaseId, source: ItemId, base: Int) -> Text {
+fn State.wording_to_translate(self, release: ReleaseId, id: ItemId, base: Int) -> Text {
+  source = id.source()
   if @releases.staged(release, source) is none and @last_change(source) > base {
-    fail Rejection(:outdated, "the source was changed in version {@last_change(source)}")
+    fail conflicts.source_has_changed(@last_changes, id, base)
   }
 
   markup.wording(@draft_text(release, source) else fail Rejection(:missing, "no such source"))
