@@ -37,15 +37,17 @@ pub fn with_client(port: net.Port, use: fn(edit listener.Connection) fails liste
   use(edit client)
 }
 
-// Runs the program in PROGRAM, with its data in the current folder.
-pub fn with_server<E>(port: net.Port, use: fn() fails E) {
+// Runs the program in PROGRAM, with its data in the current folder. `memory` is all that it may
+// use.
+pub fn with_server<E>(port: net.Port, memory: Setting? = none, use: fn() fails E) {
   program = Env.get("PROGRAM") else panic("PROGRAM isn't set")
   command = exec.any_program(program, ["--listen", "127.0.0.1:{port}"])
-  writers = exec.EnvVar { name: "WRITERS", value: "ann:{token}" }
+  var variables: List<exec.EnvVar> = [exec.EnvVar { name: "WRITERS", value: "ann:{token}" }]
+  if memory is some(value) { variables.push(exec.EnvVar { name: "STET_MEMORY", value }) }
   :started(server) = exec.start(command, exec.Start {
     output: :pipe,
     error: :inherit,
-    settings: [writers],
+    settings: variables,
   }) else panic("the server didn't start")
 
   if Exec.stream(server, :output)?.next() is none { panic("the server didn't start") }
