@@ -186,11 +186,7 @@ fn problems_on(article: Name, site: Map<Name, Outlines>, comparison: Comparison)
   }
 
   page = site[article]
-  var found = List<Problem>()
-  for variant in page.variants {
-    if variant?.bad_link is some(start) { found.push_unique(:bad_link(article, start)) }
-  }
-
+  var found = page.bad_links.map(start => Problem.bad_link(article, start))
   for broken in links.broken_links(page, site, max_problems) {
     found.push(:broken_link(article, broken.link, comparison.audiences_at(broken.audiences)))
   }
