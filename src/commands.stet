@@ -102,6 +102,8 @@ pub fn write(edit state: State, writer: Str, request: Write) -> Text {
 }
 
 pub fn commit(edit state: State, approval: Approval) -> Text {
+  claim succeeds == (old state).has_stamp(approval.release, approval.review.stamp)
+
   state.publish(approval)
   wire.ok("{state.version}", review_lines(approval.review))
 }

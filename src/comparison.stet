@@ -87,6 +87,21 @@ pub fn Comparison.compare(self, article: Name) -> (Page, List<Change>) {
     }
   }
 
+  // A change goes from what its audiences are served now to what they would be.
+  claim if succeeds {
+    every change in result.1 {
+      every at in change.audiences {
+        0 <= at < @everyone.size
+          and meaning.bytes_of(change.before)
+            == meaning.served(@before.content, article, @everyone[at])
+          and meaning.bytes_of(change.after)
+            == meaning.served(@after.content, article, @everyone[at])
+      }
+    }
+  }
+
+  claim if succeeds { pages.are_distinct(result.1) }
+
   page = @after.page(article)
   changes = pages.changes(@before.page(article), page)
   (page, changes)

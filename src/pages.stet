@@ -32,6 +32,14 @@ pub spec fn Page.adds_one_to(self, before: Page) -> Bool {
 // These audiences all see `before` now, and would all see `after`.
 pub data Change { before: Text?, after: Text?, audiences: List<Int> }
 
+pub spec fn are_distinct(found: [Change]) -> Bool {
+  every i in 0..found.size {
+    every j in 0..i {
+      found[i].before != found[j].before or found[i].after != found[j].after
+    }
+  }
+}
+
 pub fn changes(before: Page, after: Page) -> List<Change> {
   require before.seen.size == after.seen.size
 
@@ -51,11 +59,7 @@ pub fn changes(before: Page, after: Page) -> List<Change> {
   }
 
   // Audiences that see the same change are listed together.
-  claim every i in 0..result.size {
-    every j in 0..i {
-      result[i].before != result[j].before or result[i].after != result[j].after
-    }
-  }
+  claim are_distinct(result)
 
   var groups = Map<(Size, Size), List<Int>>()
   for audience in 0..before.seen.size {
