@@ -89,3 +89,31 @@ test "a removal is previewed, and is refused while something uses the item" {
     expect desk.send("DISCARD r") == "OK"
   }
 }
+
+// READ takes it for granted that a published page can be expanded.
+test "a page can't become too large, even by an edit that leaves its text as it was" {
+  var desk = help_center()
+  (large, small) = ("x".repeat(60_000), "x")
+  desk.publish([
+    "audience/tv.free.de.de",
+    "condition/never\nplan=none",
+    "snippet/large\n{large}",
+    "snippet/part\n{small}",
+    "snippet/shrunk\n{large}",
+    "snippet/shrunk@de\n{small}",
+    "snippet/shrunk@en\n{small}",
+    "snippet/part@fr\n{large}",
+    "article/long\n" + `{{if never}}{{> part}}{{> shrunk}}{{end}}`.repeat(5),
+  ])
+  desk.draft("r", [])
+  request = each(
+    "PUT r snippet/part\n{large}",
+    "PUT r snippet/part@de\n{large}",
+    "PUT r article/long@de\n" + `{{if never}}{{> large}}{{end}}`.repeat(5),
+    "PUT r condition/never\nplan=none{",none".repeat(12_000)}",
+    "PUT r audience/tv.free.fr.fr",
+    "REMOVE r snippet/shrunk@de",
+  )
+  expect desk.send(request) == "OK"
+  expect desk.commit("r") == "ERR blocked too-large long"
+}
