@@ -1,15 +1,25 @@
 # Notes
 
 ## Open questions about the spec
+- **Is a snippet's wording part of the articles that include it?** Here it isn't. If a translator
+  writes a snippet's sentence out in an article, and the snippet then goes from "14 days" to "30
+  days", that translation still says 14 and isn't marked. The alternative is to mark a translation
+  when a snippet changes that its source includes and it doesn't, or to refuse such a translation.
+- **Should mending a typo in a stale translation clear its mark?** Here any PUT does, and the preview
+  doesn't say that a mark will go. The alternative is a word that says "this matches the source".
+- **Are Markdown's and HTML's links meant to be checked?** Only `[[…]]` is, so `[text](page)` can be
+  published leading nowhere. Checking them needs the help site's URLs, or they could be refused.
 - **Should readers still see a translation that is marked stale?** The spec only says to mark it, so
   it stays live, along with its own `{{if}}` tags. Falling back to the source would be safer for
   legal wording. A page that the source hides is hidden in every language.
 - **Private to whom?** A release belongs to the one writer who opened it, and can't be shared. Any
   writer may publish, with no second approval.
 - **Should each writer have their own share of the store?** They have one pool, so my drafts can fill
-  it, and another writer is then told that it's full. That's the one exception to rule 5.
-- **Is a reader's audience to be trusted?** Readers don't sign in, so whoever can connect can read as
-  any declared audience. The help site in front is expected to choose the audience.
+  it, at up to 1.6 GB for each writer. Nobody can then OPEN, PUT or even REMOVE, and only I can
+  discard them. That refusal, and how long a reply takes, are the exceptions to rule 5.
+- **Are readers to be trusted?** They don't sign in, so whoever can connect can read as any declared
+  audience, tell a hidden page from a missing one by timing, or hold every connection so that writers
+  get none. The help site is expected to be the only reader. Otherwise readers need tokens too.
 - **May a draft hold a snippet cycle?** Here it may, so that edits can come in any order. Such a
   release can't be expanded or published.
 
@@ -29,7 +39,6 @@
 - An included snippet loses its last line break. An `if`, `else` or `end` that is alone on its line
   leaves no blank line.
 - `{{` always begins a tag and `[[` a link, even in a code sample. There's no escape for either.
-  Other kinds of link, such as Markdown's, aren't checked.
 - Links and sections are found after expansion, so snippets and conditions may supply parts of them.
 - A cycle or a missing item counts in any branch and any language, even if no audience would reach it.
 - Ifs nest 16 deep, a named condition can't name another, and a translation can't have an `only` line.
@@ -43,8 +52,9 @@
 - Putting a translation says that it matches the source as the release then has it, so put the source
   first. It's refused as outdated if the live source is newer than the edit's VERSION. One VERSION
   speaks for both, so that refusal also names the translation if it's newer too. Read both then.
-- A source's wording is all of its own text, tags included, but for its `only` line. Changing a
-  snippet marks that snippet's translations, and not those of the articles that include it.
+- A source's wording is all of its own text, tags included, but for its `only` line.
+- A translation takes up its source's size in a release, as well as its own.
 - Removing an article or a snippet removes its translations, which then conflicts with older edits of
   those. Removing an item that only the release has takes that edit back.
 - A preview or a commit that needs over 4 GiB of memory ends its connection, and changes nothing.
+- A commit may save as much as the store has room for, and other writes wait while it does.

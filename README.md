@@ -114,7 +114,8 @@ The last two close the connection. These problems block a commit:
 | `too-many-audiences` | There are over 1,000 |
 
 A text may have 64 KiB, a release 5,000 edits and 16 MiB, and a writer 100 releases. With 1,000
-audiences, previewing a snippet that 5,000 articles use takes about a second.
+audiences, previewing a snippet that 5,000 articles use takes about a second, or from 20 seconds to
+a minute if it gives each of them 200 different texts.
 
 ## What's proved, and what's only tested
 The main claims are in src/guarantees.stet and src/privacy.stet. src/meaning.stet defines what a page
@@ -125,11 +126,12 @@ says to an audience.
 - **Previews.** A preview with no problems lists exactly the pages that would read differently to
   some audience. A page's changes list exactly those audiences, each with just the texts that it
   sees, and along with all who see the same change. The pages in a preview that has problems, the
-  change counts, the diffs and the cursor are only tested.
+  change counts, the diffs and the cursor, which writes out the audiences' names, are only tested.
 - **Commits.** Whatever is edited or committed after a preview, a commit with its stamp is either
   refused, or publishes every edit that was previewed and nothing else. It's accepted if the stamp is
-  current and a fresh preview has no problems, unless the store fails. That it's saved whole or not at
-  all rests on the store, and is tested with simulated crashes, disk faults and races.
+  current and a fresh preview has no problems, unless the store fails or is full. That it's saved
+  whole or not at all rests on the store, and is tested with simulated crashes, disk faults and races.
+  That the largest releases can be previewed and saved is only tested.
 - **Links.** After a commit, every audience that sees a link on any page can see its page and its
   section. That covers the choice of pages to check, and the saved map of links behind that choice.
   Finding the links and sections in a text, and refusing a malformed link, are only tested.
@@ -137,8 +139,9 @@ says to an audience.
   many others. For this a library's ordering of the snippets is checked on every preview, by a check
   that is proved to pass no cycle.
 - **Other writers' work.** A commit never replaces or removes an item that changed after the version
-  that its edit was made from. A VERSION that a writer states is believed, and that GET gives the
-  right one is only tested.
+  that its edit was made from. A VERSION that a writer states is believed. That GET gives the
+  right one, and that a reply which asks for a newer one names all that it would overwrite, are only
+  tested.
 - **Stale marks.** After a commit, a translation is marked exactly if its source's wording isn't what
   the release had when the translation was put. Leaving the `only` line out of the wording is only
   tested, as is listing the marks.
