@@ -57,4 +57,5 @@
 - Removing an article or a snippet removes its translations, which then conflicts with older edits of
   those. Removing an item that only the release has takes that edit back.
 - A preview or a commit that needs over 4 GiB of memory ends its connection, and changes nothing.
+- A COMMIT whose connection is lost may still go live a moment later. Sending it again is safe.
 - A commit may save as much as the store has room for, and other writes wait while it does.

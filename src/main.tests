@@ -1,6 +1,8 @@
 // These tests run the real main on a simulated network, disk and clock.
 import tasks
-import server/scenarios { power_loss, set_disk_fault, start, write_bytes, write_bytes_until }
+import server/scenarios {
+  close, power_loss, set_disk_fault, start, wait, write_bytes, write_bytes_until,
+}
 
 with scenarios
 
@@ -133,10 +135,37 @@ test "whatever fails, a release goes live whole or not at all, and a confirmed o
     reply = simulate(() => send("ann", "COMMIT r {stamp}"))
 
     sign_in("after", "ann")
-    seen = [read_page("a"), read_page("b"), send("after", "RELEASES")]
-    was_published = seen == ["OK 2\nnew", "OK 2\nnew", "OK"]
-    was_kept_back = seen == ["OK 1\nold", "OK 1\nold", "OK\nr"]
-    expect was_published or (was_kept_back and not reply.starts_with("OK"))
+    kept_back: List<Text> = ["OK 1\nold", "OK 1\nold", "OK\nr"]
+    published: List<Text> = ["OK 2\nnew", "OK 2\nnew", "OK"]
+
+    // An unconfirmed commit may still be on its way to the disk, and land between two requests.
+    var has_landed = reply.starts_with("OK")
+    for at, seen in pages_and_releases() {
+      has_landed = has_landed or seen == published[at]
+      expect seen == if has_landed { published[at] } else { kept_back[at] }
+    }
+
+    wait(10s)
+    settled = pages_and_releases()
+    expect settled == published or (settled == kept_back and not has_landed)
+  })
+}
+
+fn pages_and_releases() -> List<Text> {
+  [read_page("a"), read_page("b"), send("after", "RELEASES")]
+}
+
+test "a commit whose writer has gone still goes live, and not before it's on disk" {
+  with_server(() => {
+    stamp = prepare("ann", [reader, "article/a\nnew", "article/b\nnew"])
+    sign_in("after", "ann")
+    set_disk_fault(:slow(2s))
+    expect write_bytes("ann", "COMMIT r {stamp}\n", 100ms).bytes().is_empty()
+    close("ann")
+    expect read_page("a") == "ERR missing no such audience"
+
+    wait(10s)
+    expect pages_and_releases() == ["OK 1\nnew", "OK 1\nnew", "OK"]
   })
 }
 
