@@ -1,27 +1,7 @@
 # Notes
 
 ## Open questions about the spec
-- **Is a snippet's wording part of the articles that include it?** Here it isn't. If a translator
-  writes a snippet's sentence out in an article, and the snippet then goes from "14 days" to "30
-  days", that translation still says 14 and isn't marked. The alternative is to mark a translation
-  when a snippet changes that its source includes and it doesn't, or to refuse such a translation.
-- **Should mending a typo in a stale translation clear its mark?** Here any PUT does, and the preview
-  doesn't say that a mark will go. The alternative is a word that says "this matches the source".
-- **Are Markdown's and HTML's links meant to be checked?** Only `[[…]]` is, so `[text](page)` can be
-  published leading nowhere. Checking them needs the help site's URLs, or they could be refused.
-- **Should readers still see a translation that is marked stale?** The spec only says to mark it, so
-  it stays live, along with its own `{{if}}` tags. Falling back to the source would be safer for
-  legal wording. A page that the source hides is hidden in every language.
-- **Private to whom?** A release belongs to the one writer who opened it, and can't be shared. Any
-  writer may publish, with no second approval.
-- **Should each writer have their own share of the store?** They have one pool, so my drafts can fill
-  it, at up to 1.6 GB for each writer. Nobody can then OPEN, PUT or even REMOVE, and only I can
-  discard them. That refusal, and how long a reply takes, are the exceptions to rule 5.
-- **Are readers to be trusted?** They don't sign in, so whoever can connect can read as any declared
-  audience, tell a hidden page from a missing one by timing, or hold every connection so that writers
-  get none. The help site is expected to be the only reader. Otherwise readers need tokens too.
-- **May a draft hold a snippet cycle?** Here it may, so that edits can come in any order. Such a
-  release can't be expanded or published.
+None.
 
 ## Rules that must always hold
 1. No published link leads to a page or a section that is hidden from that reader.
@@ -29,9 +9,12 @@
 3. The preview lists exactly the pages whose expanded text differs, and for each, exactly the
    audiences who would see it differ.
 4. What I previewed is what goes live, all of it together or none of it, even across a crash.
-5. Nobody else sees my release until I commit it, not even through a stamp or a refusal.
+5. Nobody else sees my release until I commit it, not even through a stamp or a refusal. The
+   exceptions are how long a reply takes, and the store running out of room.
 6. My commit never silently overwrites what another writer published meanwhile.
-7. A translation is marked stale exactly when its source's wording isn't what was translated.
+7. A translation is marked stale exactly when its source wording, with the snippets that it writes
+   out, isn't what was translated.
+8. No translation that stays live loses its mark unless the preview said so.
 
 ## Other rules that a user would notice
 - A hidden page gets the same reply as one that doesn't exist. A page that expands to nothing is

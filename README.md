@@ -10,6 +10,14 @@ once. It speaks a line-based protocol over TCP, and keeps its data in a folder.
 WRITERS is a comma-separated list of `name:token`. Use 16 or more random bytes for a token. There's
 no TLS, so keep the server on a private network, behind the help site.
 
+The help site is the only reader, and is trusted. Readers don't sign in, so whoever can connect can
+read as any declared audience, tell a hidden page from a missing one by timing, or hold every
+connection.
+
+A release is one writer's, and can't be shared. Any writer may publish, with no second approval.
+Writers share the store's room, so one writer's drafts can fill it. Nobody can then edit until that
+writer discards some.
+
 ## A session
 Connect with `nc 127.0.0.1 7070`. What you type is marked `>` here. Every reply ends with a line that
 holds only a dot, and a reply that's just `OK` is left out.
@@ -76,7 +84,11 @@ A condition is like `device=tv,console and plan!=free or not living-room`. It ca
 | `## Refunds {#refunds}` | A heading that starts a section |
 | `[[page]]`, `[[page#refunds]]`, `[[#refunds\|a label]]` | A link |
 
-Headings and links reach the reader as they're written, for the help site to draw.
+Headings and links reach the reader as they're written, for the help site to draw. Only `[[…]]` is a
+link. Markdown's and HTML's aren't checked.
+
+A draft may hold a cycle of snippets, so that edits can come in any order, but it can't be published.
+A stale translation stays live.
 
 ## Commands
 A reply is a status line, any lines of data and a dot. PUT's text is also lines and then a dot. In
