@@ -68,3 +68,50 @@ test "there has to be a source to translate" {
   expect desk.send("PUT r article/{each("cancel", "other")}@fr\nNon")
     == "ERR missing no such source"
 }
+
+// ## Snippets that a translation writes out
+
+fn refund_terms() -> Desk {
+  var desk = Desk {}
+  desk.publish([
+    "audience/tv.free.eu.en",
+    "audience/tv.free.eu.de",
+    "snippet/days\n14 days",
+    "snippet/refund\n" + `Refunds take {{> days}}.`,
+    "article/cancel\n" + `{{> refund}}`,
+    "article/cancel@de\nErstattung in 14 Tagen.",
+  ])
+  desk
+}
+
+test "changing a snippet marks a translation that writes it out" {
+  var desk = refund_terms()
+  desk.draft("r", ["snippet/days\n30 days"])
+  expect desk.preview("r") == "page cancel 1\nstale article/cancel@de"
+  expect desk.commit("r") == "OK 2\npage cancel 1\nstale article/cancel@de"
+  expect desk.send("STALE") == "OK 2\narticle/cancel@de"
+
+  desk.publish(["snippet/days\n14 days"])
+  expect desk.send("STALE") == "OK 3"
+}
+
+test "a translation doesn't write out a snippet that it includes, however deep its source has it" {
+  var desk = refund_terms()
+  desk.publish(["article/cancel@de\n" + `Erstattung in {{> days}}.`, "snippet/days@de\n14 Tagen"])
+  (item, marked) = each(
+    ("snippet/days\n30 days", "snippet/days@de"),
+    ("snippet/refund\n" + `Refunds need {{> days}}.`, "article/cancel@de"),
+  )
+  desk.draft("r", [item])
+  expect desk.preview("r") == "page cancel 1\nstale {marked}"
+}
+
+test "a snippet's translation writes snippets out too, and its users aren't marked for that" {
+  var desk = refund_terms()
+  desk.publish([
+    "article/cancel@de\n" + `{{> refund}}`,
+    "snippet/refund@de\nErstattung in 14 Tagen.",
+  ])
+  desk.publish(["snippet/days\n30 days"])
+  expect desk.send("STALE") == "OK 3\nsnippet/refund@de"
+}
