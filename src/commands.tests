@@ -9,10 +9,14 @@ import ./samples
 data ModelEdit { entry: Entry?, base: Int }
 data ModelRelease { opened_in: Int = 0, edits: Map<Text, ModelEdit> = Map() }
 
+// Terse texts are so few that a wording often comes back, and they seldom block a commit.
+type Texts = varied | terse
+
 // `commits` has the items that each commit put or removed, and `listed` has each kind of line that
 // a preview has had.
 type Run {
   rng: random.Rng,
+  texts: Texts,
   desk: Desk = Desk {},
   live: Site = Site {},
   releases: List<ModelRelease> = [ModelRelease {}, ModelRelease {}],
@@ -66,12 +70,12 @@ fn Run.put(edit self, who: Size, id: Text, take entry: Entry) {
     }
 
     draft = @draft(who)
-    original = draft.entries.get(source) else {
+    if not draft.entries.has(source) {
       expect reply == "ERR missing no such source"
       return
     }
 
-    entry.translated = original.wording()
+    entry.translated = draft.source_wording(id, entry)
   }
 
   expect reply == "OK"
@@ -95,7 +99,11 @@ fn Run.make_an_edit(edit self, who: Size) {
   edited = @releases[who].edits.keys()
   is_repeat = not edited.is_empty() and @rng.below(4) == 0
   id = if is_repeat { samples.pick(edit @rng, edited) } else { samples.id(edit @rng) }
-  var entry = samples.entry(edit @rng, id)
+  var entry = match @texts {
+    :varied => samples.entry(edit @rng, id)
+    :terse => samples.terse_entry(edit @rng, id)
+  }
+
   match @rng.below(8) {
     0 => @remove(who, id)
     1 => @take_back(who, id, "REVERT r {id}")
@@ -166,7 +174,8 @@ fn Run.effects(self, who: Size, draft: Site) -> List<Text> {
 
   edits = @releases[who].edits
   for id in draft.stale() {
-    if edits.has(id) or edits.has(model.source_id(id)) { lines.push("stale {id}") }
+    originals = draft.originals(id, draft.entries[id])
+    if edits.has(id) or originals.any(it => edits.has(it)) { lines.push("stale {id}") }
   }
 
   lines
@@ -254,8 +263,8 @@ fn Run.check_live(edit self) {
 }
 
 // Publishes the first site, and then takes random steps.
-fn play(seed: u64, first: Site, steps: Int) -> Run {
-  var run = Run { rng: random.new(seed) }
+fn play(seed: u64, first: Site, steps: Int, texts: Texts = :varied) -> Run {
+  var run = Run { rng: random.new(seed), texts }
   for who in 0..2 {
     run.desk.writer = "writer-{who}"
     run.open(who)
@@ -286,8 +295,14 @@ test "a long run agrees with the model, and meets every kind of line that it mod
     == ["bad-link", "broken-link", "conflict", "cycle", "missing", "page", "stale"]
 }
 
+test "stale marks agree with the model, as snippets are written out, changed and changed back" {
+  set_time_limit(120s)
+  run = play(u64(each(0..12)), samples.full_site(), 1_000, :terse)
+  expect run.listed.has("stale")
+}
+
 // `stet test --for 5m` gives this one new seeds.
 test "a run from any seed agrees with the model" (seed: u64) {
   set_time_limit(120s)
-  _ = play(seed, samples.full_site(), 100)
+  _ = play(seed, samples.full_site(), 100, each(Texts.all))
 }

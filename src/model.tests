@@ -28,9 +28,12 @@ pub type Rule = List<List<Term>>
 // A text is a flat list of these, where the server makes a tree.
 pub type Piece = words(Text) | line_break | include(Text) | if_tag(Rule) | else_tag | end_tag
 
-// A named condition keeps its meaning in `only`. `translated` is the wording that a translation was
-// made from.
-pub data Entry { only: Rule? = none, pieces: List<Piece> = [], translated: Text = "" }
+// The wordings of a source and of the snippets that a translation writes out, by id. One that is
+// missing has none.
+pub type SourceWording = Map<Text, Text?>
+
+// A named condition keeps its meaning in `only`. `translated` is what a translation was made from.
+pub data Entry { only: Rule? = none, pieces: List<Piece> = [], translated: SourceWording = Map() }
 
 pub data Site { entries: Map<Text, Entry> = Map() }
 
@@ -227,9 +230,28 @@ pub fn Site.link_problems(self) -> List<Text> {
   bad.keys() + stranded.map((link, readers) => "{link} {readers.keys().join(" ")}")
 }
 
+// A translation's source, and then the snippets that it writes out.
+pub fn Site.originals(self, id: Str, translation: Entry) -> List<Text> {
+  var found: List<Text> = [source_id(id)]
+
+  // A round for each snippet reaches the deepest.
+  for _ in snippets {
+    for inner in snippets.map(name => "snippet/{name}") {
+      is_included = found.any(outer => @entries.get(outer)?.needs().has(inner) == true)
+      if is_included and not translation.needs().has(inner) { found.push_unique(inner) }
+    }
+  }
+
+  found[..1] + found[1..].sorted()
+}
+
+pub fn Site.source_wording(self, id: Str, translation: Entry) -> SourceWording {
+  Map.of(@originals(id, translation), it => (it, @entries.get(it)?.wording()))
+}
+
 pub fn Site.stale(self) -> List<Text> {
   @entries.keys().sorted().filter(id => {
-    id != source_id(id) and @entries[id].translated != @entries[source_id(id)].wording()
+    id != source_id(id) and @entries[id].translated != @source_wording(id, @entries[id])
   })
 }
 
