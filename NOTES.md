@@ -32,11 +32,12 @@ None.
   many audiences, and checks links only once every page can be expanded.
 - An edit without a VERSION keeps the one that it had, or else takes the one in which its release was
   opened. GET of an item that the release edits gives that edit's VERSION, and not the latest.
-- Putting a translation says that it matches the source as the release then has it, so put the source
-  first. It's refused as outdated if the live source is newer than the edit's VERSION. One VERSION
+- Putting a translation says that it matches its source wording as the release then has it, so put
+  the source and its snippets first. It's refused as outdated if the live source is newer than the edit's VERSION. One VERSION
   speaks for both, so that refusal also names the translation if it's newer too. Read both then.
-- A source's wording is all of its own text, tags included, but for its `only` line.
-- A translation takes up its source's size in a release, as well as its own.
+- An item's wording is all of its own text, tags included, but for its `only` line.
+- A translation takes up its source wording's size in a release, as well as its own. That counts the
+  name and the text of each snippet that it writes out.
 - Removing an article or a snippet removes its translations, which then conflicts with older edits of
   those. Removing an item that only the release has takes that edit back.
 - A preview or a commit that needs over 4 GiB of memory ends its connection, and changes nothing.

@@ -88,7 +88,18 @@ Headings and links reach the reader as they're written, for the help site to dra
 link. Markdown's and HTML's aren't checked.
 
 A draft may hold a cycle of snippets, so that edits can come in any order, but it can't be published.
-A stale translation stays live.
+
+## Stale translations
+A translation *writes out* each snippet that its source includes and its own text doesn't, in any
+branch. It also writes out whatever such a snippet's source includes, unless its own text includes
+that one, and so on down. Its *source wording* is its source's wording, together with that of each
+snippet that it writes out. Conditions and other translations play no part.
+
+A translation is marked as stale exactly while its source wording differs from what the release had
+at its last PUT. A stale translation stays live. A preview gives `stale id` for each marked
+translation if the release edits it, its source or a snippet that it writes out.
+
+A snippet that a translation includes in one branch and spells out in another isn't watched.
 
 ## Commands
 A reply is a status line, any lines of data and a dot. PUT's text is also lines and then a dot. In

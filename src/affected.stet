@@ -39,7 +39,7 @@ fn articles_among(ids: [ItemId]) -> List<Name> {
 }
 
 // Whether it has the edited items, and the source and the users of each item that it has.
-spec fn is_closed(reached: Set<ItemId>, draft: Content, edited: [ItemId]) -> Bool {
+pub spec fn is_closed(reached: Set<ItemId>, draft: Content, edited: [ItemId]) -> Bool {
   opaque
   (every id in edited { reached.has(id) }) and every id in reached {
     reached.has(id.source()) and every user: ItemId {
@@ -50,7 +50,7 @@ spec fn is_closed(reached: Set<ItemId>, draft: Content, edited: [ItemId]) -> Boo
 
 // Only the draft's mentions are followed. An item that mentions something in the live content and
 // not in the draft has been edited itself.
-fn reached_from(draft: Content, edited: [ItemId]) -> Set<ItemId> {
+pub fn reached_from(draft: Content, edited: [ItemId]) -> Set<ItemId> {
   claim is_closed(result, draft, edited)
 
   var reached = Set.of(edited), done = 0

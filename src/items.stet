@@ -111,9 +111,13 @@ pub spec fn ItemId.translates(self, source: ItemId) -> Bool {
   self is :translation(original, _) and original.id() == source
 }
 
-// `text` is whole lines, and has passed `check_text`. Only a translation has `translated_from`,
-// which is the wording that its source had when it was put.
-pub data Item { text: Text, translated_from: Text? = none }
+// `wording` is none if there's no such snippet.
+pub data SnippetWording { name: Name, wording: Text? }
+
+// `text` is whole lines, and has passed `check_text`. Only a translation has the other two, which
+// are its source wording as of its last PUT: the source's own, and that of each snippet that it
+// wrote out.
+pub data Item { text: Text, translated_from: Text? = none, written_out: List<SnippetWording> = [] }
 
 // Rejects a text that this kind of item can't have.
 pub fn check_text(id: ItemId, text: Str) {

@@ -45,7 +45,9 @@ fn ReleaseId.edit_key(self, item: ItemId) -> (Text, Text, Text) { (@writer, @nam
 
 fn Edit.size(self) -> Int {
   item = @item else return 0
-  item.text.size + (item.translated_from?.size else 0)
+  item.text.size
+    + (item.translated_from?.size else 0)
+    + item.written_out.sum(it => it.name.size + (it.wording?.size else 0))
 }
 
 fn Releases.release(self, id: ReleaseId) -> Release {
@@ -171,6 +173,13 @@ pub fn Releases.staged(self, id: ReleaseId, item_id: ItemId) -> Edit? {
   claim if succeeds { result == @edit_of(id, item_id) }
 
   _ = @release(id)
+  @find_edit(id, item_id)
+}
+
+// Like `staged`, for a caller who knows that the release is open.
+pub fn Releases.find_edit(self, id: ReleaseId, item_id: ItemId) -> Edit? {
+  claim result == @edit_of(id, item_id)
+
   @edits.get(id.edit_key(item_id))
 }
 
@@ -196,7 +205,9 @@ pub fn Releases.revert(edit self, id: ReleaseId, item_id: ItemId) {
 
 spec fn size_of(staged: Edit?) -> Int {
   item = staged?.item else return 0
-  item.text.size + (item.translated_from?.size else 0)
+  item.text.size
+    + (item.translated_from?.size else 0)
+    + item.written_out.sum(it => it.name.size + (it.wording?.size else 0))
 }
 
 spec fn count_of(staged: Edit?) -> Int {

@@ -49,16 +49,21 @@ pub fn entry(edit rng: Rng, item: Str) -> Entry {
 // One of two words and some snippets, which may be in a branch. A snippet mostly includes later
 // ones, so that chains of them are common and cycles are rare.
 pub fn terse_entry(edit rng: Rng, item: Str) -> Entry {
-  if item.starts_with("audience/") or item.starts_with("condition/") { return entry(edit rng, item) }
+  if item.starts_with("audience/") or item.starts_with("condition/") {
+    return entry(edit rng, item)
+  }
+
   var pieces: List<Piece> = [:words(pick(edit rng, ["14", "30"]))]
   for name in model.snippets {
     is_later = model.source_id(item) < "snippet/{name}"
     if rng.below(if is_later { 2 } else { 30 }) > 0 { continue }
-    pieces.append(if rng.below(6) > 0 {
-      [:include(name)]
-    } else {
-      [:if_tag([[Term { has_not: false, check: :named("big") }]]), :include(name), :end_tag]
-    })
+    pieces.append(
+      if rng.below(6) > 0 {
+        [:include(name)]
+      } else {
+        [:if_tag([[Term { has_not: false, check: :named("big") }]]), :include(name), :end_tag]
+      }
+    )
   }
 
   Entry { pieces: pieces + [:line_break] }

@@ -11,6 +11,7 @@ import ./rejection { Rejection }
 import ./releases { Edit, ReleaseId, Releases }
 import ./review { Approval }
 import ./translations { StaleMarks }
+import ./written_out
 
 // `version` is the number of commits so far.
 pub type State {
@@ -78,11 +79,15 @@ pub fn State.put(edit self, release: ReleaseId, id: ItemId, text: Str, stated_ba
       and staged.base == (stated_base else (old @releases).base_of(release, id))
   }
 
-  // A translation is taken to be of its source as the release has it.
+  // A translation is taken to be of its source wording as the release has it.
   claim if succeeds and id is :translation(source, _) {
     @drafted(release, id) is some(translation)
-      and (old self).drafted(release, source.id()) is some(original)
-      and translations.was_made_from(translation, original)
+      and (old self).drafted(release, source.id()) is not none
+      and every draft: Content {
+        if (old self).has_draft(release, draft) {
+          translations.was_made_from(translation, draft, id)
+        }
+      }
   }
 
   staged = @edit_to_put(release, id, text, stated_base)
@@ -92,27 +97,24 @@ pub fn State.put(edit self, release: ReleaseId, id: ItemId, text: Str, stated_ba
 fn State.edit_to_put(self, release: ReleaseId, id: ItemId, text: Str, stated_base: Int?) -> Edit {
   items.check_text(id, text)
   base = @base(release, id, stated_base)
-  translated_from: Text? = if id is :translation(_, _) {
-    @wording_to_translate(release, id, base)
-  } else {
-    none
-  }
-
-  Edit { item: Item { text, translated_from }, base }
+  item = if id is :translation(_, _) { @translate(release, id, text, base) } else { Item { text } }
+  Edit { item, base }
 }
 
 // If the live source is newer than `base`, there's no telling which wording was translated.
-fn State.wording_to_translate(self, release: ReleaseId, id: ItemId, base: Int) -> Text {
+fn State.translate(self, release: ReleaseId, id: ItemId, text: Str, base: Int) -> Item {
   source = id.source()
   if @releases.staged(release, source) is none and @last_change(source) > base {
     fail conflicts.source_has_changed(@last_changes, id, base)
   }
 
-  markup.wording(@draft_text(release, source) else fail Rejection(:missing, "no such source"))
+  original = @draft_text(release, source) else fail Rejection(:missing, "no such source")
+  snippets = written_out.find(id, text, used => @draft_text(release, used))
+  Item { text, translated_from: markup.wording(original), written_out: snippets }
 }
 
 fn State.draft_text(self, release: ReleaseId, id: ItemId) -> Text? {
-  if @releases.staged(release, id) is some(staged) { staged.item?.text } else { @live.text(id) }
+  if @releases.find_edit(release, id) is some(staged) { staged.item?.text } else { @live.text(id) }
 }
 
 // Removing an item that only the release has just takes that edit back.
@@ -173,6 +175,10 @@ pub spec fn State.drafted(self, release: ReleaseId, id: ItemId) -> Item? {
   }
 
   @live.at(id)
+}
+
+pub spec fn State.has_draft(self, release: ReleaseId, draft: Content) -> Bool {
+  every id: ItemId { draft.at(id) == @drafted(release, id) }
 }
 
 // What would be live if the release were committed now.

@@ -1,9 +1,11 @@
 // Marks the translations whose source wording has changed. A translation keeps the wording that it
 // was made from, so a mark also goes if the source is changed back.
 import server/store
+import ./affected
 import ./content { Content }
 import ./items { Item, ItemId }
 import ./markup
+import ./written_out
 
 data Marked {}
 
@@ -23,17 +25,21 @@ pub spec fn StaleMarks.has(self, id: ItemId) -> Bool {
   @marked.row(id.spelling()) is not none
 }
 
-// A translation is out of date if its source's wording isn't what was translated.
+// A translation is out of date if its source wording isn't what was translated.
 pub spec fn is_out_of_date(content: Content, id: ItemId) -> Bool {
   id is :translation(source, _)
     and content.at(id) is some(translation)
-    and content.at(source.id()) is some(original)
-    and not was_made_from(translation, original)
+    and content.at(source.id()) is not none
+    and not was_made_from(translation, content, id)
 }
 
-pub spec fn was_made_from(translation: Item, original: Item) -> Bool {
+// Whether it has the wording of its source, and of just the snippets that it writes out.
+pub spec fn was_made_from(translation: Item, content: Content, id: ItemId) -> Bool {
   opaque
-  translation.translated_from is some(wording) and wording == markup.wording(original.text)
+  content.at(id.source()) is some(original)
+    and translation.translated_from is some(wording)
+    and wording == markup.wording(original.text)
+    and written_out.lists(translation.written_out, content, id, translation.text)
 }
 
 pub spec fn StaleMarks.are_right_for(self, content: Content) -> Bool {
@@ -76,15 +82,18 @@ fn StaleMarks.set(edit self, verdict: Verdict) {
   if verdict.is_stale { @marked.put(key, Marked {}) } else { @marked.remove(key) }
 }
 
-// Judges each translation that a release edits, or whose source it edits.
+// Judges each translation that a release edits, or any part of whose source wording it edits.
 pub fn judge(live: Content, draft: Content, edited: [ItemId]) -> List<Verdict> {
   claim if draft.differs_only_by(live, edited) { are_enough(result, live, draft) }
 
   touched_translations(live, edited)
+    .union(Set.of(writing_out_any(draft, edited)))
+    .into_list()
+    .sorted_by(id => id.key())
     .map(id => Verdict { translation: id, is_stale: is_stale(draft, id) })
 }
 
-fn touched_translations(live: Content, edited: [ItemId]) -> List<ItemId> {
+fn touched_translations(live: Content, edited: [ItemId]) -> Set<ItemId> {
   claim every id in result { id is :translation(_, _) }
   claim every id: ItemId {
     if id is :translation(source, _)
@@ -106,7 +115,21 @@ fn touched_translations(live: Content, edited: [ItemId]) -> List<ItemId> {
     touched.extend(live.translations_of(source))
   }
 
-  touched.into_list().sorted_by(id => id.key())
+  touched
+}
+
+// The translations that write out an edited snippet.
+fn writing_out_any(draft: Content, edited: [ItemId]) -> List<ItemId> {
+  snippets = Set.of(edited.filter(id => id is :snippet(_)))
+  affected.reached_from(draft, snippets.keys())
+    .keys()
+    .flat_map(source => draft.translations_of(source))
+    .filter(id => {
+      text = draft.text(id) else panic("it was just listed")
+      written_out
+        .find(id, text, used => draft.text(used))
+        .any(it => snippets.has(:snippet(it.name)))
+    })
 }
 
 // One that has been removed isn't stale, so that it loses its mark.
@@ -116,4 +139,5 @@ fn is_stale(content: Content, id: ItemId) -> Bool {
   translation = content.item(id) else return false
   source = content.text(id.source()) else panic("a sound draft has each translation's source")
   translation.translated_from != markup.wording(source)
+    or translation.written_out != written_out.find(id, translation.text, used => content.text(used))
 }

@@ -115,3 +115,38 @@ test "a snippet's translation writes snippets out too, and its users aren't mark
   desk.publish(["snippet/days\n30 days"])
   expect desk.send("STALE") == "OK 3\nsnippet/refund@de"
 }
+
+test "a snippet that a translation includes in any branch isn't watched" {
+  var desk = refund_terms()
+  desk.publish(["article/cancel@de\n" + `{{if device=tv}}In 14 Tagen.{{else}}{{> refund}}{{end}}`])
+  desk.publish(["snippet/days\n30 days"])
+  expect desk.send("STALE") == "OK 3"
+}
+
+test "conditions and other translations aren't part of a source wording" {
+  var desk = refund_terms()
+  desk.publish([
+    "condition/slow\ndevice=tv",
+    "snippet/days\n" + `{{if slow}}14{{else}}7{{end}} days`,
+    "article/cancel@de\nErstattung in 14 Tagen.",
+  ])
+  desk.publish(["condition/slow\ndevice=car", "snippet/days@de\n30 Tagen"])
+  expect desk.send("STALE") == "OK 3"
+}
+
+test "a translation that was put before a snippet that it writes out wasn't made from that" {
+  var desk = Desk {}
+  desk.draft("r", [
+    "snippet/a\n" + `{{> b}}`,
+    "snippet/a@de\nEins",
+    each("snippet/b", "snippet/b\n1"),
+  ])
+  expect desk.preview("r") == "stale snippet/a@de"
+}
+
+test "the snippets that a translation writes out take up room in its release" {
+  var desk = Desk {}
+  desk.publish(["snippet/long\n" + "x".repeat(9 << 20), "snippet/a\n" + `{{> long}}`])
+  desk.draft("r", ["snippet/a@de\nKurz", "snippet/a@fr\n" + `{{> long}}`])
+  expect desk.send("PUT r snippet/a@it\nBreve").starts_with("ERR full ")
+}
