@@ -33,8 +33,9 @@ None.
 - An edit without a VERSION keeps the one that it had, or else takes the one in which its release was
   opened. GET of an item that the release edits gives that edit's VERSION, and not the latest.
 - Putting a translation says that it matches its source wording as the release then has it, so put
-  the source and its snippets first. It's refused as outdated if the live source is newer than the edit's VERSION. One VERSION
-  speaks for both, so that refusal also names the translation if it's newer too. Read both then.
+  the source and its snippets first. It's refused as outdated if the source or a snippet that it
+  writes out is newer than the edit's VERSION, unless the release edits that one. One VERSION speaks
+  for them all, so the refusal names each, and the translation too if it's newer. Read them all then.
 - An item's wording is all of its own text, tags included, but for its `only` line.
 - A translation takes up its source wording's size in a release, as well as its own. That counts the
   name and the text of each snippet that it writes out.

@@ -63,13 +63,19 @@ fn Run.put(edit self, who: Size, id: Text, take entry: Entry) {
   reply = @desk.send(model.request("PUT r {id}{stated}", entry.markup(id)))
   source = model.source_id(id)
   if source != id {
-    if @last_change(source) > base and not @releases[who].edits.has(source) {
-      own = if @last_change(id) > base { ", and {id} in version {@last_change(id)}" } else { "" }
-      expect reply == "ERR outdated the source was changed in version {@last_change(source)}{own}"
+    draft = @draft(who)
+    newer = draft.originals(id, entry)
+      .filter(it => @last_change(it) > base and not @releases[who].edits.has(it))
+    if not newer.is_empty() {
+      named = (newer + [id]).filter(it => @last_change(it) > base)
+      parts = named.map(
+        it => "{if it == source { "the source" } else { it }} in version {@last_change(it)}"
+      )
+      (first, rest) = parts.join(", and ").cut_text(" in ")
+      expect reply == "ERR outdated {first} was changed in {rest else ""}"
       return
     }
 
-    draft = @draft(who)
     if not draft.entries.has(source) {
       expect reply == "ERR missing no such source"
       return

@@ -64,12 +64,22 @@ pub fn find(live: Content, last_changes: LastChanges, edits: [(ItemId, Edit)]) -
   overtaken.map(lost => Problem.conflict(lost, last_change(last_changes, lost)))
 }
 
-// The writer will answer with a newer VERSION, which also says that they've seen the translation.
-// So if that has changed too, this is their only chance to hear of it.
-pub fn source_has_changed(last_changes: LastChanges, translation: ItemId, base: Int) -> Rejection {
-  var detail = "the source was changed in version {last_change(last_changes, translation.source())}"
-  version = last_change(last_changes, translation)
-  if version > base { detail.add(", and {translation} in version {version}") }
+// `newer` is the parts of a translation's source wording that have changed since `base`. The writer
+// will answer with a newer VERSION, which also says that they've seen the translation. So if that
+// has changed too, this is their only chance to hear of it.
+pub fn wording_has_changed(
+  last_changes: LastChanges,
+  translation: ItemId,
+  newer: [ItemId],
+  base: Int,
+) -> Rejection {
+  var detail = ""
+  for at, id in newer + [translation].filter(it => last_change(last_changes, it) > base) {
+    name: Text = if id == translation.source() { "the source" } else { id.key() }
+    detail.add(if at == 0 { "{name} was changed" } else { ", and {name}" })
+    detail.add(" in version {last_change(last_changes, id)}")
+  }
+
   Rejection(:outdated, detail)
 }
 

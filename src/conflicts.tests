@@ -2,11 +2,16 @@
 // replies have to tell her of everything that it lets her overwrite.
 import ./desk { Desk }
 
-const ids: List<Text> = ["snippet/a", "snippet/a@de", "snippet/a@fr"]
+// At first, snippet/a includes snippet/b, which its translations write out.
+const ids: List<Text> = ["snippet/a", "snippet/a@de", "snippet/a@fr", "snippet/b"]
 
 data Step { id: Text, is_removal: Bool }
 
-fn any_step() -> Step { Step { id: each(ids), is_removal: each(false, true) } }
+// A release can't remove snippet/b while it's included.
+fn any_step() -> Step {
+  id = each(ids)
+  Step { id, is_removal: id != "snippet/b" and each(false, true) }
+}
 
 fn Step.request(self, stated: Str, text: Str) -> Text {
   if @is_removal { "REMOVE r {@id}{stated}" } else { "PUT r {@id}{stated}\n{text}" }
@@ -43,7 +48,7 @@ fn edit_as_told(edit desk: Desk, step: Step) -> List<Text> {
 test "a writer who does as the replies say overwrites nothing that they didn't name" {
   set_time_limit(120s)
   var desk = Desk {}
-  desk.publish(["snippet/a\nfirst", "snippet/a@de\nfirst"])
+  desk.publish(["snippet/b\nfirst", "snippet/a\n" + `{{> b}}`, "snippet/a@de\nfirst"])
   desk.draft("r", [])
   seen = live_texts(edit desk)
 

@@ -101,16 +101,20 @@ fn State.edit_to_put(self, release: ReleaseId, id: ItemId, text: Str, stated_bas
   Edit { item, base }
 }
 
-// If the live source is newer than `base`, there's no telling which wording was translated.
+// If part of the live source wording is newer than `base`, there's no telling which was translated.
 fn State.translate(self, release: ReleaseId, id: ItemId, text: Str, base: Int) -> Item {
-  source = id.source()
-  if @releases.staged(release, source) is none and @last_change(source) > base {
-    fail conflicts.source_has_changed(@last_changes, id, base)
+  snippets = written_out.find(id, text, used => @draft_text(release, used))
+
+  // In a draft that has a cycle, the source can be among the snippets.
+  others = snippets.map(it => ItemId.snippet(it.name)).filter(it => it != id.source())
+  originals = [id.source()] + others
+  newer = originals.filter(it => @releases.staged(release, it) is none and @last_change(it) > base)
+  if not newer.is_empty() {
+    fail conflicts.wording_has_changed(@last_changes, id, newer, base)
   }
 
-  original = @draft_text(release, source) else fail Rejection(:missing, "no such source")
-  snippets = written_out.find(id, text, used => @draft_text(release, used))
-  Item { text, translated_from: markup.wording(original), written_out: snippets }
+  source = @draft_text(release, id.source()) else fail Rejection(:missing, "no such source")
+  Item { text, translated_from: markup.wording(source), written_out: snippets }
 }
 
 fn State.draft_text(self, release: ReleaseId, id: ItemId) -> Text? {

@@ -150,3 +150,25 @@ test "the snippets that a translation writes out take up room in its release" {
   desk.draft("r", ["snippet/a@de\nKurz", "snippet/a@fr\n" + `{{> long}}`])
   expect desk.send("PUT r snippet/a@it\nBreve").starts_with("ERR full ")
 }
+
+test "a translator has to say that they've seen a newer snippet, if they write it out" {
+  var desk = refund_terms()
+  desk.draft("r", [])
+  desk.publish(["snippet/days\n30 days"])
+  expect desk.send("PUT r article/cancel@de\nErstattung in 30 Tagen.")
+    == "ERR outdated snippet/days was changed in version 2"
+  expect desk.send("PUT r article/cancel@de\n" + `Erstattung in {{> days}}.`) == "OK"
+  expect desk.send("PUT r article/cancel@de 2\nErstattung in 30 Tagen.") == "OK"
+  expect desk.preview("r") == "page cancel 1"
+}
+
+test "the refusal names everything that's newer, with its version" {
+  var desk = refund_terms()
+  desk.draft("r", [])
+  desk.publish(["snippet/refund\n" + `Refunds need {{> days}}.`])
+  desk.publish(["snippet/days\n30 days", "article/cancel@de\nIn 30 Tagen."])
+  desk.publish(["article/cancel\n" + `Sorry. {{> refund}}`])
+  expect desk.send("PUT r article/cancel@de\nErstattung")
+    == "ERR outdated the source was changed in version 4, and snippet/days in version 3, "
+      + "and snippet/refund in version 2, and article/cancel@de in version 3"
+}
