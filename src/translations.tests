@@ -27,14 +27,14 @@ test "a mark goes with a new translation, the old wording, or the translation's 
   desk.publish(["article/cancel\nLeaving"])
   expect desk.send("STALE") == "OK 2\narticle/cancel@de"
   desk.draft("r", [])
-  request = each(
-    "PUT r article/cancel@de\nAbschied",
-    "PUT r article/cancel\n" + `Canceling: {{> step}}`,
-    "REMOVE r article/cancel@de",
-    "REMOVE r article/cancel",
+  (request, lines) = each(
+    ("PUT r article/cancel@de\nAbschied", "\ncleared article/cancel@de"),
+    ("PUT r article/cancel\n" + `Canceling: {{> step}}`, "\ncleared article/cancel@de"),
+    ("REMOVE r article/cancel@de", ""),
+    ("REMOVE r article/cancel", ""),
   )
   expect desk.send(request) == "OK"
-  expect desk.commit("r") == "OK 3"
+  expect desk.commit("r") == "OK 3{lines}"
   expect desk.send("STALE") == "OK 3"
 }
 
@@ -91,7 +91,9 @@ test "changing a snippet marks a translation that writes it out" {
   expect desk.commit("r") == "OK 2\npage cancel 1\nstale article/cancel@de"
   expect desk.send("STALE") == "OK 2\narticle/cancel@de"
 
-  desk.publish(["snippet/days\n14 days"])
+  desk.draft("r", ["snippet/days\n14 days"])
+  expect desk.preview("r") == "page cancel 1\ncleared article/cancel@de"
+  expect desk.commit("r") == "OK 3\npage cancel 1\ncleared article/cancel@de"
   expect desk.send("STALE") == "OK 3"
 }
 
@@ -159,7 +161,7 @@ test "a translator has to say that they've seen a newer snippet, if they write i
     == "ERR outdated snippet/days was changed in version 2"
   expect desk.send("PUT r article/cancel@de\n" + `Erstattung in {{> days}}.`) == "OK"
   expect desk.send("PUT r article/cancel@de 2\nErstattung in 30 Tagen.") == "OK"
-  expect desk.preview("r") == "page cancel 1"
+  expect desk.preview("r") == "page cancel 1\ncleared article/cancel@de"
 }
 
 test "the refusal names everything that's newer, with its version" {
