@@ -184,6 +184,10 @@ fn Run.effects(self, who: Size, draft: Site) -> List<Text> {
     if edits.has(id) or originals.any(it => edits.has(it)) { lines.push("stale {id}") }
   }
 
+  for id in @live.stale() {
+    if draft.entries.has(id) and not draft.stale().has(id) { lines.push("cleared {id}") }
+  }
+
   lines
 }
 
@@ -298,13 +302,13 @@ test "previews, commits, pages and stale marks all agree with the model" {
 test "a long run agrees with the model, and meets every kind of line that it models" {
   set_time_limit(120s)
   expect play(40, samples.full_site(), 2_000).listed.keys().sorted()
-    == ["bad-link", "broken-link", "conflict", "cycle", "missing", "page", "stale"]
+    == ["bad-link", "broken-link", "cleared", "conflict", "cycle", "missing", "page", "stale"]
 }
 
 test "stale marks agree with the model, as snippets are written out, changed and changed back" {
   set_time_limit(120s)
   run = play(u64(each(0..12)), samples.full_site(), 1_000, :terse)
-  expect run.listed.has("stale")
+  expect run.listed.has("stale") and run.listed.has("cleared")
 }
 
 // `stet test --for 5m` gives this one new seeds.
