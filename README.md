@@ -97,7 +97,8 @@ snippet that it writes out. Conditions and other translations play no part.
 
 A translation is marked as stale exactly while its source wording differs from what the release had
 at its last PUT. A stale translation stays live. A preview gives `stale id` for each marked
-translation if the release edits it, its source or a snippet that it writes out.
+translation if the release edits it, its source or a snippet that it writes out. It then gives
+`cleared id`, in order of id, for each live translation that stays and loses its mark.
 
 A snippet that a translation includes in one branch and spells out in another isn't watched.
 
@@ -116,7 +117,7 @@ both, a line that begins with a dot gets a second one. VERSION is the number of 
 | `PUT release id [VERSION]`, `REMOVE release id [VERSION]` | `OK`. VERSION is the one that you worked from |
 | `REVERT release id` | `OK`, having taken that edit back |
 | `VIEW release page audience` | `OK` and the page as the release has it |
-| `PREVIEW release` | `OK STAMP`, and lines `problem …`, `page name change-count` and `stale id` |
+| `PREVIEW release` | `OK STAMP`, and lines `problem …`, `page name change-count`, `stale id` and `cleared id` |
 | `CHANGES release cursor` | `OK next-cursor` or `OK end`, and up to 100 changes, each with its audiences and a unified diff. The first cursor is the STAMP |
 | `COMMIT release STAMP` | `OK VERSION`, and the preview's lines. The release is then gone |
 

@@ -112,4 +112,5 @@ fn review_lines(review: Review) -> List<Text> {
   review.problems.map(problem => "problem {problem}")
     + review.pages.map(page => "page {page.article} {page.change_count}")
     + review.translations.filter(it => it.is_stale).map(it => "stale {it.translation}")
+    + review.cleared.map(id => "cleared {id}")
 }

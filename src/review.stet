@@ -12,18 +12,19 @@ import ./rejection { Rejection }
 import ./releases { ReleaseId }
 import ./state { Stamp, State }
 import ./structure
-import ./translations { Verdict }
+import ./translations { StaleMarks, Verdict }
 
 pub data ChangedPage { article: Name, change_count: Size, targets: Targets }
 
-// There are no `pages` or `translations` if the draft's structure has a problem, since it then
-// can't be expanded. `draft` is what was reviewed, and only means anything if there are no
-// problems.
+// There are no `pages`, `translations` or `cleared` marks if the draft's structure has a problem,
+// since it then can't be expanded. `draft` is what was reviewed, and only means anything if there
+// are no problems.
 pub type Review {
   pub readonly stamp: Stamp,
   pub readonly problems: List<Problem>,
   pub readonly pages: List<ChangedPage> = [],
   pub readonly translations: List<Verdict> = [],
+  pub readonly cleared: List<ItemId> = [],
   pub readonly draft: ProofOnly<Content>,
 }
 
@@ -72,13 +73,14 @@ pub fn Review.of(state: State, release: ReleaseId) -> Review {
     }
   }
 
-  Review.of_comparison(comparison, state.links, stamp, conflicts)
+  Review.of_comparison(comparison, state.links, state.stale, stamp, conflicts)
 }
 
 // This isn't given the State, so it can't read anyone else's release.
 fn Review.of_comparison(
   comparison: Comparison,
   map: LinkMap,
+  marks: StaleMarks,
   stamp: Stamp,
   conflicts: List<Problem>,
 ) -> Review {
@@ -95,6 +97,7 @@ fn Review.of_comparison(
     stamp,
     problems: (conflicts + found).first_items(max_problems),
     pages,
+    cleared: marks.cleared_by(verdicts, comparison.after.content),
     translations: verdicts,
     draft: proof_only(comparison.after.content),
   }

@@ -82,6 +82,22 @@ fn StaleMarks.set(edit self, verdict: Verdict) {
   if verdict.is_stale { @marked.put(key, Marked {}) } else { @marked.remove(key) }
 }
 
+// The translations that stay in the draft, and would lose their marks.
+pub fn StaleMarks.cleared_by(self, verdicts: [Verdict], draft: Content) -> List<ItemId> {
+  claim every id: ItemId {
+    result.has(id)
+      == (@has(id)
+        and draft.at(id) is not none
+        and verdicts.any(it => it.translation == id and not it.is_stale))
+  }
+
+  verdicts
+    .filter(
+      it => not it.is_stale and @marked.has(it.translation.key()) and draft.has(it.translation)
+    )
+    .map(it => it.translation)
+}
+
 // Judges each translation that a release edits, or any part of whose source wording it edits.
 pub fn judge(live: Content, draft: Content, edited: [ItemId]) -> List<Verdict> {
   claim if draft.differs_only_by(live, edited) { are_enough(result, live, draft) }
