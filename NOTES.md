@@ -36,6 +36,8 @@ None.
   the source and its snippets first. It's refused as outdated if the source or a snippet that it
   writes out is newer than the edit's VERSION, unless the release edits that one. One VERSION speaks
   for them all, so the refusal names each, and the translation too if it's newer. Read them all then.
+- Amending again, with no PUT, takes the source wording of the translation that is live then. If
+  that has been removed, it keeps the one that it had.
 - An item's wording is all of its own text, tags included, but for its `only` line.
 - A translation takes up its source wording's size in a release, as well as its own. That counts the
   name and the text of each snippet that it writes out.

@@ -100,11 +100,18 @@ at its last PUT. A stale translation stays live. A preview gives `stale id` for 
 translation if the release edits it, its source or a snippet that it writes out. It then gives
 `cleared id`, in order of id, for each live translation that stays and loses its mark.
 
+PUT says that a translation matches its source wording. To mend a link or a typo without saying so,
+use AMEND. It keeps the source wording of the release's own PUT of the translation, or else that of
+the live one, so an amendment that changes which snippets are written out marks it. A newer source
+or snippet never makes it `outdated`. An id that isn't a translation's is `bad`, and a translation
+that the release doesn't see is `missing`.
+
 A snippet that a translation includes in one branch and spells out in another isn't watched.
 
 ## Commands
-A reply is a status line, any lines of data and a dot. PUT's text is also lines and then a dot. In
-both, a line that begins with a dot gets a second one. VERSION is the number of commits so far.
+A reply is a status line, any lines of data and a dot. The text after a PUT or an AMEND is also lines
+and then a dot. In both, a line that begins with a dot gets a second one. VERSION is the number of
+commits so far.
 
 | Command | Reply |
 |-|-|
@@ -115,6 +122,7 @@ both, a line that begins with a dot gets a second one. VERSION is the number of 
 | `OPEN release`, `DISCARD release` | `OK` |
 | `RELEASES`, `EDITS release` | `OK` and your releases, or a line `put id` or `remove id` for each edit |
 | `PUT release id [VERSION]`, `REMOVE release id [VERSION]` | `OK`. VERSION is the one that you worked from |
+| `AMEND release id [VERSION]` | `OK`. It's a PUT of a translation that keeps its source wording |
 | `REVERT release id` | `OK`, having taken that edit back |
 | `VIEW release page audience` | `OK` and the page as the release has it |
 | `PREVIEW release` | `OK STAMP`, and lines `problem …`, `page name change-count`, `stale id` and `cleared id` |

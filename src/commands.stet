@@ -94,6 +94,7 @@ pub fn write(edit state: State, writer: Str, request: Write) -> Text {
     :open(name) => state.releases.open(ReleaseId { writer, name }, state.version)
     :discard(name) => state.releases.discard(ReleaseId { writer, name })
     :put(name, id, text, base) => state.put(ReleaseId { writer, name }, id, text, base)
+    :amend(name, id, text, base) => state.amend(ReleaseId { writer, name }, id, text, base)
     :remove(name, id, base) => state.remove(ReleaseId { writer, name }, id, base)
     :revert(name, id) => state.releases.revert(ReleaseId { writer, name }, id)
   }

@@ -6,7 +6,8 @@ import ./patches
 import ./samples
 
 // `entry` is none for a removal, and `base` is the version that the writer worked from.
-data ModelEdit { entry: Entry?, base: Int }
+// `was_put` says that the release has PUT the item, whatever amendments came after.
+data ModelEdit { entry: Entry?, base: Int, was_put: Bool = false }
 data ModelRelease { opened_in: Int = 0, edits: Map<Text, ModelEdit> = Map() }
 
 // Terse texts are so few that a wording often comes back, and they seldom block a commit.
@@ -85,7 +86,32 @@ fn Run.put(edit self, who: Size, id: Text, take entry: Entry) {
   }
 
   expect reply == "OK"
-  @releases[who].edits[id] = ModelEdit { entry, base }
+  @releases[who].edits[id] = ModelEdit { entry, base, was_put: true }
+}
+
+fn Run.amend(edit self, who: Size, id: Text, take entry: Entry) {
+  (base, stated) = @choose_base(who, id)
+  reply = @desk.send(model.request("AMEND r {id}{stated}", entry.markup(id)))
+  if model.source_id(id) == id {
+    expect reply == "ERR bad only a translation can be amended"
+    return
+  }
+
+  draft = @draft(who)
+  if not draft.entries.has(id) {
+    expect reply == "ERR missing no such translation"
+    return
+  }
+
+  expect reply == "OK"
+  was_put = @releases[who].edits.get(id)?.was_put == true
+  entry.translated = if @live.entries.has(id) and not was_put {
+    @live.entries[id].translated
+  } else {
+    draft.entries[id].translated
+  }
+
+  @releases[who].edits[id] = ModelEdit { entry, base, was_put }
 }
 
 fn Run.remove(edit self, who: Size, id: Text) {
@@ -110,7 +136,7 @@ fn Run.make_an_edit(edit self, who: Size) {
     :terse => samples.terse_entry(edit @rng, id)
   }
 
-  match @rng.below(8) {
+  match @rng.below(if id.has('@') { 12 } else { 9 }) {
     0 => @remove(who, id)
     1 => @take_back(who, id, "REVERT r {id}")
     2 => {
@@ -118,7 +144,8 @@ fn Run.make_an_edit(edit self, who: Size) {
       entry.pieces = @live.entries.get(id)?.pieces else []
       @put(who, id, entry)
     }
-    else => @put(who, id, entry)
+    3..=7 => @put(who, id, entry)
+    else => @amend(who, id, entry)
   }
 
   @check_edits(who, id)

@@ -101,6 +101,7 @@ fn commands_on_release(stamp: Str) -> List<Text> {
     "CHANGES r {stamp}",
     "VIEW r a tv.free.us.en",
     "PUT r article/a\nmine\n.",
+    "AMEND r article/a@de\nmeins\n.",
     "REMOVE r article/a",
     "REVERT r article/a",
     "COMMIT r {stamp}",
@@ -206,6 +207,72 @@ test "what later previews rely on survives a power failure" {
     }
 
     expect send("after", "COMMIT r {discarded}").starts_with("ERR outdated ")
+  })
+}
+
+fn publish_refund_terms() {
+  stamp = prepare("ann", [
+    "audience/tv.free.eu.en",
+    "audience/tv.free.eu.de",
+    "snippet/days\n14 days",
+    "snippet/refund\n" + `Refunds take {{> days}}.`,
+    "article/cancel\n" + `{{> refund}}`,
+    "article/cancel@de\nErstattung in 14 Tagen.",
+  ])
+  expect send("ann", "COMMIT r {stamp}") == "OK 1\npage cancel 2"
+}
+
+test "a mark, and the snippets that a translation was made from, survive a power failure" {
+  with_server(() => {
+    publish_refund_terms()
+    second = prepare("ann", ["snippet/days\n30 days"])
+    expect send("ann", "COMMIT r {second}") == "OK 2\npage cancel 1\nstale article/cancel@de"
+
+    power_loss()
+    start([])
+    third = prepare("bo", ["snippet/days\n14 days"])
+    expect send("bo", "STALE") == "OK 2\narticle/cancel@de"
+    expect send("bo", "COMMIT r {third}") == "OK 3\npage cancel 1\ncleared article/cancel@de"
+    expect send("bo", "STALE") == "OK 3"
+  })
+}
+
+test "an amendment that is refused is read to its end, and the connection stays open" {
+  with_server(() => {
+    publish_refund_terms()
+    _ = prepare("ann", [])
+    for (line, refusal) in [
+      ("r", "bad wrong number of arguments"),
+      ("r article/cancel", "bad only a translation can be amended"),
+      ("r article/cancel@de 2", "bad there's no version 2 yet"),
+      ("r article/cancel@fr", "missing no such translation"),
+    ] {
+      expect send("ann", "AMEND {line}\nDISCARD r\n.") == "ERR {refusal}"
+    }
+
+    too_long = "{"x".repeat(1_023)}\n".repeat(65)
+    expect send("ann", "AMEND r article/cancel@de\n{too_long}.").starts_with("ERR full ")
+    expect send("ann", "REMOVE r article/cancel") == "OK"
+    expect send("ann", "AMEND r article/cancel@de\nDISCARD r\n.")
+      == "ERR missing no such translation"
+    expect send("ann", "EDITS r") == "OK\nremove article/cancel"
+  })
+}
+
+test "an amendment that races with a snippet's commit never hides that it's stale" {
+  with_server(() => {
+    publish_refund_terms()
+    _ = prepare("ann", [])
+    stamp = prepare("bo", ["snippet/days\n30 days"])
+    (commit, amend) = simulate(
+      only: [],
+      () => tasks.all(
+        () => send("bo", "COMMIT r {stamp}"),
+        () => send("ann", "AMEND r article/cancel@de\nErstattung in 14 Tagen!\n."),
+      ),
+    )
+    expect commit.starts_with("OK 2\n") and amend == "OK"
+    expect send("ann", "PREVIEW r").ends_with("\npage cancel 1\nstale article/cancel@de")
   })
 }
 

@@ -94,6 +94,7 @@ pub fn writes_agree(
   match request {
     :open(_) | :discard(_) => openings_agree(edit one, edit other, writer, request)
     :put(_, _, _, _) => puts_agree(edit one, edit other, writer, request)
+    :amend(_, _, _, _) => amendments_agree(edit one, edit other, writer, request)
     :remove(_, _, _) | :revert(_, _) => removals_agree(edit one, edit other, writer, request)
   }
 }
@@ -124,6 +125,21 @@ fn puts_agree(
   claim result.0 is :refused(_) or one.looks_alike_to(writer, other)
 
   :put(name, _, _, _) = request else panic("it's another kind of write")
+  releases.counts_agree(one.releases, other.releases, ReleaseId { writer, name })
+  (write_outcome(edit one, writer, request), write_outcome(edit other, writer, request))
+}
+
+fn amendments_agree(
+  edit one: State,
+  edit other: State,
+  writer: Str,
+  request: Write,
+) -> (Outcome, Outcome) {
+  proved require one.looks_alike_to(writer, other)
+  claim result.0 == result.1
+  claim result.0 is :refused(_) or one.looks_alike_to(writer, other)
+
+  :amend(name, _, _, _) = request else panic("it's another kind of write")
   releases.counts_agree(one.releases, other.releases, ReleaseId { writer, name })
   (write_outcome(edit one, writer, request), write_outcome(edit other, writer, request))
 }

@@ -27,11 +27,14 @@ pub type Write =
   | open(release: Name)
   | discard(release: Name)
   | put(release: Name, item: ItemId, text: Text, base: Int?)
+  | amend(release: Name, item: ItemId, text: Text, base: Int?)
   | remove(release: Name, item: ItemId, base: Int?)
   | revert(release: Name, item: ItemId)
 
 // Whether a text follows this line, even if the rest of the line is wrong.
-pub fn has_text(line: [u8]) -> Bool { line.words().first() is some(word) and word == "PUT" }
+pub fn has_text(line: [u8]) -> Bool {
+  line.words().first() is some(word) and (word == "PUT" or word == "AMEND")
+}
 
 pub fn parse(line: [u8], text: [u8]) -> Request {
   match line.utf8_lossy().words().list() {
@@ -55,6 +58,10 @@ pub fn parse(line: [u8], text: [u8]) -> Request {
       :write(:put(parse_name(release), parse_item(item), parse_text(text), none))
     ["PUT", release, item, base] =>
       :write(:put(parse_name(release), parse_item(item), parse_text(text), parse_number(base)))
+    ["AMEND", release, item] =>
+      :write(:amend(parse_name(release), parse_item(item), parse_text(text), none))
+    ["AMEND", release, item, base] =>
+      :write(:amend(parse_name(release), parse_item(item), parse_text(text), parse_number(base)))
     ["REMOVE", release, item] => :write(:remove(parse_name(release), parse_item(item), none))
     ["REMOVE", release, item, base] =>
       :write(:remove(parse_name(release), parse_item(item), parse_number(base)))
@@ -67,7 +74,7 @@ pub fn parse(line: [u8], text: [u8]) -> Request {
 
 fn is_command(word: Str) -> Bool {
   word is "READ" | "AUTH" | "LIST" | "STALE" | "GET" | "RELEASES" | "EDITS" | "PREVIEW" | "CHANGES"
-    | "VIEW" | "OPEN" | "DISCARD" | "PUT" | "REMOVE" | "REVERT" | "COMMIT"
+    | "VIEW" | "OPEN" | "DISCARD" | "PUT" | "AMEND" | "REMOVE" | "REVERT" | "COMMIT"
 }
 
 fn parse_name(word: Str) -> Name {

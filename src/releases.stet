@@ -24,7 +24,9 @@ const release_is_full: Rejection =
 pub data ReleaseId { writer: Text, name: Name }
 
 // `item` is none if the edit removes it. `base` is the live version that the writer worked from.
-pub data Edit { item: Item?, base: Int }
+// `is_only_amended` says that a translation's source wording was copied from the live one, since
+// the release has no PUT of it.
+pub data Edit { item: Item?, base: Int, is_only_amended: Bool = false }
 
 // `size` is the sum of its edits' sizes, and `revision` is new after every change to it.
 data Release { opened_in: Int, size: Int = 0, revision: Int }

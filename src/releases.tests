@@ -31,6 +31,8 @@ test "another writer can't see or touch a release" {
     "VIEW r a tv.free.us.en",
     "DISCARD r",
     "PUT r article/a\nmine",
+    "AMEND r article/a@de\nmeins",
+    "AMEND r article/a@de 0\nmeins",
     "REVERT r article/a",
   ] {
     expect desk.send(request) == "ERR missing you have no such release"

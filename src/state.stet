@@ -76,6 +76,7 @@ pub fn State.put(edit self, release: ReleaseId, id: ItemId, text: Str, stated_ba
     @releases.edit_of(release, id) is some(staged)
       and staged.item is some(item)
       and item.text == text
+      and not staged.is_only_amended
       and staged.base == (stated_base else (old @releases).base_of(release, id))
   }
 
@@ -119,6 +120,48 @@ fn State.translate(self, release: ReleaseId, id: ItemId, text: Str, base: Int) -
 
 fn State.draft_text(self, release: ReleaseId, id: ItemId) -> Text? {
   if @releases.find_edit(release, id) is some(staged) { staged.item?.text } else { @live.text(id) }
+}
+
+// Changes a translation's text, without saying that it matches the source.
+pub fn State.amend(edit self, release: ReleaseId, id: ItemId, text: Str, stated_base: Int?) {
+  claim if succeeds {
+    id is :translation(_, _) and (old self).drafted(release, id) is not none
+  }
+
+  // It keeps the source wording of the release's own PUT, or else that of the live translation.
+  spec earlier = (old @releases).edit_of(release, id)
+  spec was_put = earlier?.is_only_amended == false
+  claim if succeeds {
+    @releases.edit_of(release, id) is some(staged)
+      and (if was_put { earlier?.item } else { @live.at(id) else earlier?.item }) is some(kept)
+      and staged.item is some(item)
+      and item.text == text
+      and item.translated_from == kept.translated_from
+      and item.written_out == kept.written_out
+      and staged.is_only_amended != was_put
+      and staged.base == (stated_base else (old @releases).base_of(release, id))
+  }
+
+  staged = @edit_to_amend(release, id, text, stated_base)
+  @releases.stage(release, id, staged)
+}
+
+fn State.edit_to_amend(self, release: ReleaseId, id: ItemId, text: Str, stated_base: Int?) -> Edit {
+  if id is not :translation(_, _) { fail Rejection(:bad, "only a translation can be amended") }
+  items.check_text(id, text)
+  base = @base(release, id, stated_base)
+  earlier = @releases.staged(release, id)
+  drafted = @draft_translation(release, id) else fail Rejection(:missing, "no such translation")
+
+  // The live translation may have been replaced or removed since an earlier amendment.
+  is_only_amended = earlier?.is_only_amended else true
+  kept = if is_only_amended { @live.item(id) else drafted } else { drafted }
+  Edit { item: Item { ..kept, text }, base, is_only_amended }
+}
+
+fn State.draft_translation(self, release: ReleaseId, id: ItemId) -> Item? {
+  if @releases.find_edit(release, id) is some(staged) { return staged.item }
+  if @draft_text(release, id.source()) is none { none } else { @live.item(id) }
 }
 
 // Removing an item that only the release has just takes that edit back.

@@ -14,8 +14,8 @@ fn random_request(edit rng: Rng, release: Str, version: Int) -> Text {
   page = samples.pick(edit rng, model.pages)
   audience = samples.pick(edit rng, model.audiences)
   base = samples.pick(edit rng, ["", "", "", " 0", " {version}", " {version}", " {version + 1}"])
-  put = model.request("PUT {release} {id}{base}", samples.entry(edit rng, id).markup(id))
-  if rng.below(4) == 0 { return put }
+  text = samples.entry(edit rng, id).markup(id)
+  if rng.below(4) == 0 { return model.request("PUT {release} {id}{base}", text) }
   samples.pick(edit rng, [
     "READ {page} {audience}",
     "LIST",
@@ -31,6 +31,7 @@ fn random_request(edit rng: Rng, release: Str, version: Int) -> Text {
     "OPEN {release}",
     "OPEN {release}",
     "DISCARD {release}",
+    model.request("AMEND {release} {id}{base}", text),
     "REMOVE {release} {id}{base}",
     "REVERT {release} {id}",
   ])

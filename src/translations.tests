@@ -174,3 +174,73 @@ test "the refusal names everything that's newer, with its version" {
     == "ERR outdated the source was changed in version 4, and snippet/days in version 3, "
       + "and snippet/refund in version 2, and article/cancel@de in version 3"
 }
+
+// ## Amendments
+
+test "an amendment changes a stale translation's text, and leaves its mark" {
+  var desk = refund_terms()
+  desk.draft("r", [])
+  desk.publish(["snippet/days\n30 days"])
+  expect desk.send("AMEND r article/cancel@de\nErstattung in 14 Tagen!") == "OK"
+  expect desk.send("EDITS r") == "OK\nput article/cancel@de"
+  expect desk.preview("r") == "page cancel 1\nstale article/cancel@de"
+  expect desk.commit("r") == "OK 3\npage cancel 1\nstale article/cancel@de"
+  expect desk.send("READ cancel tv.free.eu.de") == "OK 3\nErstattung in 14 Tagen!"
+  expect desk.send("STALE") == "OK 3\narticle/cancel@de"
+
+  desk.publish(["snippet/days\n14 days"])
+  expect desk.send("STALE") == "OK 4"
+}
+
+test "a translation matches its source if the release puts it, before or after amending it" {
+  var desk = refund_terms()
+  desk.draft("r", ["snippet/days\n30 days"])
+  put = "PUT r article/cancel@de\nErstatung in 30 Tagen."
+  amend = "AMEND r article/cancel@de\nErstattung in 30 Tagen."
+  requests: List<Str> =
+    each([amend], [amend, amend], [put, amend], [put, amend, amend], [amend, put])
+  for request in requests { expect desk.send(request) == "OK" }
+  expect desk.preview("r")
+    == if requests.has(put) { "page cancel 2" } else { "page cancel 2\nstale article/cancel@de" }
+}
+
+test "an amendment that changes which snippets are written out marks the translation" {
+  var desk = refund_terms()
+  desk.draft("r", [])
+  expect desk.send("AMEND r article/cancel@de\n" + `Erstattung in {{> days}}.`) == "OK"
+  expect desk.commit("r") == "OK 2\npage cancel 1\nstale article/cancel@de"
+}
+
+test "an amendment is checked like any other text" {
+  var desk = refund_terms()
+  desk.draft("r", [])
+  expect desk.send("AMEND r article/cancel@de\n" + `{{end}}`)
+    == "ERR bad line 1: there's no open if"
+  expect desk.send("AMEND r article/cancel@de\n[[gone]]") == "OK"
+  expect desk.commit("r") == "ERR blocked broken-link cancel gone tv.free.eu.de"
+}
+
+test "an amendment conflicts with a newer translation, and takes its source wording once merged" {
+  var desk = refund_terms()
+  desk.draft("r", [])
+  expect desk.send("AMEND r article/cancel@de\nErstattung in 14 Tagen!") == "OK"
+  desk.writer = "bo"
+  desk.publish(["snippet/days\n30 days", "article/cancel@de\nErstattung in 30 Tagen."])
+  desk.writer = "ann"
+  expect desk.preview("r").starts_with("problem conflict article/cancel@de 2\n")
+  expect desk.commit("r") == "ERR blocked conflict article/cancel@de 2"
+
+  expect desk.send("AMEND r article/cancel@de 2\nErstattung in 30 Tagen!") == "OK"
+  expect desk.commit("r") == "OK 3\npage cancel 1"
+}
+
+test "an amendment of a translation that has since been removed can still be amended" {
+  var desk = refund_terms()
+  desk.draft("r", [])
+  expect desk.send("AMEND r article/cancel@de\nErstattung in 14 Tagen!") == "OK"
+  desk.draft("theirs", ["snippet/days\n30 days"])
+  expect desk.send("REMOVE theirs article/cancel@de") == "OK"
+  expect desk.commit("theirs") == "OK 2\npage cancel 2"
+  expect desk.send("AMEND r article/cancel@de 2\nErstattung in 14 Tagen!!") == "OK"
+  expect desk.commit("r") == "OK 3\npage cancel 1\nstale article/cancel@de"
+}
