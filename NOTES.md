@@ -41,6 +41,8 @@ None.
 - An item's wording is all of its own text, tags included, but for its `only` line.
 - A translation takes up its source wording's size in a release, as well as its own. That counts the
   name and the text of each snippet that it writes out.
+- The upgrade of older data leaves each release the room that it had. It outdates the stamp of one
+  that edits a marked translation or its source, whose preview had no `cleared` lines.
 - Removing an article or a snippet removes its translations, which then conflicts with older edits of
   those. Removing an item that only the release has takes that edit back.
 - A preview or a commit that needs over 4 GiB of memory ends its connection, and changes nothing.

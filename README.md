@@ -108,6 +108,10 @@ that the release doesn't see is `missing`.
 
 A snippet that a translation includes in one branch and spells out in another isn't watched.
 
+Data from a build that didn't watch snippets is upgraded as the server starts, with the same marks.
+Its translations count as made from the snippets as they then stand, live or in their release. To go
+back to that build takes a backup.
+
 ## Commands
 A reply is a status line, any lines of data and a dot. The text after a PUT or an AMEND is also lines
 and then a dot. In both, a line that begins with a dot gets a second one. VERSION is the number of
@@ -191,7 +195,8 @@ Where all of these stop:
 - Parsing commands, passing them to the proved code and writing replies are only tested. So are which
   problems a preview lists, and that a good release has none.
 
-It's also checked on every write that the live content changes only along with its version.
+It's also checked on every write that the live content changes only along with its version, apart
+from that one upgrade.
 
 In the tests, two writers' random releases are compared with a plain model, down to each problem,
 diff and stale mark. Two servers that differ only in one writer's releases are given everyone else's

@@ -88,6 +88,10 @@ pub fn Content.articles(self) -> List<ItemId> {
   @ids_with_prefix("article/").filter(id => id is :article(_))
 }
 
+pub fn Content.translations(self) -> List<ItemId> {
+  @ids_with_prefix("").filter(id => id is :translation(_, _))
+}
+
 pub fn Content.translations_of(self, source: ItemId) -> List<ItemId> {
   claim every id: ItemId {
     result.has(id) == (id.translates(source) and @at(id) is not none)

@@ -147,10 +147,15 @@ pub fn no_published_snippet_includes_itself(
   proof structure.edits_bring_no_cycle(approval.review.draft, now.live, [])
 }
 
-pub proof fn a_new_server_keeps_the_rules() {
-  claim structure.has_no_cycle(State().live)
-  claim State().stale.are_right_for(State().live)
-  claim link_check.is_sound(State().live, State().links)
+// A new server starts as main.stet starts it.
+pub fn a_new_server_keeps_the_rules() -> State {
+  claim result.is_valid()
+  claim structure.has_no_cycle(result.live)
+  claim result.stale.are_right_for(result.live)
+  claim link_check.is_sound(result.live, result.links)
 
-  link_check.no_items_have_no_links(State().live, State().links)
+  var state = State()
+  state.upgrade()
+  proof link_check.no_items_have_no_links(state.live, state.links)
+  state
 }

@@ -8,6 +8,7 @@ import system
 import tasks
 import server/config
 import server/listener
+import server/rules
 import server/saved_state
 import ./guarantees
 import ./privacy
@@ -41,6 +42,10 @@ fn main() {
   writers = config.tokens_from_env("WRITERS")
   folder: Path = options.data?.path() else "data"
   with saved_state.Store = database.open_in(folder, store_options) {
+    if not database.state().is_upgraded {
+      database.change(rules.no_caller(), (state, _) => state.upgrade())
+    }
+
     database.upkeep().run(() => serve(options.listen, writers))
   }
 }

@@ -1,7 +1,7 @@
 // Each writer's unpublished releases. Every row's key begins with its writer, so one writer has no
 // way to name another's release.
 import server/store
-import ./items { Item, ItemId }
+import ./items { Item, ItemId, SnippetWording }
 import ./names { Name }
 import ./rejection { Rejection }
 
@@ -28,7 +28,8 @@ pub data ReleaseId { writer: Text, name: Name }
 // the release has no PUT of it.
 pub data Edit { item: Item?, base: Int, is_only_amended: Bool = false }
 
-// `size` is the sum of its edits' sizes, and `revision` is new after every change to it.
+// `size` is the sum of its edits' sizes, less what `upgrade_edit` added. `revision` is new after
+// every change to it.
 data Release { opened_in: Int, size: Int = 0, revision: Int }
 
 pub type Releases {
@@ -267,6 +268,35 @@ fn Releases.new_revision(edit self, writer: Str) -> Int {
   revision = (@last_revisions.get(writer) else 0) + 1
   @last_revisions.put(writer, revision)
   revision
+}
+
+// ## For State.upgrade
+
+pub fn Releases.ids(self) -> List<ReleaseId> {
+  @releases.keys_in(:all).map(((writer, name)) => {
+    ReleaseId { writer, name: Name.of(name) else panic("keys are made from names") }
+  })
+}
+
+// The release is left with the room that it had, since it may be full already.
+pub fn Releases.upgrade_edit(
+  edit self,
+  id: ReleaseId,
+  item_id: ItemId,
+  take snippets: List<SnippetWording>,
+) {
+  claim if (old self).is_valid() { @is_valid() }
+
+  var staged = @find_edit(id, item_id) else panic("the release has the edit")
+  if edit staged.item is some(item) { item.written_out = snippets }
+  @edits.put(id.edit_key(item_id), staged)
+}
+
+pub fn Releases.outdate_stamp(edit self, id: ReleaseId) {
+  claim if (old self).is_valid() { @is_valid() }
+
+  release = @release(id)
+  @releases.put(id.key(), Release { ..release, revision: @new_revision(id.writer) })
 }
 
 // ## For privacy.stet

@@ -3,7 +3,7 @@ import server/saved_state
 import server/store
 import ./conflicts { LastChanges }
 import ./content { Content }
-import ./items { Item, ItemId }
+import ./items { Item, ItemId, SnippetWording }
 import ./link_check { LinkMap }
 import ./markup
 import ./problems { Problem }
@@ -13,7 +13,7 @@ import ./review { Approval }
 import ./translations { StaleMarks }
 import ./written_out
 
-// `version` is the number of commits so far.
+// `version` is the number of commits so far. `is_upgraded` says that `upgrade` has run.
 pub type State {
   pub readonly version: Int = 0,
   pub readonly live: Content = Content(),
@@ -21,6 +21,7 @@ pub type State {
   pub readonly stale: StaleMarks = StaleMarks(),
   last_changes: LastChanges = store.Table(),
   pub releases: Releases = Releases(),
+  pub readonly is_upgraded: Bool = false,
 }
 
 pub State is store.Tables
@@ -34,7 +35,8 @@ pub State is saved_state.Stored {
   fn rules(before: State, after: State, edit tx: saved_state.Tx) {
     is_versioned = after.version == before.version + 1
       or (after.version == before.version and after.live.is_unchanged_since(before.live))
-    tx.guard_rule("the live content changes only with a new version", is_versioned)
+    is_upgrade = after.is_upgraded and not before.is_upgraded
+    tx.guard_rule("the live content changes only with a new version", is_versioned or is_upgrade)
 
     // These are proved of every change that the server can make.
     if not tx.skips_proof {
@@ -44,10 +46,9 @@ pub State is saved_state.Stored {
   }
 }
 
-// What is true of a new server, and stays true. Nothing checks it of the data that is loaded.
-pub spec fn State.is_valid(self) -> Bool { @releases.is_valid() }
-
-pub proof fn a_new_state_is_valid() { claim State {}.is_valid() }
+// What is true once a new server has started, and stays true. Nothing checks it of the data that is
+// loaded.
+pub spec fn State.is_valid(self) -> Bool { @is_upgraded and @releases.is_valid() }
 
 // How a State relates to any earlier one.
 pub spec fn State.follows(self, earlier: State) -> Bool {
@@ -337,4 +338,53 @@ pub fn State.publish(edit self, approval: Approval) {
   review.record_links(edit @links, approval.review.pages)
   @stale.apply(approval.review.translations)
   @releases.discard(approval.release)
+}
+
+// ## Data from before translations kept the snippets that they write out
+
+// Takes each translation to be made from the snippets as they now stand, live or in its release, so
+// that the marks stay as they are. This runs once, before a store's first request.
+pub fn State.upgrade(edit self) {
+  claim if old @is_upgraded { identical(self, old self) }
+  claim if (old @releases).is_valid() { @is_valid() }
+  claim identical(self, State { ..old self, live: @live, releases: @releases, is_upgraded: true })
+  claim every id: ItemId { @live.at(id)?.text == (old @live).at(id)?.text }
+
+  if @is_upgraded { return }
+  for release in @releases.ids() {
+    @upgrade_release(release) catch _ { panic("it was just listed") }
+  }
+
+  for id in @live.translations() {
+    item = @live.item(id) else panic("it was just listed")
+    snippets = written_out_as_put(id, item, used => @live.text(used))
+    if not snippets.is_empty() { @live.set(id, Item { ..item, written_out: snippets }) }
+  }
+
+  @is_upgraded = true
+}
+
+fn State.upgrade_release(edit self, release: ReleaseId) {
+  edits = @releases.edits_of(release)
+  for (id, staged) in edits {
+    item = staged.item else continue
+    snippets = written_out_as_put(id, item, used => @draft_text(release, used))
+    if not snippets.is_empty() { @releases.upgrade_edit(release, id, snippets) }
+  }
+
+  // An earlier preview didn't say which marks would go.
+  if edits.any(((id, _)) => ([id] + @live.translations_of(id)).any(it => @stale.is_marked(it))) {
+    @releases.outdate_stamp(release)
+  }
+}
+
+// This starts from the wording that was translated, so that a stale translation loses its mark if
+// that comes back.
+fn written_out_as_put(
+  id: ItemId,
+  item: Item,
+  text_of: fn(ItemId) -> Text?,
+) -> List<SnippetWording> {
+  wording = item.translated_from else return []
+  written_out.find(id, item.text, used => if used == id.source() { wording } else { text_of(used) })
 }

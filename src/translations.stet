@@ -25,6 +25,12 @@ pub spec fn StaleMarks.has(self, id: ItemId) -> Bool {
   @marked.row(id.spelling()) is not none
 }
 
+pub fn StaleMarks.is_marked(self, id: ItemId) -> Bool {
+  claim result == @has(id)
+
+  @marked.has(id.key())
+}
+
 // A translation is out of date if its source wording isn't what was translated.
 pub spec fn is_out_of_date(content: Content, id: ItemId) -> Bool {
   id is :translation(source, _)
@@ -92,9 +98,7 @@ pub fn StaleMarks.cleared_by(self, verdicts: [Verdict], draft: Content) -> List<
   }
 
   verdicts
-    .filter(
-      it => not it.is_stale and @marked.has(it.translation.key()) and draft.has(it.translation)
-    )
+    .filter(it => not it.is_stale and @is_marked(it.translation) and draft.has(it.translation))
     .map(it => it.translation)
 }
 
