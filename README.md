@@ -155,7 +155,7 @@ a minute if it gives each of them 200 different texts.
 
 ## What's proved, and what's only tested
 The main claims are in src/guarantees.stet and src/privacy.stet. src/meaning.stet defines what a page
-says to an audience.
+says to an audience, and src/written_out.stet which snippets a translation writes out.
 
 - **Pages.** READ, VIEW and a preview all expand a page to the text that this definition gives. It
   starts from parsed texts, so parsing tags and conditions is only tested.
@@ -178,9 +178,14 @@ says to an audience.
   that its edit was made from. A VERSION that a writer states is believed. That GET gives the
   right one, and that a reply which asks for a newer one names all that it would overwrite, are only
   tested.
-- **Stale marks.** After a commit, a translation is marked exactly if its source's wording isn't what
-  the release had when the translation was put. Leaving the `only` line out of the wording is only
-  tested, as is listing the marks.
+- **Stale marks.** After a commit, a translation is marked exactly if its source wording isn't the
+  one that it keeps. That covers which snippets it writes out, however deep, and the choice of
+  translations to judge. PUT keeps the source wording that the release then has, and AMEND that of
+  the release's own PUT or else of the live translation. Parsing the tags and leaving out the `only`
+  line are only tested, as are listing the marks, a preview's `stale` lines and the `outdated`
+  refusal.
+- **Cleared marks.** A preview with no problems lists as cleared exactly the translations that stay
+  live and lose their marks when it's committed. Their order is only tested.
 - **Privacy.** Until I commit, every reply to a reader or another writer is the same whatever my
   releases hold, including stamps and refusals. That leaves out how long a reply takes, and the store
   running out of room, which writers share. Signing in, and running each command as the writer who
@@ -190,8 +195,9 @@ Where all of these stop:
 - They take the store's tables to work as documented, and say nothing of a request that panics or runs
   out of memory. That a published page can always be expanded is only tested.
 - Links, cycles and stale marks are proved right on a new server, kept right by COMMIT, and untouched
-  by any change that doesn't raise the version. A second way to publish would need its own proof.
-  Nothing checks the data that a server loads.
+  by any later change that doesn't raise the version. A second way to publish would need its own proof.
+  Nothing checks the data that a server loads. The upgrade of older data is proved to change no live
+  text, mark or version. Which snippets it records, and what it does to releases, are only tested.
 - Parsing commands, passing them to the proved code and writing replies are only tested. So are which
   problems a preview lists, and that a good release has none.
 

@@ -64,23 +64,28 @@ pub fn find(live: Content, last_changes: LastChanges, edits: [(ItemId, Edit)]) -
   overtaken.map(lost => Problem.conflict(lost, last_change(last_changes, lost)))
 }
 
-// `newer` is the parts of a translation's source wording that have changed since `base`. The writer
-// will answer with a newer VERSION, which also says that they've seen the translation. So if that
-// has changed too, this is their only chance to hear of it.
-pub fn wording_has_changed(
+// If one of a translation's live originals is newer than `base`, there's no telling which wording
+// was translated.
+pub fn check_wording(
   last_changes: LastChanges,
   translation: ItemId,
-  newer: [ItemId],
+  originals: [ItemId],
   base: Int,
-) -> Rejection {
+) {
+  var newer = originals.filter(id => last_change(last_changes, id) > base)
+  if newer.is_empty() { return }
+
+  // The writer will answer with a newer VERSION, which also says that they've seen the translation.
+  // So if that has changed too, this is their only chance to hear of it.
+  if last_change(last_changes, translation) > base { newer.push(translation) }
   var detail = ""
-  for at, id in newer + [translation].filter(it => last_change(last_changes, it) > base) {
+  for at, id in newer {
     name: Text = if id == translation.source() { "the source" } else { id.key() }
     detail.add(if at == 0 { "{name} was changed" } else { ", and {name}" })
     detail.add(" in version {last_change(last_changes, id)}")
   }
 
-  Rejection(:outdated, detail)
+  fail Rejection(:outdated, detail)
 }
 
 pub fn record_changes(edit last_changes: LastChanges, ids: [ItemId], version: Int) {

@@ -13,6 +13,7 @@ import ./releases { ReleaseId }
 import ./review { Review }
 import ./state { Stamp, State }
 import ./structure
+import ./translations
 
 // What holds over one change holds over any number of them.
 pub proof fn following_is_transitive(first: State, second: State, third: State) {
@@ -110,7 +111,36 @@ pub fn stale_marks_stay_right(snapshot: State, edit now: State, release: Release
   claim if succeeds { now.stale.are_right_for(now.live) }
 
   proof a_stamp_names_one_preview(snapshot, now, release, stamp)
-  _ = commands.commit(edit now, review.approve(snapshot, release, stamp))
+  approval = review.approve(snapshot, release, stamp)
+  _ = commands.commit(edit now, approval)
+  proof translations.same_items_are_as_stale(approval.review.draft, now.live)
+}
+
+// A preview lists as cleared just the translations that then stay live and lose their marks.
+pub fn no_mark_goes_unannounced(
+  previewed: State,
+  snapshot: State,
+  edit now: State,
+  release: ReleaseId,
+) -> Review {
+  proved require previewed.is_valid(), now.follows(previewed)
+  proved require snapshot.is_valid(), now.follows(snapshot)
+  proved require now.stale.are_right_for(now.live)
+  claim if succeeds and result.problems.is_empty() {
+    every id: ItemId {
+      result.cleared.has(id)
+        == ((old now).stale.has(id) and now.live.at(id) is not none and not now.stale.has(id))
+    }
+  }
+
+  preview = Review.of(previewed, release)
+  proof a_stamp_names_one_preview(previewed, now, release, preview.stamp)
+  proof a_stamp_names_one_preview(snapshot, now, release, preview.stamp)
+  approval = review.approve(snapshot, release, preview.stamp)
+  _ = commands.commit(edit now, approval)
+  proof translations.same_items_are_as_stale(approval.review.draft, now.live)
+  proof translations.same_items_are_as_stale(preview.draft, now.live)
+  preview
 }
 
 // If no link was broken before a commit and the saved map had them all, that's so after it.

@@ -6,12 +6,14 @@
 // requests gets the same reply or refusal, and leaves the States looking alike.
 import ./audiences { Audience }
 import ./commands
+import ./items { ItemId }
 import ./names { Name }
 import ./protocol { Query, Write }
 import ./rejection { Rejection }
-import ./releases { ReleaseId }
+import ./releases { Edit, ReleaseId }
 import ./review { Approval, Review }
 import ./state { Stamp, State }
+import ./written_out
 
 type Outcome = replied(Text) | refused(Rejection)
 
@@ -124,9 +126,48 @@ fn puts_agree(
   claim result.0 == result.1
   claim result.0 is :refused(_) or one.looks_alike_to(writer, other)
 
-  :put(name, _, _, _) = request else panic("it's another kind of write")
+  :put(name, id, text, base) = request else panic("it's another kind of write")
   releases.counts_agree(one.releases, other.releases, ReleaseId { writer, name })
+  edits_to_put_agree(one, other, ReleaseId { writer, name }, id, text, base)
   (write_outcome(edit one, writer, request), write_outcome(edit other, writer, request))
+}
+
+type Prepared = ready(Edit) | refused(Rejection)
+
+fn prepared(state: State, release: ReleaseId, id: ItemId, text: Str, base: Int?) -> Prepared {
+  :ready(state.edit_to_put(release, id, text, base) catch rejection { return :refused(rejection) })
+}
+
+fn edits_to_put_agree(
+  one: State,
+  other: State,
+  release: ReleaseId,
+  id: ItemId,
+  text: Str,
+  base: Int?,
+) {
+  proved require one.looks_alike_to(release.writer, other)
+  claim identical(prepared(one, release, id, text, base), prepared(other, release, id, text, base))
+
+  originals_agree(one, other, release, id, text)
+  _both = (prepared(one, release, id, text, base), prepared(other, release, id, text, base))
+}
+
+fn originals_agree(one: State, other: State, release: ReleaseId, id: ItemId, text: Str) {
+  proved require one.looks_alike_to(release.writer, other)
+  spec snippets = one.written_out_by(release, id, text)
+  claim if one.releases.revision_of(release) is not none {
+    identical(snippets, other.written_out_by(release, id, text))
+      and one.releases.unedited(release, written_out.originals(id, snippets))
+        == other.releases.unedited(release, written_out.originals(id, snippets))
+  }
+
+  _draft = one.draft(release) catch _ { return }
+  found = (one.written_out_by(release, id, text), other.written_out_by(release, id, text))
+  _originals = written_out.originals(id, found.0)
+  prove other.has_draft(release, _draft)
+  proof written_out.only_one_list_is_right(found.0, found.1, _draft, id, text)
+  proof releases.unedited_agree(one.releases, other.releases, release, _originals)
 }
 
 fn amendments_agree(

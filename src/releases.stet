@@ -57,6 +57,8 @@ fn Releases.release(self, id: ReleaseId) -> Release {
   @releases.get(id.key()) else fail no_such_release
 }
 
+pub fn Releases.check_open(self, id: ReleaseId) { _ = @release(id) }
+
 pub fn Releases.names(self, writer: Str) -> List<Text> {
   @releases.keys_in(:under(writer)).map(key => key.1)
 }
@@ -184,6 +186,13 @@ pub fn Releases.find_edit(self, id: ReleaseId, item_id: ItemId) -> Edit? {
   claim result == @edit_of(id, item_id)
 
   @edits.get(id.edit_key(item_id))
+}
+
+// Those of the items that the release has no edit of.
+pub fn Releases.unedited(self, id: ReleaseId, items: [ItemId]) -> List<ItemId> {
+  claim result == items.filter(item => @edit_of(id, item) is none)
+
+  items.filter(item => @find_edit(id, item) is none)
 }
 
 // The live version that an edit is taken to start from, if the writer doesn't say.
@@ -334,6 +343,14 @@ pub proof fn edits_agree(one: Releases, other: Releases, id: ReleaseId) {
   if one.edits_of(id) returns _ and other.edits_of(id) returns _ {
     same_members_sorted(one.edit_keys(id), other.edit_keys(id), (a, b) => a < b)
   }
+}
+
+pub proof fn unedited_agree(one: Releases, other: Releases, id: ReleaseId, items: [ItemId]) {
+  require one.look_alike_to(id.writer, other)
+  claim items.filter(item => one.edit_of(id, item) is none)
+    == items.filter(item => other.edit_of(id, item) is none)
+
+  if not items.is_empty() { unedited_agree(one, other, id, items[..items.size - 1]) }
 }
 
 // This is code, since a proof only knows a count by listing the rows.

@@ -46,6 +46,15 @@ pub fn Review.of(state: State, release: ReleaseId) -> Review {
     translations.are_enough(result.translations, state.live, result.draft)
   }
 
+  claim if succeeds and result.problems.is_empty() and state.stale.are_right_for(state.live) {
+    every id: ItemId {
+      result.cleared.has(id)
+        == (state.stale.has(id)
+          and result.draft.at(id) is not none
+          and not translations.is_out_of_date(result.draft, id))
+    }
+  }
+
   // It lists exactly the pages that some audience would see differ.
   claim if succeeds and result.problems.is_empty() {
     every article: Name {

@@ -96,31 +96,52 @@ pub fn State.put(edit self, release: ReleaseId, id: ItemId, text: Str, stated_ba
   @releases.stage(release, id, staged)
 }
 
-fn State.edit_to_put(self, release: ReleaseId, id: ItemId, text: Str, stated_base: Int?) -> Edit {
+pub fn State.edit_to_put(
+  self,
+  release: ReleaseId,
+  id: ItemId,
+  text: Str,
+  stated_base: Int?,
+) -> Edit {
   items.check_text(id, text)
   base = @base(release, id, stated_base)
   item = if id is :translation(_, _) { @translate(release, id, text, base) } else { Item { text } }
   Edit { item, base }
 }
 
-// If part of the live source wording is newer than `base`, there's no telling which was translated.
 fn State.translate(self, release: ReleaseId, id: ItemId, text: Str, base: Int) -> Item {
-  snippets = written_out.find(id, text, used => @draft_text(release, used))
+  @releases.check_open(release)
+  snippets = @written_out_by(release, id, text)
+  from_live = @releases.unedited(release, written_out.originals(id, snippets))
+  conflicts.check_wording(@last_changes, id, from_live, base)
 
-  // In a draft that has a cycle, the source can be among the snippets.
-  others = snippets.map(it => ItemId.snippet(it.name)).filter(it => it != id.source())
-  originals = [id.source()] + others
-  newer = originals.filter(it => @releases.staged(release, it) is none and @last_change(it) > base)
-  if not newer.is_empty() {
-    fail conflicts.wording_has_changed(@last_changes, id, newer, base)
-  }
-
-  source = @draft_text(release, id.source()) else fail Rejection(:missing, "no such source")
-  Item { text, translated_from: markup.wording(source), written_out: snippets }
+  source = @draft_item(release, id.source()) else fail Rejection(:missing, "no such source")
+  Item { text, translated_from: markup.wording(source.text), written_out: snippets }
 }
 
-fn State.draft_text(self, release: ReleaseId, id: ItemId) -> Text? {
-  if @releases.find_edit(release, id) is some(staged) { staged.item?.text } else { @live.text(id) }
+pub fn State.written_out_by(
+  self,
+  release: ReleaseId,
+  id: ItemId,
+  text: Str,
+) -> List<SnippetWording> {
+  claim every draft: Content {
+    if @has_draft(release, draft) { written_out.lists(result, draft, id, text) }
+  }
+
+  written_out.find(id, text, used => @draft_item(release, used)?.text)
+}
+
+// One item of the draft, without building the rest.
+fn State.draft_item(self, release: ReleaseId, id: ItemId) -> Item? {
+  claim result == @drafted(release, id)
+
+  if @releases.find_edit(release, id) is some(staged) { return staged.item }
+  if @releases.find_edit(release, id.source()) is some(staged) and staged.item is none {
+    return none
+  }
+
+  @live.item(id)
 }
 
 // Changes a translation's text, without saying that it matches the source.
@@ -152,17 +173,12 @@ fn State.edit_to_amend(self, release: ReleaseId, id: ItemId, text: Str, stated_b
   items.check_text(id, text)
   base = @base(release, id, stated_base)
   earlier = @releases.staged(release, id)
-  drafted = @draft_translation(release, id) else fail Rejection(:missing, "no such translation")
+  drafted = @draft_item(release, id) else fail Rejection(:missing, "no such translation")
 
   // The live translation may have been replaced or removed since an earlier amendment.
   is_only_amended = earlier?.is_only_amended else true
   kept = if is_only_amended { @live.item(id) else drafted } else { drafted }
   Edit { item: Item { ..kept, text }, base, is_only_amended }
-}
-
-fn State.draft_translation(self, release: ReleaseId, id: ItemId) -> Item? {
-  if @releases.find_edit(release, id) is some(staged) { return staged.item }
-  if @draft_text(release, id.source()) is none { none } else { @live.item(id) }
 }
 
 // Removing an item that only the release has just takes that edit back.
@@ -188,8 +204,6 @@ fn State.base(self, release: ReleaseId, id: ItemId, stated: Int?) -> Int {
 
 // The version that last put or removed an item, or 0 if none has.
 pub spec fn State.changed_in(self, id: ItemId) -> Int { conflicts.version_in(@last_changes, id) }
-
-fn State.last_change(self, id: ItemId) -> Int { conflicts.last_change(@last_changes, id) }
 
 // Whether the release would replace this item, by an edit that is older than its last change.
 pub spec fn State.is_overtaken(self, release: ReleaseId, lost: ItemId) -> Bool {
@@ -368,7 +382,7 @@ fn State.upgrade_release(edit self, release: ReleaseId) {
   edits = @releases.edits_of(release)
   for (id, staged) in edits {
     item = staged.item else continue
-    snippets = written_out_as_put(id, item, used => @draft_text(release, used))
+    snippets = written_out_as_put(id, item, used => @draft_item(release, used)?.text)
     if not snippets.is_empty() { @releases.upgrade_edit(release, id, snippets) }
   }
 

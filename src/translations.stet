@@ -3,8 +3,9 @@
 import server/store
 import ./affected
 import ./content { Content }
-import ./items { Item, ItemId }
+import ./items { Item, ItemId, SnippetWording }
 import ./markup
+import ./names { Name }
 import ./written_out
 
 data Marked {}
@@ -106,11 +107,44 @@ pub fn StaleMarks.cleared_by(self, verdicts: [Verdict], draft: Content) -> List<
 pub fn judge(live: Content, draft: Content, edited: [ItemId]) -> List<Verdict> {
   claim if draft.differs_only_by(live, edited) { are_enough(result, live, draft) }
 
-  touched_translations(live, edited)
-    .union(Set.of(writing_out_any(draft, edited)))
-    .into_list()
+  touched = touched_translations(live, edited).union(Set.of(writing_out_any(draft, edited)))
+  prove every id: ItemId {
+    if draft.differs_only_by(live, edited) and not touched.has(id) {
+      is_out_of_date(draft, id) == is_out_of_date(live, id)
+    }
+  } by {
+    nothing_else_matters(draft, live, id)
+  }
+
+  touched.into_list()
     .sorted_by(id => id.key())
     .map(id => Verdict { translation: id, is_stale: is_stale(draft, id) })
+}
+
+// A mark depends only on the translation, its source and the snippets that it writes out.
+pub proof fn nothing_else_matters(one: Content, other: Content, id: ItemId) {
+  claim if one.at(id) is some(translation)
+      and other.at(id) == translation
+      and written_out.is_unchanged(one, other, id, translation.text) {
+    is_out_of_date(one, id) == is_out_of_date(other, id)
+  }
+
+  if one.at(id) is some(translation)
+      and written_out.is_unchanged(one, other, id, translation.text) {
+    written_out.nothing_else_matters(one, other, id, translation.text, translation.written_out)
+  }
+}
+
+pub proof fn same_items_are_as_stale(one: Content, other: Content) {
+  claim if (every id: ItemId { one.at(id) == other.at(id) }) {
+    every id: ItemId { is_out_of_date(one, id) == is_out_of_date(other, id) }
+  }
+
+  if (every id: ItemId { one.at(id) == other.at(id) }) {
+    prove every id: ItemId { is_out_of_date(one, id) == is_out_of_date(other, id) } by {
+      nothing_else_matters(one, other, id)
+    }
+  }
 }
 
 fn touched_translations(live: Content, edited: [ItemId]) -> Set<ItemId> {
@@ -140,16 +174,59 @@ fn touched_translations(live: Content, edited: [ItemId]) -> Set<ItemId> {
 
 // The translations that write out an edited snippet.
 fn writing_out_any(draft: Content, edited: [ItemId]) -> List<ItemId> {
+  claim every id in result { id is :translation(_, _) }
+  claim every id: ItemId {
+    every name: Name {
+      if id is :translation(_, _) and writes_out(draft, id, name) and edited.has(:snippet(name)) {
+        result.has(id)
+      }
+    }
+  }
+
   snippets = Set.of(edited.filter(id => id is :snippet(_)))
-  affected.reached_from(draft, snippets.keys())
-    .keys()
-    .flat_map(source => draft.translations_of(source))
-    .filter(id => {
-      text = draft.text(id) else panic("it was just listed")
-      written_out
-        .find(id, text, used => draft.text(used))
-        .any(it => snippets.has(:snippet(it.name)))
-    })
+  reached = affected.reached_from(draft, snippets.keys())
+  prove every id: ItemId {
+    every name: Name {
+      if writes_out(draft, id, name) and edited.has(:snippet(name)) { reached.has(id.source()) }
+    }
+  } by {
+    if draft.at(id) is some(translation) {
+      written_out.users_lead_to_the_source(reached, draft, id, translation.text)
+    }
+  }
+
+  translations_of_any(draft, reached.keys()).filter(id => writes_out_any(draft, id, snippets))
+}
+
+spec fn writes_out(content: Content, id: ItemId, snippet: Name) -> Bool {
+  content.at(id) is some(translation)
+    and written_out.writes_out(content, id, translation.text, snippet)
+}
+
+fn translations_of_any(content: Content, sources: [ItemId]) -> List<ItemId> {
+  claim every id in result { id is :translation(_, _) }
+  claim every id: ItemId {
+    if id is :translation(_, _) and content.at(id) is not none and sources.has(id.source()) {
+      result.has(id)
+    }
+  }
+
+  sources.flat_map(source => content.translations_of(source))
+}
+
+fn writes_out_any(content: Content, id: ItemId, snippets: Set<ItemId>) -> Bool {
+  claim result == any name: Name {
+    writes_out(content, id, name) and snippets.has(:snippet(name))
+  }
+
+  text = content.text(id) else return false
+  written_out_in(content, id, text).any(it => snippets.has(:snippet(it.name)))
+}
+
+fn written_out_in(content: Content, id: ItemId, text: Str) -> List<SnippetWording> {
+  claim written_out.lists(result, content, id, text)
+
+  written_out.find(id, text, used => content.text(used))
 }
 
 // One that has been removed isn't stale, so that it loses its mark.
@@ -158,6 +235,9 @@ fn is_stale(content: Content, id: ItemId) -> Bool {
 
   translation = content.item(id) else return false
   source = content.text(id.source()) else panic("a sound draft has each translation's source")
-  translation.translated_from != markup.wording(source)
-    or translation.written_out != written_out.find(id, translation.text, used => content.text(used))
+  snippets = written_out_in(content, id, translation.text)
+  proof written_out.only_one_list_is_right(
+    snippets, translation.written_out, content, id, translation.text,
+  )
+  translation.translated_from != markup.wording(source) or translation.written_out != snippets
 }
