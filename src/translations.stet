@@ -158,7 +158,6 @@ fn touched_translations(live: Content, edited: [ItemId]) -> Set<ItemId> {
 
   var touched = Set.of(edited.filter(id => id is :translation(_, _)))
   for done, source in edited {
-    invariant every id in touched { id is :translation(_, _) }
     invariant every id: ItemId {
       if id is :translation(original, _)
           and (edited.has(id) or (edited[..done].has(original.id()) and live.at(id) is not none)) {

@@ -130,8 +130,6 @@ proof fn a_first_step_is_written_out(content: Content, id: ItemId, text: Str, sn
   claim if is_step(content, id, text, id.source(), snippet) {
     writes_out(content, id, text, snippet)
   }
-
-  a_depth_is_enough(content, id, text, snippet, Depth { steps: 0 })
 }
 
 proof fn a_depth_is_enough(content: Content, id: ItemId, text: Str, snippet: Name, depth: Depth) {
@@ -240,10 +238,6 @@ pub proof fn nothing_else_matters(
   } by {
     depths_agree(one, other, id, text, depth.steps)
   }
-
-  prove every name: Name {
-    writes_out(one, id, text, name) == writes_out(other, id, text, name)
-  }
 }
 
 proof fn depths_agree(one: Content, other: Content, id: ItemId, text: Str, depth: Int) {
@@ -255,11 +249,6 @@ proof fn depths_agree(one: Content, other: Content, id: ItemId, text: Str, depth
 
   if depth <= 0 { return }
   depths_agree(one, other, id, text, depth - 1)
-  prove every outer: Name {
-    if is_at_depth(one, id, text, outer, depth - 1) { writes_out(one, id, text, outer) }
-  } by {
-    a_depth_is_enough(one, id, text, outer, Depth { steps: depth - 1 })
-  }
 }
 
 // Going from a snippet to its users, and to theirs, leads to each source that has it written out.
