@@ -33,6 +33,17 @@ fn wordings() -> List<Items> {
   ]
 }
 
+// Each translation is saved with a chain of 5,000 snippets that it writes out, and is then marked.
+fn snippets_written_out() -> List<Items> {
+  chain: Items = List.filled_by(5_000, n => ("snippet/c{n}", "\{\{> c{n + 1}}}"))
+  [
+    [("snippet/c5000", "")],
+    chain,
+    translations(200, "snippet/c0", ""),
+    [("snippet/c5000", "changed")],
+  ]
+}
+
 // Every article gets 900 links, and then 900 others.
 fn links() -> List<Items> {
   menus = [0, 900].map(first => List.filled_by(900, n => "[[{long_name(first + n)}]]").join("\n"))
@@ -58,7 +69,9 @@ fn mentions() -> List<Items> {
 }
 
 fn publish_all(edit writer: listener.Connection) {
-  for items in wordings() + links() + mentions() { _ = publish(edit writer, items) }
+  for items in wordings() + snippets_written_out() + links() + mentions() {
+    _ = publish(edit writer, items)
+  }
 }
 
 fn main() {
