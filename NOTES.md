@@ -1,7 +1,10 @@
 # Notes
 
 ## Open questions about the spec
-None.
+- **Should the snippets that a translation writes out count toward a release's 16 MiB?** Here they
+  do, as its source does, since it keeps a copy of each so that the comparison is exact. So a release
+  holds fewer such translations than it did. Keeping a hash instead would take no room, but the marks
+  would then be proved right only as long as no two wordings share one.
 
 ## Rules that must always hold
 1. No published link leads to a page or a section that is hidden from that reader.
@@ -18,7 +21,7 @@ None.
 
 ## Other rules that a user would notice
 - A hidden page gets the same reply as one that doesn't exist. A page that expands to nothing is
-  still visible.
+  still visible. A page that its source hides is hidden in every language.
 - An included snippet loses its last line break. An `if`, `else` or `end` that is alone on its line
   leaves no blank line.
 - `{{` always begins a tag and `[[` a link, even in a code sample. There's no escape for either.
@@ -35,7 +38,7 @@ None.
 - Putting a translation says that it matches its source wording as the release then has it, so put
   the source and its snippets first. It's refused as outdated if the source or a snippet that it
   writes out is newer than the edit's VERSION, unless the release edits that one. One VERSION speaks
-  for them all, so the refusal names each, and the translation too if it's newer. Read them all then.
+  for them all, so the refusal names each, and the translation too if it's newer.
 - Amending again, with no PUT, takes the source wording of the translation that is live then. If
   that has been removed, it keeps the one that it had.
 - An item's wording is all of its own text, tags included, but for its `only` line.

@@ -109,13 +109,14 @@ that the release doesn't see is `missing`.
 A snippet that a translation includes in one branch and spells out in another isn't watched.
 
 Data from a build that didn't watch snippets is upgraded as the server starts, with the same marks.
-Its translations count as made from the snippets as they then stand, live or in their release. To go
-back to that build takes a backup.
+Its translations count as made from the snippets as they then stand, live or in their release. Each
+gets a copy of the ones that it writes out, so the store needs room for those. To go back to that
+build takes a backup.
 
 ## Commands
-A reply is a status line, any lines of data and a dot. The text after a PUT or an AMEND is also lines
-and then a dot. In both, a line that begins with a dot gets a second one. VERSION is the number of
-commits so far.
+A reply is a status line, any lines of data and a dot. The text after a PUT or an AMEND is also
+lines and then a dot. In both, a line that begins with a dot gets a second one. VERSION is the number
+of commits so far.
 
 | Command | Reply |
 |-|-|
@@ -195,9 +196,10 @@ Where all of these stop:
 - They take the store's tables to work as documented, and say nothing of a request that panics or runs
   out of memory. That a published page can always be expanded is only tested.
 - Links, cycles and stale marks are proved right on a new server, kept right by COMMIT, and untouched
-  by any later change that doesn't raise the version. A second way to publish would need its own proof.
-  Nothing checks the data that a server loads. The upgrade of older data is proved to change no live
-  text, mark or version. Which snippets it records, and what it does to releases, are only tested.
+  by any later change that doesn't raise the version. A second way to publish would need its own
+  proof. Nothing checks the data that a server loads.
+- The upgrade of older data is proved to change no live text, mark or version. Which snippets it
+  records, and what it does to releases, are only tested.
 - Parsing commands, passing them to the proved code and writing replies are only tested. So are which
   problems a preview lists, and that a good release has none.
 

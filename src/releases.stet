@@ -108,7 +108,7 @@ pub spec fn Releases.has_just(self, id: ReleaseId, edits: [(ItemId, Edit)]) -> B
 pub fn Releases.edits_of(self, id: ReleaseId) -> List<(ItemId, Edit)> {
   claim if succeeds { @has_just(id, result) }
 
-  _ = @release(id)
+  @check_open(id)
   @edit_keys(id)
     .map(key => (ItemId.of_key(key.2), @edits.get(key) else panic("it was just listed")))
 }
@@ -169,7 +169,7 @@ pub fn Releases.discard(edit self, id: ReleaseId) {
   claim if succeeds and (old self).is_valid() { @is_valid() and @follows(old self) }
   claim @differ_only_for(id.writer, old self)
 
-  _ = @release(id)
+  @check_open(id)
   @releases.remove(id.key())
   _ = @edits.remove_range(:under(id.key()))
 }
@@ -177,7 +177,7 @@ pub fn Releases.discard(edit self, id: ReleaseId) {
 pub fn Releases.staged(self, id: ReleaseId, item_id: ItemId) -> Edit? {
   claim if succeeds { result == @edit_of(id, item_id) }
 
-  _ = @release(id)
+  @check_open(id)
   @find_edit(id, item_id)
 }
 

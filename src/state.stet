@@ -96,6 +96,7 @@ pub fn State.put(edit self, release: ReleaseId, id: ItemId, text: Str, stated_ba
   @releases.stage(release, id, staged)
 }
 
+// This and `written_out_by` are public for privacy.stet.
 pub fn State.edit_to_put(
   self,
   release: ReleaseId,
