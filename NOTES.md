@@ -1,10 +1,7 @@
 # Notes
 
 ## Open questions about the spec
-- **Should the snippets that a translation writes out count toward a release's 16 MiB?** Here they
-  do, as its source does, since it keeps a copy of each so that the comparison is exact. So a release
-  holds fewer such translations than it did. Keeping a hash instead would take no room, but the marks
-  would then be proved right only as long as no two wordings share one.
+None.
 
 ## Rules that must always hold
 1. No published link leads to a page or a section that is hidden from that reader.
@@ -12,12 +9,15 @@
 3. The preview lists exactly the pages whose expanded text differs, and for each, exactly the
    audiences who would see it differ.
 4. What I previewed is what goes live, all of it together or none of it, even across a crash.
-5. Nobody else sees my release until I commit it, not even through a stamp or a refusal. The
-   exceptions are how long a reply takes, and the store running out of room.
+5. Nobody else sees my release until I commit it, or ever sees its ticks, not even through a stamp
+   or a refusal. The exceptions are how long a reply takes, and the store running out of room.
 6. My commit never silently overwrites what another writer published meanwhile.
 7. A translation is marked stale exactly when its source wording, with the snippets that it writes
    out, isn't what was translated.
 8. No translation that stays live loses its mark unless the preview said so.
+9. With no ticks, the digest gives every line that changes, with exactly the pages and audiences for
+   which it does.
+10. A tick never hides a line, a page or an audience that wasn't in the passage when I ticked it.
 
 ## Other rules that a user would notice
 - A hidden page gets the same reply as one that doesn't exist. A page that expands to nothing is
@@ -48,6 +48,12 @@
   that edits a marked translation or its source, whose preview had no `cleared` lines.
 - Removing an article or a snippet removes its translations, which then conflicts with older edits of
   those. Removing an item that only the release has takes that edit back.
-- A preview or a commit that needs over 4 GiB of memory ends its connection, and changes nothing.
+- A digest's cursor goes on after the last passage that was given, so it also gives any later ones
+  that have been unticked since. CHANGES and DIGEST refuse each other's later cursors as `bad`.
+- A reply to DIGEST never splits a passage, so its last one may take it well past 1 MiB.
+- TICK is refused for the first of these that applies: `missing`, `outdated`, `blocked`, `bad` for a
+  number that the digest doesn't have, and `full`.
+- A preview, a digest, a tick or a commit that needs over 4 GiB of memory ends its connection, and
+  changes nothing.
 - A COMMIT whose connection is lost may still go live a moment later. Sending it again is safe.
 - A commit may save as much as the store has room for, and other writes wait while it does.

@@ -106,7 +106,8 @@ the live one, so an amendment that changes which snippets are written out marks 
 or snippet never makes it `outdated`. An id that isn't a translation's is `bad`, and a translation
 that the release doesn't see is `missing`.
 
-A snippet that a translation includes in one branch and spells out in another isn't watched.
+A snippet that a translation includes in one branch and spells out in another isn't watched. The
+snippets that it writes out count toward its release's 16 MiB.
 
 Data from a build that didn't watch snippets is upgraded as the server starts, with the same marks.
 Its translations count as made from the snippets as they then stand, live or in their release. Each
