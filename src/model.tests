@@ -262,3 +262,28 @@ pub fn changes(before: Site, after: Site, name: Str) -> List<List<Text>> {
     .group_by(it => (before.page(name, it), after.page(name, it)))
     .values()
 }
+
+// ## The digest
+
+fn matches(pattern: Str, audience: Str) -> Bool {
+  (fields, values) = (pattern.split('.').list(), audience.split('.').list())
+  [0, 1, 2, 3].all(at => fields[at] == "*" or fields[at].split(',').has(values[at]))
+}
+
+fn values_at(group: [Text], at: Int) -> List<Text> {
+  Set.of(group.map(audience => "{audience.split('.').list()[at]}")).keys().sorted()
+}
+
+// Where one pattern won't do, any that give just the group will.
+pub fn check_patterns(listing: Str, group: [Text], everyone: [Text]) {
+  for audience in everyone {
+    expect listing.split(' ').list().count(it => matches(it, audience))
+      == if group.has(audience) { 1 } else { 0 }
+  }
+
+  single = [0, 1, 2, 3].map(at => {
+    values = values_at(group, at)
+    if values == values_at(everyone, at) { "*" } else { values.join(",") }
+  }).join(".")
+  if everyone.count(it => matches(single, it)) == group.size { expect listing == single }
+}
