@@ -5,14 +5,13 @@ import ./audiences { Audience }
 import ./comparison { Comparison, Unsound }
 import ./names { Name }
 import ./pages { Change }
+import ./passages { Kind, context_lines }
 import ./releases { ReleaseId }
 import ./state { Stamp, State }
 
 // A batch ends once it has reached either of these.
 const max_batch_changes = 100
 const max_batch_size = 1 << 20
-
-const context_lines = 3
 
 // The walk goes on from change number `index` of `article`. At the start, `article` is empty.
 pub data Cursor { stamp: Stamp, article: Text = "", index: Int = 0 }
@@ -51,15 +50,8 @@ fn batch_from(comparison: Comparison, cursor: Cursor) -> Batch {
 }
 
 fn describe(article: Name, change: Change, readers: [Audience]) -> Text {
-  kind = if change.before is none {
-    "added"
-  } else if change.after is none {
-    "removed"
-  } else {
-    "edited"
-  }
-
+  kind = Kind.of(change.before, change.after)
   hunks = diff.unified(change.before else "", change.after else "", context_lines).into_text()
     else panic("a diff is made of its texts' whole lines")
-  "change {article} {kind}\naudiences {audiences.listing(readers)}\n{hunks}"
+  "change {article} {kind.name}\naudiences {audiences.listing(readers)}\n{hunks}"
 }

@@ -281,9 +281,11 @@ pub fn check_patterns(listing: Str, group: [Text], everyone: [Text]) {
       == if group.has(audience) { 1 } else { 0 }
   }
 
-  single = [0, 1, 2, 3].map(at => {
-    values = values_at(group, at)
-    if values == values_at(everyone, at) { "*" } else { values.join(",") }
-  }).join(".")
+  single = [0, 1, 2, 3]
+    .map(at => {
+      values = values_at(group, at)
+      if values == values_at(everyone, at) { "*" } else { values.join(",") }
+    })
+    .join(".")
   if everyone.count(it => matches(single, it)) == group.size { expect listing == single }
 }

@@ -1,0 +1,44 @@
+// Cuts a change's diff into passages, which are its runs of removed and added lines.
+import diff
+
+// How many unchanged lines a diff shows on each side of a passage.
+pub const context_lines = 3
+
+pub type Kind = added | removed | edited
+
+// A text is none if the page is hidden or missing.
+pub fn Kind.of(before: Text?, after: Text?) -> Kind {
+  if before is none { :added } else if after is none { :removed } else { :edited }
+}
+
+// Both texts are whole lines.
+pub data Passage { kind: Kind, removed: Text = "", added: Text = "" }
+
+// Returns the passages in the diff's order, along with any repeats.
+pub fn between(before: Text?, after: Text?) -> List<Passage> {
+  if before == after { return [] }
+  kind = Kind.of(before, after)
+  if kind is not :edited {
+    return [Passage { kind, removed: before else "", added: after else "" }]
+  }
+
+  var found = List<Passage>(), is_in_run = false
+  for row in diff.lines(before else "", after else "", context_lines) {
+    if row.kind is :same | :collapsed {
+      is_in_run = false
+      continue
+    }
+
+    if not is_in_run { found.push(Passage { kind }) }
+    is_in_run = true
+    line = row.text.utf8() else panic("a diff is made of its texts' whole lines")
+    edit passage = found[found.size - 1]
+    if row.kind is :removed { passage.removed.add(line) } else { passage.added.add(line) }
+  }
+
+  found
+}
+
+pub fn Passage.marked_lines(self) -> Text { marked("-", @removed) + marked("+", @added) }
+
+fn marked(mark: Str, text: Str) -> Text { text.lines().map(line => "{mark}{line}\n").join("") }
