@@ -2,7 +2,7 @@
 // State, which is discarded if the write is rejected.
 import ./audiences { Audience }
 import ./content { Content }
-import ./cursors
+import ./cursors { Batch }
 import ./meaning
 import ./names { Name }
 import ./problems { Problem }
@@ -54,7 +54,15 @@ pub fn query(state: State, writer: Str, request: Query) -> Text {
         fail Rejection(:blocked, "{problem}")
       }
 
-      wire.ok_text(if batch.next is some(next) { "{next}" } else { "end" }, batch.text)
+      batch_reply(batch)
+    }
+    :digest(name, cursor) => {
+      release = ReleaseId { writer, name }
+      batch = cursors.next_passages(state, release, cursor) catch Problem(problem) {
+        fail Rejection(:blocked, "{problem}")
+      }
+
+      batch_reply(batch)
     }
     :view(name, page, audience) => {
       text = page_text(
@@ -68,6 +76,10 @@ pub fn query(state: State, writer: Str, request: Query) -> Text {
       wire.ok_text("", text)
     }
   }
+}
+
+fn batch_reply<Next: Shown>(batch: Batch<Next>) -> Text {
+  wire.ok_text(if batch.next is some(next) { "{next}" } else { "end" }, batch.text)
 }
 
 fn item_reply(version: Int, text: Text?) -> Text {

@@ -9,7 +9,7 @@ import ./names { Name }
 import ./pages { Change, Page }
 import ./problems { Problem }
 import ./releases { ReleaseId }
-import ./state { State }
+import ./state { Stamp, State }
 import ./structure
 
 // `everyone` has the audiences that either side declares, and `affected` has every article that may
@@ -63,6 +63,12 @@ pub fn Comparison.of(state: State, release: ReleaseId) -> Comparison {
     before: Edition(copy live, everyone),
     after: Edition(copy draft, everyone),
   }
+}
+
+// Fails with a Rejection unless the stamp is current, and with a Problem if the draft is unsound.
+pub fn Comparison.as_previewed(state: State, release: ReleaseId, stamp: Stamp) -> Comparison {
+  state.check_stamp(release, stamp)
+  Comparison.of(state, release) catch Unsound(unsound) { fail unsound.problems[0] }
 }
 
 fn audiences_of_either(live: Content, draft: Content) -> List<Audience> {

@@ -1,16 +1,19 @@
-// Walks through a release's distinct changes, a batch at a time. A cursor holds all of the walk's
-// state, so it costs the server nothing, and works on any connection until the preview is outdated.
+// Walks through a release's distinct changes, or its digest, a batch at a time. A cursor holds all
+// of the walk's state, so it costs the server nothing, and works on any connection until the
+// preview is outdated.
 import diff
 import ./audiences { Audience }
-import ./comparison { Comparison, Unsound }
+import ./comparison { Comparison }
+import ./digests { Digest }
 import ./names { Name }
 import ./pages { Change }
 import ./passages { Kind, context_lines }
+import ./patterns
 import ./releases { ReleaseId }
 import ./state { Stamp, State }
 
 // A batch ends once it has reached either of these.
-const max_batch_changes = 100
+const max_batch_count = 100
 const max_batch_size = 1 << 20
 
 // The walk goes on from change number `index` of `article`. At the start, `article` is empty.
@@ -20,24 +23,22 @@ pub Cursor is Shown {
   fn text(self) -> Text { "{@stamp}/{@article}/{@index}" }
 }
 
-// `next` is none after the last change.
-pub data Batch { text: Text, next: Cursor? }
+// `next` is none after the last change or passage.
+pub data Batch<Next> { text: Text, next: Next? }
 
 // Fails with a Problem if the walk reaches something that can't be expanded.
-pub fn next_batch(state: State, release: ReleaseId, cursor: Cursor) -> Batch {
-  state.check_stamp(release, cursor.stamp)
-  comparison = Comparison.of(state, release) catch Unsound(unsound) { fail unsound.problems[0] }
-  batch_from(comparison, cursor)
+pub fn next_batch(state: State, release: ReleaseId, cursor: Cursor) -> Batch<Cursor> {
+  batch_from(Comparison.as_previewed(state, release, cursor.stamp), cursor)
 }
 
-fn batch_from(comparison: Comparison, cursor: Cursor) -> Batch {
+fn batch_from(comparison: Comparison, cursor: Cursor) -> Batch<Cursor> {
   var text = "", count = 0
   for article in comparison.affected {
     if article < cursor.article { continue }
     (_, changes) = comparison.compare(article)
     for index, change in changes {
       if article == cursor.article and index < cursor.index { continue }
-      if count == max_batch_changes or text.size >= max_batch_size {
+      if count == max_batch_count or text.size >= max_batch_size {
         return Batch { text, next: Cursor { stamp: cursor.stamp, article, index } }
       }
 
@@ -54,4 +55,50 @@ fn describe(article: Name, change: Change, readers: [Audience]) -> Text {
   hunks = diff.unified(change.before else "", change.after else "", context_lines).into_text()
     else panic("a diff is made of its texts' whole lines")
   "change {article} {kind.name}\naudiences {audiences.listing(readers)}\n{hunks}"
+}
+
+// ## The digest
+
+// The walk goes on with the passages whose numbers are above `after`.
+pub data DigestCursor { stamp: Stamp, after: Size = 0 }
+
+pub DigestCursor is Shown {
+  fn text(self) -> Text { "{@stamp}/{@after}" }
+}
+
+// Fails with a Problem if anything in the release can't be expanded.
+pub fn next_passages(
+  state: State,
+  release: ReleaseId,
+  cursor: DigestCursor,
+) -> Batch<DigestCursor> {
+  passages_from(Comparison.as_previewed(state, release, cursor.stamp), cursor)
+}
+
+fn passages_from(comparison: Comparison, cursor: DigestCursor) -> Batch<DigestCursor> {
+  // One more than a batch shows whether it's the last.
+  digest = Digest.of(comparison, cursor.after + max_batch_count + 1)
+  var text = "", count = 0, after = cursor.after
+  for position in cursor.after..digest.size() {
+    if count == max_batch_count or text.size >= max_batch_size {
+      return Batch { text, next: DigestCursor { stamp: cursor.stamp, after } }
+    }
+
+    text.add(describe_passage(digest, position))
+    count += 1
+    after = position + 1
+  }
+
+  Batch { text, next: none }
+}
+
+fn describe_passage(digest: Digest, position: Size) -> Text {
+  passage = digest.passage(position)
+  var text = "passage {position + 1} {passage.kind.name}\n"
+  for group in digest.groups(position) {
+    text.add("pages {group.pages.join(" ")}\n")
+    text.add("audiences {patterns.listing(group.audiences, digest.everyone)}\n")
+  }
+
+  text + passage.marked_lines()
 }

@@ -51,6 +51,12 @@ pub fn Desk.stamp(edit self, release: Str) -> Text {
   @send("PREVIEW {release}").words().get(1) else panic("a preview has a stamp")
 }
 
+// The first reply to DIGEST, with the current stamp.
+pub fn Desk.digest(edit self, release: Str) -> Text {
+  stamp = @stamp(release)
+  @send("DIGEST {release} {stamp}")
+}
+
 pub fn Desk.commit(edit self, release: Str) -> Text {
   stamp = @stamp(release)
   @send("COMMIT {release} {stamp}")

@@ -99,6 +99,7 @@ fn commands_on_release(stamp: Str) -> List<Text> {
     "EDITS r",
     "PREVIEW r",
     "CHANGES r {stamp}",
+    "DIGEST r {stamp}",
     "VIEW r a tv.free.us.en",
     "PUT r article/a\nmine\n.",
     "AMEND r article/a@de\nmeins\n.",

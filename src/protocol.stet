@@ -1,6 +1,6 @@
 // Parses a line into a request. README.md lists the commands.
 import ./audiences { Audience }
-import ./cursors { Cursor }
+import ./cursors { Cursor, DigestCursor }
 import ./items { ItemId }
 import ./names { Name }
 import ./rejection { Rejection }
@@ -21,6 +21,7 @@ pub type Query =
   | edits(release: Name)
   | preview(release: Name)
   | changes(release: Name, cursor: Cursor)
+  | digest(release: Name, cursor: DigestCursor)
   | view(release: Name, page: Name, audience: Audience)
 
 pub type Write =
@@ -50,6 +51,7 @@ pub fn parse(line: [u8], text: [u8]) -> Request {
     ["EDITS", release] => :query(:edits(parse_name(release)))
     ["PREVIEW", release] => :query(:preview(parse_name(release)))
     ["CHANGES", release, cursor] => :query(:changes(parse_name(release), parse_cursor(cursor)))
+    ["DIGEST", release, cursor] => :query(:digest(parse_name(release), parse_digest_cursor(cursor)))
     ["VIEW", release, page, audience] =>
       :query(:view(parse_name(release), parse_name(page), parse_audience(audience)))
     ["OPEN", release] => :write(:open(parse_name(release)))
@@ -74,7 +76,7 @@ pub fn parse(line: [u8], text: [u8]) -> Request {
 
 fn is_command(word: Str) -> Bool {
   word is "READ" | "AUTH" | "LIST" | "STALE" | "GET" | "RELEASES" | "EDITS" | "PREVIEW" | "CHANGES"
-    | "VIEW" | "OPEN" | "DISCARD" | "PUT" | "AMEND" | "REMOVE" | "REVERT" | "COMMIT"
+    | "DIGEST" | "VIEW" | "OPEN" | "DISCARD" | "PUT" | "AMEND" | "REMOVE" | "REVERT" | "COMMIT"
 }
 
 fn parse_name(word: Str) -> Name {
@@ -104,6 +106,17 @@ fn parse_cursor(word: Str) -> Cursor {
       stamp: parse_stamp(stamp),
       article: parse_name(article),
       index: parse_number(index),
+    }
+    else => fail Rejection(:bad, "bad cursor")
+  }
+}
+
+fn parse_digest_cursor(word: Str) -> DigestCursor {
+  match word.split('/').list() {
+    [stamp] => DigestCursor { stamp: parse_stamp(stamp) }
+    [stamp, after] => DigestCursor {
+      stamp: parse_stamp(stamp),
+      after: Size.of(parse_number(after)) else fail Rejection(:bad, "bad cursor"),
     }
     else => fail Rejection(:bad, "bad cursor")
   }

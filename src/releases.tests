@@ -27,6 +27,7 @@ test "another writer can't see or touch a release" {
     "REMOVE r article/a",
     "PREVIEW r",
     "CHANGES r 0.2",
+    "DIGEST r 0.2",
     "COMMIT r 0.2",
     "VIEW r a tv.free.us.en",
     "DISCARD r",

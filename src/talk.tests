@@ -77,6 +77,7 @@ test "no reply to a reader or to another writer depends on my releases" {
         preview = worlds.send_to_both(outsider, "PREVIEW {release}")
         stamp = preview.lines()[0].strip_prefix("OK ") else "1.1"
         _ = worlds.send_to_both(outsider, "CHANGES {release} {stamp}")
+        _ = worlds.send_to_both(outsider, "DIGEST {release} {stamp}")
         _ = worlds.send_to_both(outsider, "COMMIT {release} {stamp}")
       }
     }
@@ -104,7 +105,9 @@ test "my stamps and my full quotas tell another writer nothing" {
       expect worlds.send_to_both(outsider, request) == "OK"
     }
 
-    for request in ["CHANGES r1", "CHANGES r2", "COMMIT r1", "COMMIT r2"] {
+    for request in [
+      "CHANGES r1", "CHANGES r2", "DIGEST r1", "DIGEST r2", "COMMIT r1", "COMMIT r2",
+    ] {
       expect worlds.send_to_both(outsider, "{request} {stamp}").starts_with("ERR ")
     }
   }
