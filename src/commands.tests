@@ -229,8 +229,10 @@ fn Run.check_preview(edit self, who: Size, draft: Site) -> List<Text> {
   found
 }
 
-// Each change's diff has to turn what its audiences see now into what they would see.
-fn Run.check_changes(edit self, draft: Site) {
+// Each change's diff has to turn what its audiences see now into what they would see. Returns
+// the digest of those diffs.
+fn Run.check_changes(edit self, draft: Site) -> model.Digest {
+  var digest = model.Digest {}
   stamp = @desk.stamp("r")
   reply = @desk.send("CHANGES r {stamp}")
   var parts = reply.split_text("\nchange ").list().reversed()
@@ -242,8 +244,22 @@ fn Run.check_changes(edit self, draft: Site) {
       kind = if before is none { "added" } else if after is none { "removed" } else { "edited" }
       expect lines[0] == "{name} {kind}" and lines[1] == "audiences {group.join(" ")}"
       expect patches.apply(before else "", lines[2..]) == (after else "")
+      digest.add(name, kind, group, lines[2..])
     }
   }
+
+  digest
+}
+
+fn Run.check_digest(edit self, draft: Site) {
+  digest = @check_changes(draft)
+  everyone = model.audiences.filter(it => {
+    @live.entries.has("audience/{it}") or draft.entries.has("audience/{it}")
+  })
+
+  reply = @desk.digest("r")
+  expect reply.lines()[0] == "OK end"
+  digest.check(reply.lines()[1..], everyone)
 }
 
 // `command` is a READ or a VIEW, without its page and its audience.
@@ -265,8 +281,12 @@ fn Run.finish(edit self, who: Size) {
   draft = @draft(who)
   found = @check_preview(who, draft)
   if draft.can_be_expanded() {
-    @check_changes(draft)
+    @check_digest(draft)
     check_pages(edit @desk, "VIEW r", "OK", draft)
+  } else {
+    stamp = @desk.stamp("r")
+    refusal = @desk.send("CHANGES r {stamp}")
+    expect refusal.starts_with("ERR blocked ") and @desk.send("DIGEST r {stamp}") == refusal
   }
 
   reply = @desk.commit("r")

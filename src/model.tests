@@ -289,3 +289,40 @@ pub fn check_patterns(listing: Str, group: [Text], everyone: [Text]) {
     .join(".")
   if everyone.count(it => matches(single, it)) == group.size { expect listing == single }
 }
+
+// `lines` have their marks, as in a diff.
+pub data Passage { kind: Text, lines: List<Text> }
+
+// The audiences that see a passage, by page.
+pub type Reach = Map<Text, Set<Text>>
+
+// It has the passages in the order in which CHANGES first shows them.
+pub data Digest { passages: Map<Passage, Reach> = Map() }
+
+// Takes one change as CHANGES gives it. A hunk's header stands for unchanged lines.
+pub fn Digest.add(edit self, page: Text, kind: Text, group: [Text], diff_lines: [Str]) {
+  runs = diff_lines.split_where(line => line[0] is ' ' | '@').filter(run => not run.is_empty())
+  for run in if runs.is_empty() { [diff_lines[..0]] } else { runs } {
+    lines = run.filter(line => line[0] == '-') + run.filter(line => line[0] == '+')
+    passage = Passage { kind, lines: lines.map(line => "{line}") }
+    @passages.get_or_insert(passage, Map()).get_or_insert(page, Set()).extend(group)
+  }
+}
+
+// Checks the lines of a reply to DIGEST, after its status line.
+pub fn Digest.check(self, reply_lines: [Str], everyone: [Text]) {
+  var rest = reply_lines.reversed()
+  for at, passage in @passages.keys() {
+    reach = @passages[passage]
+    expect rest.pop() == "passage {at + 1} {passage.kind}"
+    for group, names in reach.keys().sorted().group_by(page => reach[page].keys().sorted()) {
+      expect rest.pop() == "pages {names.join(" ")}"
+      listing = rest.pop()?.strip_prefix("audiences ") else panic("the audiences are left out")
+      check_patterns(listing, group, everyone)
+    }
+
+    for line in passage.lines { expect rest.pop() == line }
+  }
+
+  expect rest.is_empty()
+}
