@@ -3,10 +3,7 @@ import ./audiences { Audience }
 import ./comparison { Comparison }
 import ./names { Name }
 import ./pages { Change }
-import ./passages { Passage }
-
-// On each of these pages, just these audiences see a passage.
-pub data Group { pages: List<Name>, audiences: List<Audience> }
+import ./passages { Group, Passage }
 
 // Says of each of `everyone` whether they see a passage on some page.
 type Viewers = List<Bool>

@@ -1,5 +1,7 @@
 // Cuts a change's diff into passages, which are its runs of removed and added lines.
 import diff
+import ./audiences { Audience }
+import ./names { Name }
 
 // How many unchanged lines a diff shows on each side of a passage.
 pub const context_lines = 3
@@ -13,6 +15,9 @@ pub fn Kind.of(before: Text?, after: Text?) -> Kind {
 
 // Both texts are whole lines.
 pub data Passage { kind: Kind, removed: Text = "", added: Text = "" }
+
+// On each of these pages, just these audiences see a passage.
+pub data Group { pages: List<Name>, audiences: List<Audience> }
 
 // Returns the passages in the diff's order, along with any repeats.
 pub fn between(before: Text?, after: Text?) -> List<Passage> {
