@@ -1,7 +1,10 @@
 // Who is reading. An audience is written DEVICE.PLAN.REGION.LANGUAGE, as in tv.free.us.en.
+import server/store
 import ./names { Name }
 
 pub data Audience { device: Name, plan: Name, region: Name, language: Name }
+
+pub Audience is store.Row
 
 pub type Attribute = device | plan | region | language
 

@@ -3,6 +3,7 @@
 import ./audiences { Audience }
 import ./content { Content }
 import ./cursors { Batch }
+import ./digests { Selection }
 import ./meaning
 import ./names { Name }
 import ./problems { Problem }
@@ -109,8 +110,16 @@ pub fn write(edit state: State, writer: Str, request: Write) -> Text {
     :amend(name, id, text, base) => state.amend(ReleaseId { writer, name }, id, text, base)
     :remove(name, id, base) => state.remove(ReleaseId { writer, name }, id, base)
     :revert(name, id) => state.releases.revert(ReleaseId { writer, name }, id)
+    :untick(name) => state.releases.untick(ReleaseId { writer, name })
   }
 
+  wire.ok()
+}
+
+// The selection was worked out from an earlier State, so this checks that it still applies.
+pub fn tick(edit state: State, selection: Selection) -> Text {
+  state.check_stamp(selection.release, selection.stamp)
+  state.releases.tick(selection.release, selection.ticks)
   wire.ok()
 }
 

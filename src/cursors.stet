@@ -11,6 +11,7 @@ import ./passages { Kind, context_lines }
 import ./patterns
 import ./releases { ReleaseId }
 import ./state { Stamp, State }
+import ./ticks { Ticks }
 
 // A batch ends once it has reached either of these.
 const max_batch_count = 100
@@ -72,14 +73,20 @@ pub fn next_passages(
   release: ReleaseId,
   cursor: DigestCursor,
 ) -> Batch<DigestCursor> {
-  passages_from(Comparison.as_previewed(state, release, cursor.stamp), cursor)
+  comparison = Comparison.as_previewed(state, release, cursor.stamp)
+  passages_from(comparison, state.releases.ticks_of(release), cursor)
 }
 
-fn passages_from(comparison: Comparison, cursor: DigestCursor) -> Batch<DigestCursor> {
-  // One more than a batch shows whether it's the last.
-  digest = Digest.of(comparison, cursor.after + max_batch_count + 1)
+fn passages_from(
+  comparison: Comparison,
+  ticks: Ticks,
+  cursor: DigestCursor,
+) -> Batch<DigestCursor> {
+  // A tick hides one passage at most, and one more than a batch shows whether it's the last.
+  digest = Digest.of(comparison, cursor.after + ticks.count() + max_batch_count + 1)
   var text = "", count = 0, after = cursor.after
   for position in cursor.after..digest.size() {
+    if digest.is_ticked(position, ticks) { continue }
     if count == max_batch_count or text.size >= max_batch_size {
       return Batch { text, next: DigestCursor { stamp: cursor.stamp, after } }
     }

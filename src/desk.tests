@@ -1,5 +1,6 @@
 // Lets a test send requests to a State, with no network and no disk.
 import ./commands
+import ./digests
 import ./protocol
 import ./releases { ReleaseId }
 import ./review
@@ -27,6 +28,10 @@ fn respond(edit state: State, writer: Str, line: Str, text: Str) -> Text {
     :sign_in(_) => panic("set the desk's writer instead")
     :query(request) => commands.query(state, writer, request)
     :write(request) => commands.write(edit state, writer, request)
+    :tick(name, previewed, first, last) => {
+      selection = digests.select(state, ReleaseId { writer, name }, previewed, first, last)
+      commands.tick(edit state, selection)
+    }
     :commit(name, previewed) => {
       approval = review.approve(state, ReleaseId { writer, name }, previewed)
       commands.commit(edit state, approval)
@@ -55,6 +60,12 @@ pub fn Desk.stamp(edit self, release: Str) -> Text {
 pub fn Desk.digest(edit self, release: Str) -> Text {
   stamp = @stamp(release)
   @send("DIGEST {release} {stamp}")
+}
+
+// `numbers` is FIRST, or FIRST and LAST.
+pub fn Desk.tick(edit self, release: Str, numbers: Str) -> Text {
+  stamp = @stamp(release)
+  @send("TICK {release} {stamp} {numbers}")
 }
 
 pub fn Desk.commit(edit self, release: Str) -> Text {

@@ -1,9 +1,14 @@
-// Gathers a release's distinct passages, each with who sees it on which pages.
+// Gathers a release's distinct passages, each with who sees it on which pages, and ticks them off.
 import ./audiences { Audience }
 import ./comparison { Comparison }
 import ./names { Name }
 import ./pages { Change }
 import ./passages { Group, Passage }
+import ./rejection { Rejection }
+import ./problems { Problem }
+import ./releases { ReleaseId }
+import ./state { Stamp, State }
+import ./ticks { Ticks }
 
 // Says of each of `everyone` whether they see a passage on some page.
 type Viewers = List<Bool>
@@ -67,4 +72,37 @@ fn Digest.among(self, viewers: Viewers) -> List<Audience> {
   }
 
   found
+}
+
+// ## Ticking
+
+pub fn Digest.is_ticked(self, position: Size, ticks: Ticks) -> Bool {
+  ticks.groups(@passage(position)) is some(ticked) and ticked == @groups(position)
+}
+
+// Some passages of the digest that `stamp` names, ready to be saved. Only `select` makes one.
+pub type Selection {
+  pub readonly release: ReleaseId,
+  pub readonly stamp: Stamp,
+  pub readonly ticks: Ticks,
+}
+
+// `first` and `last` are passages' numbers.
+pub fn select(state: State, release: ReleaseId, stamp: Stamp, first: Int, last: Int) -> Selection {
+  digest = Digest.of(Comparison.as_previewed(state, release, stamp), last) catch Problem(problem) {
+    fail Rejection(:blocked, "{problem}")
+  }
+
+  Selection { release, stamp, ticks: digest.ticks_for(first, last) }
+}
+
+fn Digest.ticks_for(self, first: Int, last: Int) -> Ticks {
+  if last < first { fail Rejection(:bad, "the last number is below the first") }
+  if first < 1 or last > @size() { fail Rejection(:bad, "the digest has no such passage") }
+  var ticks = Ticks()
+  for position in first - 1..last { ticks.add(@passage(position), @groups(position)) }
+
+  // Saving checks this too, but other writers would wait for that.
+  ticks.check_room()
+  ticks
 }

@@ -116,4 +116,186 @@ test "a page that can't be expanded blocks the digest, however late it comes" {
   stamp = desk.stamp("r")
   expect desk.send("CHANGES r {stamp}").starts_with("OK ")
   expect desk.send("DIGEST r {stamp}") == "ERR blocked too-large z"
+  expect desk.send("TICK r {stamp} 1") == "ERR blocked too-large z"
+}
+
+// ## Ticking
+
+const both = "OK end\n{on_phones}\n{on_tvs}"
+
+fn Desk.publish_as_bo(edit self, item: Str) {
+  @writer = "bo"
+  @publish([item])
+  @writer = "ann"
+}
+
+test "a ticked passage is left out, and ticks change no stamp and no other reply" {
+  var desk = shorter_notice.desk()
+  stamp = desk.stamp("r")
+  replies = (desk.send("PREVIEW r"), desk.send("CHANGES r {stamp}"))
+  for _ in 0..2 { expect desk.send("TICK r {stamp} 1") == "OK" }
+  expect desk.send("DIGEST r {stamp}") == "OK end\n{on_tvs}"
+  expect (desk.send("PREVIEW r"), desk.send("CHANGES r {stamp}")) == replies
+  for _ in 0..2 { expect desk.send("UNTICK r") == "OK" }
+  expect desk.send("DIGEST r {stamp}") == both
+  expect desk.send("TICK r {stamp} 1") == "OK"
+  expect desk.send("COMMIT r {stamp}") == "OK 2\npage a 4\npage b 2\npage c 2"
+}
+
+test "a tick outlasts another writer's commit, unless the passage then reaches another page" {
+  var desk = shorter_notice.desk()
+  stamp = desk.stamp("r")
+  expect desk.send("TICK r {stamp} 1 2") == "OK"
+  desk.publish_as_bo("article/d\n# D")
+  expect desk.send("DIGEST r {stamp}").starts_with("ERR outdated ")
+  expect desk.send("TICK r {stamp} 1").starts_with("ERR outdated ")
+  expect desk.digest("r") == "OK end"
+
+  desk.publish_as_bo("article/d\n" + `{{only device=tv}}` + "\n" + `{{> cancel}}`)
+  expect desk.digest("r") == "OK end\n{on_tvs.replace("pages a b", "pages a b d")}"
+}
+
+test "a passage that reaches a new audience is listed again, even in the same words" {
+  var desk = shorter_notice.desk()
+  expect desk.tick("r", "1 2") == "OK"
+  desk.publish_as_bo("audience/tv.gold.eu.en")
+  expect desk.digest("r") == "OK end\n{on_tvs}"
+}
+
+test "a passage that reaches less is listed again, and only its last tick counts" {
+  var desk = shorter_notice.desk()
+  expect desk.tick("r", "1 2") == "OK"
+  expect desk.send(
+    "PUT r article/b\n# B\n"
+      + `{{if device=tv}}{{> cancel}}{{else}}Tap Cancel within 30 days.{{end}}`
+  ) == "OK"
+  expect desk.digest("r") == "OK end\n{on_phones.replace("pages a b", "pages a")}"
+  expect desk.tick("r", "1") == "OK"
+  expect desk.digest("r") == "OK end"
+  expect desk.send("REVERT r article/b") == "OK"
+  expect desk.digest("r") == "OK end\n{on_phones}"
+}
+
+test "ticks outlast edits, even while their passages are gone or have other numbers" {
+  var desk = shorter_notice.desk()
+  expect desk.tick("r", "1 2") == "OK"
+  expect desk.send("PUT r snippet/days\n7 days") == "OK"
+  expect desk.digest("r") == both.replace("14", "7")
+  expect desk.send("PUT r snippet/days\n14 days") == "OK"
+  expect desk.digest("r") == "OK end"
+
+  lines = [
+    `{{if device=tv or plan=gold}}# Aa{{else}}# A{{end}}`,
+    `{{if plan=gold}}Gold{{else}}Free{{end}}`,
+    `{{> cancel}}`,
+  ]
+  expect desk.send("PUT r article/a\n{lines.join("\n")}") == "OK"
+  expect desk.digest("r") == """
+    OK end
+    passage 2 edited
+    pages a
+    audiences phone.gold.*.* tv.*.*.*
+    -# A
+    +# Aa
+    """
+}
+
+test "a cursor outlasts TICK and UNTICK, and skips just what is ticked when it's used" {
+  var desk = shorter_notice.desk()
+  desk.draft("new", [])
+  for n in 1..=250 {
+    expect desk.send("PUT new article/n{n.zero_pad(3)}\nn{n.zero_pad(3)}") == "OK"
+  }
+
+  stamp = desk.stamp("new")
+  expect desk.send("DIGEST new {stamp}") == "OK {stamp}/100{new_articles(1, 100)}"
+  expect desk.send("TICK new {stamp} 1 150") == "OK"
+  for cursor in [stamp, "{stamp}/100"] {
+    expect desk.send("DIGEST new {cursor}") == "OK end{new_articles(151, 250)}"
+  }
+
+  expect desk.send("UNTICK new") == "OK"
+  expect desk.send("TICK new {stamp} 101 120") == "OK"
+  expect desk.send("DIGEST new {stamp}") == "OK {stamp}/100{new_articles(1, 100)}"
+  expect desk.send("UNTICK new") == "OK"
+  expect desk.send("DIGEST new {stamp}/100") == "OK {stamp}/200{new_articles(101, 200)}"
+  expect desk.send("TICK new {stamp} 101 250") == "OK"
+  expect desk.send("DIGEST new {stamp}") == "OK end{new_articles(1, 100)}"
+}
+
+fn new_articles(first: Int, last: Int) -> Text {
+  var text = ""
+  for n in first..=last {
+    name = "n{n.zero_pad(3)}"
+    text.add("\npassage {n} added\npages {name}\naudiences *.*.*.*\n+{name}")
+  }
+
+  text
+}
+
+test "a number that the digest doesn't have is refused, and nothing is ticked" {
+  var desk = shorter_notice.desk()
+  numbers = each("0", "3", "1 3", "2 1", "0 2", "-1", "x", "", "1 2 2", "1 9223372036854775807")
+  expect desk.tick("r", numbers).starts_with("ERR bad ")
+  expect desk.digest("r") == both
+}
+
+test "ticks are just their release's, and go with it" {
+  var desk = shorter_notice.desk()
+  expect desk.tick("r", "1 2") == "OK"
+  for (writer, release) in [("bo", "r"), ("ann", "r2")] {
+    desk.writer = writer
+    desk.draft(release, ["snippet/days\n14 days"])
+    expect desk.digest(release) == both
+    expect desk.send("UNTICK {release}") == "OK"
+  }
+
+  expect desk.digest("r") == "OK end"
+  if each(false, true) {
+    expect desk.send("DISCARD r") == "OK"
+  } else {
+    expect desk.commit("r").starts_with("OK ")
+    desk.publish(["snippet/days\n30 days"])
+  }
+
+  desk.draft("r", ["snippet/days\n14 days"])
+  expect desk.digest("r") == both
+}
+
+test "a cycle blocks DIGEST and TICK, but a conflict and a broken link don't" {
+  var desk = shorter_notice.desk()
+  desk.publish_as_bo("snippet/days\n30 days")
+  expect desk.send("PUT r article/d\n[[nowhere]]") == "OK"
+  expect desk.preview("r").count("problem ") == 2
+  expect desk.tick("r", "3") == "OK"
+  expect desk.digest("r") == both
+
+  expect desk.send("PUT r snippet/days\n" + `{{> cancel}}`) == "OK"
+  expect desk.digest("r") == "ERR blocked cycle days cancel"
+  expect desk.tick("r", "1") == "ERR blocked cycle days cancel"
+  expect desk.send("UNTICK r") == "OK"
+}
+
+test "a TICK that doesn't fit ticks nothing, and ticks take none of the edits' room" {
+  set_time_limit(120s)
+  var desk = Desk {}
+  desk.publish(["audience/tv.free.us.en"])
+  desk.draft("r", ["snippet/long\n" + "x".repeat(60_000)])
+
+  // 69 of these fit.
+  for n in 10..80 {
+    expect desk.send("PUT r article/a{n}\n{n}" + `{{> long}}`.repeat(4)) == "OK"
+  }
+
+  stamp = desk.stamp("r")
+  expect desk.send("TICK r {stamp} 1 70").starts_with("ERR full ")
+  expect desk.send("TICK r {stamp} 1 68") == "OK"
+  expect desk.send("TICK r {stamp} 69 70") == "ERR full a release's ticks may take 16 MiB"
+  expect desk.send("DIGEST r {stamp}").starts_with("OK end\npassage 69 added\n")
+  expect desk.send("TICK r {stamp} 1 69") == "OK"
+  expect desk.send("DIGEST r {stamp}").starts_with("OK end\npassage 70 added\n")
+
+  expect desk.send("PUT r snippet/unused\n" + "x".repeat(15 << 20)) == "OK"
+  expect desk.send("UNTICK r") == "OK"
+  expect desk.tick("r", "70") == "OK"
 }

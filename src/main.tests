@@ -100,6 +100,8 @@ fn commands_on_release(stamp: Str) -> List<Text> {
     "PREVIEW r",
     "CHANGES r {stamp}",
     "DIGEST r {stamp}",
+    "TICK r {stamp} 1",
+    "UNTICK r",
     "VIEW r a tv.free.us.en",
     "PUT r article/a\nmine\n.",
     "AMEND r article/a@de\nmeins\n.",

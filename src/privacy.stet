@@ -97,7 +97,8 @@ pub fn writes_agree(
     :open(_) | :discard(_) => openings_agree(edit one, edit other, writer, request)
     :put(_, _, _, _) => puts_agree(edit one, edit other, writer, request)
     :amend(_, _, _, _) => amendments_agree(edit one, edit other, writer, request)
-    :remove(_, _, _) | :revert(_, _) => removals_agree(edit one, edit other, writer, request)
+    :remove(_, _, _) | :revert(_, _) | :untick(_) =>
+      removals_agree(edit one, edit other, writer, request)
   }
 }
 
@@ -195,7 +196,8 @@ fn removals_agree(
   claim result.0 == result.1
   claim result.0 is :refused(_) or one.looks_alike_to(writer, other)
 
-  (:remove(name, _, _) | :revert(name, _)) = request else panic("it's another kind of write")
+  (:remove(name, _, _) | :revert(name, _) | :untick(name)) =
+    request else panic("it's another kind of write")
   releases.counts_agree(one.releases, other.releases, ReleaseId { writer, name })
   (write_outcome(edit one, writer, request), write_outcome(edit other, writer, request))
 }

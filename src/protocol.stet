@@ -11,6 +11,7 @@ pub type Request =
   | sign_in(token: Text)
   | query(Query)
   | write(Write)
+  | tick(release: Name, previewed: Stamp, first: Int, last: Int)
   | commit(release: Name, previewed: Stamp)
 
 pub type Query =
@@ -31,6 +32,7 @@ pub type Write =
   | amend(release: Name, item: ItemId, text: Text, base: Int?)
   | remove(release: Name, item: ItemId, base: Int?)
   | revert(release: Name, item: ItemId)
+  | untick(release: Name)
 
 // Whether a text follows this line, even if the rest of the line is wrong.
 pub fn has_text(line: [u8]) -> Bool {
@@ -68,6 +70,11 @@ pub fn parse(line: [u8], text: [u8]) -> Request {
     ["REMOVE", release, item, base] =>
       :write(:remove(parse_name(release), parse_item(item), parse_number(base)))
     ["REVERT", release, item] => :write(:revert(parse_name(release), parse_item(item)))
+    ["TICK", release, stamp, number] =>
+      :tick(parse_name(release), parse_stamp(stamp), parse_number(number), parse_number(number))
+    ["TICK", release, stamp, first, last] =>
+      :tick(parse_name(release), parse_stamp(stamp), parse_number(first), parse_number(last))
+    ["UNTICK", release] => :write(:untick(parse_name(release)))
     ["COMMIT", release, stamp] => :commit(parse_name(release), parse_stamp(stamp))
     [word, ..] if is_command(word) => fail Rejection(:bad, "wrong number of arguments")
     else => fail Rejection(:unknown, "there's no such command")
@@ -76,7 +83,8 @@ pub fn parse(line: [u8], text: [u8]) -> Request {
 
 fn is_command(word: Str) -> Bool {
   word is "READ" | "AUTH" | "LIST" | "STALE" | "GET" | "RELEASES" | "EDITS" | "PREVIEW" | "CHANGES"
-    | "DIGEST" | "VIEW" | "OPEN" | "DISCARD" | "PUT" | "AMEND" | "REMOVE" | "REVERT" | "COMMIT"
+    | "DIGEST" | "VIEW" | "OPEN" | "DISCARD" | "PUT" | "AMEND" | "REMOVE" | "REVERT" | "TICK"
+    | "UNTICK" | "COMMIT"
 }
 
 fn parse_name(word: Str) -> Name {

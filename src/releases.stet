@@ -4,6 +4,7 @@ import server/store
 import ./items { Item, ItemId, SnippetWording }
 import ./names { Name }
 import ./rejection { Rejection }
+import ./ticks { Ticks }
 
 // A release is published in one change to the store, which other writers have to wait for.
 const max_edits = 5_000
@@ -36,6 +37,7 @@ pub type Releases {
   releases: store.Table<(Text, Text), Release> = store.Table(),
   last_revisions: store.Table<Text, Int> = store.Table(),
   edits: store.Table<(Text, Text, Text), Edit> = store.Table(),
+  ticks: store.Table<(Text, Text), Ticks> = store.Table(),
 }
 
 pub Releases is store.Tables
@@ -172,6 +174,7 @@ pub fn Releases.discard(edit self, id: ReleaseId) {
   @check_open(id)
   @releases.remove(id.key())
   _ = @edits.remove_range(:under(id.key()))
+  @ticks.remove(id.key())
 }
 
 pub fn Releases.staged(self, id: ReleaseId, item_id: ItemId) -> Edit? {
@@ -277,6 +280,23 @@ fn Releases.new_revision(edit self, writer: Str) -> Int {
   revision = (@last_revisions.get(writer) else 0) + 1
   @last_revisions.put(writer, revision)
   revision
+}
+
+// ## Ticks
+
+pub fn Releases.ticks_of(self, id: ReleaseId) -> Ticks { @ticks.get(id.key()) else Ticks() }
+
+// This leaves the revision alone, since a tick outdates no stamp.
+pub fn Releases.tick(edit self, id: ReleaseId, take latest: Ticks) {
+  @check_open(id)
+  latest.add_earlier(@ticks_of(id))
+  latest.check_room()
+  @ticks.put(id.key(), latest)
+}
+
+pub fn Releases.untick(edit self, id: ReleaseId) {
+  @check_open(id)
+  @ticks.remove(id.key())
 }
 
 // ## For State.upgrade

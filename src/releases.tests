@@ -28,6 +28,8 @@ test "another writer can't see or touch a release" {
     "PREVIEW r",
     "CHANGES r 0.2",
     "DIGEST r 0.2",
+    "TICK r 0.2 1",
+    "UNTICK r",
     "COMMIT r 0.2",
     "VIEW r a tv.free.us.en",
     "DISCARD r",

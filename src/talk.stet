@@ -9,6 +9,7 @@ import server/config
 import server/listener
 import server/rules
 import ./commands
+import ./digests
 import ./items
 import ./protocol
 import ./rejection { Rejection }
@@ -72,6 +73,12 @@ fn respond(
     :write(request) => {
       name = signed_in(writer)
       save(state => commands.write(edit state, name, request))
+    }
+    :tick(name, previewed, first, last) => {
+      release = ReleaseId { writer: signed_in(writer), name }
+      selection =
+        study(edit connection, state => digests.select(state, release, previewed, first, last))
+      save(state => commands.tick(edit state, selection))
     }
     :commit(name, previewed) => {
       release = ReleaseId { writer: signed_in(writer), name }

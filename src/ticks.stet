@@ -1,5 +1,6 @@
 // The passages that a writer has read in one release, each with who saw it where when it was
 // ticked.
+import server/store
 import ./audiences { Audience }
 import ./names { Name }
 import ./passages { Group, Passage }
@@ -23,6 +24,8 @@ pub type Ticks {
   audience_lists: Set<List<Audience>> = Set(),
   passages: Map<Passage, List<StoredGroup>> = Map(),
 }
+
+pub Ticks is store.Row
 
 pub fn Ticks.new() -> Ticks { Ticks {} }
 
