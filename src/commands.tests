@@ -8,13 +8,18 @@ import ./samples
 // `entry` is none for a removal, and `base` is the version that the writer worked from.
 // `was_put` says that the release has PUT the item, whatever amendments came after.
 data ModelEdit { entry: Entry?, base: Int, was_put: Bool = false }
-data ModelRelease { opened_in: Int = 0, edits: Map<Text, ModelEdit> = Map() }
+
+data ModelRelease {
+  opened_in: Int = 0,
+  edits: Map<Text, ModelEdit> = Map(),
+  ticks: Map<model.Passage, model.Reach> = Map(),
+}
 
 // Terse texts are so few that a wording often comes back, and they seldom block a commit.
 type Texts = varied | terse
 
 // `commits` has the items that each commit put or removed, and `listed` has each kind of line that
-// a preview has had.
+// a preview has had. `old_ticks` has what digests have made of earlier ticks.
 type Run {
   rng: random.Rng,
   texts: Texts,
@@ -23,6 +28,7 @@ type Run {
   releases: List<ModelRelease> = [ModelRelease {}, ModelRelease {}],
   commits: List<List<Text>> = [],
   listed: Set<Text> = Set(),
+  old_ticks: Set<Text> = Set(),
 }
 
 fn Run.version(self) -> Int { @commits.size }
@@ -251,15 +257,57 @@ fn Run.check_changes(edit self, draft: Site) -> model.Digest {
   digest
 }
 
-fn Run.check_digest(edit self, draft: Site) {
-  digest = @check_changes(draft)
+fn Run.check_digest(edit self, who: Size, draft: Site, digest: model.Digest) {
   everyone = model.audiences.filter(it => {
     @live.entries.has("audience/{it}") or draft.entries.has("audience/{it}")
   })
 
   reply = @desk.digest("r")
   expect reply.lines()[0] == "OK end"
-  digest.check(reply.lines()[1..], everyone)
+  digest.check(reply.lines()[1..], everyone, @releases[who].ticks)
+}
+
+// Reads the digest, and then ticks some numbers, which it may not have, or else unticks them all.
+fn Run.read_and_tick(edit self, who: Size) {
+  draft = @draft(who)
+  if not draft.can_be_expanded() {
+    stamp = @desk.stamp("r")
+    refusal = @desk.send("CHANGES r {stamp}")
+    expect refusal.starts_with("ERR blocked ")
+    for request in ["DIGEST r {stamp}", "TICK r {stamp} 1"] {
+      expect @desk.send(request) == refusal
+    }
+
+    return
+  }
+
+  digest = @check_changes(draft)
+  @check_digest(who, draft, digest)
+  for passage, reach in digest.passages {
+    ticked = @releases[who].ticks.get(passage) else continue
+    @old_ticks.add(if ticked == reach { "kept" } else { "listed again" })
+  }
+
+  count = digest.passages.size
+  (first, last) = if @rng.below(2) == 0 {
+    (1, count)
+  } else {
+    (@rng.below(count + 2), @rng.below(count + 2))
+  }
+
+  if @rng.below(10) == 0 {
+    expect @desk.send("UNTICK r") == "OK"
+    @releases[who].ticks.clear()
+  } else if 1 <= first <= last <= count {
+    expect @desk.tick("r", "{first} {last}") == "OK"
+    for passage in digest.passages.keys()[first - 1..last] {
+      @releases[who].ticks[passage] = digest.passages[passage]
+    }
+  } else {
+    expect @desk.tick("r", "{first} {last}").starts_with("ERR bad ")
+  }
+
+  @check_digest(who, draft, digest)
 }
 
 // `command` is a READ or a VIEW, without its page and its audience.
@@ -281,12 +329,9 @@ fn Run.finish(edit self, who: Size) {
   draft = @draft(who)
   found = @check_preview(who, draft)
   if draft.can_be_expanded() {
-    @check_digest(draft)
+    digest = @check_changes(draft)
+    @check_digest(who, draft, digest)
     check_pages(edit @desk, "VIEW r", "OK", draft)
-  } else {
-    stamp = @desk.stamp("r")
-    refusal = @desk.send("CHANGES r {stamp}")
-    expect refusal.starts_with("ERR blocked ") and @desk.send("DIGEST r {stamp}") == refusal
   }
 
   reply = @desk.commit("r")
@@ -356,6 +401,20 @@ test "stale marks agree with the model, as snippets are written out, changed and
   set_time_limit(120s)
   run = play(u64(each(0..12)), samples.full_site(), 1_000, :terse)
   expect run.listed.has("stale") and run.listed.has("cleared")
+}
+
+test "ticks agree with the model, as one writer keeps editing and the other keeps publishing" {
+  set_time_limit(120s)
+  var run = play(u64(each(0..8)), samples.full_site(), 60, :terse)
+  for _ in 0..400 {
+    who = run.rng.below(2)
+    run.desk.writer = "writer-{who}"
+    run.make_an_edit(who)
+    run.read_and_tick(who)
+    if run.rng.below(if who == 0 { 15 } else { 2 }) == 0 { run.finish(who) }
+  }
+
+  expect run.old_ticks.keys().sorted() == ["kept", "listed again"]
 }
 
 // `stet test --for 5m` gives this one new seeds.

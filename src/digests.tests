@@ -1,3 +1,4 @@
+import ./commands
 import ./desk { Desk }
 import ./shorter_notice { on_phones, on_tvs }
 
@@ -298,4 +299,13 @@ test "a TICK that doesn't fit ticks nothing, and ticks take none of the edits' r
   expect desk.send("PUT r snippet/unused\n" + "x".repeat(15 << 20)) == "OK"
   expect desk.send("UNTICK r") == "OK"
   expect desk.tick("r", "70") == "OK"
+}
+
+test "a selection isn't saved once its stamp is outdated" {
+  var desk = shorter_notice.desk()
+  release = ReleaseId { writer: "ann", name: "r" }
+  selection = select(desk.state, release, desk.state.stamp(release), 1, 2)
+  expect desk.send("DISCARD r") == "OK"
+  desk.draft("r", ["snippet/days\n14 days"])
+  expect commands.tick(edit desk.state, selection) fails Rejection { code: :outdated, .. }
 }

@@ -3,6 +3,7 @@ import tasks
 import server/scenarios {
   close, power_loss, set_disk_fault, start, wait, write_bytes, write_bytes_until,
 }
+import ./shorter_notice { on_phones, on_tvs }
 
 with scenarios
 
@@ -321,5 +322,89 @@ test "a commit that finds the disk full publishes nothing, and can be sent again
 
     set_disk_fault(:ok)
     expect send("ann", "COMMIT r {stamp}") == "OK 1\npage a 1"
+  })
+}
+
+// Returns the stamp of Ann's release.
+fn prepare_shorter_notice() -> Text {
+  first = prepare("ann", shorter_notice.site.map(item => item[..]))
+  expect send("ann", "COMMIT r {first}").starts_with("OK 1\n")
+  prepare("ann", ["snippet/days\n14 days"])
+}
+
+test "ticks, and their removal, survive a power failure" {
+  with_server(() => {
+    stamp = prepare_shorter_notice()
+    expect send("ann", "TICK r {stamp} 1") == "OK"
+
+    power_loss()
+    start([])
+    sign_in("second", "ann")
+    expect send("second", "DIGEST r {stamp}") == "OK end\n{on_tvs}"
+    expect send("second", "UNTICK r") == "OK"
+
+    power_loss()
+    start([])
+    sign_in("third", "ann")
+    expect send("third", "DIGEST r {stamp}") == "OK end\n{on_phones}\n{on_tvs}"
+    expect send("third", "TICK r {stamp} 1") == "OK"
+    expect send("third", "COMMIT r {stamp}").starts_with("OK 2\n")
+  })
+}
+
+test "whatever fails, a TICK ticks all of its passages or none, and a confirmed one stays" {
+  with_server(() => {
+    stamp = prepare_shorter_notice()
+    reply = simulate(() => send("ann", "TICK r {stamp} 1 2"))
+
+    wait(10s)
+    sign_in("after", "ann")
+    digest = send("after", "DIGEST r {stamp}")
+    expect digest == "OK end" or (reply != "OK" and digest == "OK end\n{on_phones}\n{on_tvs}")
+  })
+}
+
+test "when two connections tick at once, both ticks are kept" {
+  with_server(() => {
+    stamp = prepare_shorter_notice()
+    for connection in ["1", "2"] { sign_in(connection, "ann") }
+    replies = simulate(only: [], () => tasks.map(["1", "2"], n => send(n, "TICK r {stamp} {n}")))
+    expect replies == ["OK", "OK"]
+    expect send("ann", "DIGEST r {stamp}") == "OK end"
+  })
+}
+
+test "a tick that races with a commit never hides the audience that it brings" {
+  with_server(() => {
+    stamp = prepare_shorter_notice()
+    theirs = prepare("bo", ["audience/tv.gold.eu.en"])
+    (commit, tick) = simulate(
+      only: [],
+      () => tasks.all(
+        () => send("bo", "COMMIT r {theirs}"),
+        () => send("ann", "TICK r {stamp} 1 2"),
+      ),
+    )
+    expect commit.starts_with("OK 2\n") and (tick == "OK" or tick.starts_with("ERR outdated "))
+    on_us_phones = on_phones.replace(".*.*\n", ".us.*\n")
+    expect send("ann", "DIGEST r 2.{stamp.trim_prefix("1.")}")
+      == if tick == "OK" { "OK end\n{on_tvs}" } else { "OK end\n{on_us_phones}\n{on_tvs}" }
+  })
+}
+
+test "a tick that races with a discard never reaches the next release of that name" {
+  with_server(() => {
+    stamp = prepare_shorter_notice()
+    sign_in("other", "ann")
+    _ = simulate(
+      only: [],
+      () => tasks.all(
+        () => send("ann", "TICK r {stamp} 1 2"),
+        () => ["DISCARD r", "OPEN r"].map(request => send("other", request)),
+      ),
+    )
+    expect send("ann", "PUT r snippet/days\n14 days\n.") == "OK"
+    reopened = send("ann", "PREVIEW r").words().get(1) else panic("a preview has a stamp")
+    expect send("ann", "DIGEST r {reopened}") == "OK end\n{on_phones}\n{on_tvs}"
   })
 }

@@ -309,11 +309,13 @@ pub fn Digest.add(edit self, page: Text, kind: Text, group: [Text], diff_lines: 
   }
 }
 
-// Checks the lines of a reply to DIGEST, after its status line.
-pub fn Digest.check(self, reply_lines: [Str], everyone: [Text]) {
+// Checks the lines of a reply to DIGEST, after its status line. `ticks` has each passage as it was
+// when it was last ticked.
+pub fn Digest.check(self, reply_lines: [Str], everyone: [Text], ticks: Map<Passage, Reach>) {
   var rest = reply_lines.reversed()
   for at, passage in @passages.keys() {
     reach = @passages[passage]
+    if ticks.get(passage) == reach { continue }
     expect rest.pop() == "passage {at + 1} {passage.kind}"
     for group, names in reach.keys().sorted().group_by(page => reach[page].keys().sorted()) {
       expect rest.pop() == "pages {names.join(" ")}"

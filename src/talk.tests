@@ -34,6 +34,7 @@ fn random_request(edit rng: Rng, release: Str, version: Int) -> Text {
     model.request("AMEND {release} {id}{base}", text),
     "REMOVE {release} {id}{base}",
     "REVERT {release} {id}",
+    "UNTICK {release}",
   ])
 }
 
@@ -63,6 +64,9 @@ fn worlds_with_a_site() -> Worlds {
   Worlds { with_ann: copy desk, without_ann: desk }
 }
 
+// A refusal has none, so this makes one up.
+fn stamp_in(preview: Str) -> Text { preview.lines()[0].strip_prefix("OK ") else "1.1" }
+
 test "no reply to a reader or to another writer depends on my releases" {
   set_time_limit(120s)
   var rng = random.new(u64(each(0..20))), worlds = worlds_with_a_site()
@@ -71,12 +75,16 @@ test "no reply to a reader or to another writer depends on my releases" {
     outsider = samples.pick(edit rng, outsiders)
     request = random_request(edit rng, release, worlds.with_ann.state.version)
     match rng.below(12) {
-      0..=4 => _ = worlds.send_as_ann(request)
+      0..=4 => {
+        _ = worlds.send_as_ann(request)
+        stamp = stamp_in(worlds.send_as_ann("PREVIEW {release}"))
+        _ = worlds.send_as_ann("TICK {release} {stamp} {rng.between(1, 3)}")
+      }
       5..=10 => _ = worlds.send_to_both(outsider, request)
       else => {
-        preview = worlds.send_to_both(outsider, "PREVIEW {release}")
-        stamp = preview.lines()[0].strip_prefix("OK ") else "1.1"
+        stamp = stamp_in(worlds.send_to_both(outsider, "PREVIEW {release}"))
         _ = worlds.send_to_both(outsider, "CHANGES {release} {stamp}")
+        _ = worlds.send_to_both(outsider, "TICK {release} {stamp} {rng.between(1, 3)}")
         _ = worlds.send_to_both(outsider, "DIGEST {release} {stamp}")
         _ = worlds.send_to_both(outsider, "COMMIT {release} {stamp}")
       }
