@@ -1,9 +1,10 @@
-// A site that is within the limits has to be previewed, however its audiences differ. This gives
-// 5,000 articles 200 texts each, with each kind of thing that a preview keeps for a page.
+// A site that is within the limits has to be previewed and digested, however its audiences differ.
+// This gives 5,000 articles 200 texts each, with each kind of thing that a preview keeps for a
+// page.
 //
 // It takes minutes, so the gate leaves it out. README.md says how to run it.
 import server/listener
-import /test/client { as_writer, publish, with_server }
+import /test/client { as_writer, ask, publish, stamp_of, with_server }
 
 const article_count = 5_000
 const region_count = 200
@@ -34,6 +35,13 @@ fn publish_all(edit writer: listener.Connection) {
       panic("not every page changed")
     }
   }
+
+  // A sentence that reads 200 ways can be ticked off whole.
+  sentence = by_region(n => "Write to {n}.")
+  for request in ["OPEN r", "PUT r snippet/footer\n{sentence}\n."] { _ = ask(edit writer, request) }
+  stamp = stamp_of(edit writer, "r")
+  _ = ask(edit writer, "TICK r {stamp} 1 {region_count}")
+  if ask(edit writer, "DIGEST r {stamp}").size != 1 { panic("a passage isn't ticked") }
 }
 
 fn main() {

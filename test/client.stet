@@ -22,11 +22,20 @@ pub fn ask(edit client: listener.Connection, request: Str) -> List<Text> {
   lines
 }
 
+pub fn check(edit writer: listener.Connection, request: Str, expected: Str) {
+  reply = ask(edit writer, request).join("\n")
+  if reply != expected { panic("{request} gave: {reply}") }
+}
+
+pub fn stamp_of(edit writer: listener.Connection, release: Str) -> Text {
+  ask(edit writer, "PREVIEW {release}")[0].trim_prefix("OK ")
+}
+
 // Returns the number of changed pages.
 pub fn publish(edit writer: listener.Connection, items: [(Text, Text)]) -> Int {
   _ = ask(edit writer, "OPEN r")
   for (id, text) in items { _ = ask(edit writer, "PUT r {id}\n{text}\n.") }
-  stamp = ask(edit writer, "PREVIEW r")[0].trim_prefix("OK ")
+  stamp = stamp_of(edit writer, "r")
   _ = ask(edit writer, "CHANGES r {stamp}")
   ask(edit writer, "COMMIT r {stamp}").count(line => line.starts_with("page "))
 }

@@ -1,10 +1,11 @@
 // Runs the built server at full size, for what a simulation can't show: 1,000 audiences, a release
-// of 5,000 edits, the largest page, readers during a commit, and a restart.
+// of 5,000 edits, the largest page, a digest and its ticks, readers during a commit, and a
+// restart.
 //
 // This starts in an empty folder, with the program's path in PROGRAM and a free port in PORT.
 import tasks
 import server/listener
-import ./client { as_writer, ask, publish, with_client, with_server }
+import ./client { as_writer, ask, check, publish, stamp_of, with_client, with_server }
 
 const article_count = 5_000
 
@@ -56,6 +57,42 @@ fn read_through_commit(edit reader: listener.Connection) {
   panic("the commit never went live")
 }
 
+// Opens a release that changes the footer's sentence, and ticks its two passages.
+fn tick_footer(edit writer: listener.Connection) {
+  (id, text) = footer("Leave")
+  for request in ["OPEN read", "PUT read {id}\n{text}\n."] { _ = ask(edit writer, request) }
+  stamp = stamp_of(edit writer, "read")
+  names = "pages {List.filled_by(article_count, n => "a{n}").sorted().join(" ")}"
+  check(
+    edit writer,
+    "DIGEST read {stamp}",
+    [
+      "OK end",
+      "passage 1 edited\n{names}\naudiences d0.*.*.*\n-Press Cancel\n+Press Leave",
+      "passage 2 edited\n{names}\naudiences d1,d2,d3,d4.*.*.*\n-Tap Cancel\n+Tap Leave",
+    ].join("\n"),
+  )
+  _ = ask(edit writer, "TICK read {stamp} 1 2")
+}
+
+// Ticks as many passages as there are articles, each of which every audience sees.
+fn tick_rewrite(edit writer: listener.Connection) {
+  _ = ask(edit writer, "OPEN rewrite")
+  for n in 0..article_count {
+    _ = ask(edit writer, "PUT rewrite article/a{n}\nMoved to {n}.\n" + `{{> footer}}` + "\n.")
+  }
+
+  stamp = stamp_of(edit writer, "rewrite")
+  _ = ask(edit writer, "TICK rewrite {stamp} 1 {article_count}")
+}
+
+fn check_all_ticked(edit writer: listener.Connection) {
+  for release in ["read", "rewrite"] {
+    stamp = stamp_of(edit writer, release)
+    check(edit writer, "DIGEST {release} {stamp}", "OK end")
+  }
+}
+
 fn change_footer(edit writer: listener.Connection) {
   if publish(edit writer, [footer("Cancel")]) != article_count { panic("not every page changed") }
 }
@@ -67,10 +104,14 @@ fn main() {
     _ = tasks.map_index(21, n => {
       if n == 0 { as_writer(port, change_footer) } else { with_client(port, read_through_commit) }
     })
+
+    as_writer(port, tick_footer)
+    as_writer(port, tick_rewrite)
   })
 
   with_server(port, () => {
     with_client(port, read_through_commit)
     as_writer(port, publish_largest_page)
+    as_writer(port, check_all_ticked)
   })
 }

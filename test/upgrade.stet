@@ -6,18 +6,19 @@
 // version 2.
 import io
 import server/listener
-import ./client { as_writer, ask, publish, with_server }
+import ./client { as_writer, ask, check, publish, with_server }
 
 const old_data = embed "old_data/"
-
-fn check(edit writer: listener.Connection, request: Str, expected: Str) {
-  reply = ask(edit writer, request).join("\n")
-  if reply != expected { panic("{request} gave: {reply}") }
-}
 
 fn after_upgrade(edit writer: listener.Connection) {
   check(edit writer, "STALE", "OK 2\narticle/leave@de")
   check(edit writer, "PREVIEW longer", "OK 2.14\npage cancel 2")
+
+  // It has no ticks, and can take some.
+  digest = ask(edit writer, "DIGEST longer 2.14")
+  if digest.count(line => line.starts_with("passage ")) != 2 { panic("a passage is left out") }
+  check(edit writer, "TICK longer 2.14 1 2", "OK")
+  check(edit writer, "DIGEST longer 2.14", "OK end")
 
   // Its stamp was 2.16, from a preview that had no such last line.
   check(edit writer, "PREVIEW back", "OK 2.17\npage leave 1\ncleared article/leave@de")
