@@ -118,6 +118,9 @@ pub fn write(edit state: State, writer: Str, request: Write) -> Text {
 
 // The selection was worked out from an earlier State, so this checks that it still applies.
 pub fn tick(edit state: State, selection: Selection) -> Text {
+  claim if succeeds and (old state).is_valid() { state.is_valid() and state.follows(old state) }
+  claim state.publishes_the_same_as(old state)
+
   state.check_stamp(selection.release, selection.stamp)
   state.releases.tick(selection.release, selection.ticks)
   wire.ok()

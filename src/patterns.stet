@@ -57,6 +57,8 @@ fn cover(group: [Audience], outsiders: [Audience]) -> List<Pattern> {
   if strays.is_empty() { return [pattern] }
 
   (attribute, values) = choose_split(group)
+
+  // allow(may-not-terminate): both parts are smaller, and a group has 2,000 audiences at most
   cover(group.filter(it => values.has(it.value_of(attribute))), strays)
     + cover(group.filter(it => not values.has(it.value_of(attribute))), strays)
 }

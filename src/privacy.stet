@@ -6,6 +6,7 @@
 // requests gets the same reply or refusal, and leaves the States looking alike.
 import ./audiences { Audience }
 import ./commands
+import ./digests { Selection }
 import ./items { ItemId }
 import ./names { Name }
 import ./protocol { Query, Write }
@@ -21,6 +22,12 @@ pub fn my_write_shows_to_nobody_else(edit state: State, me: Str, request: Write,
   claim if succeeds and other != me { state.looks_alike_to(other, old state) }
 
   _ = commands.write(edit state, me, request)
+}
+
+pub fn my_tick_shows_to_nobody_else(edit state: State, selection: Selection, other: Str) {
+  claim if succeeds and other != selection.release.writer { state.looks_alike_to(other, old state) }
+
+  _ = commands.tick(edit state, selection)
 }
 
 // ## Reads and queries
@@ -45,7 +52,11 @@ pub fn queries_agree(one: State, other: State, writer: Str, request: Query) -> B
   claim result
 
   proof if request is :releases { releases.names_agree(one.releases, other.releases, writer) }
-  proof if request is :get(_, some(name)) | :edits(name) | :changes(name, _) | :view(name, _, _) {
+  proof if request is :get(_, some(name))
+      | :edits(name)
+      | :changes(name, _)
+      | :digest(name, _)
+      | :view(name, _, _) {
     releases.edits_agree(one.releases, other.releases, ReleaseId { writer, name })
   }
 
@@ -200,6 +211,44 @@ fn removals_agree(
     request else panic("it's another kind of write")
   releases.counts_agree(one.releases, other.releases, ReleaseId { writer, name })
   (write_outcome(edit one, writer, request), write_outcome(edit other, writer, request))
+}
+
+// ## The two halves of a tick
+
+type Choice = selected(Selection) | refused(Rejection)
+
+fn choice(state: State, release: ReleaseId, stamp: Stamp, first: Int, last: Int) -> Choice {
+  :selected(digests.select(state, release, stamp, first, last) catch rejection {
+    return :refused(rejection)
+  })
+}
+
+pub fn selections_agree(
+  one: State,
+  other: State,
+  release: ReleaseId,
+  stamp: Stamp,
+  first: Int,
+  last: Int,
+) -> (Choice, Choice) fails nothing {
+  proved require one.looks_alike_to(release.writer, other)
+  claim identical(result.0, result.1)
+
+  proof releases.edits_agree(one.releases, other.releases, release)
+  (choice(one, release, stamp, first, last), choice(other, release, stamp, first, last))
+}
+
+fn tick_outcome(edit state: State, selection: Selection) -> Outcome {
+  :replied(commands.tick(edit state, selection) catch rejection { return :refused(rejection) })
+}
+
+pub fn ticks_agree(edit one: State, edit other: State, selection: Selection) -> (Outcome, Outcome)
+    fails nothing {
+  proved require one.looks_alike_to(selection.release.writer, other)
+  claim result.0 == result.1
+  claim result.0 is :refused(_) or one.looks_alike_to(selection.release.writer, other)
+
+  (tick_outcome(edit one, selection), tick_outcome(edit other, selection))
 }
 
 // ## The two halves of a commit

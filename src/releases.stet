@@ -158,6 +158,12 @@ pub spec fn Releases.lack_just(self, id: ReleaseId, before: Releases) -> Bool {
       @releases.row(key)
         == if key.0 == id.writer and key.1 == id.name { none } else { before.releases.row(key) }
     })
+    and (every key: (Text, Text) {
+      identical(
+        @ticks.row(key),
+        if key.0 == id.writer and key.1 == id.name { none } else { before.ticks.row(key) },
+      )
+    })
     and every key: (Text, Text, Text) {
       @edits.row(key)
         == if key.0 == id.writer and key.1 == id.name { none } else { before.edits.row(key) }
@@ -288,6 +294,9 @@ pub fn Releases.ticks_of(self, id: ReleaseId) -> Ticks { @ticks.get(id.key()) el
 
 // This leaves the revision alone, since a tick outdates no stamp.
 pub fn Releases.tick(edit self, id: ReleaseId, take latest: Ticks) {
+  claim if (old self).is_valid() { @is_valid() and @follows(old self) }
+  claim @differ_only_for(id.writer, old self)
+
   @check_open(id)
   latest.add_earlier(@ticks_of(id))
   latest.check_room()
@@ -295,6 +304,9 @@ pub fn Releases.tick(edit self, id: ReleaseId, take latest: Ticks) {
 }
 
 pub fn Releases.untick(edit self, id: ReleaseId) {
+  claim if (old self).is_valid() { @is_valid() and @follows(old self) }
+  claim @differ_only_for(id.writer, old self)
+
   @check_open(id)
   @ticks.remove(id.key())
 }
@@ -335,6 +347,9 @@ pub spec fn Releases.look_alike_to(self, writer: Str, other: Releases) -> Bool {
   @last_revisions.row(writer) == other.last_revisions.row(writer)
     and (every key: (Text, Text) {
       key.0 != writer or @releases.row(key) == other.releases.row(key)
+    })
+    and (every key: (Text, Text) {
+      key.0 != writer or identical(@ticks.row(key), other.ticks.row(key))
     })
     and every key: (Text, Text, Text) { key.0 != writer or @edits.row(key) == other.edits.row(key) }
 }
