@@ -19,6 +19,10 @@ pub data Passage { kind: Kind, removed: Text = "", added: Text = "" }
 // On each of these pages, just these audiences see a passage.
 pub data Group { pages: List<Name>, audiences: List<Audience> }
 
+pub spec fn reaches(groups: [Group], article: Name, audience: Audience) -> Bool {
+  any group in groups { group.pages.has(article) and group.audiences.has(audience) }
+}
+
 // Returns the passages in the diff's order, along with any repeats.
 pub fn between(before: Text?, after: Text?) -> List<Passage> {
   if before == after { return [] }

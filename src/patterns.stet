@@ -4,8 +4,17 @@ import ./audiences { Attribute, Audience }
 // An audience matches if each of its attributes has one of these values.
 data Pattern { devices: Set<Text>, plans: Set<Text>, regions: Set<Text>, languages: Set<Text> }
 
+// Whether each of the audience's values is one that some member has too.
+spec fn blends_in(audience: Audience, group: [Audience]) -> Bool {
+  every attribute in Attribute.all {
+    any member in group { member.value_of(attribute) == audience.value_of(attribute) }
+  }
+}
+
 // The smallest pattern that all of the group match.
 fn Pattern.of(group: [Audience]) -> Pattern {
+  claim every audience: Audience { result.matches(audience) == blends_in(audience, group) }
+
   Pattern {
     devices: values_in(group, :device),
     plans: values_in(group, :plan),
@@ -15,6 +24,10 @@ fn Pattern.of(group: [Audience]) -> Pattern {
 }
 
 fn values_in(group: [Audience], attribute: Attribute) -> Set<Text> {
+  claim every value: Text {
+    result.has(value) == any member in group { member.value_of(attribute) == value }
+  }
+
   var values = Set<Text>()
   for audience in group { values.add(audience.value_of(attribute)) }
 
@@ -52,15 +65,25 @@ fn field(values: Set<Text>, declared: Set<Text>) -> Text {
 
 // Splits the group in two, until no part's pattern matches an outsider.
 fn cover(group: [Audience], outsiders: [Audience]) -> List<Pattern> {
+  claim every member in group { result.count(it => it.matches(member)) == 1 }
+  claim every outsider in outsiders { not result.any(it => it.matches(outsider)) }
+  claim every audience: Audience {
+    if result.any(it => it.matches(audience)) { blends_in(audience, group) }
+  }
+
   pattern = Pattern.of(group)
   strays = outsiders.filter(it => pattern.matches(it))
   if strays.is_empty() { return [pattern] }
 
   (attribute, values) = choose_split(group)
+  inside = group.filter(it => values.has(it.value_of(attribute)))
+  outside = group.filter(it => not values.has(it.value_of(attribute)))
+  prove every audience: Audience {
+    if blends_in(audience, inside) or blends_in(audience, outside) { blends_in(audience, group) }
+  }
 
   // allow(may-not-terminate): both parts are smaller, and a group has 2,000 audiences at most
-  cover(group.filter(it => values.has(it.value_of(attribute))), strays)
-    + cover(group.filter(it => not values.has(it.value_of(attribute))), strays)
+  cover(inside, strays) + cover(outside, strays)
 }
 
 // Picks some of one attribute's values, but not all. Values stay together if the group has them
