@@ -102,6 +102,7 @@ fn page_text(content: Content, page: Name, audience: Audience) -> Text {
 pub fn write(edit state: State, writer: Str, request: Write) -> Text {
   claim if succeeds and (old state).is_valid() { state.is_valid() and state.follows(old state) }
   claim state.publishes_the_same_as(old state)
+  claim if succeeds { state.releases.have_no_new_ticks(old state.releases) }
 
   match request {
     :open(name) => state.releases.open(ReleaseId { writer, name }, state.version)
@@ -128,6 +129,7 @@ pub fn tick(edit state: State, selection: Selection) -> Text {
 
 pub fn commit(edit state: State, approval: Approval) -> Text {
   claim succeeds == (old state).has_stamp(approval.release, approval.review.stamp)
+  claim if succeeds { state.releases.have_no_new_ticks(old state.releases) }
 
   state.publish(approval)
   wire.ok("{state.version}", review_lines(approval.review))

@@ -326,15 +326,48 @@ pub type Selection {
   pub readonly release: ReleaseId,
   pub readonly stamp: Stamp,
   pub readonly ticks: Ticks,
+  pub readonly draft: ProofOnly<Content>,
 }
 
 // `first` and `last` are passages' numbers.
 pub fn select(state: State, release: ReleaseId, stamp: Stamp, first: Int, last: Int) -> Selection {
-  digest = Digest.of(Comparison.as_previewed(state, release, stamp), last) catch Problem(problem) {
-    fail Rejection(:blocked, "{problem}")
+  claim if succeeds {
+    result.release == release
+      and result.stamp == stamp
+      and state.has_stamp(release, stamp)
+      and state.has_draft(release, result.draft)
   }
 
-  Selection { release, stamp, ticks: digest.ticks_for(first, last) }
+  claim if succeeds {
+    every passage: Passage {
+      if result.ticks.has(passage) {
+        is_just_what_changes(result.ticks, passage, state.live, result.draft)
+      }
+    }
+  }
+
+  {
+    comparison = Comparison.as_previewed(state, release, stamp)
+    ticks = Digest.of(comparison, last).ticks_for(first, last)
+    Selection { release, stamp, ticks, draft: proof_only(comparison.after.content) }
+  } catch Problem(problem) {
+    fail Rejection(:blocked, "{problem}")
+  }
+}
+
+// Whether a passage's tick has exactly the pages and audiences for which that passage changes.
+pub spec fn is_just_what_changes(
+  ticks: Ticks,
+  passage: Passage,
+  live: Content,
+  draft: Content,
+) -> Bool {
+  every article: Name {
+    every audience: Audience {
+      ticks.cover(passage, article, audience)
+        == changes_for(live, draft, passage, article, audience)
+    }
+  }
 }
 
 fn Digest.ticks_for(self, first: Int, last: Int) -> Ticks {

@@ -3,16 +3,21 @@
 // A COMMIT is approved on a snapshot and published on a later State, as talk.stet does it. Each
 // State that the store holds `follows` the one before, which `State.rules` proves.
 import ./affected
+import ./audiences { Audience }
 import ./commands
+import ./comparison { Comparison }
 import ./content { Content }
+import ./digests { Digest }
 import ./items { ItemId }
 import ./link_check
 import ./meaning
 import ./names { Name }
+import ./passages { Group, Passage }
 import ./releases { ReleaseId }
 import ./review { Review }
 import ./state { Stamp, State }
 import ./structure
+import ./ticks { Ticks }
 import ./translations
 
 // What holds over one change holds over any number of them.
@@ -175,6 +180,93 @@ pub fn no_published_snippet_includes_itself(
   approval = review.approve(snapshot, release, stamp)
   _ = commands.commit(edit now, approval)
   proof structure.edits_bring_no_cycle(approval.review.draft, now.live, [])
+}
+
+// A digest gives a passage with exactly the pages and audiences for which it changes.
+pub fn a_passage_has_just_its_readers(
+  comparison: Comparison,
+  limit: Int,
+  position: Size,
+) -> (Passage, List<Group>) {
+  claim if succeeds {
+    every article: Name {
+      every audience: Audience {
+        passages.reaches(result.1, article, audience) == digests.changes_for(
+          comparison.before.content, comparison.after.content, result.0, article, audience,
+        )
+      }
+    }
+  }
+
+  digest = Digest.of(comparison, limit)
+  (digest.passage(position), digest.groups(position))
+}
+
+// A digest that ends short of its limit has every passage that changes for anyone.
+pub fn no_passage_is_left_out(
+  comparison: Comparison,
+  limit: Int,
+  passage: Passage,
+  article: Name,
+  audience: Audience,
+) -> Digest {
+  claim if succeeds
+      and digests.changes_for(
+        comparison.before.content, comparison.after.content, passage, article, audience,
+      ) {
+    result.has(passage) or result.size() >= limit
+  }
+
+  digest = Digest.of(comparison, limit)
+  digest
+}
+
+// After a TICK, each tick is as it was, or has just what its passage changes under that stamp.
+pub fn a_tick_keeps_just_what_its_passage_changes(
+  snapshot: State,
+  edit now: State,
+  release: ReleaseId,
+  stamp: Stamp,
+  first: Int,
+  last: Int,
+) -> digests.Selection {
+  proved require snapshot.is_valid(), now.follows(snapshot)
+  claim if succeeds {
+    (old now).has_stamp(release, stamp) and (old now).has_draft(release, result.draft)
+  }
+
+  claim if succeeds {
+    every passage: Passage {
+      now.releases.ticks_of(release).agree_on(passage, (old now).releases.ticks_of(release))
+        or digests.is_just_what_changes(
+          now.releases.ticks_of(release),
+          passage,
+          (old now).live,
+          result.draft,
+        )
+    }
+  }
+
+  proof a_stamp_names_one_preview(snapshot, now, release, stamp)
+  selection = digests.select(snapshot, release, stamp, first, last)
+  _ = commands.tick(edit now, selection)
+  selection
+}
+
+// Whatever has happened since, a tick only hides a passage that changes just what it did then.
+pub fn a_tick_hides_nothing_new(
+  later: Comparison,
+  ticks: Ticks,
+  limit: Int,
+  position: Size,
+) -> Passage? {
+  claim if succeeds and result is some(hidden) {
+    ticks.has(hidden)
+      and digests.is_just_what_changes(ticks, hidden, later.before.content, later.after.content)
+  }
+
+  digest = Digest.of(later, limit)
+  if digest.is_ticked(position, ticks) { digest.passage(position) } else { none }
 }
 
 // A new server starts as main.stet starts it.

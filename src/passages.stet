@@ -23,8 +23,23 @@ pub spec fn reaches(groups: [Group], article: Name, audience: Audience) -> Bool 
   any group in groups { group.pages.has(article) and group.audiences.has(audience) }
 }
 
+spec fn lines_of(rows: [diff.Row], kind: diff.ChangeKind) -> [u8] {
+  rows.flat_map(row => if row.kind == kind { row.text } else { [] })
+}
+
 // Returns the passages in the diff's order, along with any repeats.
 pub fn between(before: Text?, after: Text?) -> List<Passage> {
+  // Between them they have each line that the diff removes or adds, and no other.
+  spec rows = diff.lines(before else "", after else "", context_lines)
+  claim if before is not none and after is not none and before != after {
+    result.flat_map(it => it.removed.bytes) == lines_of(rows, :removed)
+      and result.flat_map(it => it.added.bytes) == lines_of(rows, :added)
+  }
+
+  claim if (before is none) != (after is none) {
+    result is [whole] and whole.removed == (before else "") and whole.added == (after else "")
+  }
+
   if before == after { return [] }
   kind = Kind.of(before, after)
   if kind is not :edited {
@@ -32,7 +47,10 @@ pub fn between(before: Text?, after: Text?) -> List<Passage> {
   }
 
   var found = List<Passage>(), is_in_run = false
-  for row in diff.lines(before else "", after else "", context_lines) {
+  for done, row in diff.lines(before else "", after else "", context_lines) {
+    invariant found.flat_map(it => it.removed.bytes) == lines_of(rows[..done], :removed)
+    invariant found.flat_map(it => it.added.bytes) == lines_of(rows[..done], :added)
+
     if row.kind is :same | :collapsed {
       is_in_run = false
       continue

@@ -3,6 +3,7 @@
 import server/store
 import ./items { Item, ItemId, SnippetWording }
 import ./names { Name }
+import ./passages { Passage }
 import ./rejection { Rejection }
 import ./ticks { Ticks }
 
@@ -292,10 +293,26 @@ fn Releases.new_revision(edit self, writer: Str) -> Int {
 
 pub fn Releases.ticks_of(self, id: ReleaseId) -> Ticks { @ticks.get(id.key()) else Ticks() }
 
+// Whether each release's ticks are as they were, or else gone.
+pub spec fn Releases.have_no_new_ticks(self, before: Releases) -> Bool {
+  every key: (Text, Text) {
+    @ticks.row(key) is none or identical(@ticks.row(key), before.ticks.row(key))
+  }
+}
+
 // This leaves the revision alone, since a tick outdates no stamp.
 pub fn Releases.tick(edit self, id: ReleaseId, take latest: Ticks) {
   claim if (old self).is_valid() { @is_valid() and @follows(old self) }
   claim @differ_only_for(id.writer, old self)
+  claim @ticks.differs_only_at(old @ticks, (id.writer, id.name))
+  claim if succeeds {
+    every passage: Passage {
+      @ticks_of(id).agree_on(
+        passage,
+        if (old latest).has(passage) { old latest } else { (old self).ticks_of(id) },
+      )
+    }
+  }
 
   @check_open(id)
   latest.add_earlier(@ticks_of(id))
