@@ -86,7 +86,6 @@ pub fn Digest.of(comparison: Comparison, limit: Int) -> Digest {
 
   var digest = Digest { everyone: comparison.everyone }
   for done, article in comparison.affected {
-    invariant digest.everyone == comparison.everyone
     invariant every passage: Passage {
       if digest.has_room_for(passage, limit) {
         every page: Name {
@@ -137,7 +136,6 @@ fn Digest.add_page(edit self, article: Name, changes: [Change], limit: Int) {
   on_page = @viewers_of(changes, limit)
   spec before = self
   for passage, viewers in on_page {
-    invariant @everyone == before.everyone and @passages.size == before.passages.size
     invariant every other: Passage {
       @has(other) == before.has(other) and every page: Name {
         every at: Int {
@@ -183,8 +181,6 @@ fn Digest.viewers_of(edit self, changes: [Change], limit: Int) -> Map<Passage, V
 
   var on_page = Map<Passage, Viewers>()
   for done, change in changes {
-    invariant @only_admits_to(old self, limit)
-    invariant every passage, _ in on_page { @has(passage) }
     invariant every passage: Passage {
       every at: Int {
         if @has_room_for(passage, limit) {

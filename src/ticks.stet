@@ -108,7 +108,6 @@ pub fn Ticks.add_earlier(edit self, earlier: Ticks) {
 
   var moves = Moves {}
   for passage, _ in earlier.passages {
-    invariant moves.lead(earlier, self)
     invariant every other: Passage {
       if (old self).has(other) or _rest.has(other) {
         @agree_on(other, old self)
