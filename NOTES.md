@@ -51,6 +51,7 @@ None.
 - A digest's cursor goes on after the last passage that was given, so it also gives any later ones
   that have been unticked since. CHANGES and DIGEST refuse each other's later cursors as `bad`.
 - A reply to DIGEST never splits a passage, so its last one may take it well past 1 MiB.
+- Each TICK saves all of its release's ticks again, and other writes wait while it does.
 - TICK is refused for the first of these that applies: `missing`, `outdated`, `blocked`, `bad` for a
   number that the digest doesn't have, and `full`.
 - A preview, a digest, a tick or a commit that needs over 4 GiB of memory ends its connection, and

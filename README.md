@@ -114,6 +114,46 @@ Its translations count as made from the snippets as they then stand, live or in 
 gets a copy of the ones that it writes out, so the store needs room for those. To go back to that
 build takes a backup.
 
+## Reading each change once
+CHANGES repeats a shared sentence for every page that has it. DIGEST gives it once:
+
+    > DIGEST r 1.12
+    OK end
+    passage 1 edited
+    pages a b
+    audiences phone.*.*.*
+    pages c
+    audiences phone.gold.*.*
+    -Tap Cancel within 30 days.
+    +Tap Cancel within 14 days.
+    .
+
+A *passage* is a run of removed and added lines in one of CHANGES' diffs, and has that change's
+kind. A page that's added or removed is one passage, even with no lines. Passages of the same kind
+and lines are one, and they're numbered in the order in which CHANGES first shows them. **Only
+CHANGES shows where in a page a passage is, and how often.** So a tick also stays if its passage
+moves within a page, or comes there once more.
+
+Pages on which the same audiences see a passage share a `pages` line. A pattern such as
+`console,tv.*.*.en` stands for the audiences that match it, of those declared live or in the
+release. A field is `*` if it has every value that those have there. Where one pattern would match
+an outsider there are several, and each of the group matches just one.
+
+TICK ticks off what you've read, and DIGEST then leaves it out. The others keep their numbers. A
+passage counts as ticked exactly while the same audiences see it on the same pages as when it was
+last ticked. Otherwise it's listed again, whole, even if its patterns read as before. Ticks outlast
+edits, other commits and restarts, and go with their release. COMMIT needs none.
+
+A release's ticks may take 16 MiB, apart from its edits. A refused TICK ticks nothing. These count:
+- For each ticked passage, the bytes of its lines with their line breaks, and 64 for each of its
+  `pages` lines. Ticking it again replaces that. It still counts if it leaves the digest, until
+  UNTICK.
+- For each different list of pages or of audiences, however many ticks share it, the bytes of its
+  names and one more for each. Audiences count by their full names, and not as patterns.
+
+If any part of CHANGES' walk would be `blocked`, so are DIGEST and TICK. Other problems don't stop
+them. Data from a build without ticks opens with none. To go back to that build takes a backup.
+
 ## Commands
 A reply is a status line, any lines of data and a dot. The text after a PUT or an AMEND is also
 lines and then a dot. In both, a line that begins with a dot gets a second one. VERSION is the number
@@ -133,9 +173,13 @@ of commits so far.
 | `VIEW release page audience` | `OK` and the page as the release has it |
 | `PREVIEW release` | `OK STAMP`, and lines `problem …`, `page name change-count`, `stale id` and `cleared id` |
 | `CHANGES release cursor` | `OK next-cursor` or `OK end`, and up to 100 changes, each with its audiences and a unified diff. The first cursor is the STAMP |
+| `DIGEST release cursor` | `OK next-cursor` or `OK end`, and the next 100 passages that aren't ticked, or fewer once it has reached 1 MiB. The first cursor is the STAMP |
+| `TICK release STAMP FIRST [LAST]` | `OK`, having ticked that passage, or all from FIRST to LAST. A number that the digest doesn't have, or a LAST below FIRST, is `bad` |
+| `UNTICK release` | `OK`, having removed all of its ticks |
 | `COMMIT release STAMP` | `OK VERSION`, and the preview's lines. The release is then gone |
 
-A stamp and its cursors are outdated by any edit to the release, and by anyone's commit.
+A stamp and its cursors are outdated by any edit to the release, and by anyone's commit. TICK and
+UNTICK outdate neither.
 
 A refusal is `ERR code detail`. The code is `bad`, `missing`, `exists`, `full`, `outdated`, `blocked`
 (with the first problem), `down` (the store failed, so check before you retry), `denied` or `unknown`.
@@ -153,7 +197,8 @@ The last two close the connection. These problems block a commit:
 
 A text may have 64 KiB, a release 5,000 edits and 16 MiB, and a writer 100 releases. With 1,000
 audiences, previewing a snippet that 5,000 articles use takes about a second, or from 20 seconds to
-a minute if it gives each of them 200 different texts.
+a minute if it gives each of them 200 different texts. Each DIGEST or TICK walks the whole release,
+and so takes about as long as its preview.
 
 ## What's proved, and what's only tested
 The main claims are in src/guarantees.stet and src/privacy.stet. src/meaning.stet defines what a page
@@ -165,6 +210,16 @@ says to an audience, and src/written_out.stet which snippets a translation write
   some audience. A page's changes list exactly those audiences, each with just the texts that it
   sees, and along with all who see the same change. The pages in a preview that has problems, the
   change counts, the diffs and the cursor, which writes out the audiences' names, are only tested.
+- **Digests.** A digest has each passage with exactly the pages and audiences for which it changes,
+  and leaves none out, up to the number that a reply asks for. A change's passages have just the
+  lines that its diff removes and adds. Each of a group matches just one of its patterns, and no
+  outsider that they're tried against matches any. Where a diff is cut, the numbering, the grouping
+  of pages, the cursor, listing the outsiders and writing the patterns out are only tested.
+- **Ticks.** A TICK keeps just the pages and audiences for which each passage changes under its
+  stamp, and no other command adds or alters a tick. A passage only counts as ticked if it has
+  exactly those. A release's ticks go with it. That TICK ticks the numbers that it was given, that
+  DIGEST skips just the passages which count as ticked, that a tick keeps counting while its passage
+  is the same, and the 16 MiB, are only tested.
 - **Commits.** Whatever is edited or committed after a preview, a commit with its stamp is either
   refused, or publishes every edit that was previewed and nothing else. It's accepted if the stamp is
   current and a fresh preview has no problems, unless the store fails or is full. That it's saved
@@ -189,9 +244,9 @@ says to an audience, and src/written_out.stet which snippets a translation write
 - **Cleared marks.** A preview with no problems lists as cleared exactly the translations that stay
   live and lose their marks when it's committed. Their order is only tested.
 - **Privacy.** Until I commit, every reply to a reader or another writer is the same whatever my
-  releases hold, including stamps and refusals. That leaves out how long a reply takes, and the store
-  running out of room, which writers share. Signing in, and running each command as the writer who
-  signed in, are only tested.
+  releases hold, including ticks, stamps and refusals. That leaves out how long a reply takes, and
+  the store running out of room, which writers share. Signing in, and running each command as the
+  writer who signed in, are only tested.
 
 Where all of these stop:
 - They take the store's tables to work as documented, and say nothing of a request that panics or runs
@@ -208,8 +263,8 @@ It's also checked on every write that the live content changes only along with i
 from that one upgrade.
 
 In the tests, two writers' random releases are compared with a plain model, down to each problem,
-diff and stale mark. Two servers that differ only in one writer's releases are given everyone else's
-random requests, and have to reply alike.
+diff, passage, tick and stale mark. Two servers that differ only in one writer's releases are given
+everyone else's random requests, and have to reply alike.
 
 The scripts in slow/ take minutes, so `stet test` leaves them out. Run each in an empty folder, with
 PROJECT as this folder's path:

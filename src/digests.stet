@@ -6,8 +6,8 @@ import ./meaning
 import ./names { Name }
 import ./pages { Change }
 import ./passages { Group, Passage }
-import ./rejection { Rejection }
 import ./problems { Problem }
+import ./rejection { Rejection }
 import ./releases { ReleaseId }
 import ./state { Stamp, State }
 import ./ticks { Ticks }
