@@ -198,7 +198,7 @@ The last two close the connection. These problems block a commit:
 A text may have 64 KiB, a release 5,000 edits and 16 MiB, and a writer 100 releases. With 1,000
 audiences, previewing a snippet that 5,000 articles use takes about a second, or from 20 seconds to
 a minute if it gives each of them 200 different texts. Each DIGEST or TICK walks the whole release,
-and so takes about as long as its preview.
+and so takes about as long as its preview, and some seconds more with 100,000 ticks.
 
 ## What's proved, and what's only tested
 The main claims are in src/guarantees.stet and src/privacy.stet. src/meaning.stet defines what a page
