@@ -130,6 +130,10 @@ pub fn check_text(id: ItemId, text: Str) {
       if document.only is not none and id is not :article(_) {
         fail Rejection(:bad, "line 1: only is for an article's source")
       }
+
+      if document.moved_to is not none and id is not :article(_) {
+        fail Rejection(:bad, "line 1: moved is for an article's source")
+      }
     }
     :condition(_) => {
       condition = Condition.parse(text) else fail Rejection(:bad, "bad condition")
@@ -157,6 +161,7 @@ pub spec fn is_mentioned(used: ItemId, user: ItemId, text: Str) -> Bool {
   user is not :condition(_) | :audience(_)
     and markup.parsed(text) is some(document)
     and ((document.only is some(condition) and is_in_condition(used, condition))
+      or (document.moved_to is some(name) and used == :article(name))
       or any node in document.nodes { is_in_node(used, node) })
 }
 
@@ -174,7 +179,8 @@ pub spec fn is_in_condition(used: ItemId, condition: Condition) -> Bool {
   used is :condition(name) and condition.mentions(name)
 }
 
-// The snippets and named conditions that a stored text mentions, each once.
+// The snippets and named conditions that a stored text mentions, each once, or the article that it
+// has moved to.
 pub fn mentions(id: ItemId, text: Str) -> List<ItemId> {
   claim every other: ItemId { result.has(other) == is_mentioned(other, id, text) }
 
@@ -182,6 +188,7 @@ pub fn mentions(id: ItemId, text: Str) -> List<ItemId> {
   document = stored_document(text)
   var used = Set<ItemId>()
   if document.only is some(condition) { used.extend(conditions_in(condition)) }
+  if document.moved_to is some(name) { used.add(:article(name)) }
   add_mentions(edit used, document.nodes)
   used.into_list()
 }

@@ -20,12 +20,13 @@ pub spec fn Node.weight(self) -> Int {
   }
 }
 
-// `only` says who may see the page at all.
-pub data Document { only: Condition?, nodes: List<Node> }
+// `only` says who may see the page at all. An article that has moved has nothing but `moved_to`.
+pub data Document { only: Condition? = none, nodes: List<Node> = [], moved_to: Name? = none }
 
 pub data Malformed { line: Int, reason: Text }
 
 pub fn parse(source: Str) -> Document {
+  if moved_to(source) is some(name) { return Document { moved_to: name } }
   var parser = Parser { source, at: source.size - wording(source).size }
   var only: Condition? = none
   if only_line(source) is some(condition) {
@@ -47,8 +48,18 @@ pub fn wording(source: Str) -> Str {
   if only_line(source) is none { source } else { source.cut('\n').1 else "" }
 }
 
-fn only_line(source: Str) -> Str? {
-  (try source.cut('\n').0.trim().strip_prefix(`{{only `)).strip_suffix(`}}`)
+fn only_line(source: Str) -> Str? { inside_line(source.cut('\n').0, `{{only `) }
+
+// A move is a whole text. Anywhere else, the parser takes its tag for a bad one.
+fn moved_to(source: Str) -> Name? {
+  (line, rest) = source.cut('\n')
+  if not (rest else "").is_empty() { return none }
+  Name.of((try inside_line(line, `{{moved `)).trim())
+}
+
+// What follows `opening` in a tag that has the line to itself.
+fn inside_line(line: Str, opening: Str) -> Str? {
+  (try line.trim().strip_prefix(opening)).strip_suffix(`}}`)
 }
 
 type Parser { source: Str, at: Size, last_tag_at: Size = 0 }

@@ -32,6 +32,17 @@ test "an only line isn't part of the wording" {
   expect wording(source) == "Hello\n" and wording("Hello\n") == "Hello\n"
 }
 
+test "a moved line may have spaces just where an only line may" {
+  blanks = ["", " ", "\t", "  "]
+  (before, inner, gap) = (each(blanks), each(blanks), each(blanks))
+  (last, after) = (each(blanks), each(blanks))
+  line = "{before}\{\{{inner}TAG{gap}faq{last}}}{after}\n"
+  is_allowed = parsed(line.replace("TAG", "only")) is not none
+  expect is_allowed == (inner.is_empty() and gap.starts_with(" "))
+  expect parsed(line.replace("TAG", "moved"))
+    == if is_allowed { some(Document { moved_to: "faq" }) } else { none }
+}
+
 fn mistake_in(source: Str) -> Malformed? {
   _ = parse(source) catch mistake { return mistake }
   none
@@ -58,6 +69,7 @@ test "ifs nest 16 deep" {
 }
 
 test "no mix of pieces makes the parser panic" (picks: List<u8>) {
-  pieces = [`{{`, `}}`, `{{if a}}`, `{{else}}`, `{{end}}`, `{{only a}}`, `{{>a}}`, "\n", " ", "é"]
-  _ = parse(picks.map(pick => pieces[pick % 10]).join("")) catch _ { return }
+  tags = [`{{if a}}`, `{{else}}`, `{{end}}`, `{{only a}}`, `{{moved a}}`, `{{>a}}`]
+  pieces = tags[..] + [`{{`, `}}`, "\n", " ", "é"]
+  _ = parse(picks.map(pick => pieces[pick % 11]).join("")) catch _ { return }
 }

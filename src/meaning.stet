@@ -24,6 +24,17 @@ pub spec fn served(content: Content, article: Name, audience: Audience) -> List<
 // This is none if the page is missing or hidden.
 pub spec fn page(content: Content, article: Name, audience: Audience) -> List<u8>? {
   opaque
+  own_page(content, new_name(content, article) else article, audience)
+}
+
+// This is none unless the article has moved.
+pub spec fn new_name(content: Content, article: Name) -> Name? {
+  document(content, :article(article))?.moved_to
+}
+
+// What an article that hasn't moved says.
+pub spec fn own_page(content: Content, article: Name, audience: Audience) -> List<u8>? {
+  opaque
   source = document(content, :article(article)) else return none
   if source.only is some(condition) and not holds(content, condition, audience) { return none }
   nodes = nodes_in(content, :article(article), audience.language)

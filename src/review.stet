@@ -150,7 +150,8 @@ fn Survey.of(comparison: Comparison) -> Survey {
     }
 
     (page, changes) = comparison.compare(article) catch problem {
-      survey.unexpanded.push(problem)
+      // A page has the same problem under each of its names.
+      if survey.unexpanded.size < max_problems { survey.unexpanded.push_unique(problem) }
       continue
     }
 

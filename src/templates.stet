@@ -63,13 +63,23 @@ pub spec fn Template.stands_for(self, content: Content, article: Name, language:
   }
 }
 
-// Returns none if there's no such article. The source's `only` line holds in every language.
+// Returns none if there's no such article. One that has moved has the template of its new name.
 pub fn Template.of(content: Content, article: Name, language: Name) -> Template? fails Problem {
   claim if succeeds { (result is none) == (content.at(:article(article)) is none) }
   claim if succeeds and result is some(template) { template.stands_for(content, article, language) }
 
+  document = items.stored_document(try content.text(:article(article)))
+  new_name =
+    document.moved_to else return Template.of_own(content, article, document.only, language)
+  text = content.text(:article(new_name))
+    else fail Problem.missing(:article(article), :article(new_name))
+  Template.of_own(content, new_name, items.stored_document(text).only, language)
+}
+
+// `rule` is the source's `only` line, which holds in every language.
+fn Template.of_own(content: Content, article: Name, rule: Condition?, language: Name) -> Template
+    fails Problem {
   source = ItemId.article(article)
-  rule = items.stored_document(try content.text(source)).only
   var builder = Builder { content, article, language }
   only: Size? = if rule is some(condition) { builder.ask(source, condition) } else { none }
   parts = builder.include(source, :article(article), 0)
