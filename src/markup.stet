@@ -51,7 +51,7 @@ pub fn wording(source: Str) -> Str {
 fn only_line(source: Str) -> Str? { inside_line(source.cut('\n').0, `{{only `) }
 
 // A move is a whole text. Anywhere else, the parser takes its tag for a bad one.
-fn moved_to(source: Str) -> Name? {
+pub fn moved_to(source: Str) -> Name? {
   (line, rest) = source.cut('\n')
   if not (rest else "").is_empty() { return none }
   Name.of((try inside_line(line, `{{moved `)).trim())

@@ -77,6 +77,63 @@ test "a page can only be removed along with its old names, and those with their 
   expect desk.commit("r") == "ERR blocked broken-link faq cancel#refunds {phone} {tv}"
 }
 
+test "a page that is renamed again has to take its older names along" {
+  var desk = renamed()
+  desk.draft("r", rename("end-plan", "stop").map(item => item[..]))
+  problem = "moved-twice cancel end-plan"
+  expect desk.preview("r") == "problem {problem}"
+  stamp = desk.stamp("r")
+  for request in [
+    "CHANGES r {stamp}",
+    "DIGEST r {stamp}",
+    "TICK r {stamp} 1",
+    "COMMIT r {stamp}",
+    "VIEW r cancel {tv}",
+  ] {
+    expect desk.send(request) == "ERR blocked {problem}"
+  }
+
+  expect desk.send("PUT r {move("cancel", "stop")}") == "OK"
+  expect desk.commit("r") == "OK 3\npage stop 2\nstale article/end-plan@de"
+  for name in ["cancel", "end-plan", "stop"] { expect_the_page(edit desk, "READ {name}", "OK 3") }
+}
+
+test "a page can't move to itself or to one that has moved, and each such move is reported once" {
+  var desk = renamed()
+  cases: List<(List<Text>, Text)> = [
+    ([move("faq", "faq")], "moved-twice faq faq"),
+    ([move("faq", "cancel")], "moved-twice faq cancel"),
+    ([move("a", "b"), move("b", "a")], "moved-twice a b\nproblem moved-twice b a"),
+    ([move("a", "b"), move("b", "c")], "moved-twice a b\nproblem missing article/b article/c"),
+  ]
+  for (moves, listing) in cases {
+    desk.draft("r", moves.map(item => item[..]))
+    expect desk.preview("r") == "problem {listing}"
+    expect desk.send("DISCARD r") == "OK"
+  }
+}
+
+test "a move is checked even if no audience is declared" {
+  var desk = Desk {}
+  desk.draft("r", [move("a", "a")])
+  expect desk.commit("r") == "ERR blocked moved-twice a a"
+}
+
+test "a page can take back its old name" {
+  var desk = renamed()
+  desk.draft("r", rename("end-plan", "cancel").map(item => item[..]))
+  expect desk.commit("r") == "OK 3\nstale article/end-plan@de"
+  expect_the_page(edit desk, "READ {each("cancel", "end-plan")}", "OK 3")
+}
+
+test "a preview lists the first 100 old names that would move twice" {
+  var desk = renamed()
+  moves = List.filled_by(150, n => move("old-{n}", "end-plan"))
+  desk.publish(moves.map(item => item[..]))
+  desk.draft("r", [move("end-plan", "faq")])
+  expect desk.preview("r").count("problem moved-twice ") == 100
+}
+
 test "a moved tag is bad unless it's the whole text of an article's source" {
   var desk = help_center()
   desk.draft("r", [])

@@ -11,6 +11,7 @@ pub type Problem =
   | too_many_audiences
   | cycle(snippets: List<Name>)
   | missing(user: ItemId, used: ItemId)
+  | moved_twice(old_name: Name, new_name: Name)
   | too_large(article: Name)
   | too_deep(article: Name)
   | bad_link(article: Name, start: Text)
@@ -23,6 +24,7 @@ pub Problem is Shown {
       :too_many_audiences => "too-many-audiences"
       :cycle(snippets) => "cycle {snippets.join(" ")}"
       :missing(user, used) => "missing {user} {used}"
+      :moved_twice(old_name, new_name) => "moved-twice {old_name} {new_name}"
       :too_large(article) => "too-large {article}"
       :too_deep(article) => "too-deep {article}"
       :bad_link(article, start) => "bad-link {article} {start}"

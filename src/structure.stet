@@ -3,6 +3,7 @@
 import ./content { Content }
 import ./cycles { Includes }
 import ./items { ItemId }
+import ./markup
 import ./names { Name }
 import ./problems { Problem, max_problems }
 
@@ -16,7 +17,9 @@ pub fn find_problems(draft: Content, edited: [ItemId]) -> List<Problem> {
   if find_cycle(draft, edited) is some(snippets) { found.push(:cycle(snippets)) }
   for id in edited {
     if found.size >= max_problems { break }
-    for problem in missing_around(draft, id) { found.push_unique(problem) }
+    for problem in missing_around(draft, id) + moved_twice_around(draft, id) {
+      found.push_unique(problem)
+    }
   }
 
   found
@@ -31,6 +34,28 @@ fn missing_around(draft: Content, id: ItemId) -> List<Problem> {
   }
 
   pairs.first_items(max_problems).map(((user, used)) => Problem.missing(user, used))
+}
+
+// ## Moves
+
+// An edited article that has moved may be the first of two moves, or the second.
+fn moved_twice_around(draft: Content, id: ItemId) -> List<Problem> {
+  :article(name) = id else return []
+  new_name = moved_to(draft, name) else return []
+  var found = List<Problem>()
+  if moved_to(draft, new_name) is not none { found.push(:moved_twice(name, new_name)) }
+
+  // Only a move mentions an article.
+  for user in draft.users_of(id).first_items(max_problems) {
+    :article(old_name) = user else panic("only an article's source can move")
+    found.push(:moved_twice(old_name, name))
+  }
+
+  found
+}
+
+fn moved_to(content: Content, article: Name) -> Name? {
+  markup.moved_to(try content.text(:article(article)))
 }
 
 // ## Cycles

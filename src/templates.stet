@@ -68,12 +68,13 @@ pub fn Template.of(content: Content, article: Name, language: Name) -> Template?
   claim if succeeds { (result is none) == (content.at(:article(article)) is none) }
   claim if succeeds and result is some(template) { template.stands_for(content, article, language) }
 
-  document = items.stored_document(try content.text(:article(article)))
-  new_name =
-    document.moved_to else return Template.of_own(content, article, document.only, language)
+  asked = items.stored_document(try content.text(:article(article)))
+  new_name = asked.moved_to else return Template.of_own(content, article, asked.only, language)
   text = content.text(:article(new_name))
     else fail Problem.missing(:article(article), :article(new_name))
-  Template.of_own(content, new_name, items.stored_document(text).only, language)
+  target = items.stored_document(text)
+  if target.moved_to is not none { fail Problem.moved_twice(article, new_name) }
+  Template.of_own(content, new_name, target.only, language)
 }
 
 // `rule` is the source's `only` line, which holds in every language.
