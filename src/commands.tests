@@ -16,7 +16,7 @@ data ModelRelease {
 }
 
 // Terse texts are so few that a wording often comes back, and they seldom block a commit.
-type Texts = varied | terse
+type Texts = varied | terse | with_moves
 
 // `commits` has the items that each commit put or removed, and `listed` has each kind of line that
 // a preview has had. `old_ticks` has what digests have made of earlier ticks.
@@ -140,6 +140,7 @@ fn Run.make_an_edit(edit self, who: Size) {
   var entry = match @texts {
     :varied => samples.entry(edit @rng, id)
     :terse => samples.terse_entry(edit @rng, id)
+    :with_moves => samples.entry_or_move(edit @rng, id)
   }
 
   match @rng.below(if id.has('@') { 12 } else { 9 }) {
@@ -148,6 +149,8 @@ fn Run.make_an_edit(edit self, who: Size) {
     2 => {
       // This keeps the live wording, so it may change nothing but who sees the page.
       entry.pieces = @live.entries.get(id)?.pieces else []
+      entry.moved_to = @live.entries.get(id)?.moved_to
+      if entry.moved_to is not none { entry.only = none }
       @put(who, id, entry)
     }
     3..=7 => @put(who, id, entry)
@@ -196,7 +199,7 @@ fn without_example(problem: Str, draft: Site) -> Text {
 }
 
 fn Run.problems(self, who: Size, draft: Site) -> List<Text> {
-  var found = @conflicts(who) + draft.missing_items()
+  var found = @conflicts(who) + draft.missing_items() + draft.moved_twice()
   if draft.has_cycle() { found.push("cycle") }
   if draft.can_be_expanded() { found.append(draft.link_problems()) }
   found.sorted()
@@ -415,6 +418,23 @@ test "ticks agree with the model, as one writer keeps editing and the other keep
   }
 
   expect run.old_ticks.keys().sorted() == ["kept", "listed again"]
+}
+
+test "old names agree with the model, as pages move, change, go and come back" {
+  set_time_limit(120s)
+  var run = play(u64(each(0..8)), samples.full_site(), 0, :with_moves), moves = Set<Text>()
+  for _ in 0..600 {
+    who = run.rng.below(2)
+    run.desk.writer = "writer-{who}"
+    run.make_an_edit(who)
+    if run.rng.below(4) == 0 { run.read_and_tick(who) }
+    if run.rng.below(2) == 0 { run.finish(who) }
+    for page in model.pages {
+      if run.live.new_name(page) is some(name) { moves.add("{page} {name}") }
+    }
+  }
+
+  expect run.listed.has("moved-twice") and moves.size >= 2
 }
 
 // `stet test --for 5m` gives this one new seeds.

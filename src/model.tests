@@ -33,7 +33,13 @@ pub type Piece = words(Text) | line_break | include(Text) | if_tag(Rule) | else_
 pub type SourceWording = Map<Text, Text?>
 
 // A named condition keeps its meaning in `only`. `translated` is what a translation was made from.
-pub data Entry { only: Rule? = none, pieces: List<Piece> = [], translated: SourceWording = Map() }
+// An article that has moved has nothing but `moved_to`.
+pub data Entry {
+  only: Rule? = none,
+  pieces: List<Piece> = [],
+  translated: SourceWording = Map(),
+  moved_to: Text? = none,
+}
 
 pub data Site { entries: Map<Text, Entry> = Map() }
 
@@ -47,7 +53,10 @@ pub fn Entry.markup(self, id: Str) -> Text {
   "\{\{only {markup_of_rule(rule)}}}\n{@wording()}"
 }
 
-pub fn Entry.wording(self) -> Text { @pieces.map(markup_of_piece).join("") }
+pub fn Entry.wording(self) -> Text {
+  if @moved_to is some(name) { return "\{\{moved {name}}}\n" }
+  @pieces.map(markup_of_piece).join("")
+}
 
 fn markup_of_piece(piece: Piece) -> Text {
   match piece {
@@ -132,6 +141,7 @@ fn Site.expand(self, id: Str, audience: Str) -> Text {
 pub fn Site.page(self, name: Str, audience: Str) -> Text? {
   if not @entries.has("audience/{audience}") { return none }
   entry = try @entries.get("article/{name}")
+  if entry.moved_to is some(new_name) { return @page(new_name, audience) }
   if entry.only is some(rule) and not @admits(rule, audience) { return none }
   text = @expand("article/{name}", audience)
   if text.is_empty() or text.ends_with("\n") { text } else { "{text}\n" }
@@ -149,6 +159,7 @@ fn named_in(rule: Rule) -> List<Text> {
 
 fn Entry.needs(self) -> Set<Text> {
   var ids = Set.of(named_in(@only else []))
+  if @moved_to is some(name) { ids.add("article/{name}") }
   for piece in @pieces {
     if piece is :include(name) { ids.add("snippet/{name}") }
     if piece is :if_tag(rule) { ids.extend(named_in(rule)) }
@@ -182,7 +193,18 @@ pub fn Site.missing_items(self) -> List<Text> {
   found.keys()
 }
 
-pub fn Site.can_be_expanded(self) -> Bool { @missing_items().is_empty() and not @has_cycle() }
+pub fn Site.new_name(self, page: Str) -> Text? { @entries.get("article/{page}")?.moved_to }
+
+pub fn Site.moved_twice(self) -> List<Text> {
+  pages.filter_map(page => {
+    name = try @new_name(page)
+    if @new_name(name) is none { none } else { some("moved-twice {page} {name}") }
+  })
+}
+
+pub fn Site.can_be_expanded(self) -> Bool {
+  @missing_items().is_empty() and @moved_twice().is_empty() and not @has_cycle()
+}
 
 fn is_name(word: Str) -> Bool {
   1 <= word.size <= 64 and word.bytes.all(c => c is 'a'..='z' | '0'..='9' | '-')

@@ -46,6 +46,15 @@ pub fn entry(edit rng: Rng, item: Str) -> Entry {
   Entry { only, pieces }
 }
 
+// An article's source is often a move, to any page.
+pub fn entry_or_move(edit rng: Rng, item: Str) -> Entry {
+  if item.starts_with("article/") and not item.has('@') and rng.below(3) == 0 {
+    return Entry { moved_to: pick(edit rng, model.pages) }
+  }
+
+  entry(edit rng, item)
+}
+
 // One of two words and some snippets, which may be in a branch. A snippet mostly includes later
 // ones, so that chains of them are common and cycles are rare.
 pub fn terse_entry(edit rng: Rng, item: Str) -> Entry {

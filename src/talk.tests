@@ -14,7 +14,7 @@ fn random_request(edit rng: Rng, release: Str, version: Int) -> Text {
   page = samples.pick(edit rng, model.pages)
   audience = samples.pick(edit rng, model.audiences)
   base = samples.pick(edit rng, ["", "", "", " 0", " {version}", " {version}", " {version + 1}"])
-  text = samples.entry(edit rng, id).markup(id)
+  text = samples.entry_or_move(edit rng, id).markup(id)
   if rng.below(4) == 0 { return model.request("PUT {release} {id}{base}", text) }
   samples.pick(edit rng, [
     "READ {page} {audience}",
