@@ -3,6 +3,7 @@ import tasks
 import server/scenarios {
   close, power_loss, set_disk_fault, start, wait, write_bytes, write_bytes_until,
 }
+import ./renaming { german, headings, move, phone, rename, tv }
 import ./shorter_notice { on_phones, on_tvs }
 
 with scenarios
@@ -406,5 +407,46 @@ test "a tick that races with a discard never reaches the next release of that na
     expect send("ann", "PUT r snippet/days\n14 days\n.") == "OK"
     reopened = send("ann", "PREVIEW r").words().get(1) else panic("a preview has a stamp")
     expect send("ann", "DIGEST r {reopened}") == "OK end\n{on_phones}\n{on_tvs}"
+  })
+}
+
+fn publish(writer: Str, items: [Text]) {
+  stamp = prepare(writer, items.map(item => item[..]))
+  expect send(writer, "COMMIT r {stamp}").starts_with("OK ")
+}
+
+test "an old name, and what later previews need to know of it, survive a power failure" {
+  with_server(() => {
+    publish("ann", renaming.site)
+    _ = prepare("ann", rename("cancel", "end-plan").map(item => item[..]))
+    expect send("ann", "REMOVE r article/cancel@de") == "OK"
+    stamp = send("ann", "PREVIEW r").words().get(1) else panic("a preview has a stamp")
+    expect send("ann", "COMMIT r {stamp}") == "OK 2\npage end-plan 2"
+
+    power_loss()
+    start([])
+    for name in ["cancel", "end-plan"] {
+      expect send("reader", "READ {name} {phone}") == "OK 2\n{headings}\nTap Stop."
+      expect send("reader", "READ {name} {tv}") == "OK 2\n{german}"
+    }
+
+    again = prepare("bo", [move("end-plan", "faq")])
+    expect send("bo", "COMMIT r {again}") == "ERR blocked moved-twice cancel end-plan"
+  })
+}
+
+test "two moves that are each fine can't make a double move, even if they're committed at once" {
+  with_server(() => {
+    publish("ann", [reader, "article/a\nA", "article/b\nB", "article/c\nC"])
+    commits = [("ann", prepare("ann", [move("a", "b")])), ("bo", prepare("bo", [move("b", "c")]))]
+    replies = simulate(
+      only: [],
+      () => tasks.map(commits, ((writer, stamp)) => send(writer, "COMMIT r {stamp}")),
+    )
+    expect replies.count(reply => reply.starts_with("ERR outdated ")) == 1
+
+    (loser, pages) = if replies[0].starts_with("OK") { ("bo", "BBC") } else { ("ann", "ACC") }
+    expect send(loser, "PREVIEW r").ends_with("\nproblem moved-twice a b")
+    for at, page in ["a", "b", "c"] { expect read_page(page) == "OK 2\n{pages[at..at + 1]}" }
   })
 }

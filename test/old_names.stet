@@ -1,0 +1,46 @@
+// Gives 5,000 articles an old name each and one article 5,000 more, for 1,000 audiences. It then
+// changes all of those pages at once, and tries to move the one again.
+import server/listener
+import ./client { as_writer, ask, check, publish, with_server }
+
+const article_count = 5_000
+
+fn many(item: fn(Int) -> (Text, Text)) -> List<(Text, Text)> {
+  List.filled_by(article_count, n => item(n))
+}
+
+fn footer(word: Str) -> (Text, Text) {
+  ("snippet/footer", `{{if device=d0}}Press{{else}}Tap{{end}} ` + word)
+}
+
+fn add_old_names(edit writer: listener.Connection) {
+  audiences = List.filled_by(1_000, n => "d{n % 5}.p{n / 5 % 4}.r{n / 20 % 10}.l{n / 200}")
+  _ = publish(edit writer, audiences.map(it => ("audience/{it}", "")) + [footer("Quit")])
+  _ = publish(edit writer, many(n => ("article/a{n}", "Page {n}\n" + `{{> footer}}`)))
+  _ = publish(edit writer, many(n => ("article/old-{n}", "\{\{moved a{n}}}")))
+  _ = publish(edit writer, many(n => ("article/older-{n}", `{{moved a0}}`)))
+  if publish(edit writer, [footer("Cancel")]) != 3 * article_count {
+    panic("not every name changed")
+  }
+}
+
+fn read_and_move_again(edit writer: listener.Connection) {
+  for n in 0..article_count {
+    check(edit writer, "READ old-{n} d0.p0.r0.l0", "OK 5\nPage {n}\nPress Cancel")
+    check(edit writer, "READ older-{n} d1.p0.r0.l0", "OK 5\nPage 0\nTap Cancel")
+  }
+
+  for request in ["OPEN r", "PUT r article/a0\n" + `{{moved a1}}` + "\n."] {
+    _ = ask(edit writer, request)
+  }
+
+  if ask(edit writer, "PREVIEW r").count(line => line.starts_with("problem moved-twice ")) != 100 {
+    panic("the preview doesn't list the first 100 old names")
+  }
+}
+
+fn main() {
+  port = client.free_port()
+  with_server(port, () => as_writer(port, add_old_names))
+  with_server(port, () => as_writer(port, read_and_move_again))
+}
