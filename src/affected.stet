@@ -129,6 +129,19 @@ proof fn pages_agree(
     or meaning.page(live, article, audience) == meaning.page(draft, article, audience)
 
   if reached.has(:article(article)) { return }
+  own_pages_agree(live, draft, reached, meaning.new_name(draft, article) else article, audience)
+}
+
+proof fn own_pages_agree(
+  live: Content,
+  draft: Content,
+  reached: Set<ItemId>,
+  article: Name,
+  audience: Audience,
+) {
+  require spreads_no_further(live, draft, reached), not reached.has(:article(article))
+  claim meaning.own_page(live, article, audience) == meaning.own_page(draft, article, audience)
+
   texts_agree(live, draft, reached, :article(article), audience.language)
   nodes = meaning.nodes_in(draft, :article(article), audience.language)
   expansions_agree(live, draft, reached, nodes, audience, meaning.max_nested_snippets)

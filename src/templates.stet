@@ -80,6 +80,17 @@ pub fn Template.of(content: Content, article: Name, language: Name) -> Template?
 // `rule` is the source's `only` line, which holds in every language.
 fn Template.of_own(content: Content, article: Name, rule: Condition?, language: Name) -> Template
     fails Problem {
+  proved require meaning.document(content, :article(article)) is some(it) and it.only == rule
+  claim if succeeds {
+    every audience: Audience {
+      every answers: List<Bool> {
+        if audience.language == language and result.is_answered(answers, audience) {
+          result.text_given(answers) == meaning.own_page(content, article, audience)
+        }
+      }
+    }
+  }
+
   source = ItemId.article(article)
   var builder = Builder { content, article, language }
   only: Size? = if rule is some(condition) { builder.ask(source, condition) } else { none }

@@ -99,6 +99,13 @@ fn find_names(id: ItemId, text: Str, text_of: fn(ItemId) -> Text?) -> Set<Name> 
 }
 
 fn steps_from(outer: ItemId, text: Str?, included: Set<Name>) -> List<Name> {
+  claim every name: Name {
+    result.has(name)
+      == (text is some(it)
+        and items.is_mentioned(:snippet(name), outer, it)
+        and not included.has(name))
+  }
+
   snippets_in(outer, text else return []).filter(name => not included.has(name))
 }
 
