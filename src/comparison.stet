@@ -48,12 +48,17 @@ pub fn Comparison.of(state: State, release: ReleaseId) -> Comparison {
     structure.has_no_cycle(result.after.content)
   }
 
+  claim if succeeds and structure.has_no_bad_move(state.live) {
+    structure.has_no_bad_move(result.after.content)
+  }
+
   live = state.live
   draft = state.draft(release)
   edited = state.releases.edits_of(release).map(((id, _)) => id)
   found = structure.find_problems(draft, edited)
   if not found.is_empty() { fail Unsound { problems: found } }
   proof structure.edits_bring_no_cycle(live, draft, edited)
+  proof structure.edits_bring_no_bad_move(live, draft, edited)
 
   everyone = audiences_of_either(live, draft)
   Comparison {

@@ -13,6 +13,7 @@ import ./link_check
 import ./meaning
 import ./names { Name }
 import ./passages { Group, Passage }
+import ./privacy
 import ./releases { ReleaseId }
 import ./review { Review }
 import ./state { Stamp, State }
@@ -182,6 +183,37 @@ pub fn no_published_snippet_includes_itself(
   proof structure.edits_bring_no_cycle(approval.review.draft, now.live, [])
 }
 
+// If each move led to an article that exists and hasn't moved before a commit, each does after it.
+pub fn no_published_move_leads_astray(
+  snapshot: State,
+  edit now: State,
+  release: ReleaseId,
+  stamp: Stamp,
+) {
+  proved require snapshot.is_valid(), now.follows(snapshot)
+  proved require structure.has_no_bad_move(now.live)
+  claim if succeeds { structure.has_no_bad_move(now.live) }
+
+  proof a_stamp_names_one_preview(snapshot, now, release, stamp)
+  approval = review.approve(snapshot, release, stamp)
+  _ = commands.commit(edit now, approval)
+  proof structure.edits_bring_no_bad_move(approval.review.draft, now.live, [])
+}
+
+// So READ gives the same reply, or the same refusal, for an old name as for the new one.
+pub fn an_old_name_reads_as_the_new_one(
+  state: State,
+  old_name: Name,
+  new_name: Name,
+  audience: Audience,
+) -> Bool fails nothing {
+  proved require structure.has_no_bad_move(state.live)
+  proved require meaning.new_name(state.live, old_name) == new_name
+  claim result
+
+  privacy.read_outcome(state, old_name, audience) == privacy.read_outcome(state, new_name, audience)
+}
+
 // A digest gives a passage with exactly the pages and audiences for which it changes.
 pub fn a_passage_has_just_its_readers(
   comparison: Comparison,
@@ -273,6 +305,7 @@ pub fn a_tick_hides_nothing_new(
 pub fn a_new_server_keeps_the_rules() -> State {
   claim result.is_valid()
   claim structure.has_no_cycle(result.live)
+  claim structure.has_no_bad_move(result.live)
   claim result.stale.are_right_for(result.live)
   claim link_check.is_sound(result.live, result.links)
 

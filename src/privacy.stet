@@ -16,7 +16,7 @@ import ./review { Approval, Review }
 import ./state { Stamp, State }
 import ./written_out
 
-type Outcome = replied(Text) | refused(Rejection)
+pub type Outcome = replied(Text) | refused(Rejection)
 
 pub fn my_write_shows_to_nobody_else(edit state: State, me: Str, request: Write, other: Str) {
   claim if succeeds and other != me { state.looks_alike_to(other, old state) }
@@ -32,7 +32,7 @@ pub fn my_tick_shows_to_nobody_else(edit state: State, selection: Selection, oth
 
 // ## Reads and queries
 
-fn read_outcome(state: State, page: Name, audience: Audience) -> Outcome {
+pub fn read_outcome(state: State, page: Name, audience: Audience) -> Outcome {
   :replied(commands.read_page(state, page, audience) catch rejection { return :refused(rejection) })
 }
 

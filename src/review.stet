@@ -72,6 +72,10 @@ pub fn Review.of(state: State, release: ReleaseId) -> Review {
     structure.has_no_cycle(result.draft)
   }
 
+  claim if succeeds and result.problems.is_empty() and structure.has_no_bad_move(state.live) {
+    structure.has_no_bad_move(result.draft)
+  }
+
   stamp = state.stamp(release)
   conflicts = state.conflicts(release)
   comparison = Comparison.of(state, release) catch Unsound(unsound) {

@@ -4,6 +4,7 @@ import ./content { Content }
 import ./cycles { Includes }
 import ./items { ItemId }
 import ./markup
+import ./meaning
 import ./names { Name }
 import ./problems { Problem, max_problems }
 
@@ -11,11 +12,19 @@ const max_audiences = 1_000
 
 pub fn find_problems(draft: Content, edited: [ItemId]) -> List<Problem> {
   claim if result.is_empty() { has_no_cycle_through(draft, edited) }
+  claim if result.is_empty() {
+    every id in edited { has_no_bad_move_around(draft, id) }
+  }
 
   var found = List<Problem>()
   if draft.audiences().size > max_audiences { found.push(:too_many_audiences) }
   if find_cycle(draft, edited) is some(snippets) { found.push(:cycle(snippets)) }
-  for id in edited {
+  for done, id in edited {
+    invariant if found.is_empty() {
+      has_no_cycle_through(draft, edited)
+        and every at in 0..done { has_no_bad_move_around(draft, edited[at]) }
+    }
+
     if found.size >= max_problems { break }
     for problem in missing_around(draft, id) + moved_twice_around(draft, id) {
       found.push_unique(problem)
@@ -27,6 +36,13 @@ pub fn find_problems(draft: Content, edited: [ItemId]) -> List<Problem> {
 
 // What an edited item uses but can't find, or if it was removed, what still uses it.
 fn missing_around(draft: Content, id: ItemId) -> List<Problem> {
+  claim if result.is_empty() {
+    every other: ItemId {
+      (if draft.has_mention(id, other) { draft.at(other) is not none })
+        and if draft.has_mention(other, id) { draft.at(id) is not none }
+    }
+  }
+
   pairs = if draft.has(id) {
     (draft.used_by(id) + [id.source()]).filter(used => not draft.has(used)).map(used => (id, used))
   } else {
@@ -38,8 +54,39 @@ fn missing_around(draft: Content, id: ItemId) -> List<Problem> {
 
 // ## Moves
 
+// The article exists, and hasn't moved.
+spec fn is_own_page(content: Content, article: Name) -> Bool {
+  content.at(:article(article)) is not none and meaning.new_name(content, article) is none
+}
+
+pub spec fn has_no_bad_move(content: Content) -> Bool {
+  opaque
+  every article: Name {
+    if meaning.new_name(content, article) is some(name) { is_own_page(content, name) }
+  }
+}
+
+// This is about the moves from one item, and to it.
+spec fn has_no_bad_move_around(content: Content, id: ItemId) -> Bool {
+  every article: Name {
+    if meaning.new_name(content, article) is some(name)
+        and (id == :article(article) or id == :article(name)) {
+      is_own_page(content, name)
+    }
+  }
+}
+
 // An edited article that has moved may be the first of two moves, or the second.
 fn moved_twice_around(draft: Content, id: ItemId) -> List<Problem> {
+  claim if result.is_empty() {
+    every article: Name {
+      if meaning.new_name(draft, article) is some(name)
+          and (id == :article(article) or id == :article(name)) {
+        meaning.new_name(draft, name) is none
+      }
+    }
+  }
+
   :article(name) = id else return []
   new_name = moved_to(draft, name) else return []
   var found = List<Problem>()
@@ -55,7 +102,16 @@ fn moved_twice_around(draft: Content, id: ItemId) -> List<Problem> {
 }
 
 fn moved_to(content: Content, article: Name) -> Name? {
+  claim result == meaning.new_name(content, article)
+
   markup.moved_to(try content.text(:article(article)))
+}
+
+// A bad move between two articles that aren't edited would be live already.
+pub proof fn edits_bring_no_bad_move(live: Content, draft: Content, edited: [ItemId]) {
+  require draft.differs_only_by(live, edited)
+  require every id in edited { has_no_bad_move_around(draft, id) }
+  claim if has_no_bad_move(live) { has_no_bad_move(draft) }
 }
 
 // ## Cycles
