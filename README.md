@@ -81,6 +81,7 @@ A condition is like `device=tv,console and plan!=free or not living-room`. It ca
 | `{{> name}}` | Include a snippet |
 | `{{if CONDITION}}…{{else}}…{{end}}` | Text for some audiences. The `else` is optional |
 | `{{only CONDITION}}` | As an article's first line, hide the page from everyone else |
+| `{{moved name}}` | As an article's whole text, lead its readers to article/name |
 | `## Refunds {#refunds}` | A heading that starts a section |
 | `[[page]]`, `[[page#refunds]]`, `[[#refunds\|a label]]` | A link |
 
@@ -88,6 +89,45 @@ Headings and links reach the reader as they're written, for the help site to dra
 link. Markdown's and HTML's aren't checked.
 
 A draft may hold a cycle of snippets, so that edits can come in any order, but it can't be published.
+
+## Renaming a page
+Put the page and its translations under the new name, and leave one line under the old one:
+
+    > OPEN rename
+    > PUT rename article/end-plan
+    > To cancel, {{> how}}.
+    > .
+    > PUT rename article/cancel
+    > {{moved end-plan}}
+    > .
+    > PREVIEW rename
+    OK 1.9
+    page end-plan 2
+    .
+    > COMMIT rename 1.9
+    OK 2
+    page end-plan 2
+    .
+    > READ cancel tv.free.us.en
+    OK 2
+    To cancel, press Menu.
+    .
+
+READ and VIEW of the old name give just what they give for the new one, and don't mention the move.
+Links to the old name and its sections keep working, and are checked like any other. Previews,
+CHANGES and DIGEST list the old name whenever its readers would see a change, so a later edit of the
+page shows under both names. Above, `cancel` isn't listed, since it reads as it did.
+
+LIST still has the old name, and GET gives its one line. Its own translations are shown to nobody,
+but stay until you REMOVE them, and are marked as stale by the usual rule. An ordinary text makes it
+a page of its own again, with any translations that it still has.
+
+The tag is `bad` in a snippet or a translation, with anything else in the text, or without exactly
+one valid name. The new page has to exist, and can't have moved itself. So when you rename a page
+again, point its older names at the newest one in the same release.
+
+Data from a build without moves opens as it is. Once an item or a release has a `moved` line, going
+back to that build takes a backup.
 
 ## Stale translations
 A translation *writes out* each snippet that its source includes and its own text doesn't, in any
@@ -191,6 +231,7 @@ The last two close the connection. These problems block a commit:
 | `bad-link page text` | A `[[` doesn't begin a link |
 | `cycle snippet…` | Each includes the next, and the last includes the first |
 | `missing id id` | The first item needs the second |
+| `moved-twice old new` | The first article has moved to the second, which has moved too. They may be the same |
 | `conflict id VERSION` | That version changed the item after you began. GET it, merge, and PUT it with the VERSION |
 | `too-large page`, `too-deep page` | With its snippets written out it's over 256 KiB, or they nest over 32 deep |
 | `too-many-audiences` | There are over 1,000 |
@@ -198,7 +239,8 @@ The last two close the connection. These problems block a commit:
 A text may have 64 KiB, a release 5,000 edits and 16 MiB, and a writer 100 releases. With 1,000
 audiences, previewing a snippet that 5,000 articles use takes about a second, or from 20 seconds to
 a minute if it gives each of them 200 different texts. Each DIGEST or TICK walks the whole release,
-and so takes about as long as its preview, and some seconds more with 100,000 ticks.
+and so takes about as long as its preview, and some seconds more with 100,000 ticks. An old
+name takes as long to preview as its page does.
 
 ## What's proved, and what's only tested
 The main claims are in src/guarantees.stet and src/privacy.stet. src/meaning.stet defines what a page
@@ -231,6 +273,10 @@ says to an audience, and src/written_out.stet which snippets a translation write
 - **Cycles.** After a commit, no snippet includes itself, in any branch or language, through however
   many others. For this a library's ordering of the snippets is checked on every preview, by a check
   that is proved to pass no cycle.
+- **Moves.** After a commit, each moved article leads to one that exists and hasn't moved. READ then
+  gives every audience the same reply or refusal for the old name as for the new one. What's said
+  here of pages, previews, digests and links covers old names too. Parsing the `moved` line, and
+  refusing it where it's `bad`, are only tested, as is that VIEW refuses both names alike.
 - **Other writers' work.** A commit never replaces or removes an item that changed after the version
   that its edit was made from. A VERSION that a writer states is believed. That GET gives the
   right one, and that a reply which asks for a newer one names all that it would overwrite, are only
@@ -251,9 +297,9 @@ says to an audience, and src/written_out.stet which snippets a translation write
 Where all of these stop:
 - They take the store's tables to work as documented, and say nothing of a request that panics or runs
   out of memory. That a published page can always be expanded is only tested.
-- Links, cycles and stale marks are proved right on a new server, kept right by COMMIT, and untouched
-  by any later change that doesn't raise the version. A second way to publish would need its own
-  proof. Nothing checks the data that a server loads.
+- Links, cycles, moves and stale marks are proved right on a new server, kept right by COMMIT, and
+  untouched by any later change that doesn't raise the version. A second way to publish would need
+  its own proof. Nothing checks the data that a server loads.
 - The upgrade of older data is proved to change no live text, mark or version. Which snippets it
   records, and what it does to releases, are only tested.
 - Parsing commands, passing them to the proved code and writing replies are only tested. So are which
@@ -263,8 +309,8 @@ It's also checked on every write that the live content changes only along with i
 from that one upgrade.
 
 In the tests, two writers' random releases are compared with a plain model, down to each problem,
-diff, passage, tick and stale mark. Two servers that differ only in one writer's releases are given
-everyone else's random requests, and have to reply alike.
+diff, passage, tick, old name and stale mark. Two servers that differ only in one writer's releases
+are given everyone else's random requests, and have to reply alike.
 
 The scripts in slow/ take minutes, so `stet test` leaves them out. Run each in an empty folder, with
 PROJECT as this folder's path:
