@@ -244,66 +244,69 @@ name takes as long to preview as its page does.
 
 ## What's proved, and what's only tested
 The main claims are in src/guarantees.stet and src/privacy.stet. src/meaning.stet defines what a page
-says to an audience, and src/written_out.stet which snippets a translation writes out.
+says to an audience, and src/written_out.stet which snippets a translation writes out. Each rule
+here is proved, apart from what's called only tested.
 
-- **Pages.** READ, VIEW and a preview all expand a page to the text that this definition gives. It
-  starts from parsed texts, so parsing tags and conditions is only tested.
+- **Pages.** READ, VIEW and a preview all give a page the text that src/meaning.stet defines.
 - **Previews.** A preview with no problems lists exactly the pages that would read differently to
-  some audience. A page's changes list exactly those audiences, each with just the texts that it
-  sees, and along with all who see the same change. The pages in a preview that has problems, the
-  change counts, the diffs and the cursor, which writes out the audiences' names, are only tested.
-- **Digests.** A digest has each passage with exactly the pages and audiences for which it changes,
-  and leaves none out, up to the number that a reply asks for. A change's passages have just the
-  lines that its diff removes and adds. Each of a group matches just one of its patterns, and no
-  outsider that they're tried against matches any. Where a diff is cut, the numbering, the grouping
-  of pages, the cursor, listing the outsiders and writing the patterns out are only tested.
-- **Ticks.** A TICK keeps just the pages and audiences for which each passage changes under its
-  stamp, and no other command adds or alters a tick. A passage only counts as ticked if it has
-  exactly those. A release's ticks go with it. That TICK ticks the numbers that it was given, that
-  DIGEST skips just the passages which count as ticked, that a tick keeps counting while its passage
-  is the same, and the 16 MiB, are only tested.
+  some audience. A page's changes have exactly the audiences whose text differs, each with its own
+  old and new text, and audiences that see the same change are grouped. The change counts, the diffs
+  and the pages in a preview that has problems are only tested.
+- **Digests.** A digest finds every passage, as far as it's asked to go, with exactly the pages and
+  audiences for which it changes. A change's passages have just the lines that a diff of its texts
+  removes and adds. It's only tested that this is the diff which CHANGES shows, and so are where one
+  passage ends, its kind and number, and which pages share a `pages` line.
+- **Patterns.** Each audience in a digest's group matches just one of the group's patterns. That no
+  other audience matches is proved for a list of the others. Making that list is only tested.
+- **Ticks.** A tick records just the pages and audiences for which its passage changed at the time,
+  and the passage only counts as ticked if it still has exactly those. Only TICK adds or alters a
+  tick, and a release's ticks go with it. The rest is only tested: that TICK ticks the numbers that
+  you gave, that DIGEST skips just the ticked passages, that a tick lasts while its passage is the
+  same, and the 16 MiB.
 - **Commits.** Whatever is edited or committed after a preview, a commit with its stamp is either
   refused, or publishes every edit that was previewed and nothing else. It's accepted if the stamp is
   current and a fresh preview has no problems, unless the store fails or is full. That it's saved
   whole or not at all rests on the store, and is tested with simulated crashes, disk faults and races.
-  That the largest releases can be previewed and saved is only tested.
 - **Links.** After a commit, every audience that sees a link on any page can see its page and its
-  section. That covers the choice of pages to check, and the saved map of links behind that choice.
-  Finding the links and sections in a text, and refusing a malformed link, are only tested.
+  section.
 - **Cycles.** After a commit, no snippet includes itself, in any branch or language, through however
-  many others. For this a library's ordering of the snippets is checked on every preview, by a check
-  that is proved to pass no cycle.
+  many others. A library searches for cycles. Whenever it finds none, its answer is checked, and
+  that check is proved to let no cycle through.
 - **Moves.** After a commit, each moved article leads to one that exists and hasn't moved. READ then
-  gives every audience the same reply or refusal for the old name as for the new one. What's said
-  here of pages, previews, digests and links covers old names too. Parsing the `moved` line, and
-  refusing it where it's `bad`, are only tested, as is that VIEW refuses both names alike.
-- **Other writers' work.** A commit never replaces or removes an item that changed after the version
-  that its edit was made from. A VERSION that a writer states is believed. That GET gives the
-  right one, and that a reply which asks for a newer one names all that it would overwrite, are only
-  tested.
+  gives every audience the same reply or refusal for the old name as for the new one. The rules for
+  pages, previews, digests and links cover old names too. VIEW's refusals are only tested, and can
+  differ: an old name is `blocked` while its new page is missing or has moved too.
+- **Other writers' work.** A commit never replaces or removes an item that changed after the edit's
+  VERSION. The server believes the VERSION that you state. If you've stated none, it takes the one
+  in which you opened the release, so state it for a text that you fetched before then. That GET
+  gives the right VERSION, and that a reply which asks for a newer one names all that you would
+  overwrite, are only tested.
 - **Stale marks.** After a commit, a translation is marked exactly if its source wording isn't the
-  one that it keeps. That covers which snippets it writes out, however deep, and the choice of
-  translations to judge. PUT keeps the source wording that the release then has, and AMEND that of
-  the release's own PUT or else of the live translation. Parsing the tags and leaving out the `only`
-  line are only tested, as are listing the marks, a preview's `stale` lines and the `outdated`
-  refusal.
+  one that it keeps. That covers the snippets that it writes out, however deep. PUT keeps the source
+  wording that the release then has, and AMEND that of the release's own PUT or else of the live
+  translation. STALE's list, a preview's `stale` lines and the `outdated` refusal are only tested.
 - **Cleared marks.** A preview with no problems lists as cleared exactly the translations that stay
-  live and lose their marks when it's committed. Their order is only tested.
+  live and lose their marks when it's committed. Their order is only tested. A copy under a page's
+  new name is a new translation, so it starts with no mark and isn't listed, even if it was stale.
 - **Privacy.** Until I commit, every reply to a reader or another writer is the same whatever my
   releases hold, including ticks, stamps and refusals. That leaves out how long a reply takes, and
   the store running out of room, which writers share. Signing in, and running each command as the
   writer who signed in, are only tested.
 
 Where all of these stop:
-- They take the store's tables to work as documented, and say nothing of a request that panics or runs
-  out of memory. That a published page can always be expanded is only tested.
+- Reading a text is only tested. That means parsing its tags and conditions, finding its links and
+  sections, leaving the `only` line out of its wording, and refusing what's malformed or misplaced.
+- Parsing commands, passing them to the proved code and writing replies are only tested. That
+  includes writing out audiences and patterns, and splitting CHANGES and DIGEST into replies.
+- Which problems a preview lists, and that a good release has none, are only tested.
+- The proofs take the store's tables to work as documented, and say nothing of a request that panics
+  or runs out of memory. That a published page can always be expanded, and that the largest releases
+  can be previewed and saved, are only tested.
 - Links, cycles, moves and stale marks are proved right on a new server, kept right by COMMIT, and
   untouched by any later change that doesn't raise the version. A second way to publish would need
-  its own proof. Nothing checks the data that a server loads.
+  its own proof. They aren't checked in the data that a server loads.
 - The upgrade of older data is proved to change no live text, mark or version. Which snippets it
   records, and what it does to releases, are only tested.
-- Parsing commands, passing them to the proved code and writing replies are only tested. So are which
-  problems a preview lists, and that a good release has none.
 
 It's also checked on every write that the live content changes only along with its version, apart
 from that one upgrade.
