@@ -16,7 +16,8 @@ data ModelRelease {
 }
 
 // Terse texts are so few that a wording often comes back, and they seldom block a commit.
-type Texts = varied | terse | with_moves
+// `renamed` has terse texts too, and only edits articles and their translations.
+type Texts = varied | terse | with_moves | renamed
 
 // `commits` has the items that each commit put or removed, and `listed` has each kind of line that
 // a preview has had. `old_ticks` has what digests have made of earlier ticks.
@@ -50,6 +51,14 @@ fn Run.draft(self, who: Size) -> Site {
   }
 
   site
+}
+
+// The old and the new id of each page that the release renames.
+fn Run.renames(self, who: Size) -> List<(Text, Text)> {
+  @releases[who].edits.filter_map((id, staged) => {
+    new_name = try staged.entry?.moved_to
+    if (try @live.entries.get(id)).moved_to is none { (id, "article/{new_name}") } else { none }
+  })
 }
 
 // ## Editing
@@ -136,10 +145,17 @@ fn Run.take_back(edit self, who: Size, id: Text, request: Str) {
 fn Run.make_an_edit(edit self, who: Size) {
   edited = @releases[who].edits.keys()
   is_repeat = not edited.is_empty() and @rng.below(4) == 0
-  id = if is_repeat { samples.pick(edit @rng, edited) } else { samples.id(edit @rng) }
+  id = if is_repeat {
+    samples.pick(edit @rng, edited)
+  } else if @texts is :renamed {
+    samples.article_id(edit @rng)
+  } else {
+    samples.id(edit @rng)
+  }
+
   var entry = match @texts {
     :varied => samples.entry(edit @rng, id)
-    :terse => samples.terse_entry(edit @rng, id)
+    :terse | :renamed => samples.terse_entry(edit @rng, id)
     :with_moves => samples.entry_or_move(edit @rng, id)
   }
 
@@ -158,6 +174,29 @@ fn Run.make_an_edit(edit self, who: Size) {
   }
 
   @check_edits(who, id)
+}
+
+// Moves a page, and usually copies it and some of its translations to the new name.
+fn Run.rename(edit self, who: Size) {
+  names = @rng.sample(model.pages, 2)
+  (old_id, new_id) = ("article/{names[0]}", "article/{names[1]}")
+  source = copy (@live.entries.get(old_id) else return)
+  if source.moved_to is not none {
+    return @put(who, old_id, samples.terse_entry(edit @rng, old_id))
+  }
+
+  if @rng.below(4) > 0 { @put(who, new_id, source) }
+  @put(who, old_id, Entry { moved_to: names[1] })
+  for language in ["@de", "@de-at"] {
+    entry = samples.terse_entry(edit @rng, old_id)
+    if @rng.below(4) == 0 { @remove(who, old_id + language) }
+    if @rng.below(2) == 0 { @remove(who, new_id + language) }
+    match @rng.below(3) {
+      0 => @put(who, new_id + language, entry)
+      1 => @amend(who, new_id + language, entry)
+      else => {}
+    }
+  }
 }
 
 fn Run.check_edits(edit self, who: Size, id: Text) {
@@ -185,6 +224,15 @@ fn Run.conflicts(self, who: Size) -> List<Text> {
     swept = @live.entries.keys().filter(it => staged.entry is none and model.source_id(it) == id)
     for lost in [id] + swept {
       if @last_change(lost) > staged.base { found.add("conflict {lost} {@last_change(lost)}") }
+    }
+  }
+
+  edits = @releases[who].edits
+  for (id, _) in @renames(who) {
+    for lost in @commits[edits[id].base..].flatten() {
+      if model.source_id(lost) == id and not edits.has(lost) {
+        found.add("conflict {lost} {@last_change(lost)}")
+      }
     }
   }
 
@@ -435,6 +483,19 @@ test "old names agree with the model, as pages move, change, go and come back" {
   }
 
   expect run.listed.has("moved-twice") and moves.size >= 2
+}
+
+test "renames agree with the model, as both writers also edit the pages' translations" {
+  set_time_limit(120s)
+  var run = play(u64(each(0..8)), samples.full_site(), 20, :renamed)
+  for _ in 0..600 {
+    who = run.rng.below(2)
+    run.desk.writer = "writer-{who}"
+    if run.rng.below(4) == 0 { run.rename(who) } else { run.make_an_edit(who) }
+    if run.rng.below(2) == 0 { run.finish(who) }
+  }
+
+  expect ["conflict", "stale", "cleared"].all(kind => run.listed.has(kind))
 }
 
 // `stet test --for 5m` gives this one new seeds.

@@ -110,6 +110,37 @@ pub fn nothing_unseen_is_overwritten(
   _ = commands.commit(edit now, approval)
 }
 
+// A move hides a page's translations without changing them. So their commit only moves a page if
+// each of those is still as it was in `seen`, with none added or removed.
+pub fn no_unseen_translation_is_left_behind(
+  seen: State,
+  snapshot: State,
+  edit now: State,
+  release: ReleaseId,
+  stamp: Stamp,
+) {
+  proved require snapshot.is_valid(), snapshot.follows(seen), now.follows(snapshot)
+  proved require seen.version >= 0 and every id: ItemId {
+    if snapshot.releases.edit_of(release, id) is some(staged) { staged.base <= seen.version }
+  }
+
+  claim if succeeds {
+    every article: Name {
+      every id: ItemId {
+        if id.translates(:article(article))
+            and meaning.is_own_page((old now).live, article)
+            and meaning.new_name(now.live, article) is not none {
+          (old now).live.at(id) == seen.live.at(id)
+        }
+      }
+    }
+  }
+
+  proof a_stamp_names_one_preview(snapshot, now, release, stamp)
+  approval = review.approve(snapshot, release, stamp)
+  _ = commands.commit(edit now, approval)
+}
+
 // If just the translations that are out of date were marked before a commit, that's so after it.
 pub fn stale_marks_stay_right(snapshot: State, edit now: State, release: ReleaseId, stamp: Stamp) {
   proved require snapshot.is_valid(), now.follows(snapshot)

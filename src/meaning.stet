@@ -32,6 +32,11 @@ pub spec fn new_name(content: Content, article: Name) -> Name? {
   document(content, :article(article))?.moved_to
 }
 
+// The article exists, and hasn't moved.
+pub spec fn is_own_page(content: Content, article: Name) -> Bool {
+  content.at(:article(article)) is not none and new_name(content, article) is none
+}
+
 // What an article that hasn't moved says.
 pub spec fn own_page(content: Content, article: Name, audience: Audience) -> List<u8>? {
   opaque

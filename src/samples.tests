@@ -24,6 +24,11 @@ pub fn id(edit rng: Rng) -> Text {
   }
 }
 
+// An article, or a translation of one.
+pub fn article_id(edit rng: Rng) -> Text {
+  "article/{pick(edit rng, model.pages)}{pick(edit rng, ["", "@de", "@de-at"])}"
+}
+
 // A site that has all that an item may mention or link to, so that most edits of it can go live.
 pub fn full_site() -> Site {
   headings = sections.flat_map(name => [Piece.words("# \{#{name}}"), :line_break])

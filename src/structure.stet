@@ -54,15 +54,10 @@ fn missing_around(draft: Content, id: ItemId) -> List<Problem> {
 
 // ## Moves
 
-// The article exists, and hasn't moved.
-spec fn is_own_page(content: Content, article: Name) -> Bool {
-  content.at(:article(article)) is not none and meaning.new_name(content, article) is none
-}
-
 pub spec fn has_no_bad_move(content: Content) -> Bool {
   opaque
   every article: Name {
-    if meaning.new_name(content, article) is some(name) { is_own_page(content, name) }
+    if meaning.new_name(content, article) is some(name) { meaning.is_own_page(content, name) }
   }
 }
 
@@ -71,7 +66,7 @@ spec fn has_no_bad_move_around(content: Content, id: ItemId) -> Bool {
   every article: Name {
     if meaning.new_name(content, article) is some(name)
         and (id == :article(article) or id == :article(name)) {
-      is_own_page(content, name)
+      meaning.is_own_page(content, name)
     }
   }
 }
