@@ -1,10 +1,7 @@
 # Notes
 
 ## Open questions about the spec
-- What should VIEW give for an old name whose new page is missing, or has moved too? VIEW of an old
-  name is to give what it gives for the new one, but a `missing` problem also stops VIEW of the page
-  that has it. For now it's `ERR blocked` with the problem. No reader can meet this, since such a
-  release can't be committed.
+None.
 
 ## Rules that must always hold
 1. No published link leads to a page or a section that is hidden from that reader.
@@ -23,6 +20,7 @@
 10. A tick never hides a line, a page or an audience that wasn't in the passage when I ticked it.
 11. A reader who asks for a moved article's old name gets exactly what they'd get under the new one.
 12. A published move leads to an article that exists and hasn't moved itself.
+13. My rename never silently undoes what another writer published in the page's translations.
 
 ## Other rules that a user would notice
 - A hidden page gets the same reply as one that doesn't exist. A page that expands to nothing is
@@ -40,10 +38,12 @@
   that has moved twice or too many audiences, and checks links only once every page can be expanded.
 - A `moved` line, like an `only` line, may have spaces and tabs around it, after `moved ` and before
   `}}`, but not after `{{`. Even a blank line beside it is `bad`.
+- VIEW of an old name whose new page is missing, or has moved too, is `blocked` with that problem.
 - A broken or bad link on a page is reported under each of its names. `too-large` and `too-deep` name
   only the new one, and the `moved` line doesn't count toward the size.
 - A moved article's translations can still be put and amended, and what they include or name still
-  has to exist. Their links are only checked once they would be shown again.
+  has to exist. Their links are only checked once they would be shown again. One that was drafted
+  before the rename can be committed after it, with no conflict, and is shown to nobody.
 - An edit without a VERSION keeps the one that it had, or else takes the one in which its release was
   opened. GET of an item that the release edits gives that edit's VERSION, and not the latest.
 - Putting a translation says that it matches its source wording as the release then has it, so put

@@ -118,6 +118,11 @@ Links to the old name and its sections keep working, and are checked like any ot
 CHANGES and DIGEST list the old name whenever its readers would see a change, so a later edit of the
 page shows under both names. Above, `cancel` isn't listed, since it reads as it did.
 
+A release *renames* a page if it puts a `moved` line on a live article that hadn't moved. It then has
+a `conflict` for each translation of the old name that was added, changed or removed after the
+`moved` edit's VERSION. Bring the new name's copy up to date, and PUT the `moved` line again with the
+newer VERSION. If the release edits that translation itself, only that edit's VERSION counts.
+
 LIST still has the old name, and GET gives its one line. Its own translations are shown to nobody,
 but stay until you REMOVE them, and are marked as stale by the usual rule. An ordinary text makes it
 a page of its own again, with any translations that it still has.
@@ -277,10 +282,12 @@ here is proved, apart from what's called only tested.
   pages, previews, digests and links cover old names too. VIEW's refusals are only tested, and can
   differ: an old name is `blocked` while its new page is missing or has moved too.
 - **Other writers' work.** A commit never replaces or removes an item that changed after the edit's
-  VERSION. The server believes the VERSION that you state. If you've stated none, it takes the one
-  in which you opened the release, so state it for a text that you fetched before then. That GET
-  gives the right VERSION, and that a reply which asks for a newer one names all that you would
-  overwrite, are only tested.
+  VERSION. Nor does it rename a page if one of its translations was added, changed or removed after
+  the VERSION of the `moved` line, or of the release's own edit of that translation. The server
+  believes the VERSION that you state. If you've stated none, it takes the one in which you opened
+  the release, so state it for a text that you fetched before then. That GET gives the right
+  VERSION, and that a reply which asks for a newer one names all that you would overwrite or hide,
+  are only tested.
 - **Stale marks.** After a commit, a translation is marked exactly if its source wording isn't the
   one that it keeps. That covers the snippets that it writes out, however deep. PUT keeps the source
   wording that the release then has, and AMEND that of the release's own PUT or else of the live

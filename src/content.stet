@@ -112,15 +112,7 @@ fn Content.ids_with_prefix(self, prefix: Text) -> List<ItemId> {
     result.has(id) == (id.spelling().starts_with(prefix) and @at(id) is not none)
   }
 
-  ids_of(@items.all().with_prefix(prefix).keys())
-}
-
-fn ids_of(keys: [Text]) -> List<ItemId> {
-  claim every id: ItemId {
-    result.has(id) == any key in keys { key == id.spelling() }
-  }
-
-  keys.map(key => ItemId.of_key(key))
+  items.ids_of(@items.all().with_prefix(prefix).keys())
 }
 
 pub spec fn Content.has_mention(self, user: ItemId, used: ItemId) -> Bool {

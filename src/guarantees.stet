@@ -15,6 +15,7 @@ import ./names { Name }
 import ./passages { Group, Passage }
 import ./privacy
 import ./releases { ReleaseId }
+import ./renames
 import ./review { Review }
 import ./state { Stamp, State }
 import ./structure
@@ -138,6 +139,18 @@ pub fn no_unseen_translation_is_left_behind(
 
   proof a_stamp_names_one_preview(snapshot, now, release, stamp)
   approval = review.approve(snapshot, release, stamp)
+  prove every article: Name {
+    every id: ItemId {
+      if id.translates(:article(article))
+          and snapshot.releases.edit_of(release, :article(article)) is some(staged)
+          and renames.new_name_by(snapshot.live, :article(article), staged) is not none {
+        snapshot.changed_in(id) <= seen.version
+      }
+    }
+  } by {
+    prove not snapshot.is_overtaken(release, id)
+  }
+
   _ = commands.commit(edit now, approval)
 }
 

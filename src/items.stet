@@ -100,6 +100,14 @@ pub fn ItemId.of_key(key: Str) -> ItemId {
   ItemId.parse(key) else panic("keys are made from ids")
 }
 
+pub fn ids_of(keys: [Text]) -> List<ItemId> {
+  claim every id: ItemId {
+    result.has(id) == any key in keys { key == id.spelling() }
+  }
+
+  keys.map(key => ItemId.of_key(key))
+}
+
 pub fn ItemId.has_markup(self) -> Bool { self is :article(_) | :snippet(_) | :translation(_, _) }
 
 // What a translation translates. Any other item is its own source.

@@ -206,16 +206,19 @@ fn State.base(self, release: ReleaseId, id: ItemId, stated: Int?) -> Int {
 // The version that last put or removed an item, or 0 if none has.
 pub spec fn State.changed_in(self, id: ItemId) -> Int { conflicts.version_in(@last_changes, id) }
 
-// Whether the release would replace this item, by an edit that is older than its last change.
+// Whether the release would replace this item or leave it behind, by an edit that is older than its
+// last change.
 pub spec fn State.is_overtaken(self, release: ReleaseId, lost: ItemId) -> Bool {
   any id: ItemId {
     @releases.edit_of(release, id) is some(staged)
-      and conflicts.replaces(@live, id, staged, lost)
       and @changed_in(lost) > staged.base
+      and (conflicts.replaces(@live, id, staged, lost)
+        or (conflicts.leaves_behind(@live, @last_changes, id, staged, lost)
+          and @releases.edit_of(release, lost) is none))
   }
 }
 
-// The edits that would overwrite something which their writer hasn't seen.
+// The edits that would overwrite or hide something which their writer hasn't seen.
 pub fn State.conflicts(self, release: ReleaseId) -> List<Problem> {
   claim if succeeds {
     result.is_empty() == every lost: ItemId { not @is_overtaken(release, lost) }
