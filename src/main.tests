@@ -450,3 +450,22 @@ test "two moves that are each fine can't make a double move, even if they're com
     for at, page in ["a", "b", "c"] { expect read_page(page) == "OK 2\n{pages[at..at + 1]}" }
   })
 }
+
+test "a rename that races with a correction never undoes it" {
+  with_server(() => {
+    publish("ann", renaming.site)
+    commits = [
+      ("ann", prepare("ann", rename("cancel", "end-plan").map(item => item[..]))),
+      ("bo", prepare("bo", ["article/cancel@de\n{german}\nRichtig"])),
+    ]
+    replies = simulate(
+      only: [],
+      () => tasks.map(commits, ((writer, stamp)) => send(writer, "COMMIT r {stamp}")),
+    )
+    expect replies.count(reply => reply.starts_with("ERR outdated ")) == 1
+    if replies[1].starts_with("OK") {
+      expect send("ann", "PREVIEW r").contains("\nproblem conflict article/cancel@de 2\n")
+      expect send("reader", "READ cancel {tv}") == "OK 2\n{german}\nRichtig"
+    }
+  })
+}
