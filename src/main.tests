@@ -451,6 +451,25 @@ test "two moves that are each fine can't make a double move, even if they're com
   })
 }
 
+test "a mark that is carried to a new name survives a power failure" {
+  with_server(() => {
+    publish("ann", [reader, "article/cancel\n14 days", "article/cancel@de\n14 Tage"])
+    publish("ann", ["article/cancel\n30 days"])
+    _ = prepare("ann", ["article/end-plan\n30 days", move("cancel", "end-plan")])
+    for request in ["REMOVE r article/cancel@de", "AMEND r article/end-plan@de\n14 Tage\n."] {
+      expect send("ann", request) == "OK"
+    }
+
+    stamp = send("ann", "PREVIEW r").words().get(1) else panic("a preview has a stamp")
+    expect send("ann", "COMMIT r {stamp}") == "OK 3\npage end-plan 1\nstale article/end-plan@de"
+
+    power_loss()
+    start([])
+    sign_in("after", "bo")
+    expect send("after", "STALE") == "OK 3\narticle/end-plan@de"
+  })
+}
+
 test "a rename that races with a correction never undoes it" {
   with_server(() => {
     publish("ann", renaming.site)
