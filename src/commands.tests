@@ -6,7 +6,8 @@ import ./patches
 import ./samples
 
 // `entry` is none for a removal, and `base` is the version that the writer worked from.
-// `was_put` says that the release has PUT the item, whatever amendments came after.
+// `was_put` says that the release has PUT the item, or carried an old name's over a live one,
+// whatever amendments came after.
 data ModelEdit { entry: Entry?, base: Int, was_put: Bool = false }
 
 data ModelRelease {
@@ -61,6 +62,15 @@ fn Run.renames(self, who: Size) -> List<(Text, Text)> {
   })
 }
 
+// The live translations, in this one's language, of the pages that are renamed to its name.
+fn Run.predecessors(self, who: Size, id: Str) -> List<Text> {
+  (source, language) = id.cut('@')
+  @renames(who)
+    .filter(((_, new_id)) => new_id == source)
+    .map(((old_id, _)) => "{old_id}@{language else ""}")
+    .filter(it => @live.entries.has(it))
+}
+
 // ## Editing
 
 // Returns an edit's base, and the end of its command line, which sometimes states that.
@@ -113,20 +123,27 @@ fn Run.amend(edit self, who: Size, id: Text, take entry: Entry) {
   }
 
   draft = @draft(who)
-  if not draft.entries.has(id) {
+  predecessors = @predecessors(who, id)
+  is_lacking = not draft.entries.has(id)
+  if is_lacking and predecessors.size != 1 {
     expect reply == "ERR missing no such translation"
     return
   }
 
   expect reply == "OK"
   was_put = @releases[who].edits.get(id)?.was_put == true
-  entry.translated = if @live.entries.has(id) and not was_put {
+  entry.translated = if was_put {
+    draft.entries[id].translated
+  } else if @live.entries.has(id) and not is_lacking {
     @live.entries[id].translated
+  } else if predecessors is [only] {
+    @live.entries[only].translated
   } else {
     draft.entries[id].translated
   }
 
-  @releases[who].edits[id] = ModelEdit { entry, base, was_put }
+  displaces_live = is_lacking and @live.entries.has(id)
+  @releases[who].edits[id] = ModelEdit { entry, base, was_put: was_put or displaces_live }
 }
 
 fn Run.remove(edit self, who: Size, id: Text) {
@@ -268,8 +285,10 @@ fn Run.effects(self, who: Size, draft: Site) -> List<Text> {
     if edits.has(id) or originals.any(it => edits.has(it)) { lines.push("stale {id}") }
   }
 
-  for id in @live.stale() {
-    if draft.entries.has(id) and not draft.stale().has(id) { lines.push("cleared {id}") }
+  (was_stale, is_stale) = (@live.stale(), draft.stale())
+  for id in draft.entries.keys().sorted() {
+    earlier = [id] + if edits.has(id) { @predecessors(who, id) } else { [] }
+    if earlier.any(it => was_stale.has(it)) and not is_stale.has(id) { lines.push("cleared {id}") }
   }
 
   lines

@@ -166,7 +166,8 @@ pub fn stale_marks_stay_right(snapshot: State, edit now: State, release: Release
   proof translations.same_items_are_as_stale(approval.review.draft, now.live)
 }
 
-// A preview lists as cleared just the translations that then stay live and lose their marks.
+// A preview lists as cleared just the translations that are then live with no mark, and either had
+// one, or were edited to take the place of one that had.
 pub fn no_mark_goes_unannounced(
   previewed: State,
   snapshot: State,
@@ -179,7 +180,11 @@ pub fn no_mark_goes_unannounced(
   claim if succeeds and result.problems.is_empty() {
     every id: ItemId {
       result.cleared.has(id)
-        == ((old now).stale.has(id) and now.live.at(id) is not none and not now.stale.has(id))
+        == (now.live.at(id) is not none
+          and not now.stale.has(id)
+          and ((old now).stale.has(id)
+            or (previewed.releases.edit_of(release, id) is not none
+              and (old now).stale.has_predecessor((old now).live, now.live, id))))
     }
   }
 

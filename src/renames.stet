@@ -23,3 +23,11 @@ pub fn new_name(live: Content, id: ItemId, staged: Edit) -> Name? {
   name = try markup.moved_to((try staged.item).text)
   if markup.moved_to(try live.text(id)) is none { name } else { none }
 }
+
+// Whether those who read one translation under a page's old name would read the other instead.
+pub spec fn takes_the_place_of(live: Content, draft: Content, id: ItemId, earlier: ItemId) -> Bool {
+  earlier is :translation(:article(old_name), language)
+    and meaning.is_own_page(live, old_name)
+    and meaning.new_name(draft, old_name) is some(name)
+    and id == :translation(:article(name), language)
+}

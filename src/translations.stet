@@ -6,6 +6,7 @@ import ./content { Content }
 import ./items { Item, ItemId, SnippetWording }
 import ./markup
 import ./names { Name }
+import ./renames
 import ./written_out
 
 data Marked {}
@@ -51,6 +52,11 @@ pub spec fn was_made_from(translation: Item, content: Content, id: ItemId) -> Bo
 
 pub spec fn StaleMarks.are_right_for(self, content: Content) -> Bool {
   every id: ItemId { @has(id) == is_out_of_date(content, id) }
+}
+
+// Whether the translation takes the place of a marked one, under a page's new name.
+pub spec fn StaleMarks.has_predecessor(self, live: Content, draft: Content, id: ItemId) -> Bool {
+  any earlier: ItemId { @has(earlier) and renames.takes_the_place_of(live, draft, id, earlier) }
 }
 
 pub data Verdict { translation: ItemId, is_stale: Bool }
