@@ -21,6 +21,7 @@ None.
 11. A reader who asks for a moved article's old name gets exactly what they'd get under the new one.
 12. A published move leads to an article that exists and hasn't moved itself.
 13. My rename never silently undoes what another writer published in the page's translations.
+14. A stale translation that I carry to a new name never loses its mark unless the preview said so.
 
 ## Other rules that a user would notice
 - A hidden page gets the same reply as one that doesn't exist. A page that expands to nothing is

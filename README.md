@@ -143,7 +143,9 @@ snippet that it writes out. Conditions and other translations play no part.
 A translation is marked as stale exactly while its source wording differs from what the release had
 at its last PUT. A stale translation stays live. A preview gives `stale id` for each marked
 translation if the release edits it, its source or a snippet that it writes out. It then gives
-`cleared id`, in order of id, for each live translation that stays and loses its mark.
+`cleared id`, in order of id, for each live translation that stays and loses its mark. Among those
+is each translation that a rename's release puts or amends under the new name and leaves unmarked,
+if the old name's live one in that language is marked.
 
 PUT says that a translation matches its source wording. To mend a link or a typo without saying so,
 use AMEND. It keeps the source wording of the release's own PUT of the translation, or else that of
@@ -292,9 +294,9 @@ here is proved, apart from what's called only tested.
   one that it keeps. That covers the snippets that it writes out, however deep. PUT keeps the source
   wording that the release then has, and AMEND that of the release's own PUT or else of the live
   translation. STALE's list, a preview's `stale` lines and the `outdated` refusal are only tested.
-- **Cleared marks.** A preview with no problems lists as cleared exactly the translations that stay
-  live and lose their marks when it's committed. Their order is only tested. A copy under a page's
-  new name is a new translation, so it starts with no mark and isn't listed, even if it was stale.
+- **Cleared marks.** A preview with no problems lists as cleared exactly the translations that are
+  live with no mark once it's committed, and either had one, or were put or amended under a page's
+  new name in place of one that had. Their order is only tested, and that each comes once.
 - **Privacy.** Until I commit, every reply to a reader or another writer is the same whatever my
   releases hold, including ticks, stamps and refusals. That leaves out how long a reply takes, and
   the store running out of room, which writers share. Signing in, and running each command as the

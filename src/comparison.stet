@@ -44,6 +44,12 @@ pub fn Comparison.of(state: State, release: ReleaseId) -> Comparison {
       and every id: ItemId { result.after.content.at(id) == state.drafted(release, id) }
   }
 
+  claim if succeeds {
+    every id: ItemId {
+      result.edited.has(id) == (state.releases.edit_of(release, id) is not none)
+    }
+  }
+
   claim if succeeds and structure.has_no_cycle(state.live) {
     structure.has_no_cycle(result.after.content)
   }

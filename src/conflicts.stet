@@ -51,7 +51,7 @@ pub spec fn leaves_behind(
   staged: Edit,
   lost: ItemId,
 ) -> Bool {
-  renames.new_name_by(live, id, staged) is not none
+  renames.new_name_by(live, id, staged.item?.text) is not none
     and lost.translates(id)
     and last_changes.row(lost.spelling()) is not none
 }
@@ -66,7 +66,7 @@ fn left_behind_by(
     result.has(lost) == leaves_behind(live, last_changes, id, staged, lost)
   }
 
-  if renames.new_name(live, id, staged) is none { return [] }
+  if renames.new_name(live, id, staged.item?.text) is none { return [] }
   found = items.ids_of(last_changes.all().with_prefix("{id}@").keys())
   prove every lost: ItemId {
     found.has(lost) == (lost.translates(id) and last_changes.row(lost.spelling()) is not none)

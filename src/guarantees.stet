@@ -143,7 +143,7 @@ pub fn no_unseen_translation_is_left_behind(
     every id: ItemId {
       if id.translates(:article(article))
           and snapshot.releases.edit_of(release, :article(article)) is some(staged)
-          and renames.new_name_by(snapshot.live, :article(article), staged) is not none {
+          and renames.new_name_by(snapshot.live, :article(article), staged.item?.text) is not none {
         snapshot.changed_in(id) <= seen.version
       }
     }
@@ -195,6 +195,9 @@ pub fn no_mark_goes_unannounced(
   _ = commands.commit(edit now, approval)
   proof translations.same_items_are_as_stale(approval.review.draft, now.live)
   proof translations.same_items_are_as_stale(preview.draft, now.live)
+  proof translations.same_items_have_the_same_predecessors(
+    previewed.stale, previewed.live, preview.draft, now.live,
+  )
   preview
 }
 

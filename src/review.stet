@@ -49,7 +49,9 @@ pub fn Review.of(state: State, release: ReleaseId) -> Review {
   claim if succeeds and result.problems.is_empty() and state.stale.are_right_for(state.live) {
     every id: ItemId {
       result.cleared.has(id)
-        == (state.stale.has(id)
+        == ((state.stale.has(id)
+            or (state.releases.edit_of(release, id) is not none
+              and state.stale.has_predecessor(state.live, result.draft, id)))
           and result.draft.at(id) is not none
           and not translations.is_out_of_date(result.draft, id))
     }
@@ -104,15 +106,16 @@ fn Review.of_comparison(
     unexpanded
   }
 
-  verdicts =
-    translations.judge(comparison.before.content, comparison.after.content, comparison.edited)
+  live = comparison.before.content
+  draft = comparison.after.content
+  verdicts = translations.judge(live, draft, comparison.edited)
   Review {
     stamp,
     problems: (conflicts + found).first_items(max_problems),
     pages,
-    cleared: marks.cleared_by(verdicts, comparison.after.content),
+    cleared: marks.cleared_by(verdicts, live, draft, comparison.edited),
     translations: verdicts,
-    draft: proof_only(comparison.after.content),
+    draft: proof_only(draft),
   }
 }
 

@@ -56,7 +56,23 @@ pub spec fn StaleMarks.are_right_for(self, content: Content) -> Bool {
 
 // Whether the translation takes the place of a marked one, under a page's new name.
 pub spec fn StaleMarks.has_predecessor(self, live: Content, draft: Content, id: ItemId) -> Bool {
-  any earlier: ItemId { @has(earlier) and renames.takes_the_place_of(live, draft, id, earlier) }
+  opaque
+  any earlier: ItemId {
+    @has(earlier) and renames.takes_the_place_of(live, draft, id, earlier)
+  }
+}
+
+pub proof fn same_items_have_the_same_predecessors(
+  marks: StaleMarks,
+  live: Content,
+  one: Content,
+  other: Content,
+) {
+  claim if (every id: ItemId { one.at(id) == other.at(id) }) {
+    every id: ItemId {
+      marks.has_predecessor(live, one, id) == marks.has_predecessor(live, other, id)
+    }
+  }
 }
 
 pub data Verdict { translation: ItemId, is_stale: Bool }
@@ -95,23 +111,49 @@ fn StaleMarks.set(edit self, verdict: Verdict) {
   if verdict.is_stale { @marked.put(key, Marked {}) } else { @marked.remove(key) }
 }
 
-// The translations that stay in the draft, and would lose their marks.
-pub fn StaleMarks.cleared_by(self, verdicts: [Verdict], draft: Content) -> List<ItemId> {
-  claim every id: ItemId {
-    result.has(id)
-      == (@has(id)
-        and draft.at(id) is not none
-        and verdicts.any(it => it.translation == id and not it.is_stale))
+// The translations that would be live with no mark, and have one now or are edited to take the
+// place of one that has.
+pub fn StaleMarks.cleared_by(
+  self,
+  verdicts: [Verdict],
+  live: Content,
+  draft: Content,
+  edited: [ItemId],
+) -> List<ItemId> {
+  claim if draft.differs_only_by(live, edited) {
+    every id: ItemId {
+      result.has(id)
+        == ((@has(id) or (edited.has(id) and @has_predecessor(live, draft, id)))
+          and draft.at(id) is not none
+          and verdicts.any(it => it.translation == id and not it.is_stale))
+    }
   }
 
+  carried = @carried(live, draft, edited)
   verdicts
-    .filter(it => not it.is_stale and @is_marked(it.translation) and draft.has(it.translation))
+    .filter(it => not it.is_stale and draft.has(it.translation))
     .map(it => it.translation)
+    .filter(id => @is_marked(id) or carried.has(id))
+}
+
+// The edited translations that take the place of a marked one.
+fn StaleMarks.carried(self, live: Content, draft: Content, edited: [ItemId]) -> Set<ItemId> {
+  claim if draft.differs_only_by(live, edited) {
+    every id: ItemId {
+      result.has(id) == (edited.has(id) and @has_predecessor(live, draft, id))
+    }
+  }
+
+  marked = renames.successors(live, draft, edited).filter(it => @is_marked(it.0))
+  Set.of(marked.map(it => it.1)).intersection(Set.of(edited))
 }
 
 // Judges each translation that a release edits, or any part of whose source wording it edits.
 pub fn judge(live: Content, draft: Content, edited: [ItemId]) -> List<Verdict> {
   claim if draft.differs_only_by(live, edited) { are_enough(result, live, draft) }
+  claim every id in edited {
+    if id is :translation(_, _) { result.any(it => it.translation == id) }
+  }
 
   touched = touched_translations(live, edited).union(Set.of(writing_out_any(draft, edited)))
   prove every id: ItemId {
