@@ -1,7 +1,11 @@
 # Notes
 
 ## Open questions about the spec
-None.
+- Should a rename that takes two releases be watched too? If one release publishes a copy of a page
+  and a later one moves the page, the copy's translations count as new. No `cleared` line is given
+  for them, and a correction that's published before the second release is opened doesn't conflict.
+- Should a stamp from before renames had `cleared` lines be outdated? Existing data opens as it is, so
+  it isn't. A COMMIT with one is accepted, and only its reply has the line. It does meet the conflicts.
 
 ## Rules that must always hold
 1. No published link leads to a page or a section that is hidden from that reader.
@@ -51,8 +55,9 @@ None.
   the source and its snippets first. It's refused as outdated if the source or a snippet that it
   writes out is newer than the edit's VERSION, unless the release edits that one. One VERSION speaks
   for them all, so the refusal names each, and the translation too if it's newer.
-- Amending again, with no PUT, takes the source wording of the translation that is live then. If
-  that has been removed, it keeps the one that it had.
+- Amending again, with no PUT, takes the source wording of the translation that is live then, or else
+  that of the old name's in a rename. If there's neither, it keeps the one that it had. So does one
+  that was carried over in place of a live translation which the release had removed.
 - An item's wording is all of its own text, tags included, but for its `only` line.
 - A translation takes up its source wording's size in a release, as well as its own. That counts the
   name and the text of each snippet that it writes out.

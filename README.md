@@ -91,7 +91,9 @@ link. Markdown's and HTML's aren't checked.
 A draft may hold a cycle of snippets, so that edits can come in any order, but it can't be published.
 
 ## Renaming a page
-Put the page and its translations under the new name, and leave one line under the old one:
+Put the page under the new name, and leave one line under the old one. Then carry each translation
+over with AMEND, which keeps any stale mark, and remove the old one. Here the page has since gained a
+German translation, which is stale:
 
     > OPEN rename
     > PUT rename article/end-plan
@@ -100,16 +102,22 @@ Put the page and its translations under the new name, and leave one line under t
     > PUT rename article/cancel
     > {{moved end-plan}}
     > .
+    > AMEND rename article/end-plan@de
+    > Zum Kündigen: {{> how}}.
+    > .
+    > REMOVE rename article/cancel@de
     > PREVIEW rename
-    OK 1.9
+    OK 3.15
     page end-plan 2
+    stale article/end-plan@de
     .
-    > COMMIT rename 1.9
-    OK 2
+    > COMMIT rename 3.15
+    OK 4
     page end-plan 2
+    stale article/end-plan@de
     .
     > READ cancel tv.free.us.en
-    OK 2
+    OK 4
     To cancel, press Menu.
     .
 
@@ -122,6 +130,12 @@ A release *renames* a page if it puts a `moved` line on a live article that hadn
 a `conflict` for each translation of the old name that was added, changed or removed after the
 `moved` edit's VERSION. Bring the new name's copy up to date, and PUT the `moved` line again with the
 newer VERSION. If the release edits that translation itself, only that edit's VERSION counts.
+
+Once the release has the rename, AMEND of a translation that the new name lacks keeps the source
+wording of the old name's live one, even if the release removes that. It's `missing` unless exactly
+one page that is renamed to that name has one. If the new name has a translation left over from an
+earlier use, REMOVE that first, or AMEND keeps that one's wording. PUT says that the copy is up to
+date, so the preview lists it as `cleared` if the old one is marked.
 
 LIST still has the old name, and GET gives its one line. Its own translations are shown to nobody,
 but stay until you REMOVE them, and are marked as stale by the usual rule. An ordinary text makes it
@@ -151,7 +165,7 @@ PUT says that a translation matches its source wording. To mend a link or a typo
 use AMEND. It keeps the source wording of the release's own PUT of the translation, or else that of
 the live one, so an amendment that changes which snippets are written out marks it. A newer source
 or snippet never makes it `outdated`. An id that isn't a translation's is `bad`, and a translation
-that the release doesn't see is `missing`.
+that the release doesn't see is `missing`, unless a rename carries it over.
 
 A snippet that a translation includes in one branch and spells out in another isn't watched. The
 snippets that it writes out count toward its release's 16 MiB.
@@ -292,8 +306,9 @@ here is proved, apart from what's called only tested.
   are only tested.
 - **Stale marks.** After a commit, a translation is marked exactly if its source wording isn't the
   one that it keeps. That covers the snippets that it writes out, however deep. PUT keeps the source
-  wording that the release then has, and AMEND that of the release's own PUT or else of the live
-  translation. STALE's list, a preview's `stale` lines and the `outdated` refusal are only tested.
+  wording that the release then has, and AMEND that of the release's own PUT, or else of the live
+  translation, or else of the one page that's renamed to that name and has one. STALE's list, a
+  preview's `stale` lines, the `outdated` refusal and that AMEND is accepted are only tested.
 - **Cleared marks.** A preview with no problems lists as cleared exactly the translations that are
   live with no mark once it's committed, and either had one, or were put or amended under a page's
   new name in place of one that had. Their order is only tested, and that each comes once.

@@ -137,7 +137,10 @@ fn Run.amend(edit self, who: Size, id: Text, take entry: Entry) {
   } else if @live.entries.has(id) and not is_lacking {
     @live.entries[id].translated
   } else if predecessors is [only] {
-    @live.entries[only].translated
+    // The model files a wording under its item's id, and this source's id changes.
+    Map.of_pairs(@live.entries[only].translated.map((original, wording) => {
+      (if original == model.source_id(only) { "{model.source_id(id)}" } else { original }, wording)
+    }))
   } else {
     draft.entries[id].translated
   }

@@ -192,9 +192,37 @@ fn amendments_agree(
   claim result.0 == result.1
   claim result.0 is :refused(_) or one.looks_alike_to(writer, other)
 
-  :amend(name, _, _, _) = request else panic("it's another kind of write")
+  :amend(name, id, text, base) = request else panic("it's another kind of write")
   releases.counts_agree(one.releases, other.releases, ReleaseId { writer, name })
+  edits_to_amend_agree(one, other, ReleaseId { writer, name }, id, text, base)
   (write_outcome(edit one, writer, request), write_outcome(edit other, writer, request))
+}
+
+fn amendment(state: State, release: ReleaseId, id: ItemId, text: Str, base: Int?) -> Prepared {
+  :ready(state.edit_to_amend(release, id, text, base) catch rejection {
+    return :refused(rejection)
+  })
+}
+
+fn edits_to_amend_agree(
+  one: State,
+  other: State,
+  release: ReleaseId,
+  id: ItemId,
+  text: Str,
+  base: Int?,
+) {
+  proved require one.looks_alike_to(release.writer, other)
+  claim identical(
+    amendment(one, release, id, text, base),
+    amendment(other, release, id, text, base),
+  )
+
+  prove every earlier: ItemId {
+    one.hands_down(release, earlier, id) == other.hands_down(release, earlier, id)
+  }
+
+  _both = (amendment(one, release, id, text, base), amendment(other, release, id, text, base))
 }
 
 fn removals_agree(

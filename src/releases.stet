@@ -2,6 +2,7 @@
 // way to name another's release.
 import server/store
 import ./items { Item, ItemId, SnippetWording }
+import ./markup
 import ./names { Name }
 import ./passages { Passage }
 import ./rejection { Rejection }
@@ -26,18 +27,33 @@ const release_is_full: Rejection =
 pub data ReleaseId { writer: Text, name: Name }
 
 // `item` is none if the edit removes it. `base` is the live version that the writer worked from.
-// `is_only_amended` says that a translation's source wording was copied from the live one, since
-// the release has no PUT of it.
+// `is_only_amended` says that a translation's source wording was copied from a live one, and that
+// the next amendment is to copy it afresh.
 pub data Edit { item: Item?, base: Int, is_only_amended: Bool = false }
 
 // `size` is the sum of its edits' sizes, less what `upgrade_edit` added. `revision` is new after
 // every change to it.
 data Release { opened_in: Int, size: Int = 0, revision: Int }
 
+// Finds the edits that put a `moved` line, by their release and the name that the line gives.
+data EditIndexes { moves: store.Index<(Text, Text, Text)> }
+
+EditIndexes is store.Indexes<(Text, Text, Text), Edit> {
+  fn add_keys(edit self, key: (Text, Text, Text), staged: Edit) {
+    claim if staged.item is some(item) and markup.parsed(item.text)?.moved_to is some(name) {
+      @moves.has((key.0, key.1, name))
+    }
+
+    if staged.item is some(item) and markup.moved_to(item.text) is some(name) {
+      @moves.add((key.0, key.1, name))
+    }
+  }
+}
+
 pub type Releases {
   releases: store.Table<(Text, Text), Release> = store.Table(),
   last_revisions: store.Table<Text, Int> = store.Table(),
-  edits: store.Table<(Text, Text, Text), Edit> = store.Table(),
+  edits: store.Table<(Text, Text, Text), Edit, store.InMemory, EditIndexes> = store.Table(),
   ticks: store.Table<(Text, Text), Ticks> = store.Table(),
 }
 
@@ -196,6 +212,18 @@ pub fn Releases.find_edit(self, id: ReleaseId, item_id: ItemId) -> Edit? {
   claim result == @edit_of(id, item_id)
 
   @edits.get(id.edit_key(item_id))
+}
+
+// The items on which the release puts a `moved` line that gives this name.
+pub fn Releases.moved_to(self, id: ReleaseId, name: Name) -> List<ItemId> {
+  claim every item_id: ItemId {
+    if @edit_of(id, item_id)?.item is some(item) and markup.parsed(item.text)?.moved_to == name {
+      result.has(item_id)
+    }
+  }
+
+  keys = @edits.all_with_key(it => it.moves, (id.writer, id.name, name)).keys()
+  keys.map(key => ItemId.of_key(key.2))
 }
 
 // Those of the items that the release has no edit of.

@@ -124,7 +124,7 @@ test "an amendment carries a mark to the new name, however often it's sent" {
   expect desk.send("STALE") == "OK 3\narticle/end-plan@de"
 
   desk.draft("r", ["article/end-plan\n14 days"])
-  expect desk.preview("r") == "page end-plan 1\ncleared article/end-plan@de"
+  expect desk.preview("r") == "page cancel 1\npage end-plan 1\ncleared article/end-plan@de"
 }
 
 test "a translation that wasn't marked is neither stale nor cleared under the new name" {
