@@ -6,3 +6,6 @@ limits src/main.stet
   may read $BACKUP_SENT
   may edit $--data, data
   nobody may use saved_state.Tx.skip_proof
+
+  // It drops a byte order mark, and a reply has to give a text byte for byte.
+  nobody may use prelude.Str.lines

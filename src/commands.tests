@@ -87,6 +87,7 @@ fn Run.choose_base(edit self, who: Size, id: Str) -> (Int, Text) {
 fn Run.put(edit self, who: Size, id: Text, take entry: Entry) {
   (base, stated) = @choose_base(who, id)
   reply = @desk.send(model.request("PUT r {id}{stated}", entry.markup(id)))
+  entry.drop_marks()
   source = model.source_id(id)
   if source != id {
     draft = @draft(who)
@@ -117,6 +118,7 @@ fn Run.put(edit self, who: Size, id: Text, take entry: Entry) {
 fn Run.amend(edit self, who: Size, id: Text, take entry: Entry) {
   (base, stated) = @choose_base(who, id)
   reply = @desk.send(model.request("AMEND r {id}{stated}", entry.markup(id)))
+  entry.drop_marks()
   if model.source_id(id) == id {
     expect reply == "ERR bad only a translation can be amended"
     return

@@ -53,6 +53,13 @@ pub fn Entry.markup(self, id: Str) -> Text {
   "\{\{only {markup_of_rule(rule)}}}\n{@wording()}"
 }
 
+pub const mark = "\u{feff}"
+
+// A text loses the byte order marks at its very start, which is before any `only` line.
+pub fn Entry.drop_marks(edit self) {
+  while @only is none and @pieces.first() == :words(mark) { @pieces.remove(0) }
+}
+
 pub fn Entry.wording(self) -> Text {
   if @moved_to is some(name) { return "\{\{moved {name}}}\n" }
   @pieces.map(markup_of_piece).join("")
@@ -223,7 +230,7 @@ fn Site.shows(self, target: Str, audience: Str) -> Bool {
   (page, section) = target.cut('#')
   text = @page(page, audience) else return false
   name = section else return true
-  text.lines().any(line => line.starts_with("#") and line.trim_end().ends_with("\{#{name}}"))
+  text.split('\n').any(line => line.starts_with("#") and line.trim_end().ends_with("\{#{name}}"))
 }
 
 // What follows each "[[", up to the end of its line.

@@ -2,7 +2,7 @@
 
 // Each hunk has to match `before` where its header says, and have as many lines as that says.
 pub fn apply(before: Str, diff_lines: [Str]) -> Text {
-  source = before.lines()
+  source = before.split_inclusive('\n').map(line => line.trim_suffix("\n"))
   var patched = List<Text>(), used = 0, hunk_ends = (0, 0)
   for line in diff_lines {
     if line.starts_with("@@ ") {

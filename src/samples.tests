@@ -12,6 +12,9 @@ const values: List<List<Text>> = [
   ["de", "de-at", "en"],
 ]
 
+// Characters that a function on text may well drop, or take for a space or a line break.
+const invisible: List<Text> = [model.mark, model.mark, model.mark, "\u{a0}", "\u{200b}", "\u{2028}"]
+
 pub fn pick(edit rng: Rng, words: [Text]) -> Text { words[rng.below(words.size)] }
 
 pub fn id(edit rng: Rng) -> Text {
@@ -108,6 +111,7 @@ fn any_check(edit rng: Rng, may_name: Bool) -> Check {
 fn passage(edit rng: Rng, depth: Int) -> List<Piece> {
   var pieces = List<Piece>()
   for _ in 0..rng.below(4) {
+    while rng.below(6) == 0 { pieces.push(:words(pick(edit rng, invisible))) }
     pieces.append(match rng.below(if depth > 0 { 10 } else { 8 }) {
       0..=2 => [:words(pick(edit rng, ["a", "s", "é ", ".", "["]))]
       3 | 4 => [Piece.words(`# Title {#`)] + name_among(edit rng, sections) + [:words("}")]
