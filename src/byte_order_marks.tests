@@ -59,6 +59,13 @@ test "a mark anywhere else is in every reply, even at the start of a page" {
   expect desk.send("READ hi {phone}") == "OK 2\n{mark}Hi"
 }
 
+test "a tag doesn't have its line to itself if a mark is beside it" {
+  var desk = help_center()
+  line: Text = each(`{{if device=phone}}` + mark, mark + `{{if device=phone}}`)
+  desk.publish(["article/hi\nTop\n{line}\nHi\n" + `{{end}}`])
+  expect desk.send("READ hi {phone}") == "OK 2\nTop\n{mark}\nHi"
+}
+
 test "a text that an earlier build saved with a mark keeps it" {
   var desk = help_center()
   desk.draft("r", [])

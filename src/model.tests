@@ -109,14 +109,17 @@ fn Site.passes(self, check: Check, audience: Str) -> Bool {
   }
 }
 
-// An if, else or end that has a line to itself takes the rest of that line with it.
+// An if, else or end that has a line to itself takes the rest of that line with it. Only spaces and
+// tabs may come before it, and any blank but a byte order mark after it.
 fn without_tag_lines(pieces: [Piece]) -> List<Piece> {
   var kept = List<Piece>(), line = List<Piece>()
   for piece in pieces {
     line.push(piece)
     if piece is not :line_break { continue }
-    printed = line.filter(it => not markup_of_piece(it).is_blank())
-    kept.append(if printed is [:if_tag(_) | :else_tag | :end_tag] { printed } else { line })
+    start = line.find_where(it => not markup_of_piece(it).trim().is_empty()) else 0
+    printed = line[start..].filter(it => it == :words(mark) or not markup_of_piece(it).is_blank())
+    is_alone = printed is [:if_tag(_) | :else_tag | :end_tag] and printed[0] == line[start]
+    kept.append(if is_alone { printed } else { line })
     line = []
   }
 
