@@ -26,18 +26,22 @@
 12. A published move leads to an article that exists and hasn't moved itself.
 13. My rename never silently undoes what another writer published in the page's translations.
 14. A stale translation that I carry to a new name never loses its mark unless the preview said so.
+15. The text that a preview compares and checks is, byte for byte, what READ gives.
 
 ## Other rules that a user would notice
 - A hidden page gets the same reply as one that doesn't exist. A page that expands to nothing is
   still visible. A page that its source hides is hidden in every language.
 - An included snippet loses its last line break. An `if`, `else` or `end` that is alone on its line
-  leaves no blank line.
+  leaves no blank line. Spaces and tabs may come before it, and any of Unicode's spaces after it, but
+  a byte order mark isn't one, even in a text that an earlier build saved.
 - `{{` always begins a tag and `[[` a link, even in a code sample. There's no escape for either.
 - Links and sections are found after expansion, so snippets and conditions may supply parts of them.
 - A cycle or a missing item counts in any branch and any language, even if no audience would reach it.
 - Ifs nest 16 deep, a named condition can't name another, and a translation can't have an `only` line.
 - A text is UTF-8 with no control characters but tabs. A line that is over its limit (1 KiB for a
   command, 64 KiB in a text) closes the connection, as does being idle for ten minutes.
+- Byte order marks that are dropped from a text still count toward its 64 KiB. Putting back a text
+  that an earlier build saved with one drops it, which changes the page and its source wording.
 - Declaring or removing an audience counts as adding or removing every page that it sees.
 - A preview lists up to 100 problems. It lists no pages while there's a cycle, a missing item, a page
   that has moved twice or too many audiences, and checks links only once every page can be expanded.

@@ -88,6 +88,9 @@ A condition is like `device=tv,console and plan!=free or not living-room`. It ca
 Headings and links reach the reader as they're written, for the help site to draw. Only `[[…]]` is a
 link. Markdown's and HTML's aren't checked.
 
+PUT and AMEND drop any byte order marks (the bytes EF BB BF) at the very start of a text. Anywhere
+else, and in a text that was saved with one, it's an ordinary character that every reply shows.
+
 A draft may hold a cycle of snippets, so that edits can come in any order, but it can't be published.
 
 ## Renaming a page

@@ -4,6 +4,10 @@ import ./names { Name }
 
 const max_nested_ifs = 16
 
+// Some editors start every file with this. In a stored text it's an ordinary character, though
+// `is_blank` takes it for a space.
+pub const byte_order_mark = "\u{feff}"
+
 pub type Node =
   | text(Text)
   | include(snippet: Name)
@@ -112,7 +116,9 @@ fn Parser.next(edit self) -> (Text, Tag) {
   begins_line = start + before.size == 0 or @source[start + before.size - 1] == '\n'
   if tag is :include(_) or not begins_line { return (rest[..offset], tag) }
   following = @source[@at..].cut('\n').0
-  if not following.is_blank() { return (rest[..offset], tag) }
+  if not following.is_blank() or following.contains(byte_order_mark) {
+    return (rest[..offset], tag)
+  }
 
   @at = min(@at + following.size + 1, @source.size)
   (before, tag)

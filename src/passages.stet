@@ -68,4 +68,6 @@ pub fn between(before: Text?, after: Text?) -> List<Passage> {
 
 pub fn Passage.marked_lines(self) -> Text { marked("-", @removed) + marked("+", @added) }
 
-fn marked(mark: Str, text: Str) -> Text { text.lines().map(line => "{mark}{line}\n").join("") }
+fn marked(mark: Str, text: Str) -> Text {
+  text.split_inclusive('\n').map(line => "{mark}{line}").join("")
+}

@@ -2,6 +2,7 @@
 import ./audiences { Audience }
 import ./cursors { Cursor, DigestCursor }
 import ./items { ItemId }
+import ./markup
 import ./names { Name }
 import ./rejection { Rejection }
 import ./state { Stamp }
@@ -130,9 +131,11 @@ fn parse_digest_cursor(word: Str) -> DigestCursor {
   }
 }
 
-// A control character could hide part of a preview on the writer's terminal.
 fn parse_text(bytes: [u8]) -> Text {
-  text = bytes.utf8() else fail Rejection(:bad, "the text isn't UTF-8")
+  var text = bytes.utf8() else fail Rejection(:bad, "the text isn't UTF-8")
+  while text.strip_prefix(markup.byte_order_mark) is some(rest) { text = rest }
+
+  // A control character could hide part of a preview on the writer's terminal.
   if text.chars.any(c => Int(c) is 0..=8 | 11..=31 | 127..=159) {
     fail Rejection(:bad, "the text has a control character")
   }

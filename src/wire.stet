@@ -23,7 +23,9 @@ pub fn ok(summary: Str = "", lines: [Text] = []) -> Text {
 }
 
 // A reply whose data is a text of whole lines.
-pub fn ok_text(summary: Str, text: Str) -> Text { ok(summary, text.lines().map(line => "{line}")) }
+pub fn ok_text(summary: Str, text: Str) -> Text {
+  ok(summary, text.split_inclusive('\n').map(line => "{line.trim_suffix("\n")}"))
+}
 
 pub fn refusal(rejection: Rejection) -> Text {
   frame("ERR {rejection.code.name} {rejection.detail}", [])
