@@ -26,6 +26,11 @@ pub fn read_page(state: State, page: Name, audience: Audience) -> Text {
 }
 
 pub fn query(state: State, writer: Str, request: Query) -> Text {
+  // A tool may ask about each item in turn, so only a request about the whole release reads it all.
+  claim if request is not :edits(_) | :preview(_) | :changes(_, _) | :digest(_, _) {
+    releases.Releases.edits_of never called
+  }
+
   match request {
     :list(after) => wire.ok("{state.version}", state.live.keys_after(after, ids_per_reply))
     :stale(after) => wire.ok("{state.version}", state.stale.keys_after(after, ids_per_reply))
@@ -103,6 +108,7 @@ pub fn write(edit state: State, writer: Str, request: Write) -> Text {
   claim if succeeds and (old state).is_valid() { state.is_valid() and state.follows(old state) }
   claim state.publishes_the_same_as(old state)
   claim if succeeds { state.releases.have_no_new_ticks(old state.releases) }
+  claim releases.Releases.edits_of never called
 
   match request {
     :open(name) => state.releases.open(ReleaseId { writer, name }, state.version)

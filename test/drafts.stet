@@ -1,6 +1,6 @@
-// Fetches each text of a release of 5,000 articles, as a tool would to hand them to translators.
+// Fetches and views each page of a release of 5,000 articles, as a tool would for translators.
 import server/listener
-import ./client { as_writer, ask, check, with_server }
+import ./client { as_writer, ask, check, publish, with_server }
 
 const article_count = 5_000
 
@@ -21,9 +21,13 @@ fn for_each_article(edit writer: listener.Connection, exchange: fn(Int) -> (Text
 }
 
 fn fetch_drafts(edit writer: listener.Connection) {
+  _ = publish(edit writer, [("audience/tv.free.us.en", "")])
   _ = ask(edit writer, "OPEN r")
   for n in 0..article_count { _ = ask(edit writer, "PUT r article/a{n}\n{source(n)}\n.") }
-  for_each_article(edit writer, n => ("GET article/a{n} r", "OK 0\n{source(n)}"))
+  for_each_article(edit writer, n => ("GET article/a{n} r", "OK 1\n{source(n)}"))
+  for_each_article(edit writer, n => {
+    ("VIEW r a{n} tv.free.us.en", "OK\n# Page {n}" + "\nPress Stop.".repeat(20))
+  })
 }
 
 fn main() {
