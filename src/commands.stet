@@ -40,7 +40,7 @@ pub fn query(state: State, writer: Str, request: Query) -> Text {
 
       // The writer will PUT with this version, so it mustn't cover commits that the text predates.
       version = state.releases.staged(release, id)?.base else state.version
-      item_reply(version, state.draft(release).text(id))
+      item_reply(version, state.draft_item(release, id)?.text)
     }
     :releases => wire.ok(lines: state.releases.names(writer))
     :edits(name) => {

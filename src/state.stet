@@ -135,7 +135,7 @@ pub fn State.written_out_by(
 }
 
 // One item of the draft, without building the rest.
-fn State.draft_item(self, release: ReleaseId, id: ItemId) -> Item? {
+pub fn State.draft_item(self, release: ReleaseId, id: ItemId) -> Item? {
   claim result == @drafted(release, id)
 
   if @releases.find_edit(release, id) is some(staged) { return staged.item }
