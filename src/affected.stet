@@ -2,6 +2,7 @@
 import ./audiences { Audience }
 import ./conditions { Condition }
 import ./content { Content }
+import ./excerpts
 import ./items { ItemId, Source }
 import ./markup { Node }
 import ./meaning
@@ -72,18 +73,28 @@ pub fn reached_from(draft: Content, edited: [ItemId]) -> Set<ItemId> {
 
 // ## Why the other articles read as they did
 
-// An item that isn't reached is unchanged, as are its translations, and it mentions none that is.
-spec fn spreads_no_further(live: Content, draft: Content, reached: Set<ItemId>) -> Bool {
+// The items that may differ, which are either those in `ids` or all the others.
+spec data Reach { ids: Set<ItemId>, are_inside: Bool }
+
+spec fn Reach.has(self, id: ItemId) -> Bool { @ids.has(id) == @are_inside }
+
+// An item that isn't reached is unchanged, as is its translation, and it mentions none that is.
+spec fn spreads_no_further(live: Content, draft: Content, reached: Reach, language: Name) -> Bool {
   opaque
   every id: ItemId {
-    if not reached.has(id.source()) {
-      draft.at(id) == live.at(id) and every used in reached { not draft.has_mention(id, used) }
+    if not reached.has(id.source())
+        and (if id is :translation(_, its) { its == language } else { true }) {
+      draft.at(id) == live.at(id) and every used: ItemId {
+        if reached.has(used) { not draft.has_mention(id, used) }
+      }
     }
   }
 }
 
-spec fn avoids(node: Node, reached: Set<ItemId>) -> Bool {
-  every used in reached { not items.is_in_node(used, node) }
+spec fn avoids(node: Node, reached: Reach) -> Bool {
+  every used: ItemId {
+    if reached.has(used) { not items.is_in_node(used, node) }
+  }
 }
 
 // A page's text depends on nothing but the items.
@@ -92,6 +103,21 @@ pub proof fn same_items_read_alike(one: Content, other: Content) {
   claim every article: Name { meaning.reads_alike(one, other, article) }
 
   others_are_unchanged(one, other, [], Set<ItemId>())
+}
+
+// One page's text only depends on the items in its excerpt.
+pub proof fn an_excerpt_reads_alike(
+  part: Content,
+  draft: Content,
+  ids: Set<ItemId>,
+  article: Name,
+  audience: Audience,
+) {
+  require excerpts.suffice(ids, draft, article, audience),
+    every id in ids { part.at(id) == draft.at(id) }
+  claim meaning.served(part, article, audience) == meaning.served(draft, article, audience)
+
+  pages_agree(part, draft, Reach { ids, are_inside: false }, article, audience)
 }
 
 proof fn others_are_unchanged(
@@ -113,18 +139,18 @@ proof fn others_are_unchanged(
         or meaning.page(live, article, audience) == meaning.page(draft, article, audience)
     }
   } by {
-    pages_agree(live, draft, reached, article, audience)
+    pages_agree(live, draft, Reach { ids: reached, are_inside: true }, article, audience)
   }
 }
 
 proof fn pages_agree(
   live: Content,
   draft: Content,
-  reached: Set<ItemId>,
+  reached: Reach,
   article: Name,
   audience: Audience,
 ) {
-  require spreads_no_further(live, draft, reached)
+  require spreads_no_further(live, draft, reached, audience.language)
   claim reached.has(:article(article))
     or meaning.page(live, article, audience) == meaning.page(draft, article, audience)
 
@@ -135,11 +161,12 @@ proof fn pages_agree(
 proof fn own_pages_agree(
   live: Content,
   draft: Content,
-  reached: Set<ItemId>,
+  reached: Reach,
   article: Name,
   audience: Audience,
 ) {
-  require spreads_no_further(live, draft, reached), not reached.has(:article(article))
+  require spreads_no_further(live, draft, reached, audience.language),
+    not reached.has(:article(article))
   claim meaning.own_page(live, article, audience) == meaning.own_page(draft, article, audience)
 
   texts_agree(live, draft, reached, :article(article), audience.language)
@@ -153,11 +180,11 @@ proof fn own_pages_agree(
 proof fn texts_agree(
   live: Content,
   draft: Content,
-  reached: Set<ItemId>,
+  reached: Reach,
   source: Source,
   language: Name,
 ) {
-  require spreads_no_further(live, draft, reached), not reached.has(source.id())
+  require spreads_no_further(live, draft, reached, language), not reached.has(source.id())
   claim meaning.nodes_in(live, source, language) == meaning.nodes_in(draft, source, language)
   claim every node in meaning.nodes_in(draft, source, language) { avoids(node, reached) }
 }
@@ -165,12 +192,13 @@ proof fn texts_agree(
 proof fn expansions_agree(
   live: Content,
   draft: Content,
-  reached: Set<ItemId>,
+  reached: Reach,
   nodes: [Node],
   audience: Audience,
   levels: Int,
 ) {
-  require spreads_no_further(live, draft, reached), every node in nodes { avoids(node, reached) }
+  require spreads_no_further(live, draft, reached, audience.language),
+    every node in nodes { avoids(node, reached) }
   decreases (max(levels, 0), nodes.sum(node => node.weight()))
   claim meaning.expanded(live, nodes, audience, levels)
     == meaning.expanded(draft, nodes, audience, levels)
@@ -194,12 +222,15 @@ proof fn expansions_agree(
 proof fn conditions_agree(
   live: Content,
   draft: Content,
-  reached: Set<ItemId>,
+  reached: Reach,
   condition: Condition,
   audience: Audience,
 ) {
-  require spreads_no_further(live, draft, reached)
-  require every used in reached { not items.is_in_condition(used, condition) }
+  require spreads_no_further(live, draft, reached, audience.language)
+  require every used: ItemId {
+    if reached.has(used) { not items.is_in_condition(used, condition) }
+  }
+
   claim meaning.holds(live, condition, audience) == meaning.holds(draft, condition, audience)
 
   if condition is :opposite(inner) { conditions_agree(live, draft, reached, inner, audience) }

@@ -71,11 +71,8 @@ pub fn query(state: State, writer: Str, request: Query) -> Text {
       batch_reply(batch)
     }
     :view(name, page, audience) => {
-      text = page_text(
-        state.draft(ReleaseId { writer, name }),
-        page,
-        audience,
-      ) catch Problem(problem) {
+      draft = state.draft_for(ReleaseId { writer, name }, page, audience)
+      text = page_text(draft, page, audience) catch Problem(problem) {
         fail Rejection(:blocked, "{problem}")
       }
 

@@ -52,18 +52,36 @@ pub fn queries_agree(one: State, other: State, writer: Str, request: Query) -> B
   claim result
 
   proof if request is :releases { releases.names_agree(one.releases, other.releases, writer) }
-  proof if request is :get(_, some(name))
-      | :edits(name)
-      | :changes(name, _)
-      | :digest(name, _)
-      | :view(name, _, _) {
+  proof if request is :edits(name) | :changes(name, _) | :digest(name, _) {
     releases.edits_agree(one.releases, other.releases, ReleaseId { writer, name })
   }
 
   if request is :preview(name) { reviews_agree(one, other, ReleaseId { writer, name }) }
+  if request is :view(name, page, audience) {
+    excerpts_agree(one, other, ReleaseId { writer, name }, page, audience)
+  }
+
   are_equal = query_outcome(one, writer, request) == query_outcome(other, writer, request)
   prove are_equal by { cases request }
   are_equal
+}
+
+fn excerpts_agree(one: State, other: State, release: ReleaseId, page: Name, audience: Audience) {
+  proved require one.looks_alike_to(release.writer, other)
+  claim if one.releases.revision_of(release) is not none {
+    identical(
+      one.releases.edits_among(release, one.excerpt(release, page, audience)),
+      other.releases.edits_among(release, other.excerpt(release, page, audience)),
+    )
+  }
+
+  _draft = one.draft(release) catch _ { return }
+  found = (one.excerpt(release, page, audience), other.excerpt(release, page, audience))
+  prove other.has_draft(release, _draft)
+  prove every id: ItemId { found.0.has(id) == found.1.has(id) }
+  _edits =
+    (one.releases.edits_among(release, found.0), other.releases.edits_among(release, found.1))
+  proof same_members_sorted(_edits.0, _edits.1, (a, b) => a.0.spelling() < b.0.spelling())
 }
 
 fn reviews_agree(one: State, other: State, release: ReleaseId) {

@@ -226,6 +226,19 @@ pub fn Releases.moved_to(self, id: ReleaseId, name: Name) -> List<ItemId> {
   keys.map(key => ItemId.of_key(key.2))
 }
 
+// The release's edits of any of these items, in order.
+pub fn Releases.edits_among(self, id: ReleaseId, items: Set<ItemId>) -> List<(ItemId, Edit)> {
+  claim result.strictly_sorted((a, b) => a.0.spelling() < b.0.spelling())
+  claim every (item, staged) in result { items.has(item) and @edit_of(id, item) == staged }
+  claim every item in items {
+    if @edit_of(id, item) is some(staged) { result.has((item, staged)) }
+  }
+
+  edited =
+    items.keys().filter(item => @find_edit(id, item) is not none).sorted_by(item => item.key())
+  edited.map(item => (item, @find_edit(id, item) else panic("it was just found")))
+}
+
 // Those of the items that the release has no edit of.
 pub fn Releases.unedited(self, id: ReleaseId, items: [ItemId]) -> List<ItemId> {
   claim result == items.filter(item => @edit_of(id, item) is none)

@@ -1,11 +1,16 @@
 // The stored data, and the rules that every change to it has to follow.
 import server/saved_state
 import server/store
+import ./affected
+import ./audiences { Audience }
 import ./conflicts { LastChanges }
 import ./content { Content }
+import ./excerpts
 import ./items { Item, ItemId, SnippetWording }
 import ./link_check { LinkMap }
 import ./markup
+import ./meaning
+import ./names { Name }
 import ./problems { Problem }
 import ./rejection { Rejection }
 import ./releases { Edit, ReleaseId, Releases }
@@ -329,6 +334,46 @@ pub fn State.draft(self, release: ReleaseId) -> Content {
   var draft = copy @live
   apply(edit draft, @releases.edits_of(release))
   draft
+}
+
+// The live content with just those of the release's edits that one audience's page is made from.
+pub fn State.draft_for(self, release: ReleaseId, article: Name, audience: Audience) -> Content {
+  claim if succeeds {
+    every draft: Content {
+      if @has_draft(release, draft) {
+        meaning.served(result, article, audience) == meaning.served(draft, article, audience)
+      }
+    }
+  }
+
+  @releases.check_open(release)
+  ids = @excerpt(release, article, audience)
+  var part = copy @live
+  apply(edit part, @releases.edits_among(release, ids))
+  prove every id in ids {
+    if ids.has(id.source()) { part.at(id) == @drafted(release, id) }
+  }
+
+  prove every draft: Content {
+    if @has_draft(release, draft) {
+      meaning.served(part, article, audience) == meaning.served(draft, article, audience)
+    }
+  } by {
+    if @has_draft(release, draft) {
+      affected.an_excerpt_reads_alike(part, draft, ids, article, audience)
+    }
+  }
+
+  part
+}
+
+// This is public for privacy.stet.
+pub fn State.excerpt(self, release: ReleaseId, article: Name, audience: Audience) -> Set<ItemId> {
+  claim every draft: Content {
+    if @has_draft(release, draft) { excerpts.are_just_enough(result, draft, article, audience) }
+  }
+
+  excerpts.find(article, audience, id => @draft_item(release, id)?.text)
 }
 
 // The removals come first, so that a source's can't swallow a translation that is put.
