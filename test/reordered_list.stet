@@ -1,0 +1,68 @@
+// Reverses a list of 240 lines that 500 articles include, below a line that reads 200 ways. That's
+// 100,000 changes, and two passages.
+import server/listener
+import ./client { as_writer, ask, check, publish, stamp_of, with_server }
+
+const article_count = 500
+const region_count = 200
+
+// It's to be about 2 at most, and this allows for other scripts that run at the same time. Working
+// out each change's diff makes it over 6.
+const max_ratio = 3
+
+fn countries() -> List<Text> { List.filled_by(240, n => "- Country {n}") }
+
+fn build_site(edit writer: listener.Connection) {
+  audiences: List<(Text, Text)> =
+    List.filled_by(1_000, n => ("audience/d{n / region_count}.free.r{n % region_count}.en", ""))
+  head = List.filled_by(region_count, n => "\{\{if region=r{n}}}Call {n}.\{\{end}}").join("")
+  _ = publish(
+    edit writer,
+    audiences + [("snippet/head", head), ("snippet/list", countries().join("\n"))],
+  )
+  _ = publish(edit writer, List.filled_by(article_count, n => {
+    ("article/a{n}", "# Page {n}\n" + `{{> head}}` + "\n" + `{{> list}}`)
+  }))
+}
+
+fn time_of(edit writer: listener.Connection, request: Str) -> Duration {
+  start = Clock.monotonic()
+  _ = ask(edit writer, request)
+  Clock.monotonic() - start
+}
+
+// Any try may be slowed by the rest of the machine, so one that's quick enough will do.
+fn check_time(edit writer: listener.Connection, request: Str) {
+  for _ in 0..3 {
+    preview = time_of(edit writer, "PREVIEW r")
+    if time_of(edit writer, request) <= preview * max_ratio { return }
+  }
+
+  panic("{request} takes much longer than the preview")
+}
+
+fn reverse_the_list(edit writer: listener.Connection) {
+  build_site(edit writer)
+  for request in ["OPEN r", "PUT r snippet/list\n{countries().reversed().join("\n")}\n."] {
+    _ = ask(edit writer, request)
+  }
+
+  stamp = stamp_of(edit writer, "r")
+  reach = "pages {List.filled_by(article_count, n => "a{n}").sorted().join(" ")}\naudiences *.*.*.*"
+  moved = countries()[..239]
+  check(
+    edit writer,
+    "DIGEST r {stamp}",
+    [
+      "OK end",
+      "passage 1 edited\n{reach}\n-{moved.join("\n-")}",
+      "passage 2 edited\n{reach}\n+{moved.reversed().join("\n+")}",
+    ].join("\n"),
+  )
+  for request in ["DIGEST r {stamp}", "TICK r {stamp} 1 2"] { check_time(edit writer, request) }
+}
+
+fn main() {
+  port = client.free_port()
+  with_server(port, () => as_writer(port, reverse_the_list))
+}
