@@ -1,5 +1,6 @@
 // Reverses a list of 240 lines that 500 articles include, below a line that reads 200 ways. That's
-// 100,000 changes, and two passages.
+// 100,000 changes, and two passages. It then reorders lists in other ways, and in other places.
+import random
 import server/listener
 import ./client { as_writer, ask, check, publish, stamp_of, with_server }
 
@@ -60,9 +61,48 @@ fn reverse_the_list(edit writer: listener.Connection) {
     ].join("\n"),
   )
   for request in ["DIGEST r {stamp}", "TICK r {stamp} 1 2"] { check_time(edit writer, request) }
+  _ = ask(edit writer, "DISCARD r")
+}
+
+// Each list has 50 articles of its own, whose `layout` has LIST in its place.
+fn try_list(
+  edit writer: listener.Connection,
+  name: Str,
+  layout: Str,
+  before: [Text],
+  after: [Text],
+) {
+  source = layout.replace("HEAD", `{{> head}}`).replace("LIST", "\{\{> {name}}}")
+  articles: List<(Text, Text)> =
+    List.filled_by(50, n => ("article/{name}-{n}", "# Page {n}\n{source}\nEnd of page {n}."))
+  _ = publish(edit writer, articles + [("snippet/{name}", before.join("\n"))])
+  for request in ["OPEN r", "PUT r snippet/{name}\n{after.join("\n")}\n."] {
+    _ = ask(edit writer, request)
+  }
+
+  stamp = stamp_of(edit writer, "r")
+  check_time(edit writer, "DIGEST r {stamp}")
+  _ = ask(edit writer, "DISCARD r")
+}
+
+fn reorder_other_lists(edit writer: listener.Connection) {
+  var shuffled = countries(), rng = random.new(1)
+  rng.shuffle(edit shuffled)
+  orders = [shuffled, countries().sorted(), countries()[120..] + countries()[..120]]
+  for i, layout in ["HEAD\nLIST", "LIST\nHEAD", "HEAD\n\nLIST\n\nHEAD"] {
+    for j, list in orders {
+      try_list(edit writer, "list-{i}-{j}", layout, countries(), list)
+    }
+  }
+
+  paragraphs = countries().map(line => "{line}\n")
+  try_list(edit writer, "spaced", "HEAD\n\nLIST", paragraphs, paragraphs.reversed())
 }
 
 fn main() {
   port = client.free_port()
-  with_server(port, () => as_writer(port, reverse_the_list))
+  with_server(port, () => {
+    as_writer(port, reverse_the_list)
+    as_writer(port, reorder_other_lists)
+  })
 }
