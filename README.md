@@ -262,9 +262,20 @@ The last two close the connection. These problems block a commit:
 
 A text may have 64 KiB, a release 5,000 edits and 16 MiB, and a writer 100 releases. With 1,000
 audiences, previewing a snippet that 5,000 articles use takes about a second, or from 20 seconds to
-a minute if it gives each of them 200 different texts. Each DIGEST or TICK walks the whole release,
-and so takes about as long as its preview, and some seconds more with 100,000 ticks. An old
-name takes as long to preview as its page does.
+a minute if it gives each of them 200 different texts. An old name takes as long to preview as its page
+does. GET, VIEW and the edits only read the items that they're about, however large the release is.
+
+Each DIGEST or TICK walks the whole release, and so takes about as long as its preview, and some
+seconds more with 100,000 ticks. Changes share one diff if they agree from their first changed line
+to their last, and in the nearest line on each side that isn't blank or a repeat of one of those.
+These kinds of release still take longer:
+- One that reorders or rewrites hundreds of lines, where the changes share no diff. That's so if the
+  lines among or next to those differ from page to page and also between audiences, as with a list
+  that lies between each page's title and a line for each region. It's also so if the different
+  changes don't fit in the 32 MiB that a digest keeps of them. Reversing 240 lines then takes about
+  seven times as long as the preview.
+- One whose passages reach different audiences on each page, as when every article has its own
+  `only` line. Each page then needs its own patterns, which can take six times as long.
 
 ## What's proved, and what's only tested
 The main claims are in src/guarantees.stet and src/privacy.stet. src/meaning.stet defines what a page
@@ -278,8 +289,9 @@ here is proved, apart from what's called only tested.
   and the pages in a preview that has problems are only tested.
 - **Digests.** A digest finds every passage, as far as it's asked to go, with exactly the pages and
   audiences for which it changes. A change's passages have just the lines that a diff of its texts
-  removes and adds. It's only tested that this is the diff which CHANGES shows, and so are where one
-  passage ends, its kind and number, and which pages share a `pages` line.
+  removes and adds, leaving out a start and an end that both texts share. A diff that's reused is the
+  one that would be worked out afresh. It's only tested that this is the diff which CHANGES shows,
+  and so are where one passage ends, its kind and number, and which pages share a `pages` line.
 - **Patterns.** Each audience in a digest's group matches just one of the group's patterns. That no
   other audience matches is proved for a list of the others. Making that list is only tested.
 - **Ticks.** A tick records just the pages and audiences for which its passage changed at the time,
@@ -324,7 +336,8 @@ Where all of these stop:
 - Reading a text is only tested. That means parsing its tags and conditions, finding its links and
   sections, leaving the `only` line out of its wording, and refusing what's malformed or misplaced.
 - Parsing commands, passing them to the proved code and writing replies are only tested. That
-  includes writing out audiences and patterns, and splitting CHANGES and DIGEST into replies.
+  includes dropping a text's leading byte order marks, giving a page byte for byte, writing out
+  audiences and patterns, and splitting CHANGES and DIGEST into replies.
 - Which problems a preview lists, and that a good release has none, are only tested.
 - The proofs take the store's tables to work as documented, and say nothing of a request that panics
   or runs out of memory. That a published page can always be expanded, and that the largest releases
@@ -339,7 +352,7 @@ It's also checked on every write that the live content changes only along with i
 from that one upgrade.
 
 In the tests, two writers' random releases are compared with a plain model, down to each problem,
-diff, passage, tick, old name and stale mark. Two servers that differ only in one writer's releases
+diff, passage, tick, old name, rename and stale mark. Two servers that differ only in one writer's releases
 are given everyone else's random requests, and have to reply alike.
 
 The scripts in slow/ take minutes, so `stet test` leaves them out. Run each in an empty folder, with

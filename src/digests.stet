@@ -11,6 +11,7 @@ import ./rejection { Rejection }
 import ./releases { ReleaseId }
 import ./state { Stamp, State }
 import ./ticks { Ticks }
+import ./windows { Cache, Window }
 
 // Says of each of `everyone` whether they see a passage on some page.
 type Viewers = List<Bool>
@@ -51,7 +52,7 @@ pub spec fn changes_for(
   opaque
   before = meaning.served(live, article, audience)
   after = meaning.served(draft, article, audience)
-  before != after and passages.between(as_text(before), as_text(after)).has(passage)
+  before != after and Window.of(as_text(before), as_text(after)).passages().has(passage)
 }
 
 // To a proof, a page's bytes needn't make a Text. They do whenever the code can expand it.
@@ -62,7 +63,7 @@ spec fn as_text(page: List<u8>?) -> Text? {
 
 spec fn is_among(changes: [Change], passage: Passage, at: Int) -> Bool {
   any change in changes {
-    change.audiences.has(at) and passages.between(change.before, change.after).has(passage)
+    change.audiences.has(at) and Window.of(change.before, change.after).passages().has(passage)
   }
 }
 
@@ -84,7 +85,7 @@ pub fn Digest.of(comparison: Comparison, limit: Int) -> Digest {
     }
   }
 
-  var digest = Digest { everyone: comparison.everyone }
+  var digest = Digest { everyone: comparison.everyone }, cache = Cache()
   for done, article in comparison.affected {
     invariant every passage: Passage {
       if digest.has_room_for(passage, limit) {
@@ -99,7 +100,7 @@ pub fn Digest.of(comparison: Comparison, limit: Int) -> Digest {
     }
 
     changes = changes_to(comparison, article)
-    digest.add_page(article, changes, limit)
+    digest.add_page(article, changes, limit, edit cache)
   }
 
   digest
@@ -119,7 +120,7 @@ fn changes_to(comparison: Comparison, article: Name) -> List<Change> {
   comparison.compare(article).1
 }
 
-fn Digest.add_page(edit self, article: Name, changes: [Change], limit: Int) {
+fn Digest.add_page(edit self, article: Name, changes: [Change], limit: Int, edit cache: Cache) {
   claim @everyone == old @everyone
   claim every passage: Passage {
     if @has_room_for(passage, limit) {
@@ -133,7 +134,7 @@ fn Digest.add_page(edit self, article: Name, changes: [Change], limit: Int) {
     }
   }
 
-  on_page = @viewers_of(changes, limit)
+  on_page = @viewers_of(changes, limit, edit cache)
   spec before = self
   for passage, viewers in on_page {
     invariant every other: Passage {
@@ -168,7 +169,12 @@ spec fn Digest.only_admits_to(self, before: Digest, limit: Int) -> Bool {
 }
 
 // Who sees each of one page's passages, of those that the digest has room for.
-fn Digest.viewers_of(edit self, changes: [Change], limit: Int) -> Map<Passage, Viewers> {
+fn Digest.viewers_of(
+  edit self,
+  changes: [Change],
+  limit: Int,
+  edit cache: Cache,
+) -> Map<Passage, Viewers> {
   claim @only_admits_to(old self, limit)
   claim every passage, _ in result { @has(passage) }
   claim every passage: Passage {
@@ -189,7 +195,7 @@ fn Digest.viewers_of(edit self, changes: [Change], limit: Int) -> Map<Passage, V
       }
     }
 
-    admitted = @admit(passages.between(change.before, change.after), limit)
+    admitted = @admit(cache.passages(change.before, change.after), limit)
     add_viewers(edit on_page, admitted, change.audiences, @everyone.size)
   }
 

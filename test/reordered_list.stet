@@ -73,8 +73,10 @@ fn try_list(
   after: [Text],
 ) {
   source = layout.replace("HEAD", `{{> head}}`).replace("LIST", "\{\{> {name}}}")
-  articles: List<(Text, Text)> =
-    List.filled_by(50, n => ("article/{name}-{n}", "# Page {n}\n{source}\nEnd of page {n}."))
+  articles: List<(Text, Text)> = List.filled_by(
+    50,
+    n => ("article/{name}-{n}", "# Page {n}\n{source}\nThank you.\nEnd of page {n}."),
+  )
   _ = publish(edit writer, articles + [("snippet/{name}", before.join("\n"))])
   for request in ["OPEN r", "PUT r snippet/{name}\n{after.join("\n")}\n."] {
     _ = ask(edit writer, request)
@@ -89,7 +91,7 @@ fn reorder_other_lists(edit writer: listener.Connection) {
   var shuffled = countries(), rng = random.new(1)
   rng.shuffle(edit shuffled)
   orders = [shuffled, countries().sorted(), countries()[120..] + countries()[..120]]
-  for i, layout in ["HEAD\nLIST", "LIST\nHEAD", "HEAD\n\nLIST\n\nHEAD"] {
+  for i, layout in ["HEAD\nLIST", "Countries:\nLIST\nHEAD", "HEAD\n\nLIST\n\nHEAD"] {
     for j, list in orders {
       try_list(edit writer, "list-{i}-{j}", layout, countries(), list)
     }

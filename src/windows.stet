@@ -1,0 +1,88 @@
+// Narrows a change to the lines that decide its diff. A shared snippet gives many pages and
+// audiences the same window, so a digest needs far fewer diffs than there are changes.
+import ./passages { Passage }
+
+// A text is none if the page is hidden or missing.
+pub data Window { before: Text?, after: Text? }
+
+// If there's no anchor among this many lines, the window takes in all of that side.
+const max_margin_lines = 16
+
+// The window has the lines that differ, and goes on to an *anchor* on each side: a line that isn't
+// blank and isn't among those. The diff library slides a run of lines to where it reads best, but
+// neither slides nor looks past an anchor. It doesn't promise that, so windows.tests checks it.
+pub fn Window.of(before: Text?, after: Text?) -> Window {
+  // All that it leaves out is the same in both texts.
+  claim if before is some(old_text) and after is some(new_text) {
+    result.before is some(removed)
+      and result.after is some(added)
+      and any start in 0..=old_text.size {
+        start + removed.size <= old_text.size
+          and old_text.bytes
+            == old_text.bytes[..start] + removed + old_text.bytes[start + removed.size..]
+          and new_text.bytes
+            == old_text.bytes[..start] + added + old_text.bytes[start + removed.size..]
+      }
+  } else {
+    result.before == before and result.after == after
+  }
+
+  (some(old_text), some(new_text)) = (before, after) else return Window { before, after }
+  (start, end) = outside(old_text, new_text)
+  Window {
+    before: old_text[start..old_text.size - end],
+    after: new_text[start..new_text.size - end],
+  }
+}
+
+// How many bytes are outside the window, at the start of both texts and at the end.
+fn outside(before: Str, after: Str) -> (Size, Size) {
+  claim result.0 + result.1 <= min(before.size, after.size)
+    and before.bytes[..result.0] == after.bytes[..result.0]
+    and before.bytes[before.size - result.1..] == after.bytes[after.size - result.1..]
+
+  prefix = before.common_prefix(after)
+  head = prefix[..(prefix.find_last('\n') else -1) + 1]
+  tail = before[head.size..].common_suffix(after[head.size..]).cut('\n').1 else ""
+  differing = [before[head.size..before.size - tail.size], after[head.size..after.size - tail.size]]
+  above = margin(head.split_inclusive('\n').reversed(), differing) else head.size
+  below = margin(tail.split_inclusive('\n'), differing) else tail.size
+  (Size(head.size - above), Size(tail.size - below))
+}
+
+// The size of the lines up to and including the first anchor.
+fn margin(lines: [Str], differing: [Str]) -> Size? {
+  anchor = try lines.first_items(max_margin_lines).find_where(line => {
+    not line.is_blank() and not differing.any(text => text.contains(line))
+  })
+
+  lines[..=anchor].sum(line => line.size)
+}
+
+pub fn Window.passages(self) -> List<Passage> { passages.between(@before, @after) }
+
+// ## Remembering
+
+// Every window may be different, so the cache starts again once it holds about this many bytes.
+const max_cache_size = 32 << 20
+
+// What an entry and each of its passages take, apart from their lines.
+const overhead = 200
+
+pub type Cache { known: Map<Window, List<Passage>> = Map(), size: Int = 0 }
+  claim every window, found in @known { found == window.passages() }
+
+pub fn Cache.new() -> Cache { Cache {} }
+
+pub fn Cache.passages(edit self, before: Text?, after: Text?) -> List<Passage> {
+  claim result == Window.of(before, after).passages()
+
+  window = Window.of(before, after)
+  if @known.get(window) is some(found) { return found }
+  if @size > max_cache_size { self = Cache() }
+  found = window.passages()
+  text_size = (window.before?.size else 0) + (window.after?.size else 0)
+  @size += 2 * text_size + overhead * (found.size + 1)
+  @known[window] = found
+  found
+}
