@@ -275,7 +275,7 @@ These kinds of release still take longer:
   changes don't fit in the 32 MiB that a digest keeps of them. Reversing 240 lines then takes about
   seven times as long as the preview.
 - One whose passages reach different audiences on each page, as when every article has its own
-  `only` line. Each page then needs its own patterns, which can take six times as long.
+  `only` line. Each page then needs its own patterns, which has taken two to six times as long.
 
 ## What's proved, and what's only tested
 The main claims are in src/guarantees.stet and src/privacy.stet. src/meaning.stet defines what a page

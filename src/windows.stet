@@ -45,18 +45,37 @@ fn outside(before: Str, after: Str) -> (Size, Size) {
   head = prefix[..(prefix.find_last('\n') else -1) + 1]
   tail = before[head.size..].common_suffix(after[head.size..]).cut('\n').1 else ""
   differing = [before[head.size..before.size - tail.size], after[head.size..after.size - tail.size]]
-  above = margin(head.split_inclusive('\n').reversed(), differing) else head.size
-  below = margin(tail.split_inclusive('\n'), differing) else tail.size
-  (Size(head.size - above), Size(tail.size - below))
+  (size_above_anchor(head, differing), size_below_anchor(tail, differing))
 }
 
-// The size of the lines up to and including the first anchor.
-fn margin(lines: [Str], differing: [Str]) -> Size? {
-  anchor = try lines.first_items(max_margin_lines).find_where(line => {
-    not line.is_blank() and not differing.any(text => text.contains(line))
-  })
+fn size_above_anchor(head: Str, differing: [Str]) -> Size {
+  claim result <= head.size
 
-  lines[..=anchor].sum(line => line.size)
+  var rest = head
+  for _ in 0..max_margin_lines {
+    start = (rest.trim_suffix("\n").find_last('\n') else -1) + 1
+    if is_anchor(rest[start..], differing) { return start }
+    rest = rest[..start]
+  }
+
+  0
+}
+
+fn size_below_anchor(tail: Str, differing: [Str]) -> Size {
+  claim result <= tail.size
+
+  var rest = tail
+  for _ in 0..max_margin_lines {
+    end = (rest.find('\n') else break) + 1
+    if is_anchor(rest[..end], differing) { return rest.size - end }
+    rest = rest[end..]
+  }
+
+  0
+}
+
+fn is_anchor(line: Str, differing: [Str]) -> Bool {
+  not line.is_blank() and not differing.any(text => text.contains(line))
 }
 
 pub fn Window.passages(self) -> List<Passage> { passages.between(@before, @after) }
@@ -78,6 +97,7 @@ pub fn Cache.passages(edit self, before: Text?, after: Text?) -> List<Passage> {
   claim result == Window.of(before, after).passages()
 
   window = Window.of(before, after)
+  if before is none or after is none { return window.passages() }  // This takes no diff.
   if @known.get(window) is some(found) { return found }
   if @size > max_cache_size { self = Cache() }
   found = window.passages()
