@@ -187,6 +187,7 @@ fn Digest.viewers_of(
 
   var on_page = Map<Passage, Viewers>()
   for done, change in changes {
+    // So far, a passage's viewers are the audiences of the changes that have it.
     invariant every passage: Passage {
       every at: Int {
         if @has_room_for(passage, limit) {

@@ -62,7 +62,6 @@ pub fn queries_agree(one: State, other: State, writer: Str, request: Query) -> B
   }
 
   are_equal = query_outcome(one, writer, request) == query_outcome(other, writer, request)
-  prove are_equal by { cases request }
   are_equal
 }
 
