@@ -4,8 +4,9 @@
 - Should a rename that takes two releases be watched too? If one release publishes a copy of a page
   and a later one moves the page, the copy's translations count as new. No `cleared` line is given
   for them, and a correction that's published before the second release is opened doesn't conflict.
-- Should a stamp from before renames had `cleared` lines be outdated? Existing data opens as it is, so
-  it isn't. A COMMIT with one is accepted, and only its reply has the line. It does meet the conflicts.
+- Should a stamp from before renames had `cleared` lines be outdated? Existing data opens as it is,
+  so it isn't. A COMMIT with one is accepted, and only its reply has the line. It does meet the
+  conflicts.
 
 ## Rules that must always hold
 1. No published link leads to a page or a section that is hidden from that reader.
@@ -32,43 +33,46 @@
 - A hidden page gets the same reply as one that doesn't exist. A page that expands to nothing is
   still visible. A page that its source hides is hidden in every language.
 - An included snippet loses its last line break. An `if`, `else` or `end` that is alone on its line
-  leaves no blank line. Spaces and tabs may come before it, and any of Unicode's spaces after it, but
-  a byte order mark isn't one, even in a text that an earlier build saved.
+  leaves no blank line. Spaces and tabs may come before it, and any of Unicode's spaces after it,
+  but a byte order mark isn't one, even in a text that an earlier build saved.
 - `{{` always begins a tag and `[[` a link, even in a code sample. There's no escape for either.
 - Links and sections are found after expansion, so snippets and conditions may supply parts of them.
-- A cycle or a missing item counts in any branch and any language, even if no audience would reach it.
-- Ifs nest 16 deep, a named condition can't name another, and a translation can't have an `only` line.
+- A cycle or a missing item counts in any branch and any language, even if no audience would reach
+  it.
+- Ifs nest 16 deep, a named condition can't name another, and a translation can't have an `only`
+  line.
 - A text is UTF-8 with no control characters but tabs. A line that is over its limit (1 KiB for a
   command, 64 KiB in a text) closes the connection, as does being idle for ten minutes.
 - Byte order marks that are dropped from a text still count toward its 64 KiB. Putting back a text
   that an earlier build saved with one drops it, which changes the page and its source wording.
 - Declaring or removing an audience counts as adding or removing every page that it sees.
-- A preview lists up to 100 problems. It lists no pages while there's a cycle, a missing item, a page
-  that has moved twice or too many audiences, and checks links only once every page can be expanded.
+- A preview lists up to 100 problems. It lists no pages while there's a cycle, a missing item, a
+  page that has moved twice or too many audiences, and checks links only once every page can be
+  expanded.
 - A `moved` line, like an `only` line, may have spaces and tabs around it, after `moved ` and before
   `}}`, but not after `{{`. Even a blank line beside it is `bad`.
 - VIEW of an old name whose new page is missing, or has moved too, is `blocked` with that problem.
-- A broken or bad link on a page is reported under each of its names. `too-large` and `too-deep` name
-  only the new one, and the `moved` line doesn't count toward the size.
+- A broken or bad link on a page is reported under each of its names. `too-large` and `too-deep`
+  name only the new one, and the `moved` line doesn't count toward the size.
 - A moved article's translations can still be put and amended, and what they include or name still
   has to exist. Their links are only checked once they would be shown again. One that was drafted
   before the rename can be committed after it, with no conflict, and is shown to nobody.
-- An edit without a VERSION keeps the one that it had, or else takes the one in which its release was
-  opened. GET of an item that the release edits gives that edit's VERSION, and not the latest.
+- An edit without a VERSION keeps the one that it had, or else takes the one in which its release
+  was opened. GET of an item that the release edits gives that edit's VERSION, and not the latest.
 - Putting a translation says that it matches its source wording as the release then has it, so put
   the source and its snippets first. It's refused as outdated if the source or a snippet that it
   writes out is newer than the edit's VERSION, unless the release edits that one. One VERSION speaks
   for them all, so the refusal names each, and the translation too if it's newer.
-- Amending again, with no PUT, takes the source wording of the translation that is live then, or else
-  that of the old name's in a rename. If there's neither, it keeps the one that it had. So does one
-  that was carried over in place of a live translation which the release had removed.
+- Amending again, with no PUT, takes the source wording of the translation that is live then, or
+  else that of the old name's in a rename. If there's neither, it keeps the one that it had. So does
+  one that was carried over in place of a live translation which the release had removed.
 - An item's wording is all of its own text, tags included, but for its `only` line.
 - A translation takes up its source wording's size in a release, as well as its own. That counts the
   name and the text of each snippet that it writes out.
 - The upgrade of older data leaves each release the room that it had. It outdates the stamp of one
   that edits a marked translation or its source, whose preview had no `cleared` lines.
-- Removing an article or a snippet removes its translations, which then conflicts with older edits of
-  those. Removing an item that only the release has takes that edit back.
+- Removing an article or a snippet removes its translations, which then conflicts with older edits
+  of those. Removing an item that only the release has takes that edit back.
 - A digest's cursor goes on after the last passage that was given, so it also gives any later ones
   that have been unticked since. CHANGES and DIGEST refuse each other's later cursors as `bad`.
 - A reply to DIGEST never splits a passage, so its last one may take it well past 1 MiB.

@@ -19,8 +19,8 @@ Writers share the store's room, so one writer's drafts can fill it. Nobody can t
 writer discards some.
 
 ## A session
-Connect with `nc 127.0.0.1 7070`. What you type is marked `>` here. Every reply ends with a line that
-holds only a dot, and a reply that's just `OK` is left out.
+Connect with `nc 127.0.0.1 7070`. What you type is marked `>` here. Every reply ends with a line
+that holds only a dot, and a reply that's just `OK` is left out.
 
     > AUTH change-me-0123456789
     OK ann
@@ -91,12 +91,13 @@ link. Markdown's and HTML's aren't checked.
 PUT and AMEND drop any byte order marks (the bytes EF BB BF) at the very start of a text. Anywhere
 else, and in a text that was saved with one, it's an ordinary character that every reply shows.
 
-A draft may hold a cycle of snippets, so that edits can come in any order, but it can't be published.
+A draft may hold a cycle of snippets, so that edits can come in any order, but it can't be
+published.
 
 ## Renaming a page
 Put the page under the new name, and leave one line under the old one. Then carry each translation
-over with AMEND, which keeps any stale mark, and remove the old one. Here the page has since gained a
-German translation, which is stale:
+over with AMEND, which keeps any stale mark, and remove the old one. Here the page has since gained
+a German translation, which is stale:
 
     > OPEN rename
     > PUT rename article/end-plan
@@ -129,10 +130,10 @@ Links to the old name and its sections keep working, and are checked like any ot
 CHANGES and DIGEST list the old name whenever its readers would see a change, so a later edit of the
 page shows under both names. Above, `cancel` isn't listed, since it reads as it did.
 
-A release *renames* a page if it puts a `moved` line on a live article that hadn't moved. It then has
-a `conflict` for each translation of the old name that was added, changed or removed after the
-`moved` edit's VERSION. Bring the new name's copy up to date, and PUT the `moved` line again with the
-newer VERSION. If the release edits that translation itself, only that edit's VERSION counts.
+A release *renames* a page if it puts a `moved` line on a live article that hadn't moved. It then
+has a `conflict` for each translation of the old name that was added, changed or removed after the
+`moved` edit's VERSION. Bring the new name's copy up to date, and PUT the `moved` line again with
+the newer VERSION. If the release edits that translation itself, only that edit's VERSION counts.
 
 Once the release has the rename, AMEND of a translation that the new name lacks keeps the source
 wording of the old name's live one, even if the release removes that. It's `missing` unless exactly
@@ -220,8 +221,8 @@ them. Data from a build without ticks opens with none. To go back to that build 
 
 ## Commands
 A reply is a status line, any lines of data and a dot. The text after a PUT or an AMEND is also
-lines and then a dot. In both, a line that begins with a dot gets a second one. VERSION is the number
-of commits so far.
+lines and then a dot. In both, a line that begins with a dot gets a second one. VERSION is the
+number of commits so far.
 
 | Command | Reply |
 |-|-|
@@ -245,9 +246,9 @@ of commits so far.
 A stamp and its cursors are outdated by any edit to the release, and by anyone's commit. TICK and
 UNTICK outdate neither.
 
-A refusal is `ERR code detail`. The code is `bad`, `missing`, `exists`, `full`, `outdated`, `blocked`
-(with the first problem), `down` (the store failed, so check before you retry), `denied` or `unknown`.
-The last two close the connection. These problems block a commit:
+A refusal is `ERR code detail`. The code is `bad`, `missing`, `exists`, `full`, `outdated`,
+`blocked` (with the first problem), `down` (the store failed, so check before you retry), `denied`
+or `unknown`. The last two close the connection. These problems block a commit:
 
 | Problem | Means |
 |-|-|
@@ -262,8 +263,9 @@ The last two close the connection. These problems block a commit:
 
 A text may have 64 KiB, a release 5,000 edits and 16 MiB, and a writer 100 releases. With 1,000
 audiences, previewing a snippet that 5,000 articles use takes about a second, or from 20 seconds to
-a minute if it gives each of them 200 different texts. An old name takes as long to preview as its page
-does. GET, VIEW and the edits only read the items that they're about, however large the release is.
+a minute if it gives each of them 200 different texts. An old name takes as long to preview as its
+page does. GET, VIEW and the edits only read the items that they're about, however large the release
+is.
 
 Each DIGEST or TICK walks the whole release, and so takes about as long as its preview, and some
 seconds more with 100,000 ticks. Changes share one diff if they agree from their first changed line
@@ -278,9 +280,9 @@ These kinds of release still take longer:
   `only` line. Each page then needs its own patterns, which has taken two to six times as long.
 
 ## What's proved, and what's only tested
-The main claims are in src/guarantees.stet and src/privacy.stet. src/meaning.stet defines what a page
-says to an audience, and src/written_out.stet which snippets a translation writes out. Each rule
-here is proved, apart from what's called only tested.
+The main claims are in src/guarantees.stet and src/privacy.stet. src/meaning.stet defines what a
+page says to an audience, and src/written_out.stet which snippets a translation writes out. Each
+rule here is proved, apart from what's called only tested.
 
 - **Pages.** READ, VIEW and a preview all give a page the text that src/meaning.stet defines.
 - **Previews.** A preview with no problems lists exactly the pages that would read differently to
@@ -289,9 +291,10 @@ here is proved, apart from what's called only tested.
   and the pages in a preview that has problems are only tested.
 - **Digests.** A digest finds every passage, as far as it's asked to go, with exactly the pages and
   audiences for which it changes. A change's passages have just the lines that a diff of its texts
-  removes and adds, leaving out a start and an end that both texts share. A diff that's reused is the
-  one that would be worked out afresh. It's only tested that this is the diff which CHANGES shows,
-  and so are where one passage ends, its kind and number, and which pages share a `pages` line.
+  removes and adds, leaving out a start and an end that both texts share. A diff that's reused is
+  the one that would be worked out afresh. It's only tested that this is the diff which CHANGES
+  shows, and so are where one passage ends, its kind and number, and which pages share a `pages`
+  line.
 - **Patterns.** Each audience in a digest's group matches just one of the group's patterns. That no
   other audience matches is proved for a list of the others. Making that list is only tested.
 - **Ticks.** A tick records just the pages and audiences for which its passage changed at the time,
@@ -300,9 +303,10 @@ here is proved, apart from what's called only tested.
   you gave, that DIGEST skips just the ticked passages, that a tick lasts while its passage is the
   same, and the 16 MiB.
 - **Commits.** Whatever is edited or committed after a preview, a commit with its stamp is either
-  refused, or publishes every edit that was previewed and nothing else. It's accepted if the stamp is
-  current and a fresh preview has no problems, unless the store fails or is full. That it's saved
-  whole or not at all rests on the store, and is tested with simulated crashes, disk faults and races.
+  refused, or publishes every edit that was previewed and nothing else. It's accepted if the stamp
+  is current and a fresh preview has no problems, unless the store fails or is full. That it's saved
+  whole or not at all rests on the store, and is tested with simulated crashes, disk faults and
+  races.
 - **Links.** After a commit, every audience that sees a link on any page can see its page and its
   section.
 - **Cycles.** After a commit, no snippet includes itself, in any branch or language, through however
@@ -352,8 +356,8 @@ It's also checked on every write that the live content changes only along with i
 from that one upgrade.
 
 In the tests, two writers' random releases are compared with a plain model, down to each problem,
-diff, passage, tick, old name, rename and stale mark. Two servers that differ only in one writer's releases
-are given everyone else's random requests, and have to reply alike.
+diff, passage, tick, old name, rename and stale mark. Two servers that differ only in one writer's
+releases are given everyone else's random requests, and have to reply alike.
 
 The scripts in slow/ take minutes, so `stet test` leaves them out. Run each in an empty folder, with
 PROJECT as this folder's path:
