@@ -1,13 +1,5 @@
 # Notes
 
-## Open questions about the spec
-- Should a rename that takes two releases be watched too? If one release publishes a copy of a page
-  and a later one moves the page, the copy's translations count as new. No `cleared` line is given
-  for them, and a correction that's published before the second release is opened doesn't conflict.
-- Should a stamp from before renames had `cleared` lines be outdated? Existing data opens as it is,
-  so it isn't. A COMMIT with one is accepted, and only its reply has the line. It does meet the
-  conflicts.
-
 ## Rules that must always hold
 1. No published link leads to a page or a section that is hidden from that reader.
 2. A published snippet never includes itself, directly or indirectly.
@@ -16,25 +8,25 @@
 4. What I previewed is what goes live, all of it together or none of it, even across a crash.
 5. Nobody else sees my release until I commit it, or ever sees its ticks, not even through a stamp
    or a refusal. The exceptions are how long a reply takes, and the store running out of room.
-6. My commit never silently overwrites what another writer published meanwhile.
+6. My commit never silently undoes what another writer published meanwhile, either by overwriting it
+   or by renaming the page that it translates.
 7. A translation is marked stale exactly when its source wording, with the snippets that it writes
    out, isn't what was translated.
-8. No translation that stays live loses its mark unless the preview said so.
+8. No translation loses its stale mark unless the preview said so, whether it stays live under its
+   own name or a rename carries it to a new one.
 9. With no ticks, the digest gives every line that changes, with exactly the pages and audiences for
    which it does.
 10. A tick never hides a line, a page or an audience that wasn't in the passage when I ticked it.
-11. A reader who asks for a moved article's old name gets exactly what they'd get under the new one.
-12. A published move leads to an article that exists and hasn't moved itself.
-13. My rename never silently undoes what another writer published in the page's translations.
-14. A stale translation that I carry to a new name never loses its mark unless the preview said so.
-15. The text that a preview compares and checks is, byte for byte, what READ gives.
+11. A published move leads to an article that exists and hasn't moved itself, and a reader who asks
+    for the old name gets exactly what they'd get under the new one.
+12. The text that a preview compares and checks is, byte for byte, what READ gives.
 
 ## Other rules that a user would notice
 - A hidden page gets the same reply as one that doesn't exist. A page that expands to nothing is
   still visible. A page that its source hides is hidden in every language.
 - An included snippet loses its last line break. An `if`, `else` or `end` that is alone on its line
   leaves no blank line. Spaces and tabs may come before it, and any of Unicode's spaces after it,
-  but a byte order mark isn't one, even in a text that an earlier build saved.
+  but a byte order mark isn't one.
 - `{{` always begins a tag and `[[` a link, even in a code sample. There's no escape for either.
 - Links and sections are found after expansion, so snippets and conditions may supply parts of them.
 - A cycle or a missing item counts in any branch and any language, even if no audience would reach
@@ -54,9 +46,8 @@
 - VIEW of an old name whose new page is missing, or has moved too, is `blocked` with that problem.
 - A broken or bad link on a page is reported under each of its names. `too-large` and `too-deep`
   name only the new one, and the `moved` line doesn't count toward the size.
-- A moved article's translations can still be put and amended, and what they include or name still
-  has to exist. Their links are only checked once they would be shown again. One that was drafted
-  before the rename can be committed after it, with no conflict, and is shown to nobody.
+- The links in a moved article's translations are only checked once they would be shown again. A
+  translation that was drafted before a rename and is committed after it is shown to nobody.
 - An edit without a VERSION keeps the one that it had, or else takes the one in which its release
   was opened. GET of an item that the release edits gives that edit's VERSION, and not the latest.
 - Putting a translation says that it matches its source wording as the release then has it, so put

@@ -134,6 +134,7 @@ A release *renames* a page if it puts a `moved` line on a live article that hadn
 has a `conflict` for each translation of the old name that was added, changed or removed after the
 `moved` edit's VERSION. Bring the new name's copy up to date, and PUT the `moved` line again with
 the newer VERSION. If the release edits that translation itself, only that edit's VERSION counts.
+A rename is only watched within one release, so make all of it in one.
 
 Once the release has the rename, AMEND of a translation that the new name lacks keeps the source
 wording of the old name's live one, even if the release removes that. It's `missing` unless exactly
@@ -150,7 +151,7 @@ one valid name. The new page has to exist, and can't have moved itself. So when 
 again, point its older names at the newest one in the same release.
 
 Data from a build without moves opens as it is. Once an item or a release has a `moved` line, going
-back to that build takes a backup.
+back to that build takes a backup. A stamp from before renames had `cleared` lines stays good.
 
 ## Stale translations
 A translation *writes out* each snippet that its source includes and its own text doesn't, in any
