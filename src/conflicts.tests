@@ -22,15 +22,6 @@ fn live_texts(edit desk: Desk) -> List<Text> {
   ids.map(id => "{desk.send("GET {id}").cut('\n').1 else ""}")
 }
 
-// Any of these may be refused, and then changes nothing.
-fn publish_as_bo(edit desk: Desk, steps: [Step], text: Str) {
-  desk.writer = "bo"
-  desk.draft("r", [])
-  for step in steps { _ = desk.send(step.request("", text)) }
-  if desk.commit("r").starts_with("ERR ") { expect desk.send("DISCARD r") == "OK" }
-  desk.writer = "ann"
-}
-
 // Makes the edit, and makes it again with the newest version that a refusal or the preview names.
 // Returns the words of all those replies.
 fn edit_as_told(edit desk: Desk, step: Step) -> List<Text> {
@@ -53,7 +44,11 @@ test "a writer who does as the replies say overwrites nothing that they didn't n
   seen = live_texts(edit desk)
 
   theirs = [any_step(), any_step()]
-  for n, steps in theirs.chunks(each(1, 2)).list() { publish_as_bo(edit desk, steps, "bo's {n}") }
+  for n, steps in theirs.chunks(each(1, 2)).list() {
+    // Any of these may be refused, and then changes nothing.
+    _ = desk.publish_as_bo(steps.map(step => step.request("", "bo's {n}")))
+  }
+
   before = live_texts(edit desk)
 
   mine = any_step()

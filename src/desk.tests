@@ -40,7 +40,7 @@ fn respond(edit state: State, writer: Str, line: Str, text: Str) -> Text {
 }
 
 // Opens a release and puts items in it. Each is an id, and then the lines of its text.
-pub fn Desk.draft(edit self, release: Str, items: [Str]) {
+pub fn Desk.draft(edit self, release: Str, items: [Text]) {
   expect @send("OPEN {release}") == "OK"
   for item in items { expect @send("PUT {release} {item}") == "OK" }
 }
@@ -73,7 +73,19 @@ pub fn Desk.commit(edit self, release: Str) -> Text {
   @send("COMMIT {release} {stamp}")
 }
 
-pub fn Desk.publish(edit self, items: [Str]) {
+pub fn Desk.publish(edit self, items: [Text]) {
   @draft("setup", items)
   expect @commit("setup").starts_with("OK ")
+}
+
+// Bo sends these requests about his own release "r", and commits it, or discards it if he can't.
+// Returns whether nothing was refused.
+pub fn Desk.publish_as_bo(edit self, requests: [Text]) -> Bool {
+  writer = replace(edit @writer, "bo")
+  @draft("r", [])
+  replies = requests.map(request => @send(request))
+  is_committed = @commit("r").starts_with("OK ")
+  if not is_committed { expect @send("DISCARD r") == "OK" }
+  @writer = writer
+  is_committed and replies.all(reply => reply == "OK")
 }

@@ -124,12 +124,6 @@ test "a page that can't be expanded blocks the digest, however late it comes" {
 
 const both = "OK end\n{on_phones}\n{on_tvs}"
 
-fn Desk.publish_as_bo(edit self, item: Str) {
-  @writer = "bo"
-  @publish([item])
-  @writer = "ann"
-}
-
 test "a ticked passage is left out, and ticks change no stamp and no other reply" {
   var desk = shorter_notice.desk()
   stamp = desk.stamp("r")
@@ -147,19 +141,19 @@ test "a tick outlasts another writer's commit, unless the passage then reaches a
   var desk = shorter_notice.desk()
   stamp = desk.stamp("r")
   expect desk.send("TICK r {stamp} 1 2") == "OK"
-  desk.publish_as_bo("article/d\n# D")
+  expect desk.publish_as_bo(["PUT r article/d\n# D"])
   expect desk.send("DIGEST r {stamp}").starts_with("ERR outdated ")
   expect desk.send("TICK r {stamp} 1").starts_with("ERR outdated ")
   expect desk.digest("r") == "OK end"
 
-  desk.publish_as_bo("article/d\n" + `{{only device=tv}}` + "\n" + `{{> cancel}}`)
+  expect desk.publish_as_bo(["PUT r article/d\n" + `{{only device=tv}}` + "\n" + `{{> cancel}}`])
   expect desk.digest("r") == "OK end\n{on_tvs.replace("pages a b", "pages a b d")}"
 }
 
 test "a passage that reaches a new audience is listed again, even in the same words" {
   var desk = shorter_notice.desk()
   expect desk.tick("r", "1 2") == "OK"
-  desk.publish_as_bo("audience/tv.gold.eu.en")
+  expect desk.publish_as_bo(["PUT r audience/tv.gold.eu.en"])
   expect desk.digest("r") == "OK end\n{on_tvs}"
 }
 
@@ -265,7 +259,7 @@ test "ticks are just their release's, and go with it" {
 
 test "a cycle blocks DIGEST and TICK, but a conflict and a broken link don't" {
   var desk = shorter_notice.desk()
-  desk.publish_as_bo("snippet/days\n30 days")
+  expect desk.publish_as_bo(["PUT r snippet/days\n30 days"])
   expect desk.send("PUT r article/d\n[[nowhere]]") == "OK"
   expect desk.preview("r").count("problem ") == 2
   expect desk.tick("r", "3") == "OK"

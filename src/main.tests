@@ -74,7 +74,7 @@ test "a text that is refused is read to its end, and none of it runs as a comman
 }
 
 // Signs in on a connection of the writer's name, makes a release "r" and returns its stamp.
-fn prepare(writer: Str, items: [Str]) -> Text {
+fn prepare(writer: Str, items: [Text]) -> Text {
   sign_in(writer, writer)
   expect send(writer, "OPEN r") == "OK"
   for item in items { expect send(writer, "PUT r {item}\n.") == "OK" }
@@ -328,7 +328,7 @@ test "a commit that finds the disk full publishes nothing, and can be sent again
 
 // Returns the stamp of Ann's release.
 fn prepare_shorter_notice() -> Text {
-  first = prepare("ann", shorter_notice.site.map(item => item[..]))
+  first = prepare("ann", shorter_notice.site)
   expect send("ann", "COMMIT r {first}").starts_with("OK 1\n")
   prepare("ann", ["snippet/days\n14 days"])
 }
@@ -411,14 +411,14 @@ test "a tick that races with a discard never reaches the next release of that na
 }
 
 fn publish(writer: Str, items: [Text]) {
-  stamp = prepare(writer, items.map(item => item[..]))
+  stamp = prepare(writer, items)
   expect send(writer, "COMMIT r {stamp}").starts_with("OK ")
 }
 
 test "an old name, and what later previews need to know of it, survive a power failure" {
   with_server(() => {
     publish("ann", renaming.site)
-    _ = prepare("ann", rename("cancel", "end-plan").map(item => item[..]))
+    _ = prepare("ann", rename("cancel", "end-plan"))
     expect send("ann", "REMOVE r article/cancel@de") == "OK"
     stamp = send("ann", "PREVIEW r").words().get(1) else panic("a preview has a stamp")
     expect send("ann", "COMMIT r {stamp}") == "OK 2\npage end-plan 2"
@@ -474,7 +474,7 @@ test "a rename that races with a correction never undoes it" {
   with_server(() => {
     publish("ann", renaming.site)
     commits = [
-      ("ann", prepare("ann", rename("cancel", "end-plan").map(item => item[..]))),
+      ("ann", prepare("ann", rename("cancel", "end-plan"))),
       ("bo", prepare("bo", ["article/cancel@de\n{german}\nRichtig"])),
     ]
     replies = simulate(

@@ -4,14 +4,14 @@ import ./renaming { english, german, headings, move, phone, rename, tv }
 
 fn help_center() -> Desk {
   var desk = Desk {}
-  desk.publish(renaming.site.map(item => item[..]))
+  desk.publish(renaming.site)
   desk
 }
 
 // The release "r" renames cancel to end-plan.
 fn with_the_rename() -> Desk {
   var desk = help_center()
-  desk.draft("r", rename("cancel", "end-plan").map(item => item[..]))
+  desk.draft("r", rename("cancel", "end-plan"))
   expect desk.send("REMOVE r article/cancel@de") == "OK"
   desk
 }
@@ -79,7 +79,7 @@ test "a page can only be removed along with its old names, and those with their 
 
 test "a page that is renamed again has to take its older names along" {
   var desk = renamed()
-  desk.draft("r", rename("end-plan", "stop").map(item => item[..]))
+  desk.draft("r", rename("end-plan", "stop"))
   problem = "moved-twice cancel end-plan"
   expect desk.preview("r") == "problem {problem}"
   stamp = desk.stamp("r")
@@ -107,7 +107,7 @@ test "a page can't move to itself or to one that has moved, and each such move i
     ([move("a", "b"), move("b", "c")], "moved-twice a b\nproblem missing article/b article/c"),
   ]
   for (moves, listing) in cases {
-    desk.draft("r", moves.map(item => item[..]))
+    desk.draft("r", moves)
     expect desk.preview("r") == "problem {listing}"
     expect desk.send("DISCARD r") == "OK"
   }
@@ -121,7 +121,7 @@ test "a move is checked even if no audience is declared" {
 
 test "a page can take back its old name" {
   var desk = renamed()
-  desk.draft("r", rename("end-plan", "cancel").map(item => item[..]))
+  desk.draft("r", rename("end-plan", "cancel"))
   expect desk.commit("r") == "OK 3\nstale article/end-plan@de"
   expect_the_page(edit desk, "READ {each("cancel", "end-plan")}", "OK 3")
 }
@@ -129,7 +129,7 @@ test "a page can take back its old name" {
 test "a preview lists the first 100 old names that would move twice" {
   var desk = renamed()
   moves = List.filled_by(150, n => move("old-{n}", "end-plan"))
-  desk.publish(moves.map(item => item[..]))
+  desk.publish(moves)
   desk.draft("r", [move("end-plan", "faq")])
   expect desk.preview("r").count("problem moved-twice ") == 100
 }

@@ -26,14 +26,6 @@ fn with_anns_rename() -> Desk {
   desk
 }
 
-fn commit_as_bo(edit desk: Desk, request: Str) {
-  desk.writer = "bo"
-  desk.draft("r", [])
-  expect desk.send(request) == "OK"
-  expect desk.commit("r").starts_with("OK ")
-  desk.writer = "ann"
-}
-
 fn problems(edit desk: Desk) -> Text {
   desk.preview("r").lines().filter_map(line => line.strip_prefix("problem ")).join("\n")
 }
@@ -42,7 +34,7 @@ const correction = "PUT r article/cancel@de\nVierzehn Tage"
 
 test "a rename conflicts with a correction to the old name's translation, until it's merged" {
   var desk = with_anns_rename()
-  commit_as_bo(edit desk, correction)
+  expect desk.publish_as_bo([correction])
   expect problems(edit desk) == "conflict article/cancel@de 2"
   expect desk.commit("r") == "ERR blocked conflict article/cancel@de 2"
 
@@ -60,14 +52,14 @@ test "a rename conflicts with a translation that was added or removed, and with 
     ("PUT r article/cancel@fr\n14 jours", "conflict article/cancel@fr 2"),
     ("PUT r article/faq\nAsk us.", ""),
   )
-  commit_as_bo(edit desk, request)
+  expect desk.publish_as_bo([request])
   expect problems(edit desk) == expected
 }
 
 test "a translation that the rename's release edits conflicts once, by that edit's VERSION alone" {
   var desk = with_anns_rename()
   expect desk.send("REMOVE r article/cancel@de") == "OK"
-  commit_as_bo(edit desk, correction)
+  expect desk.publish_as_bo([correction])
   expect problems(edit desk) == "conflict article/cancel@de 2"
 
   (request, expected) = each(
@@ -82,7 +74,7 @@ test "pointing an old name elsewhere is no rename, so its translations don't con
   var desk = with_anns_rename()
   expect desk.commit("r").starts_with("OK 2\n")
   desk.draft("r", ["article/faq\nAsk us.", move("cancel", "faq")])
-  commit_as_bo(edit desk, correction)
+  expect desk.publish_as_bo([correction])
   expect problems(edit desk) == ""
 }
 
@@ -175,7 +167,7 @@ test "of two pages that are renamed to one name, just one may have the amended t
 test "amending again takes the source wording of a colleague's newer translation" {
   var desk = with_a_rename_of("30 days")
   expect desk.send(amend_german) == "OK"
-  commit_as_bo(edit desk, "PUT r article/cancel@de\n30 Tage")
+  expect desk.publish_as_bo(["PUT r article/cancel@de\n30 Tage"])
   for request in ["AMEND r article/end-plan@de\n30 Tage", "REMOVE r article/cancel@de 3"] {
     expect desk.send(request) == "OK"
   }

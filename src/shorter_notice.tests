@@ -16,7 +16,7 @@ pub const site: List<Text> = [
 
 pub fn desk() -> Desk {
   var result = Desk {}
-  result.publish(site.map(item => item[..]))
+  result.publish(site)
   result.draft("r", ["snippet/days\n14 days"])
   result
 }

@@ -1,6 +1,6 @@
 import ./desk { Desk }
 
-fn preview_of(items: [Str]) -> Text {
+fn preview_of(items: [Text]) -> Text {
   var desk = Desk {}
   desk.draft("r", items)
   desk.preview("r")

@@ -9,7 +9,7 @@ const cancel_steps = """
   \{\{end}}
   """
 
-fn desk_with(items: [Str]) -> Desk {
+fn desk_with(items: [Text]) -> Desk {
   var desk = Desk {}
   desk.draft("r", items)
   for audience in ["tv.free.us.en", "phone.gold.us.en"] {

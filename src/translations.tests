@@ -224,9 +224,10 @@ test "an amendment conflicts with a newer translation, and takes its source word
   var desk = refund_terms()
   desk.draft("r", [])
   expect desk.send("AMEND r article/cancel@de\nErstattung in 14 Tagen!") == "OK"
-  desk.writer = "bo"
-  desk.publish(["snippet/days\n30 days", "article/cancel@de\nErstattung in 30 Tagen."])
-  desk.writer = "ann"
+  expect desk.publish_as_bo([
+    "PUT r snippet/days\n30 days",
+    "PUT r article/cancel@de\nErstattung in 30 Tagen.",
+  ])
   expect desk.preview("r").starts_with("problem conflict article/cancel@de 2\n")
   expect desk.commit("r") == "ERR blocked conflict article/cancel@de 2"
 
