@@ -24,6 +24,26 @@ fn sign_in(connection: Str, writer: Str) {
   expect send(connection, "AUTH {writer}-0123456789abcdef") == "OK {writer}"
 }
 
+// This and the next three work on the release "r", on a connection of its writer's name.
+fn stamp_of(writer: Str) -> Text {
+  send(writer, "PREVIEW r").words().get(1) else panic("a preview has a stamp")
+}
+
+// Signs in, makes the release and returns its stamp.
+fn prepare(writer: Str, items: [Text]) -> Text {
+  sign_in(writer, writer)
+  expect send(writer, "OPEN r") == "OK"
+  for item in items { expect send(writer, "PUT r {item}\n.") == "OK" }
+  stamp_of(writer)
+}
+
+// Previews the release and commits it. Returns COMMIT's reply.
+fn commit(writer: Str) -> Text { send(writer, "COMMIT r {stamp_of(writer)}") }
+
+fn publish(writer: Str, items: [Text]) -> Text { send(writer, "COMMIT r {prepare(writer, items)}") }
+
+// ## Connections
+
 test "a stranger's or a mistaken line closes the connection, and later lines aren't run" {
   with_server(() => {
     (line, refusal) = each(
@@ -73,13 +93,7 @@ test "a text that is refused is read to its end, and none of it runs as a comman
   })
 }
 
-// Signs in on a connection of the writer's name, makes a release "r" and returns its stamp.
-fn prepare(writer: Str, items: [Text]) -> Text {
-  sign_in(writer, writer)
-  expect send(writer, "OPEN r") == "OK"
-  for item in items { expect send(writer, "PUT r {item}\n.") == "OK" }
-  send(writer, "PREVIEW r").words().get(1) else panic("a preview has a stamp")
-}
+// ## Publishing
 
 const reader = "audience/tv.free.us.en"
 
@@ -135,8 +149,8 @@ test "only a connection that is signed in as its writer can reach a release" {
 
 test "whatever fails, a release goes live whole or not at all, and a confirmed one stays" {
   with_server(() => {
-    first = prepare("ann", [reader, "snippet/s\nold", "article/a\n" + `{{> s}}`, "article/b\nold"])
-    expect send("ann", "COMMIT r {first}").starts_with("OK 1")
+    site: List<Text> = [reader, "snippet/s\nold", "article/a\n" + `{{> s}}`, "article/b\nold"]
+    expect publish("ann", site).starts_with("OK 1")
     stamp = prepare("ann", ["snippet/s\nnew", "article/b\nnew"])
     reply = simulate(() => send("ann", "COMMIT r {stamp}"))
 
@@ -177,18 +191,16 @@ test "a commit whose writer has gone still goes live, and not before it's on dis
 
 test "what later previews rely on survives a power failure" {
   with_server(() => {
-    first = prepare("ann", [
+    expect publish("ann", [
       reader,
       "snippet/s\nold",
       "snippet/s@de\nalt",
       "article/a\n" + `{{> s}}`,
       "article/b\n[[c]]",
       "article/c",
-    ])
-    expect send("ann", "COMMIT r {first}").starts_with("OK 1\n")
+    ]).starts_with("OK 1\n")
     _ = prepare("bo", ["snippet/s\nbo's"])
-    second = prepare("ann", ["snippet/s\nnew"])
-    expect send("ann", "COMMIT r {second}").starts_with("OK 2\n")
+    expect publish("ann", ["snippet/s\nnew"]).starts_with("OK 2\n")
     discarded = prepare("ann", ["article/d\npreviewed"])
     expect send("ann", "DISCARD r") == "OK"
 
@@ -216,22 +228,21 @@ test "what later previews rely on survives a power failure" {
 }
 
 fn publish_refund_terms() {
-  stamp = prepare("ann", [
+  expect publish("ann", [
     "audience/tv.free.eu.en",
     "audience/tv.free.eu.de",
     "snippet/days\n14 days",
     "snippet/refund\n" + `Refunds take {{> days}}.`,
     "article/cancel\n" + `{{> refund}}`,
     "article/cancel@de\nErstattung in 14 Tagen.",
-  ])
-  expect send("ann", "COMMIT r {stamp}") == "OK 1\npage cancel 2"
+  ]) == "OK 1\npage cancel 2"
 }
 
 test "a mark, and the snippets that a translation was made from, survive a power failure" {
   with_server(() => {
     publish_refund_terms()
-    second = prepare("ann", ["snippet/days\n30 days"])
-    expect send("ann", "COMMIT r {second}") == "OK 2\npage cancel 1\nstale article/cancel@de"
+    expect publish("ann", ["snippet/days\n30 days"])
+      == "OK 2\npage cancel 1\nstale article/cancel@de"
 
     power_loss()
     start([])
@@ -269,14 +280,14 @@ test "an amendment that races with a snippet's commit never hides that it's stal
     publish_refund_terms()
     _ = prepare("ann", [])
     stamp = prepare("bo", ["snippet/days\n30 days"])
-    (commit, amend) = simulate(
+    (committed, amend) = simulate(
       only: [],
       () => tasks.all(
         () => send("bo", "COMMIT r {stamp}"),
         () => send("ann", "AMEND r article/cancel@de\nErstattung in 14 Tagen!\n."),
       ),
     )
-    expect commit.starts_with("OK 2\n") and amend == "OK"
+    expect committed.starts_with("OK 2\n") and amend == "OK"
     expect send("ann", "PREVIEW r").ends_with("\npage cancel 1\nstale article/cancel@de")
   })
 }
@@ -299,7 +310,7 @@ test "an edit that races with a commit is never published unseen, and never lost
   with_server(() => {
     stamp = prepare("ann", [reader, "article/a\npreviewed"])
     sign_in("other", "ann")
-    (commit, put) = simulate(
+    (committed, put) = simulate(
       only: [],
       () => tasks.all(
         () => send("ann", "COMMIT r {stamp}"),
@@ -307,7 +318,7 @@ test "an edit that races with a commit is never published unseen, and never lost
       ),
     )
     if put == "OK" {
-      expect commit.starts_with("ERR outdated ") and read_page("a").starts_with("ERR missing ")
+      expect committed.starts_with("ERR outdated ") and read_page("a").starts_with("ERR missing ")
     } else {
       expect put.starts_with("ERR missing ") and read_page("a") == "OK 1\npreviewed"
     }
@@ -326,10 +337,11 @@ test "a commit that finds the disk full publishes nothing, and can be sent again
   })
 }
 
+// ## Ticks
+
 // Returns the stamp of Ann's release.
 fn prepare_shorter_notice() -> Text {
-  first = prepare("ann", shorter_notice.site)
-  expect send("ann", "COMMIT r {first}").starts_with("OK 1\n")
+  expect publish("ann", shorter_notice.site).starts_with("OK 1\n")
   prepare("ann", ["snippet/days\n14 days"])
 }
 
@@ -379,14 +391,14 @@ test "a tick that races with a commit never hides the audience that it brings" {
   with_server(() => {
     stamp = prepare_shorter_notice()
     theirs = prepare("bo", ["audience/tv.gold.eu.en"])
-    (commit, tick) = simulate(
+    (committed, tick) = simulate(
       only: [],
       () => tasks.all(
         () => send("bo", "COMMIT r {theirs}"),
         () => send("ann", "TICK r {stamp} 1 2"),
       ),
     )
-    expect commit.starts_with("OK 2\n") and (tick == "OK" or tick.starts_with("ERR outdated "))
+    expect committed.starts_with("OK 2\n") and (tick == "OK" or tick.starts_with("ERR outdated "))
     on_us_phones = on_phones.replace(".*.*\n", ".us.*\n")
     expect send("ann", "DIGEST r 2.{stamp.trim_prefix("1.")}")
       == if tick == "OK" { "OK end\n{on_tvs}" } else { "OK end\n{on_us_phones}\n{on_tvs}" }
@@ -405,23 +417,18 @@ test "a tick that races with a discard never reaches the next release of that na
       ),
     )
     expect send("ann", "PUT r snippet/days\n14 days\n.") == "OK"
-    reopened = send("ann", "PREVIEW r").words().get(1) else panic("a preview has a stamp")
-    expect send("ann", "DIGEST r {reopened}") == "OK end\n{on_phones}\n{on_tvs}"
+    expect send("ann", "DIGEST r {stamp_of("ann")}") == "OK end\n{on_phones}\n{on_tvs}"
   })
 }
 
-fn publish(writer: Str, items: [Text]) {
-  stamp = prepare(writer, items)
-  expect send(writer, "COMMIT r {stamp}").starts_with("OK ")
-}
+// ## Renames
 
 test "an old name, and what later previews need to know of it, survive a power failure" {
   with_server(() => {
-    publish("ann", renaming.site)
+    expect publish("ann", renaming.site).starts_with("OK ")
     _ = prepare("ann", rename("cancel", "end-plan"))
     expect send("ann", "REMOVE r article/cancel@de") == "OK"
-    stamp = send("ann", "PREVIEW r").words().get(1) else panic("a preview has a stamp")
-    expect send("ann", "COMMIT r {stamp}") == "OK 2\npage end-plan 2"
+    expect commit("ann") == "OK 2\npage end-plan 2"
 
     power_loss()
     start([])
@@ -430,14 +437,14 @@ test "an old name, and what later previews need to know of it, survive a power f
       expect send("reader", "READ {name} {tv}") == "OK 2\n{german}"
     }
 
-    again = prepare("bo", [move("end-plan", "faq")])
-    expect send("bo", "COMMIT r {again}") == "ERR blocked moved-twice cancel end-plan"
+    expect publish("bo", [move("end-plan", "faq")]) == "ERR blocked moved-twice cancel end-plan"
   })
 }
 
 test "two moves that are each fine can't make a double move, even if they're committed at once" {
   with_server(() => {
-    publish("ann", [reader, "article/a\nA", "article/b\nB", "article/c\nC"])
+    expect publish("ann", [reader, "article/a\nA", "article/b\nB", "article/c\nC"])
+      .starts_with("OK ")
     commits = [("ann", prepare("ann", [move("a", "b")])), ("bo", prepare("bo", [move("b", "c")]))]
     replies = simulate(
       only: [],
@@ -453,15 +460,15 @@ test "two moves that are each fine can't make a double move, even if they're com
 
 test "a mark that is carried to a new name survives a power failure" {
   with_server(() => {
-    publish("ann", [reader, "article/cancel\n14 days", "article/cancel@de\n14 Tage"])
-    publish("ann", ["article/cancel\n30 days"])
+    expect publish("ann", [reader, "article/cancel\n14 days", "article/cancel@de\n14 Tage"])
+      .starts_with("OK ")
+    expect publish("ann", ["article/cancel\n30 days"]).starts_with("OK ")
     _ = prepare("ann", ["article/end-plan\n30 days", move("cancel", "end-plan")])
     for request in ["REMOVE r article/cancel@de", "AMEND r article/end-plan@de\n14 Tage\n."] {
       expect send("ann", request) == "OK"
     }
 
-    stamp = send("ann", "PREVIEW r").words().get(1) else panic("a preview has a stamp")
-    expect send("ann", "COMMIT r {stamp}") == "OK 3\npage end-plan 1\nstale article/end-plan@de"
+    expect commit("ann") == "OK 3\npage end-plan 1\nstale article/end-plan@de"
 
     power_loss()
     start([])
@@ -472,7 +479,7 @@ test "a mark that is carried to a new name survives a power failure" {
 
 test "a rename that races with a correction never undoes it" {
   with_server(() => {
-    publish("ann", renaming.site)
+    expect publish("ann", renaming.site).starts_with("OK ")
     commits = [
       ("ann", prepare("ann", rename("cancel", "end-plan"))),
       ("bo", prepare("bo", ["article/cancel@de\n{german}\nRichtig"])),
