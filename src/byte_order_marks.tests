@@ -1,7 +1,7 @@
 // Texts with a byte order mark, which is invisible, as writers and readers meet them.
 import ./desk { Desk }
 import ./releases { ReleaseId }
-import ./renaming { phone, tv }
+import ./cancel_page { phone, tv }
 
 const mark = "\u{feff}"
 

@@ -3,7 +3,7 @@ import tasks
 import server/scenarios {
   close, power_loss, set_disk_fault, start, wait, write_bytes, write_bytes_until,
 }
-import ./renaming { german, headings, move, phone, rename, tv }
+import ./cancel_page { german, headings, move, phone, rename, tv }
 import ./shorter_notice { on_phones, on_tvs }
 
 with scenarios
@@ -425,7 +425,7 @@ test "a tick that races with a discard never reaches the next release of that na
 
 test "an old name, and what later previews need to know of it, survive a power failure" {
   with_server(() => {
-    expect publish("ann", renaming.site).starts_with("OK ")
+    expect publish("ann", cancel_page.site).starts_with("OK ")
     _ = prepare("ann", rename("cancel", "end-plan"))
     expect send("ann", "REMOVE r article/cancel@de") == "OK"
     expect commit("ann") == "OK 2\npage end-plan 2"
@@ -479,7 +479,7 @@ test "a mark that is carried to a new name survives a power failure" {
 
 test "a rename that races with a correction never undoes it" {
   with_server(() => {
-    expect publish("ann", renaming.site).starts_with("OK ")
+    expect publish("ann", cancel_page.site).starts_with("OK ")
     commits = [
       ("ann", prepare("ann", rename("cancel", "end-plan"))),
       ("bo", prepare("bo", ["article/cancel@de\n{german}\nRichtig"])),

@@ -1,10 +1,10 @@
 // Articles that have moved, as writers and readers meet them.
 import ./desk { Desk }
-import ./renaming { english, german, headings, move, phone, rename, tv }
+import ./cancel_page { english, german, headings, move, phone, rename, tv }
 
 fn help_center() -> Desk {
   var desk = Desk {}
-  desk.publish(renaming.site)
+  desk.publish(cancel_page.site)
   desk
 }
 

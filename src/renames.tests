@@ -1,6 +1,6 @@
 // What a rename does to a page's translations, as writers and readers meet it.
 import ./desk { Desk }
-import ./renaming { move, phone, tv }
+import ./cancel_page { move, phone, tv }
 
 fn help_center() -> Desk {
   var desk = Desk {}
