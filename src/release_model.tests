@@ -1,4 +1,5 @@
-// Two writers make random releases side by side, and the server has to agree with model.tests.
+// A plain model of releases, on top of model.tests' model of the content. Two writers make random
+// releases side by side, and the server has to agree with it.
 import random
 import ./desk { Desk }
 import ./model { Entry, Site }
@@ -439,6 +440,15 @@ fn Run.check_live(edit self) {
   check_pages(edit @desk, "READ", status, @live)
 }
 
+// Each turn goes to one of the two writers, at random.
+fn Run.take_turns(edit self, count: Int, turn: fn(edit Run, Size)) {
+  for _ in 0..count {
+    who = @rng.below(2)
+    @desk.writer = "writer-{who}"
+    turn(edit self, who)
+  }
+}
+
 // Publishes the first site, and then takes random steps.
 fn play(seed: u64, first: Site, steps: Int, texts: Texts = :varied) -> Run {
   var run = Run { rng: random.new(seed), texts }
@@ -449,11 +459,9 @@ fn play(seed: u64, first: Site, steps: Int, texts: Texts = :varied) -> Run {
 
   for id, entry in first.entries { run.put(1, id, entry) }
   run.finish(1)
-  for _ in 0..steps {
-    who = run.rng.below(2)
-    run.desk.writer = "writer-{who}"
-    if run.rng.below(3) == 0 { run.finish(who) } else { run.make_an_edit(who) }
-  }
+  run.take_turns(steps, (now, who) => {
+    if now.rng.below(3) == 0 { now.finish(who) } else { now.make_an_edit(who) }
+  })
 
   run
 }
@@ -481,13 +489,11 @@ test "stale marks agree with the model, as snippets are written out, changed and
 test "ticks agree with the model, as one writer keeps editing and the other keeps publishing" {
   set_time_limit(120s)
   var run = play(u64(each(0..8)), samples.full_site(), 60, :terse)
-  for _ in 0..400 {
-    who = run.rng.below(2)
-    run.desk.writer = "writer-{who}"
-    run.make_an_edit(who)
-    run.read_and_tick(who)
-    if run.rng.below(if who == 0 { 15 } else { 2 }) == 0 { run.finish(who) }
-  }
+  run.take_turns(400, (now, who) => {
+    now.make_an_edit(who)
+    now.read_and_tick(who)
+    if now.rng.below(if who == 0 { 15 } else { 2 }) == 0 { now.finish(who) }
+  })
 
   expect run.old_ticks.keys().sorted() == ["kept", "listed again"]
 }
@@ -495,16 +501,14 @@ test "ticks agree with the model, as one writer keeps editing and the other keep
 test "old names agree with the model, as pages move, change, go and come back" {
   set_time_limit(120s)
   var run = play(u64(each(0..8)), samples.full_site(), 0, :with_moves), moves = Set<Text>()
-  for _ in 0..600 {
-    who = run.rng.below(2)
-    run.desk.writer = "writer-{who}"
-    run.make_an_edit(who)
-    if run.rng.below(4) == 0 { run.read_and_tick(who) }
-    if run.rng.below(2) == 0 { run.finish(who) }
+  run.take_turns(600, (now, who) => {
+    now.make_an_edit(who)
+    if now.rng.below(4) == 0 { now.read_and_tick(who) }
+    if now.rng.below(2) == 0 { now.finish(who) }
     for page in model.pages {
-      if run.live.new_name(page) is some(name) { moves.add("{page} {name}") }
+      if now.live.new_name(page) is some(name) { moves.add("{page} {name}") }
     }
-  }
+  })
 
   expect run.listed.has("moved-twice") and moves.size >= 2
 }
@@ -512,12 +516,10 @@ test "old names agree with the model, as pages move, change, go and come back" {
 test "renames agree with the model, as both writers also edit the pages' translations" {
   set_time_limit(120s)
   var run = play(u64(each(0..8)), samples.full_site(), 20, :renamed)
-  for _ in 0..600 {
-    who = run.rng.below(2)
-    run.desk.writer = "writer-{who}"
-    if run.rng.below(4) == 0 { run.rename(who) } else { run.make_an_edit(who) }
-    if run.rng.below(2) == 0 { run.finish(who) }
-  }
+  run.take_turns(600, (now, who) => {
+    if now.rng.below(4) == 0 { now.rename(who) } else { now.make_an_edit(who) }
+    if now.rng.below(2) == 0 { now.finish(who) }
+  })
 
   expect ["conflict", "stale", "cleared"].all(kind => run.listed.has(kind))
 }
