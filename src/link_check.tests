@@ -83,3 +83,12 @@ test "a page's links are remembered through commits that change it only by a sni
   expect desk.send("REMOVE r article/faq") == "OK"
   expect desk.commit("r") == "ERR blocked broken-link new faq {readers}"
 }
+
+test "a heading in a code fence is a section, and a misspelled value is no problem" {
+  var desk = Desk {}
+  desk.publish(["audience/phone.free.us.en", "audience/tv.gold.eu.de"])
+  fenced = "```\n" + `# step {#refunds}` + "\n```"
+  desk.draft("r", ["article/a\n" + `{{only plan!=fre}}` + "\n{fenced}", "article/b\n[[a#refunds]]"])
+  expect desk.commit("r") == "OK 2\npage a 1\npage b 1"
+  expect desk.send("READ a phone.free.us.en") == "OK 2\n{fenced}"
+}

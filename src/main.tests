@@ -93,6 +93,50 @@ test "a text that is refused is read to its end, and none of it runs as a comman
   })
 }
 
+test "a text's size counts a mark that is dropped, and one that isn't UTF-8 is refused" {
+  with_server(() => {
+    _ = prepare("ann", [])
+    lines = "{"x".repeat(1_023)}\n".repeat(64)
+    expect send("ann", "PUT r article/a\n\u{feff}{lines}.")
+      == "ERR full a text may have 65536 bytes"
+    expect send("ann", "PUT r article/b\n\u{feff}{lines[3..]}.") == "OK"
+    expect write_bytes("ann", concat(["PUT r article/c\n", [0xff], "\n.\n"]), 1s).bytes()
+      == "ERR bad the text isn't UTF-8\n.\n"
+    expect send("ann", "EDITS r") == "OK\nput article/b"
+  })
+}
+
+test "a text that takes two minutes to arrive closes the connection, with no reply and no edit" {
+  with_server(() => {
+    _ = prepare("ann", [])
+    for n in 0..12 {
+      reply = write_bytes("ann", if n == 0 { "PUT r article/a\n" } else { "More\n" }, 9_900ms)
+      expect reply.bytes().is_empty() and not reply.is_closed()
+    }
+
+    last = write_bytes("ann", "More\n", 2s)
+    expect last.bytes().is_empty() and last.is_closed()
+    sign_in("after", "ann")
+    expect send("after", "EDITS r") == "OK"
+  })
+}
+
+test "the releases of a writer who has left stay, and go to whoever next has that name" {
+  with_server(() => {
+    sign_in("bo", "bo")
+    expect send("bo", "OPEN kept") == "OK"
+
+    start(["WRITERS=ann:ann-0123456789abcdef"])
+    expect send("left", "AUTH bo-0123456789abcdef") == "ERR denied wrong token"
+    sign_in("ann", "ann")
+    expect send("ann", "RELEASES") == "OK"
+
+    start(["WRITERS=ann:ann-0123456789abcdef,bo:new-0123456789abcdef"])
+    expect send("newcomer", "AUTH new-0123456789abcdef") == "OK bo"
+    expect send("newcomer", "RELEASES") == "OK\nkept"
+  })
+}
+
 // ## Publishing
 
 const reader = "audience/tv.free.us.en"
@@ -474,6 +518,61 @@ test "a mark that is carried to a new name survives a power failure" {
     start([])
     sign_in("after", "bo")
     expect send("after", "STALE") == "OK 3\narticle/end-plan@de"
+  })
+}
+
+fn restart_and_sign_in(writer: Str) {
+  close(writer)
+  start([])
+  sign_in(writer, writer)
+}
+
+test "a rename that was drafted before a restart carries the snippets that were written out" {
+  with_server(() => {
+    text = `Within {{> days}}.`
+    releases: List<List<Text>> = [
+      ["audience/{phone}", "audience/{tv}"],
+      ["snippet/days\n14 days", "article/cancel\n{text}", "article/cancel@de\nIn 14 Tagen."],
+      ["snippet/days\n30 days"],
+    ]
+    for items in releases { expect publish("ann", items).starts_with("OK ") }
+    _ = prepare("ann", ["article/end-plan\n{text}", move("cancel", "end-plan")])
+
+    restart_and_sign_in("ann")
+    for request in ["AMEND r article/end-plan@de\nIn 14 Tagen.\n.", "REMOVE r article/cancel@de"] {
+      expect send("ann", request) == "OK"
+    }
+
+    expect commit("ann") == "OK 4\npage end-plan 2\nstale article/end-plan@de"
+    expect publish("ann", ["snippet/days\n14 days"])
+      == "OK 5\npage cancel 1\npage end-plan 1\ncleared article/end-plan@de"
+  })
+}
+
+test "amending again keeps a wording that was carried over a removed translation, after a restart" {
+  with_server(() => {
+    has_leftover = each(true, false)
+    var releases: List<List<Text>> = [
+      ["audience/{phone}", "audience/{tv}"],
+      ["article/cancel\n14 days", "article/cancel@de\n14 Tage"],
+      ["article/cancel\n30 days"],
+    ]
+    if has_leftover {
+      releases.push(["article/end-plan\nOld", "article/end-plan@de\nAlt"])
+    }
+
+    for items in releases { expect publish("ann", items).starts_with("OK ") }
+    _ = prepare("ann", ["article/end-plan\n30 days", move("cancel", "end-plan")])
+    if has_leftover { expect send("ann", "REMOVE r article/end-plan@de") == "OK" }
+    expect send("ann", "AMEND r article/end-plan@de\n14 Tage\n.") == "OK"
+    version = if has_leftover { 5 } else { 4 }
+    expect publish("bo", ["article/cancel@de\n30 Tage"]).starts_with("OK {version}\n")
+
+    restart_and_sign_in("ann")
+    expect send("ann", "AMEND r article/end-plan@de\n30 Tage\n.") == "OK"
+    expect send("ann", "REMOVE r article/cancel@de {version}") == "OK"
+    expect send("ann", "PREVIEW r").cut('\n').1
+      == if has_leftover { "page end-plan 2\nstale article/end-plan@de" } else { "page end-plan 2" }
   })
 }
 

@@ -107,6 +107,15 @@ test "a preview says that a stale translation's copy has no mark" {
   expect desk.send("STALE") == "OK 3"
 }
 
+test "a rename that is split over two releases doesn't say that the copy has no mark" {
+  var desk = with_source("30 days")
+  desk.draft("r", ["article/end-plan\n30 days", "article/end-plan@de\n14 Tage"])
+  expect desk.commit("r") == "OK 3\npage end-plan 2"
+  desk.draft("r", [move("cancel", "end-plan")])
+  expect desk.commit("r") == "OK 4\nstale article/cancel@de"
+  expect desk.send("STALE") == "OK 4\narticle/cancel@de"
+}
+
 test "an amendment carries a mark to the new name, however often it's sent" {
   var desk = with_a_rename_of("30 days")
   for _ in 0..each(1, 2) { expect desk.send(amend_german) == "OK" }
