@@ -3,14 +3,13 @@
 //
 // It takes minutes, so the gate leaves it out. README.md says how to run it.
 import server/listener
-import /test/client { as_writer, publish, with_server }
+import /test/client { as_writer, Item, publish, with_server }
+import /test/sites { long_name }
 
-type Items = List<(Text, Text)>
+type Items = List<Item>
 
 const texts_per_release = 255  // At nearly 64 KiB each, these fill a release.
 const snippet_count = 8_000
-
-fn long_name(n: Int) -> Text { n.zero_pad(64) }
 
 fn short_name(n: Int) -> Text { n.to_radix(36, 3) }
 

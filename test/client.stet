@@ -6,6 +6,9 @@ import server/listener
 
 const token: Literal = "0123456789abcdef0123456789abcdef"
 
+// An id and its text.
+pub type Item = (Text, Text)
+
 pub fn free_port() -> net.Port { settings.port("PORT") else panic("PORT isn't set") }
 
 // Returns the reply's lines.
@@ -31,10 +34,15 @@ pub fn stamp_of(edit writer: listener.Connection, release: Str) -> Text {
   ask(edit writer, "PREVIEW {release}")[0].trim_prefix("OK ")
 }
 
+// Opens a release, and puts the items in it.
+pub fn draft(edit writer: listener.Connection, release: Str, items: [Item]) {
+  _ = ask(edit writer, "OPEN {release}")
+  for (id, text) in items { _ = ask(edit writer, "PUT {release} {id}\n{text}\n.") }
+}
+
 // Returns the number of changed pages.
-pub fn publish(edit writer: listener.Connection, items: [(Text, Text)]) -> Int {
-  _ = ask(edit writer, "OPEN r")
-  for (id, text) in items { _ = ask(edit writer, "PUT r {id}\n{text}\n.") }
+pub fn publish(edit writer: listener.Connection, items: [Item]) -> Int {
+  draft(edit writer, "r", items)
   stamp = stamp_of(edit writer, "r")
   _ = ask(edit writer, "CHANGES r {stamp}")
   ask(edit writer, "COMMIT r {stamp}").count(line => line.starts_with("page "))

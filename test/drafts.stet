@@ -1,6 +1,6 @@
 // Fetches and views each page of a release of 5,000 articles, as a tool would for translators.
 import server/listener
-import ./client { as_writer, ask, check, publish, with_server }
+import ./client { as_writer, check, draft, publish, with_server }
 
 const article_count = 5_000
 
@@ -22,8 +22,7 @@ fn for_each_article(edit writer: listener.Connection, exchange: fn(Int) -> (Text
 
 fn fetch_drafts(edit writer: listener.Connection) {
   _ = publish(edit writer, [("audience/tv.free.us.en", "")])
-  _ = ask(edit writer, "OPEN r")
-  for n in 0..article_count { _ = ask(edit writer, "PUT r article/a{n}\n{source(n)}\n.") }
+  draft(edit writer, "r", List.filled_by(article_count, n => ("article/a{n}", source(n))))
   for_each_article(edit writer, n => ("GET article/a{n} r", "OK 1\n{source(n)}"))
   for_each_article(edit writer, n => {
     ("VIEW r a{n} tv.free.us.en", "OK\n# Page {n}" + "\nPress Stop.".repeat(20))

@@ -1,15 +1,14 @@
 // Publishes a menu of 250 links that 5,000 articles include. The release is one small edit, but its
 // commit saves 80 MB of links.
 import server/listener
-import ./client { as_writer, publish, with_server }
+import ./client { as_writer, Item, publish, with_server }
+import ./sites { long_name }
 
 const article_count = 5_000
 
-fn long_name(n: Int) -> Text { n.zero_pad(64) }
-
 fn publish_menu(edit writer: listener.Connection) {
   _ = publish(edit writer, [("audience/tv.free.us.en", ""), ("snippet/menu", "")])
-  articles: List<(Text, Text)> =
+  articles: List<Item> =
     List.filled_by(article_count, n => ("article/{long_name(n)}", `{{> menu}}`))
   _ = publish(edit writer, articles)
 

@@ -1,21 +1,15 @@
 // Gives 5,000 articles an old name each and one article 5,000 more, for 1,000 audiences. It then
 // changes all of those pages at once, and tries to move the one again.
 import server/listener
-import ./client { as_writer, ask, check, publish, with_server }
+import ./client { as_writer, ask, check, draft, Item, publish, with_server }
+import ./sites { footer, varied_audiences }
 
 const article_count = 5_000
 
-fn many(item: fn(Int) -> (Text, Text)) -> List<(Text, Text)> {
-  List.filled_by(article_count, n => item(n))
-}
-
-fn footer(word: Str) -> (Text, Text) {
-  ("snippet/footer", `{{if device=d0}}Press{{else}}Tap{{end}} ` + word)
-}
+fn many(item: fn(Int) -> Item) -> List<Item> { List.filled_by(article_count, n => item(n)) }
 
 fn add_old_names(edit writer: listener.Connection) {
-  audiences = List.filled_by(1_000, n => "d{n % 5}.p{n / 5 % 4}.r{n / 20 % 10}.l{n / 200}")
-  _ = publish(edit writer, audiences.map(it => ("audience/{it}", "")) + [footer("Quit")])
+  _ = publish(edit writer, varied_audiences() + [footer("Quit")])
   _ = publish(edit writer, many(n => ("article/a{n}", "Page {n}\n" + `{{> footer}}`)))
   _ = publish(edit writer, many(n => ("article/old-{n}", "\{\{moved a{n}}}")))
   _ = publish(edit writer, many(n => ("article/older-{n}", `{{moved a0}}`)))
@@ -30,10 +24,7 @@ fn read_and_move_again(edit writer: listener.Connection) {
     check(edit writer, "READ older-{n} d1.p0.r0.l0", "OK 5\nPage 0\nTap Cancel")
   }
 
-  for request in ["OPEN r", "PUT r article/a0\n" + `{{moved a1}}` + "\n."] {
-    _ = ask(edit writer, request)
-  }
-
+  draft(edit writer, "r", [("article/a0", `{{moved a1}}`)])
   if ask(edit writer, "PREVIEW r").count(line => line.starts_with("problem moved-twice ")) != 100 {
     panic("the preview doesn't list the first 100 old names")
   }

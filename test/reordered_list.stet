@@ -2,10 +2,10 @@
 // 100,000 changes, and two passages. It then reorders lists in other ways, and in other places.
 import random
 import server/listener
-import ./client { as_writer, ask, check, publish, stamp_of, with_server }
+import ./client { as_writer, ask, check, draft, Item, publish, stamp_of, with_server }
+import ./sites { regional_audiences, regional_line }
 
 const article_count = 500
-const region_count = 200
 
 // It's to be about 2 at most, and this allows for other scripts that run at the same time. Working
 // out each change's diff makes it over 6.
@@ -14,12 +14,10 @@ const max_ratio = 3
 fn countries() -> List<Text> { List.filled_by(240, n => "- Country {n}") }
 
 fn build_site(edit writer: listener.Connection) {
-  audiences: List<(Text, Text)> =
-    List.filled_by(1_000, n => ("audience/d{n / region_count}.free.r{n % region_count}.en", ""))
-  head = List.filled_by(region_count, n => "\{\{if region=r{n}}}Call {n}.\{\{end}}").join("")
   _ = publish(
     edit writer,
-    audiences + [("snippet/head", head), ("snippet/list", countries().join("\n"))],
+    regional_audiences()
+      + [("snippet/head", regional_line()), ("snippet/list", countries().join("\n"))],
   )
   _ = publish(edit writer, List.filled_by(article_count, n => {
     ("article/a{n}", "# Page {n}\n" + `{{> head}}` + "\n" + `{{> list}}`)
@@ -44,10 +42,7 @@ fn check_time(edit writer: listener.Connection, request: Str) {
 
 fn reverse_the_list(edit writer: listener.Connection) {
   build_site(edit writer)
-  for request in ["OPEN r", "PUT r snippet/list\n{countries().reversed().join("\n")}\n."] {
-    _ = ask(edit writer, request)
-  }
-
+  draft(edit writer, "r", [("snippet/list", countries().reversed().join("\n"))])
   stamp = stamp_of(edit writer, "r")
   reach = "pages {List.filled_by(article_count, n => "a{n}").sorted().join(" ")}\naudiences *.*.*.*"
   moved = countries()[..239]
@@ -73,15 +68,12 @@ fn try_list(
   after: [Text],
 ) {
   source = layout.replace("HEAD", `{{> head}}`).replace("LIST", "\{\{> {name}}}")
-  articles: List<(Text, Text)> = List.filled_by(
+  articles: List<Item> = List.filled_by(
     50,
     n => ("article/{name}-{n}", "# Page {n}\n{source}\nThank you.\nEnd of page {n}."),
   )
   _ = publish(edit writer, articles + [("snippet/{name}", before.join("\n"))])
-  for request in ["OPEN r", "PUT r snippet/{name}\n{after.join("\n")}\n."] {
-    _ = ask(edit writer, request)
-  }
-
+  draft(edit writer, "r", [("snippet/{name}", after.join("\n"))])
   stamp = stamp_of(edit writer, "r")
   check_time(edit writer, "DIGEST r {stamp}")
   _ = ask(edit writer, "DISCARD r")

@@ -5,17 +5,13 @@
 // This starts in an empty folder, with the program's path in PROGRAM and a free port in PORT.
 import tasks
 import server/listener
-import ./client { as_writer, ask, check, publish, stamp_of, with_client, with_server }
+import ./client { as_writer, ask, check, draft, publish, stamp_of, with_client, with_server }
+import ./sites { footer, varied_audiences }
 
 const article_count = 5_000
 
-fn footer(word: Str) -> (Text, Text) {
-  ("snippet/footer", `{{if device=d0}}Press{{else}}Tap{{end}} ` + word)
-}
-
 fn build_site(edit writer: listener.Connection) {
-  audiences = List.filled_by(1_000, n => "d{n % 5}.p{n / 5 % 4}.r{n / 20 % 10}.l{n / 200}")
-  _ = publish(edit writer, audiences.map(it => ("audience/{it}", "")) + [footer("Quit")])
+  _ = publish(edit writer, varied_audiences() + [footer("Quit")])
 
   prose = "{"word ".repeat(15)}\n".repeat(40)
   articles = List.filled_by(article_count, n => {
@@ -59,8 +55,7 @@ fn read_through_commit(edit reader: listener.Connection) {
 
 // Opens a release that changes the footer's sentence, and ticks its two passages.
 fn tick_footer(edit writer: listener.Connection) {
-  (id, text) = footer("Leave")
-  for request in ["OPEN read", "PUT read {id}\n{text}\n."] { _ = ask(edit writer, request) }
+  draft(edit writer, "read", [footer("Leave")])
   stamp = stamp_of(edit writer, "read")
   names = "pages {List.filled_by(article_count, n => "a{n}").sorted().join(" ")}"
   check(
@@ -77,10 +72,9 @@ fn tick_footer(edit writer: listener.Connection) {
 
 // Ticks as many passages as there are articles, each of which every audience sees.
 fn tick_rewrite(edit writer: listener.Connection) {
-  _ = ask(edit writer, "OPEN rewrite")
-  for n in 0..article_count {
-    _ = ask(edit writer, "PUT rewrite article/a{n}\nMoved to {n}.\n" + `{{> footer}}` + "\n.")
-  }
+  draft(edit writer, "rewrite", List.filled_by(article_count, n => {
+    ("article/a{n}", "Moved to {n}.\n" + `{{> footer}}`)
+  }))
 
   stamp = stamp_of(edit writer, "rewrite")
   _ = ask(edit writer, "TICK rewrite {stamp} 1 {article_count}")
