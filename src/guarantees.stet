@@ -167,7 +167,7 @@ pub fn stale_marks_stay_right(snapshot: State, edit now: State, release: Release
 }
 
 // A preview lists as cleared just the translations that are then live with no mark, and either had
-// one, or were edited to take the place of one that had.
+// one, or were edited and had a marked predecessor.
 pub fn no_mark_goes_unannounced(
   previewed: State,
   snapshot: State,
@@ -184,7 +184,7 @@ pub fn no_mark_goes_unannounced(
           and not now.stale.has(id)
           and ((old now).stale.has(id)
             or (previewed.releases.edit_of(release, id) is not none
-              and (old now).stale.has_predecessor((old now).live, now.live, id))))
+              and (old now).stale.has_marked_predecessor((old now).live, now.live, id))))
     }
   }
 
@@ -195,7 +195,7 @@ pub fn no_mark_goes_unannounced(
   _ = commands.commit(edit now, approval)
   proof translations.same_items_are_as_stale(approval.review.draft, now.live)
   proof translations.same_items_are_as_stale(preview.draft, now.live)
-  proof translations.same_items_have_the_same_predecessors(
+  proof translations.same_items_have_the_same_marked_predecessors(
     previewed.stale, previewed.live, preview.draft, now.live,
   )
   preview

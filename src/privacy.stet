@@ -12,6 +12,7 @@ import ./names { Name }
 import ./protocol { Query, Write }
 import ./rejection { Rejection }
 import ./releases { Edit, ReleaseId }
+import ./renames
 import ./review { Approval, Review }
 import ./state { Stamp, State }
 import ./written_out
@@ -235,11 +236,20 @@ fn edits_to_amend_agree(
     amendment(other, release, id, text, base),
   )
 
-  prove every earlier: ItemId {
-    one.hands_down(release, earlier, id) == other.hands_down(release, earlier, id)
+  predecessors_agree(one, other, release, id)
+  _both = (amendment(one, release, id, text, base), amendment(other, release, id, text, base))
+}
+
+fn predecessors_agree(one: State, other: State, release: ReleaseId, id: ItemId) {
+  proved require one.looks_alike_to(release.writer, other)
+  claim if one.releases.revision_of(release) is not none {
+    renames.sole_predecessor(one, release, id) == renames.sole_predecessor(other, release, id)
   }
 
-  _both = (amendment(one, release, id, text, base), amendment(other, release, id, text, base))
+  _draft = one.draft(release) catch _ { return }
+  _found =
+    (renames.sole_predecessor(one, release, id), renames.sole_predecessor(other, release, id))
+  prove other.has_draft(release, _draft)
 }
 
 fn removals_agree(

@@ -51,7 +51,7 @@ pub fn Review.of(state: State, release: ReleaseId) -> Review {
       result.cleared.has(id)
         == ((state.stale.has(id)
             or (state.releases.edit_of(release, id) is not none
-              and state.stale.has_predecessor(state.live, result.draft, id)))
+              and state.stale.has_marked_predecessor(state.live, result.draft, id)))
           and result.draft.at(id) is not none
           and not translations.is_out_of_date(result.draft, id))
     }

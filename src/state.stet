@@ -154,9 +154,9 @@ pub fn State.draft_item(self, release: ReleaseId, id: ItemId) -> Item? {
 // Changes a translation's text, without saying that it matches the source.
 pub fn State.amend(edit self, release: ReleaseId, id: ItemId, text: Str, stated_base: Int?) {
   spec drafted = (old self).drafted(release, id)
-  spec inherited = (old self).inherited(release, id)
+  spec predecessor = renames.sole_predecessor(old self, release, id)
   claim if succeeds {
-    id is :translation(_, _) and (drafted else inherited) is not none
+    id is :translation(_, _) and (drafted else predecessor) is not none
   }
 
   // It keeps the source wording of the release's own PUT, or else that of the live translation that
@@ -164,11 +164,11 @@ pub fn State.amend(edit self, release: ReleaseId, id: ItemId, text: Str, stated_
   spec earlier = (old @releases).edit_of(release, id)
   spec was_put = drafted is not none and earlier?.is_only_amended == false
   spec original = if drafted is none {
-    inherited
+    predecessor
   } else if was_put {
     drafted
   } else {
-    (old @live).at(id) else inherited else drafted
+    (old @live).at(id) else predecessor else drafted
   }
 
   claim if succeeds {
@@ -199,7 +199,8 @@ pub fn State.edit_to_amend(
   base = @base(release, id, stated_base)
   earlier = @releases.staged(release, id)
   drafted = @draft_item(release, id) else {
-    kept = @inherited(release, id) else fail Rejection(:missing, "no such translation")
+    kept = renames.sole_predecessor(self, release, id)
+      else fail Rejection(:missing, "no such translation")
 
     // If the release had removed a live one, the next amendment mustn't go back to that.
     return Edit { item: Item { ..kept, text }, base, is_only_amended: not @live.has(id) }
@@ -208,56 +209,12 @@ pub fn State.edit_to_amend(
   // The live translation may have been replaced or removed since an earlier amendment.
   is_only_amended = earlier?.is_only_amended else true
   kept = if is_only_amended {
-    @live.item(id) else @inherited(release, id) else drafted
+    @live.item(id) else renames.sole_predecessor(self, release, id) else drafted
   } else {
     drafted
   }
 
   Edit { item: Item { ..kept, text }, base, is_only_amended }
-}
-
-// Whether `earlier` is a live translation, in the same language as `id`, of a page that the release
-// renames to that one's name.
-pub spec fn State.hands_down(self, release: ReleaseId, earlier: ItemId, id: ItemId) -> Bool {
-  opaque
-  id is :translation(:article(name), language)
-    and earlier is :translation(source, _)
-    and earlier == :translation(source, language)
-    and @live.at(earlier) is not none
-    and renames.new_name_by(@live, source.id(), @releases.edit_of(release, source.id())?.item?.text)
-      == name
-}
-
-// The old name's live translation, if just one of the pages that are renamed to this name has one.
-pub fn State.inherited(self, release: ReleaseId, id: ItemId) -> Item? {
-  claim every earlier: ItemId {
-    if @hands_down(release, earlier, id) {
-      result
-        == if (every other: ItemId { other == earlier or not @hands_down(release, other, id) }) {
-          @live.at(earlier)
-        } else {
-          none
-        }
-    }
-  }
-
-  claim result is none or any earlier: ItemId { @hands_down(release, earlier, id) }
-
-  found = @predecessors(release, id)
-  first = try found.first()
-  if found.all(it => it == first) { @live.item(first) } else { none }
-}
-
-fn State.predecessors(self, release: ReleaseId, id: ItemId) -> List<ItemId> {
-  claim every earlier: ItemId { result.has(earlier) == @hands_down(release, earlier, id) }
-
-  :translation(:article(name), language) = id else return []
-  @releases.moved_to(release, name).filter_map(moved => {
-    :article(old_name) = moved else return none
-    earlier = ItemId.translation(:article(old_name), language)
-    text = @releases.find_edit(release, moved)?.item?.text
-    if renames.new_name(@live, moved, text) == name and @live.has(earlier) { earlier } else { none }
-  })
 }
 
 // Removing an item that only the release has just takes that edit back.

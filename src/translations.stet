@@ -54,15 +54,19 @@ pub spec fn StaleMarks.are_right_for(self, content: Content) -> Bool {
   every id: ItemId { @has(id) == is_out_of_date(content, id) }
 }
 
-// Whether the translation takes the place of a marked one, under a page's new name.
-pub spec fn StaleMarks.has_predecessor(self, live: Content, draft: Content, id: ItemId) -> Bool {
+pub spec fn StaleMarks.has_marked_predecessor(
+  self,
+  live: Content,
+  draft: Content,
+  id: ItemId,
+) -> Bool {
   opaque
   any earlier: ItemId {
-    @has(earlier) and renames.takes_the_place_of(live, draft, id, earlier)
+    @has(earlier) and renames.is_predecessor(live, draft, earlier, id)
   }
 }
 
-pub proof fn same_items_have_the_same_predecessors(
+pub proof fn same_items_have_the_same_marked_predecessors(
   marks: StaleMarks,
   live: Content,
   one: Content,
@@ -70,7 +74,7 @@ pub proof fn same_items_have_the_same_predecessors(
 ) {
   claim if (every id: ItemId { one.at(id) == other.at(id) }) {
     every id: ItemId {
-      marks.has_predecessor(live, one, id) == marks.has_predecessor(live, other, id)
+      marks.has_marked_predecessor(live, one, id) == marks.has_marked_predecessor(live, other, id)
     }
   }
 }
@@ -111,8 +115,8 @@ fn StaleMarks.set(edit self, verdict: Verdict) {
   if verdict.is_stale { @marked.put(key, Marked {}) } else { @marked.remove(key) }
 }
 
-// The translations that would be live with no mark, and have one now or are edited to take the
-// place of one that has.
+// The translations that would be live with no mark, and either have one now, or are edited and
+// have a marked predecessor.
 pub fn StaleMarks.cleared_by(
   self,
   verdicts: [Verdict],
@@ -123,29 +127,33 @@ pub fn StaleMarks.cleared_by(
   claim if draft.differs_only_by(live, edited) {
     every id: ItemId {
       result.has(id)
-        == ((@has(id) or (edited.has(id) and @has_predecessor(live, draft, id)))
+        == ((@has(id) or (edited.has(id) and @has_marked_predecessor(live, draft, id)))
           and draft.at(id) is not none
           and verdicts.any(it => it.translation == id and not it.is_stale))
     }
   }
 
-  carried = @carried(live, draft, edited)
+  successors = @edited_successors_of_marked(live, draft, edited)
   verdicts
     .filter(it => not it.is_stale and draft.has(it.translation))
     .map(it => it.translation)
-    .filter(id => @is_marked(id) or carried.has(id))
+    .filter(id => @is_marked(id) or successors.has(id))
 }
 
-// The edited translations that take the place of a marked one.
-fn StaleMarks.carried(self, live: Content, draft: Content, edited: [ItemId]) -> Set<ItemId> {
+fn StaleMarks.edited_successors_of_marked(
+  self,
+  live: Content,
+  draft: Content,
+  edited: [ItemId],
+) -> Set<ItemId> {
   claim if draft.differs_only_by(live, edited) {
     every id: ItemId {
-      result.has(id) == (edited.has(id) and @has_predecessor(live, draft, id))
+      result.has(id) == (edited.has(id) and @has_marked_predecessor(live, draft, id))
     }
   }
 
-  marked = renames.successors(live, draft, edited).filter(it => @is_marked(it.0))
-  Set.of(marked.map(it => it.1)).intersection(Set.of(edited))
+  marked = renames.successions(live, draft, edited).filter(it => @is_marked(it.predecessor))
+  Set.of(marked.map(it => it.successor)).intersection(Set.of(edited))
 }
 
 // Judges each translation that a release edits, or any part of whose source wording it edits.
