@@ -7,9 +7,9 @@ import ./patches
 import ./samples
 
 // `entry` is none for a removal, and `base` is the version that the writer worked from.
-// `was_put` says that the release has PUT the item, or carried an old name's over a live one,
+// `is_settled` says that the release has PUT the item, or carried an old name's over a live one,
 // whatever amendments came after.
-data ModelEdit { entry: Entry?, base: Int, was_put: Bool = false }
+data ModelEdit { entry: Entry?, base: Int, is_settled: Bool = false }
 
 data ModelRelease {
   opened_in: Int = 0,
@@ -113,7 +113,7 @@ fn Run.put(edit self, who: Size, id: Text, take entry: Entry) {
   }
 
   expect reply == "OK"
-  @releases[who].edits[id] = ModelEdit { entry, base, was_put: true }
+  @releases[who].edits[id] = ModelEdit { entry, base, is_settled: true }
 }
 
 fn Run.amend(edit self, who: Size, id: Text, take entry: Entry) {
@@ -134,8 +134,8 @@ fn Run.amend(edit self, who: Size, id: Text, take entry: Entry) {
   }
 
   expect reply == "OK"
-  was_put = @releases[who].edits.get(id)?.was_put == true
-  entry.translated = if was_put {
+  is_settled = @releases[who].edits.get(id)?.is_settled == true
+  entry.translated = if is_settled {
     draft.entries[id].translated
   } else if @live.entries.has(id) and not is_lacking {
     @live.entries[id].translated
@@ -149,7 +149,7 @@ fn Run.amend(edit self, who: Size, id: Text, take entry: Entry) {
   }
 
   displaces_live = is_lacking and @live.entries.has(id)
-  @releases[who].edits[id] = ModelEdit { entry, base, was_put: was_put or displaces_live }
+  @releases[who].edits[id] = ModelEdit { entry, base, is_settled: is_settled or displaces_live }
 }
 
 fn Run.remove(edit self, who: Size, id: Text) {

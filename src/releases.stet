@@ -27,9 +27,11 @@ const release_is_full: Rejection =
 pub data ReleaseId { writer: Text, name: Name }
 
 // `item` is none if the edit removes it. `base` is the live version that the writer worked from.
-// `is_only_amended` says that a translation's source wording was copied from a live one, and that
-// the next amendment is to copy it afresh.
-pub data Edit { item: Item?, base: Int, is_only_amended: Bool = false }
+// `is_wording_provisional` says that the next AMEND is to copy a translation's source wording
+// afresh. Otherwise the release has settled that wording, and AMEND keeps it.
+pub data Edit { item: Item?, base: Int, is_wording_provisional: Bool = false }
+
+pub Edit is store.Row { is_wording_provisional as "is_only_amended" }
 
 // `size` is the sum of its edits' sizes, less what `upgrade_edit` added. `revision` is new after
 // every change to it.

@@ -83,7 +83,7 @@ pub fn State.put(edit self, release: ReleaseId, id: ItemId, text: Str, stated_ba
     @releases.edit_of(release, id) is some(staged)
       and staged.item is some(item)
       and item.text == text
-      and not staged.is_only_amended
+      and not staged.is_wording_provisional
       and staged.base == (stated_base else (old @releases).base_of(release, id))
   }
 
@@ -159,13 +159,13 @@ pub fn State.amend(edit self, release: ReleaseId, id: ItemId, text: Str, stated_
     id is :translation(_, _) and (drafted else predecessor) is not none
   }
 
-  // It keeps the source wording of the release's own PUT, or else that of the live translation that
-  // the release sees, or else that of the old name's.
+  // It keeps the source wording that the release has settled, or else that of the live translation
+  // that the release sees, or else its predecessor's.
   spec earlier = (old @releases).edit_of(release, id)
-  spec was_put = drafted is not none and earlier?.is_only_amended == false
+  spec was_settled = drafted is not none and earlier?.is_wording_provisional == false
   spec original = if drafted is none {
     predecessor
-  } else if was_put {
+  } else if was_settled {
     drafted
   } else {
     (old @live).at(id) else predecessor else drafted
@@ -178,7 +178,8 @@ pub fn State.amend(edit self, release: ReleaseId, id: ItemId, text: Str, stated_
       and item.text == text
       and item.translated_from == kept.translated_from
       and item.written_out == kept.written_out
-      and staged.is_only_amended == if drafted is none { @live.at(id) is none } else { not was_put }
+      and staged.is_wording_provisional
+        == if drafted is none { @live.at(id) is none } else { not was_settled }
       and staged.base == (stated_base else (old @releases).base_of(release, id))
   }
 
@@ -197,24 +198,33 @@ pub fn State.edit_to_amend(
   if id is not :translation(_, _) { fail Rejection(:bad, "only a translation can be amended") }
   items.check_text(id, text)
   base = @base(release, id, stated_base)
-  earlier = @releases.staged(release, id)
-  drafted = @draft_item(release, id) else {
-    kept = renames.sole_predecessor(self, release, id)
-      else fail Rejection(:missing, "no such translation")
+  kept = @wording_to_keep(release, id)
+  Edit { item: Item { ..kept.original, text }, base, is_wording_provisional: kept.is_provisional }
+}
 
-    // If the release had removed a live one, the next amendment mustn't go back to that.
-    return Edit { item: Item { ..kept, text }, base, is_only_amended: not @live.has(id) }
+// `original` is the translation whose source wording an amendment keeps.
+data KeptWording { original: Item, is_provisional: Bool }
+
+fn State.wording_to_keep(self, release: ReleaseId, id: ItemId) -> KeptWording {
+  is_settled = @releases.staged(release, id)?.is_wording_provisional == false
+  match @draft_item(release, id) {
+    // The release has put it, or has carried it over in place of a live one, as in the last case.
+    some(drafted) if is_settled => KeptWording { original: drafted, is_provisional: false }
+
+    // What an earlier amendment copied from may have been replaced or removed since.
+    some(drafted) => KeptWording {
+      original: @live.item(id) else renames.sole_predecessor(self, release, id) else drafted,
+      is_provisional: true,
+    }
+
+    // Only a rename can supply it. If the release had removed a live one, the next amendment
+    // mustn't go back to that, so this one settles the wording.
+    none => KeptWording {
+      original: renames.sole_predecessor(self, release, id)
+        else fail Rejection(:missing, "no such translation"),
+      is_provisional: not @live.has(id),
+    }
   }
-
-  // The live translation may have been replaced or removed since an earlier amendment.
-  is_only_amended = earlier?.is_only_amended else true
-  kept = if is_only_amended {
-    @live.item(id) else renames.sole_predecessor(self, release, id) else drafted
-  } else {
-    drafted
-  }
-
-  Edit { item: Item { ..kept, text }, base, is_only_amended }
 }
 
 // Removing an item that only the release has just takes that edit back.
