@@ -71,29 +71,40 @@ pub fn reached_from(draft: Content, edited: [ItemId]) -> Set<ItemId> {
   reached
 }
 
-// ## Why the other articles read as they did
+// ## Why a page reads alike if none of its items differ
 
-// The items that may differ, which are either those in `ids` or all the others.
-spec data Reach { ids: Set<ItemId>, are_inside: Bool }
+// The items that may differ between two Contents. A preview knows those that its edits reach, while
+// VIEW knows those that it has copied from the draft, and nothing of the rest.
+spec type Differing = only(Set<ItemId>) | all_but(Set<ItemId>)
 
-spec fn Reach.has(self, id: ItemId) -> Bool { @ids.has(id) == @are_inside }
+spec fn Differing.has(self, id: ItemId) -> Bool {
+  match self {
+    :only(ids) => ids.has(id)
+    :all_but(ids) => not ids.has(id)
+  }
+}
 
-// An item that isn't reached is unchanged, as is its translation, and it mentions none that is.
-spec fn spreads_no_further(live: Content, draft: Content, reached: Reach, language: Name) -> Bool {
+// Any other item is unchanged, as is its translation, and it mentions none that may differ.
+spec fn spreads_no_further(
+  live: Content,
+  draft: Content,
+  differing: Differing,
+  language: Name,
+) -> Bool {
   opaque
   every id: ItemId {
-    if not reached.has(id.source())
+    if not differing.has(id.source())
         and (if id is :translation(_, its) { its == language } else { true }) {
       draft.at(id) == live.at(id) and every used: ItemId {
-        if reached.has(used) { not draft.has_mention(id, used) }
+        if differing.has(used) { not draft.has_mention(id, used) }
       }
     }
   }
 }
 
-spec fn avoids(node: Node, reached: Reach) -> Bool {
+spec fn avoids(node: Node, differing: Differing) -> Bool {
   every used: ItemId {
-    if reached.has(used) { not items.is_in_node(used, node) }
+    if differing.has(used) { not items.is_in_node(used, node) }
   }
 }
 
@@ -117,7 +128,7 @@ pub proof fn an_excerpt_reads_alike(
     every id in ids { part.at(id) == draft.at(id) }
   claim meaning.served(part, article, audience) == meaning.served(draft, article, audience)
 
-  pages_agree(part, draft, Reach { ids, are_inside: false }, article, audience)
+  pages_agree(part, draft, :all_but(ids), article, audience)
 }
 
 proof fn others_are_unchanged(
@@ -139,106 +150,106 @@ proof fn others_are_unchanged(
         or meaning.page(live, article, audience) == meaning.page(draft, article, audience)
     }
   } by {
-    pages_agree(live, draft, Reach { ids: reached, are_inside: true }, article, audience)
+    pages_agree(live, draft, :only(reached), article, audience)
   }
 }
 
 proof fn pages_agree(
   live: Content,
   draft: Content,
-  reached: Reach,
+  differing: Differing,
   article: Name,
   audience: Audience,
 ) {
-  require spreads_no_further(live, draft, reached, audience.language)
-  claim reached.has(:article(article))
+  require spreads_no_further(live, draft, differing, audience.language)
+  claim differing.has(:article(article))
     or meaning.page(live, article, audience) == meaning.page(draft, article, audience)
 
-  if reached.has(:article(article)) { return }
-  own_pages_agree(live, draft, reached, meaning.new_name(draft, article) else article, audience)
+  if differing.has(:article(article)) { return }
+  own_pages_agree(live, draft, differing, meaning.new_name(draft, article) else article, audience)
 }
 
 proof fn own_pages_agree(
   live: Content,
   draft: Content,
-  reached: Reach,
+  differing: Differing,
   article: Name,
   audience: Audience,
 ) {
-  require spreads_no_further(live, draft, reached, audience.language),
-    not reached.has(:article(article))
+  require spreads_no_further(live, draft, differing, audience.language),
+    not differing.has(:article(article))
   claim meaning.own_page(live, article, audience) == meaning.own_page(draft, article, audience)
 
-  texts_agree(live, draft, reached, :article(article), audience.language)
+  texts_agree(live, draft, differing, :article(article), audience.language)
   nodes = meaning.nodes_in(draft, :article(article), audience.language)
-  expansions_agree(live, draft, reached, nodes, audience, meaning.max_nested_snippets)
+  expansions_agree(live, draft, differing, nodes, audience, meaning.max_nested_snippets)
   if meaning.document(draft, :article(article))?.only is some(condition) {
-    conditions_agree(live, draft, reached, condition, audience)
+    conditions_agree(live, draft, differing, condition, audience)
   }
 }
 
 proof fn texts_agree(
   live: Content,
   draft: Content,
-  reached: Reach,
+  differing: Differing,
   source: Source,
   language: Name,
 ) {
-  require spreads_no_further(live, draft, reached, language), not reached.has(source.id())
+  require spreads_no_further(live, draft, differing, language), not differing.has(source.id())
   claim meaning.nodes_in(live, source, language) == meaning.nodes_in(draft, source, language)
-  claim every node in meaning.nodes_in(draft, source, language) { avoids(node, reached) }
+  claim every node in meaning.nodes_in(draft, source, language) { avoids(node, differing) }
 }
 
 proof fn expansions_agree(
   live: Content,
   draft: Content,
-  reached: Reach,
+  differing: Differing,
   nodes: [Node],
   audience: Audience,
   levels: Int,
 ) {
-  require spreads_no_further(live, draft, reached, audience.language),
-    every node in nodes { avoids(node, reached) }
+  require spreads_no_further(live, draft, differing, audience.language),
+    every node in nodes { avoids(node, differing) }
   decreases (max(levels, 0), nodes.sum(node => node.weight()))
   claim meaning.expanded(live, nodes, audience, levels)
     == meaning.expanded(draft, nodes, audience, levels)
 
   if nodes.is_empty() { return }
   last = nodes[nodes.size - 1]
-  expansions_agree(live, draft, reached, nodes[..nodes.size - 1], audience, levels)
+  expansions_agree(live, draft, differing, nodes[..nodes.size - 1], audience, levels)
   if last is :include(name) and levels > 0 {
-    texts_agree(live, draft, reached, :snippet(name), audience.language)
+    texts_agree(live, draft, differing, :snippet(name), audience.language)
     inner = meaning.nodes_in(draft, :snippet(name), audience.language)
-    expansions_agree(live, draft, reached, inner, audience, levels - 1)
+    expansions_agree(live, draft, differing, inner, audience, levels - 1)
   }
 
   if last is :choice(condition, then, otherwise) {
-    conditions_agree(live, draft, reached, condition, audience)
-    expansions_agree(live, draft, reached, then, audience, levels)
-    expansions_agree(live, draft, reached, otherwise, audience, levels)
+    conditions_agree(live, draft, differing, condition, audience)
+    expansions_agree(live, draft, differing, then, audience, levels)
+    expansions_agree(live, draft, differing, otherwise, audience, levels)
   }
 }
 
 proof fn conditions_agree(
   live: Content,
   draft: Content,
-  reached: Reach,
+  differing: Differing,
   condition: Condition,
   audience: Audience,
 ) {
-  require spreads_no_further(live, draft, reached, audience.language)
+  require spreads_no_further(live, draft, differing, audience.language)
   require every used: ItemId {
-    if reached.has(used) { not items.is_in_condition(used, condition) }
+    if differing.has(used) { not items.is_in_condition(used, condition) }
   }
 
   claim meaning.holds(live, condition, audience) == meaning.holds(draft, condition, audience)
 
-  if condition is :opposite(inner) { conditions_agree(live, draft, reached, inner, audience) }
+  if condition is :opposite(inner) { conditions_agree(live, draft, differing, inner, audience) }
   if condition is :all_of(parts) | :any_of(parts) {
     prove every part in parts {
       meaning.holds(live, part, audience) == meaning.holds(draft, part, audience)
     } by {
-      conditions_agree(live, draft, reached, part, audience)
+      conditions_agree(live, draft, differing, part, audience)
     }
   }
 }

@@ -56,7 +56,8 @@ pub fn query(state: State, writer: Str, request: Query) -> Text {
       wire.ok("{review.stamp}", review_lines(review))
     }
     :changes(name, cursor) => {
-      batch = cursors.next_batch(state, ReleaseId { writer, name }, cursor) catch Problem(problem) {
+      release = ReleaseId { writer, name }
+      batch = cursors.next_changes(state, release, cursor) catch Problem(problem) {
         fail Rejection(:blocked, "{problem}")
       }
 

@@ -17,22 +17,28 @@ import ./ticks { Ticks }
 const max_batch_count = 100
 const max_batch_size = 1 << 20
 
-// The walk goes on from change number `index` of `article`. At the start, `article` is empty.
-pub data Cursor { stamp: Stamp, article: Text = "", index: Int = 0 }
-
-pub Cursor is Shown {
-  fn text(self) -> Text { "{@stamp}/{@article}/{@index}" }
-}
-
 // `next` is none after the last change or passage.
 pub data Batch<Next> { text: Text, next: Next? }
 
-// Fails with a Problem if the walk reaches something that can't be expanded.
-pub fn next_batch(state: State, release: ReleaseId, cursor: Cursor) -> Batch<Cursor> {
-  batch_from(Comparison.as_previewed(state, release, cursor.stamp), cursor)
+// ## CHANGES
+
+// The walk goes on from change number `index` of `article`. At the start, `article` is empty.
+pub data ChangesCursor { stamp: Stamp, article: Text = "", index: Int = 0 }
+
+pub ChangesCursor is Shown {
+  fn text(self) -> Text { "{@stamp}/{@article}/{@index}" }
 }
 
-fn batch_from(comparison: Comparison, cursor: Cursor) -> Batch<Cursor> {
+// Fails with a Problem if the walk reaches something that can't be expanded.
+pub fn next_changes(
+  state: State,
+  release: ReleaseId,
+  cursor: ChangesCursor,
+) -> Batch<ChangesCursor> {
+  changes_from(Comparison.as_previewed(state, release, cursor.stamp), cursor)
+}
+
+fn changes_from(comparison: Comparison, cursor: ChangesCursor) -> Batch<ChangesCursor> {
   var text = "", count = 0
   for article in comparison.affected {
     if article < cursor.article { continue }
@@ -40,10 +46,10 @@ fn batch_from(comparison: Comparison, cursor: Cursor) -> Batch<Cursor> {
     for index, change in changes {
       if article == cursor.article and index < cursor.index { continue }
       if count == max_batch_count or text.size >= max_batch_size {
-        return Batch { text, next: Cursor { stamp: cursor.stamp, article, index } }
+        return Batch { text, next: ChangesCursor { stamp: cursor.stamp, article, index } }
       }
 
-      text.add(describe(article, change, comparison.audiences_at(change.audiences)))
+      text.add(describe_change(article, change, comparison.audiences_at(change.audiences)))
       count += 1
     }
   }
@@ -51,14 +57,14 @@ fn batch_from(comparison: Comparison, cursor: Cursor) -> Batch<Cursor> {
   Batch { text, next: none }
 }
 
-fn describe(article: Name, change: Change, readers: [Audience]) -> Text {
+fn describe_change(article: Name, change: Change, readers: [Audience]) -> Text {
   kind = Kind.of(change.before, change.after)
   hunks = diff.unified(change.before else "", change.after else "", context_lines).into_text()
     else panic("a diff is made of its texts' whole lines")
   "change {article} {kind.name}\naudiences {audiences.listing(readers)}\n{hunks}"
 }
 
-// ## The digest
+// ## DIGEST
 
 // The walk goes on with the passages whose numbers are above `after`.
 pub data DigestCursor { stamp: Stamp, after: Size = 0 }

@@ -25,7 +25,7 @@ pub type Digest {
 pub spec fn Digest.has(self, passage: Passage) -> Bool { @passages.has(passage) }
 
 // Whether the digest has the passage on this page, for the audience at this position.
-spec fn Digest.marks(self, passage: Passage, article: Name, at: Int) -> Bool {
+spec fn Digest.has_viewer(self, passage: Passage, article: Name, at: Int) -> Bool {
   opaque
   @passages.get(passage) is some(reach)
     and any viewers, pages in reach { viewers.get(at) == true and pages.has(article) }
@@ -33,7 +33,7 @@ spec fn Digest.marks(self, passage: Passage, article: Name, at: Int) -> Bool {
 
 pub spec fn Digest.shows(self, passage: Passage, article: Name, audience: Audience) -> Bool {
   opaque
-  any at, it in @everyone { it == audience and @marks(passage, article, at) }
+  any at, it in @everyone { it == audience and @has_viewer(passage, article, at) }
 }
 
 // Whether the passage can't have been left out for lack of room.
@@ -91,7 +91,7 @@ pub fn Digest.of(comparison: Comparison, limit: Int) -> Digest {
       if digest.has_room_for(passage, limit) {
         every page: Name {
           every at, audience in comparison.everyone {
-            digest.marks(passage, page, at)
+            digest.has_viewer(passage, page, at)
               == (comparison.affected[..done].has(page)
                 and changes_for(live, draft, passage, page, audience))
           }
@@ -126,8 +126,8 @@ fn Digest.add_page(edit self, article: Name, changes: [Change], limit: Int, edit
     if @has_room_for(passage, limit) {
       (old self).has_room_for(passage, limit) and every page: Name {
         every at in 0..@everyone.size {
-          @marks(passage, page, at)
-            == ((old self).marks(passage, page, at)
+          @has_viewer(passage, page, at)
+            == ((old self).has_viewer(passage, page, at)
               or (page == article and is_among(changes, passage, at)))
         }
       }
@@ -140,14 +140,14 @@ fn Digest.add_page(edit self, article: Name, changes: [Change], limit: Int, edit
     invariant every other: Passage {
       @has(other) == before.has(other) and every page: Name {
         every at: Int {
-          @marks(other, page, at)
-            == (before.marks(other, page, at)
+          @has_viewer(other, page, at)
+            == (before.has_viewer(other, page, at)
               or (page == article and not _rest.has(other) and views(on_page, other, at)))
         }
       }
     }
 
-    @mark(passage, article, viewers)
+    @record_viewers(passage, article, viewers)
   }
 }
 
@@ -162,7 +162,7 @@ spec fn Digest.only_admits_to(self, before: Digest, limit: Int) -> Bool {
       and (before.has_room_for(passage, limit) or not @has_room_for(passage, limit))
       and every article: Name {
         every at: Int {
-          @marks(passage, article, at) == before.marks(passage, article, at)
+          @has_viewer(passage, article, at) == before.has_viewer(passage, article, at)
         }
       }
   }
@@ -262,14 +262,14 @@ fn set_flags(edit viewers: Viewers, audiences: [Int]) {
   for at in audiences { viewers[at] = true }
 }
 
-fn Digest.mark(edit self, passage: Passage, article: Name, viewers: Viewers) {
+fn Digest.record_viewers(edit self, passage: Passage, article: Name, viewers: Viewers) {
   proved require @has(passage)
   claim @everyone == old @everyone and @passages.size == old @passages.size
   claim every other: Passage {
     @has(other) == (old self).has(other) and every page: Name {
       every at: Int {
-        @marks(other, page, at)
-          == ((old self).marks(other, page, at)
+        @has_viewer(other, page, at)
+          == ((old self).has_viewer(other, page, at)
             or (other == passage and page == article and viewers.get(at) == true))
       }
     }

@@ -1,6 +1,6 @@
 // Parses a line into a request. README.md lists the commands.
 import ./audiences { Audience }
-import ./cursors { Cursor, DigestCursor }
+import ./cursors { ChangesCursor, DigestCursor }
 import ./items { ItemId }
 import ./markup
 import ./names { Name }
@@ -22,7 +22,7 @@ pub type Query =
   | releases
   | edits(release: Name)
   | preview(release: Name)
-  | changes(release: Name, cursor: Cursor)
+  | changes(release: Name, cursor: ChangesCursor)
   | digest(release: Name, cursor: DigestCursor)
   | view(release: Name, page: Name, audience: Audience)
 
@@ -53,7 +53,8 @@ pub fn parse(line: [u8], text: [u8]) -> Request {
     ["RELEASES"] => :query(:releases)
     ["EDITS", release] => :query(:edits(parse_name(release)))
     ["PREVIEW", release] => :query(:preview(parse_name(release)))
-    ["CHANGES", release, cursor] => :query(:changes(parse_name(release), parse_cursor(cursor)))
+    ["CHANGES", release, cursor] =>
+      :query(:changes(parse_name(release), parse_changes_cursor(cursor)))
     ["DIGEST", release, cursor] => :query(:digest(parse_name(release), parse_digest_cursor(cursor)))
     ["VIEW", release, page, audience] =>
       :query(:view(parse_name(release), parse_name(page), parse_audience(audience)))
@@ -108,10 +109,10 @@ fn parse_stamp(word: Str) -> Stamp {
 }
 
 // A preview's stamp is also its first cursor.
-fn parse_cursor(word: Str) -> Cursor {
+fn parse_changes_cursor(word: Str) -> ChangesCursor {
   match word.split('/').list() {
-    [stamp] => Cursor { stamp: parse_stamp(stamp) }
-    [stamp, article, index] => Cursor {
+    [stamp] => ChangesCursor { stamp: parse_stamp(stamp) }
+    [stamp, article, index] => ChangesCursor {
       stamp: parse_stamp(stamp),
       article: parse_name(article),
       index: parse_number(index),

@@ -106,7 +106,7 @@ pub fn Ticks.add_earlier(edit self, earlier: Ticks) {
     @agree_on(passage, if (old self).has(passage) { old self } else { earlier })
   }
 
-  var moves = Moves {}
+  var positions = NewPositions {}
   for passage, _ in earlier.passages {
     invariant every other: Passage {
       if (old self).has(other) or _rest.has(other) {
@@ -116,22 +116,22 @@ pub fn Ticks.add_earlier(edit self, earlier: Ticks) {
       }
     }
 
-    if not @passages.has(passage) { @carry_over(passage, earlier, edit moves) }
+    if not @passages.has(passage) { @copy_tick(passage, earlier, edit positions) }
   }
 }
 
-// The new position of each list that has been carried over.
-data Moves { pages: Map<Size, Size> = Map(), audiences: Map<Size, Size> = Map() }
+// The new position of each list that has been copied from the earlier ticks.
+data NewPositions { pages: Map<Size, Size> = Map(), audiences: Map<Size, Size> = Map() }
 
-fn Ticks.carry_over(edit self, passage: Passage, earlier: Ticks, edit moves: Moves) {
-  proved require earlier.has(passage), moves.lead(earlier, self)
-  claim moves.lead(earlier, self) and @agree_on(passage, earlier)
+fn Ticks.copy_tick(edit self, passage: Passage, earlier: Ticks, edit positions: NewPositions) {
+  proved require earlier.has(passage), positions.are_right_for(earlier, self)
+  claim positions.are_right_for(earlier, self) and @agree_on(passage, earlier)
   claim every other: Passage { other == passage or @agree_on(other, old self) }
 
   groups = earlier.passages[passage]
   var stored = List<StoredGroup>()
   for done, group in groups {
-    invariant @only_adds_lists_to(old self) and moves.lead(earlier, self)
+    invariant @only_adds_lists_to(old self) and positions.are_right_for(earlier, self)
     invariant stored.size == done and every at, it in stored {
       is_at(@page_lists, it.pages, earlier.page_lists.key_at(groups[at].pages))
         and is_at(
@@ -142,12 +142,12 @@ fn Ticks.carry_over(edit self, passage: Passage, earlier: Ticks, edit moves: Mov
     }
 
     stored.push(StoredGroup {
-      pages: move(earlier.page_lists, group.pages, edit @page_lists, edit moves.pages),
-      audiences: move(
+      pages: copy_list(earlier.page_lists, group.pages, edit @page_lists, edit positions.pages),
+      audiences: copy_list(
         earlier.audience_lists,
         group.audiences,
         edit @audience_lists,
-        edit moves.audiences,
+        edit positions.audiences,
       ),
     })
   }
@@ -164,20 +164,21 @@ fn keep<T: Key + Copy + Owned>(edit lists: Set<T>, list: T) -> Size {
   lists.size - 1
 }
 
-fn move<T: Key + Copy + Owned>(
+// Returns the position of the copy, which is only made once.
+fn copy_list<T: Key + Copy + Owned>(
   from: Set<T>,
   position: Size,
   edit to: Set<T>,
-  edit moves: Map<Size, Size>,
+  edit positions: Map<Size, Size>,
 ) -> Size {
-  proved require position < from.size, are_moves(moves, from, to)
+  proved require position < from.size, are_copied(positions, from, to)
   claim is_at(to, result, from.key_at(position)) and only_adds_to(to, old to)
-  claim are_moves(moves, from, to)
+  claim are_copied(positions, from, to)
 
-  if moves.get(position) is some(moved) { return moved }
-  moved = keep(edit to, from.key_at(position))
-  moves[position] = moved
-  moved
+  if positions.get(position) is some(new_position) { return new_position }
+  new_position = keep(edit to, from.key_at(position))
+  positions[position] = new_position
+  new_position
 }
 
 // README.md says how they're counted.
@@ -208,13 +209,13 @@ spec fn Ticks.only_adds_lists_to(self, before: Ticks) -> Bool {
     and only_adds_to(@audience_lists, before.audience_lists)
 }
 
-spec fn are_moves<T: Key>(moves: Map<Size, Size>, from: Set<T>, to: Set<T>) -> Bool {
-  every position, moved in moves {
-    position < from.size and is_at(to, moved, from.key_at(position))
+spec fn are_copied<T: Key>(positions: Map<Size, Size>, from: Set<T>, to: Set<T>) -> Bool {
+  every position, new_position in positions {
+    position < from.size and is_at(to, new_position, from.key_at(position))
   }
 }
 
-spec fn Moves.lead(self, from: Ticks, to: Ticks) -> Bool {
-  are_moves(@pages, from.page_lists, to.page_lists)
-    and are_moves(@audiences, from.audience_lists, to.audience_lists)
+spec fn NewPositions.are_right_for(self, from: Ticks, to: Ticks) -> Bool {
+  are_copied(@pages, from.page_lists, to.page_lists)
+    and are_copied(@audiences, from.audience_lists, to.audience_lists)
 }
