@@ -1,4 +1,6 @@
-// Proves the rules in NOTES.md from start to finish. Nothing calls this code.
+// Proves most of the rules that NOTES.md says must always hold, across whole requests. Nothing
+// calls this code. The rule on privacy is in privacy.stet. That READ gives a previewed text byte
+// for byte is only tested, and README.md says where each of the other proofs stops.
 //
 // A COMMIT is approved on a snapshot and published on a later State, as talk.stet does it. Each
 // State that the store holds `follows` the one before, which `State.rules` proves.
@@ -301,8 +303,7 @@ pub fn no_passage_is_left_out(
     result.has(passage) or result.size() >= limit
   }
 
-  digest = Digest.of(comparison, limit)
-  digest
+  Digest.of(comparison, limit)
 }
 
 // After a TICK, each tick is as it was, or has just what its passage changes under that stamp.

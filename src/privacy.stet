@@ -62,8 +62,7 @@ pub fn queries_agree(one: State, other: State, writer: Str, request: Query) -> B
     excerpts_agree(one, other, ReleaseId { writer, name }, page, audience)
   }
 
-  are_equal = query_outcome(one, writer, request) == query_outcome(other, writer, request)
-  are_equal
+  query_outcome(one, writer, request) == query_outcome(other, writer, request)
 }
 
 fn excerpts_agree(one: State, other: State, release: ReleaseId, page: Name, audience: Audience) {
@@ -180,6 +179,8 @@ fn edits_to_put_agree(
   claim identical(prepared(one, release, id, text, base), prepared(other, release, id, text, base))
 
   originals_agree(one, other, release, id, text)
+
+  // The prover only takes the claim's two calls to return if the code makes them too.
   _both = (prepared(one, release, id, text, base), prepared(other, release, id, text, base))
 }
 
@@ -237,6 +238,8 @@ fn edits_to_amend_agree(
   )
 
   predecessors_agree(one, other, release, id)
+
+  // As in `edits_to_put_agree`, the code has to make the claim's calls.
   _both = (amendment(one, release, id, text, base), amendment(other, release, id, text, base))
 }
 
@@ -247,8 +250,9 @@ fn predecessors_agree(one: State, other: State, release: ReleaseId, id: ItemId) 
   }
 
   _draft = one.draft(release) catch _ { return }
-  _found =
-    (renames.sole_predecessor(one, release, id), renames.sole_predecessor(other, release, id))
+
+  // As in `edits_to_put_agree`, the code has to make the claim's calls.
+  _both = (renames.sole_predecessor(one, release, id), renames.sole_predecessor(other, release, id))
   prove other.has_draft(release, _draft)
 }
 
