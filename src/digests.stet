@@ -41,7 +41,9 @@ spec fn Digest.has_room_for(self, passage: Passage, limit: Int) -> Bool {
   @has(passage) or @passages.size < limit
 }
 
-// Whether the passage is in the diff of what this audience is served.
+// Whether the passage is in the diff of what this audience is served, leaving out some whole lines
+// that both texts begin or end with. That this is the whole texts' diff is only tested, in
+// windows.tests, since the diff library doesn't promise it.
 pub spec fn changes_for(
   live: Content,
   draft: Content,

@@ -12,7 +12,7 @@ const max_margin_lines = 16
 // blank and isn't among those. The diff library slides a run of lines to where it reads best, but
 // neither slides nor looks past an anchor. It doesn't promise that, so windows.tests checks it.
 pub fn Window.of(before: Text?, after: Text?) -> Window {
-  // All that it leaves out is the same in both texts.
+  // All that it leaves out is whole lines, which are the same in both texts.
   claim if before is some(old_text) and after is some(new_text) {
     result.before is some(removed)
       and result.after is some(added)
@@ -22,6 +22,8 @@ pub fn Window.of(before: Text?, after: Text?) -> Window {
             == old_text.bytes[..start] + removed + old_text.bytes[start + removed.size..]
           and new_text.bytes
             == old_text.bytes[..start] + added + old_text.bytes[start + removed.size..]
+          and is_whole_lines(old_text, start, start + removed.size)
+          and is_whole_lines(new_text, start, start + added.size)
       }
   } else {
     result.before == before and result.after == after
@@ -35,11 +37,20 @@ pub fn Window.of(before: Text?, after: Text?) -> Window {
   }
 }
 
+// Whether this part of the text begins a line, and ends one or else ends the text.
+spec fn is_whole_lines(text: [u8], start: Int, end: Int) -> Bool {
+  begins_line(text, start) and (end == text.size or begins_line(text, end))
+}
+
+spec fn begins_line(text: [u8], at: Int) -> Bool { at == 0 or text.get(at - 1) == '\n' }
+
 // How many bytes are outside the window, at the start of both texts and at the end.
 fn outside(before: Str, after: Str) -> (Size, Size) {
   claim result.0 + result.1 <= min(before.size, after.size)
     and before.bytes[..result.0] == after.bytes[..result.0]
     and before.bytes[before.size - result.1..] == after.bytes[after.size - result.1..]
+  claim is_whole_lines(before, result.0, before.size - result.1)
+    and is_whole_lines(after, result.0, after.size - result.1)
 
   prefix = before.common_prefix(after)
   head = prefix[..(prefix.find_last('\n') else -1) + 1]
@@ -49,7 +60,7 @@ fn outside(before: Str, after: Str) -> (Size, Size) {
 }
 
 fn size_above_anchor(head: Str, differing: [Str]) -> Size {
-  claim result <= head.size
+  claim result <= head.size and begins_line(head, result)
 
   var rest = head
   for _ in 0..max_margin_lines {
@@ -62,7 +73,7 @@ fn size_above_anchor(head: Str, differing: [Str]) -> Size {
 }
 
 fn size_below_anchor(tail: Str, differing: [Str]) -> Size {
-  claim result <= tail.size
+  claim result <= tail.size and (result == 0 or begins_line(tail, tail.size - result))
 
   var rest = tail
   for _ in 0..max_margin_lines {
