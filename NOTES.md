@@ -35,33 +35,29 @@
   line.
 - A text is UTF-8 with no control characters but tabs. A line that is over its limit (1 KiB for a
   command, 64 KiB in a text) closes the connection, as does being idle for ten minutes.
-- Byte order marks that are dropped from a text still count toward its 64 KiB. Putting back a text
-  that an earlier build saved with one drops it, which changes the page and its source wording.
+- Byte order marks that are dropped from a text still count toward its 64 KiB.
 - Declaring or removing an audience counts as adding or removing every page that it sees.
 - A preview lists up to 100 problems. It lists no pages while there's a cycle, a missing item, a
   page that has moved twice or too many audiences, and checks links only once every page can be
   expanded.
 - A `moved` line, like an `only` line, may have spaces and tabs around it, after `moved ` and before
   `}}`, but not after `{{`. Even a blank line beside it is `bad`.
-- VIEW of an old name whose new page is missing, or has moved too, is `blocked` with that problem.
 - A broken or bad link on a page is reported under each of its names. `too-large` and `too-deep`
   name only the new one, and the `moved` line doesn't count toward the size.
 - The links in a moved article's translations are only checked once they would be shown again. A
-  translation that was drafted before a rename and is committed after it is shown to nobody.
-- An edit without a VERSION keeps the one that it had, or else takes the one in which its release
-  was opened. GET of an item that the release edits gives that edit's VERSION, and not the latest.
-- Putting a translation says that it matches its source wording as the release then has it, so put
-  the source and its snippets first. It's refused as outdated if the source or a snippet that it
-  writes out is newer than the edit's VERSION, unless the release edits that one. One VERSION speaks
-  for them all, so the refusal names each, and the translation too if it's newer.
-- Amending again, with no PUT, takes the source wording of the translation that is live then, or
-  else that of the old name's in a rename. If there's neither, it keeps the one that it had. So does
-  one that was carried over in place of a live translation which the release had removed.
+  translation that was drafted before a rename and is committed after it meets no conflict, and is
+  shown to nobody.
+- Editing an item again without a VERSION keeps the one that the edit had. GET of an item that the
+  release edits gives that edit's VERSION, and not the latest.
+- PUT of a translation is refused as outdated if the source or a snippet that it writes out is newer
+  than the edit's VERSION, unless the release edits that one. One VERSION speaks for them all, so
+  the refusal names each, and the translation too if it's newer.
+- Amending again, with no PUT, copies the source wording afresh, from the translation that is live
+  then or else from the old name's. It keeps the one that it had if there's neither, or if that was
+  carried over in place of a live translation which the release had removed.
 - An item's wording is all of its own text, tags included, but for its `only` line.
-- A translation takes up its source wording's size in a release, as well as its own. That counts the
-  name and the text of each snippet that it writes out.
-- The upgrade of older data leaves each release the room that it had. It outdates the stamp of one
-  that edits a marked translation or its source, whose preview had no `cleared` lines.
+- A translation takes up its source wording's size in a release, as well as its own. Each snippet
+  that it writes out counts by its name and its text.
 - Removing an article or a snippet removes its translations, which then conflicts with older edits
   of those. Removing an item that only the release has takes that edit back.
 - A digest's cursor goes on after the last passage that was given, so it also gives any later ones

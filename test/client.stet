@@ -4,7 +4,8 @@ import net
 import settings
 import server/listener
 
-const token: Literal = "0123456789abcdef0123456789abcdef"
+// README.md signs in with this one too.
+const token: Literal = "change-me-0123456789"
 
 // An id and its text.
 pub type Item = (Text, Text)
